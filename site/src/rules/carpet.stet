@@ -1,0 +1,107 @@
+// What a carpet is, and how its tag is worked out.
+import json { Json }
+import random { Rng }
+
+// A sum of dinars that can stand on a tag or be asked for a carpet. There are no fractions.
+pub type Price = Int where 1 <= it <= 99_999, "Name a whole price from 1 to 99,999."
+
+pub table Dye | label: Str {
+  madder      | "Red"
+  indigo      | "Indigo"
+  saffron     | "Saffron"
+  jade        | "Green"
+  plum        | "Plum"
+  ivory       | "Ivory"
+}
+
+pub table Pattern | label: Str {
+  stripes         | "Stripes"
+  octagons        | "Octagons"
+  garden          | "Garden"
+  tree            | "Tree"
+  trellis         | "Trellis"
+  medallion       | "Medallion"
+}
+
+pub table CarpetSize | label: Str | width_cm: Int | length_cm: Int | base_tag: Int {
+  mat                | "Mat"      | 90            | 135            | 40
+  runner             | "Runner"   | 85            | 260            | 65
+  rug                | "Rug"      | 140           | 215            | 100
+  hall               | "Grand"    | 190           | 290            | 170
+}
+
+// The knot quality, from the coarsest to the finest.
+pub table Weave | label: Str | grade: Int | knots_per_cm2: Int | tag_percent: Int {
+  rustic        | "Rustic"   | 1          | 6                  | 100
+  sturdy        | "Sturdy"   | 2          | 14                 | 180
+  fine          | "Fine"     | 3          | 32                 | 350
+  silk          | "Silk"     | 4          | 70                 | 700
+}
+
+pub Dye is Json
+pub Pattern is Json
+pub CarpetSize is Json
+pub Weave is Json
+
+// All that a visitor's taste responds to.
+pub data Design { field: Dye, border: Dye, pattern: Pattern, size: CarpetSize, weave: Weave }
+pub Design is Json
+
+pub data Carpet {
+  key serial: Int,
+  name: Text,
+  design: Design,
+  // What the trade says it's worth. Visitors see this, but the player names the price.
+  tag: Price,
+  is_masterpiece: Bool = false,
+  // Settles the small choices that its weaver made, such as which motifs run round the border.
+  seed: Int = 0,
+}
+
+pub Carpet is Json
+
+const masterpiece_percent = 220
+
+pub fn usual_tag(design: Design) -> Price { design.size.base_tag * design.weave.tag_percent / 100 }
+
+// Numbers and names a season's carpets, so that no two are alike.
+pub type Register { pub readonly last_serial: Int = 0, name_offset: Int }
+pub Register is Json
+
+pub fn Register.new(edit rng: Rng) -> Register { Register { name_offset: rng.below(name_count) } }
+
+pub fn Register.enter(
+  edit self,
+  design: Design,
+  seed: Int,
+  is_masterpiece: Bool = false,
+) -> Carpet {
+  claim result.serial == @last_serial and @last_serial == old @last_serial + 1
+  claim result.design == design
+
+  @last_serial += 1
+  tag = usual_tag(design) * (if is_masterpiece { masterpiece_percent } else { 100 }) / 100
+  name = name_at(@name_offset + @last_serial)
+  Carpet { serial: @last_serial, name, design, tag, is_masterpiece, seed }
+}
+
+const first_words: List<Text> = [
+  "Morning", "Winter", "Quiet", "Distant", "Wedding", "Desert", "Midnight", "Harvest", "Secret",
+  "Mountain", "Summer", "Wandering", "Sleeping", "River", "Lucky", "Evening", "Salt", "Patient",
+  "Northern",
+]
+
+const second_words: List<Text> = [
+  "Caravan", "Orchard", "Falcon", "Fountain", "Lantern", "Quince", "Gazelle", "Promise", "Almond",
+  "Comet", "Hoopoe", "Courtyard", "Tulip", "Bridge", "Thunder", "Cypress", "Letter", "Peacock",
+  "Well", "Moon", "Jasmine", "Road", "Heron",
+]
+
+const name_count = first_words.size * second_words.size
+
+// The two lists' sizes have no common factor, so every pair comes up before any comes up again.
+fn name_at(position: Int) -> Text {
+  first = first_words[position.floor_mod(first_words.size)]
+  second = second_words[position.floor_mod(second_words.size)]
+  "{first} {second}"
+}
