@@ -1,0 +1,128 @@
+// What a carpet seems worth, given the ones that were unrolled before it. Nothing here is secret
+// from the player, since it all follows from the tags and the reactions.
+import ./carpet { Carpet, Price }
+import ./taste { Hearts }
+import ./visitor { Reaction }
+
+// What an earlier carpet does to a later one's worth.
+pub data Sway { source: Carpet, percent: Int }
+
+pub data Appraisal {
+  // What the carpet would have seemed worth if it had been shown first.
+  alone: Int,
+  anchor: Sway?,
+  contrast: Sway?,
+  spoiler: Sway?,
+}
+
+pub table percent_of_tag(hearts: Hearts) -> Int {
+  0 => 40
+  1 => 70
+  2 => 100
+  3 => 130
+  4 => 165
+}
+
+// First impressions count for most. The position is that of the expensive piece, from 0.
+table most_anchor_percent(position: Size) -> Int {
+  0    => 40
+  1    => 28
+  2    => 20
+  else => 14
+}
+
+table most_spoil_percent(hearts: Hearts) -> Int {
+  0 or 1 => 0
+  2      => 50
+  3      => 60
+  4      => 70
+}
+
+// An earlier piece has its full effect once its tag is twice the later one's.
+fn scaled_by_gap(most: Size, earlier_tag: Price, later_tag: Price) -> Int {
+  claim 0 <= result <= most
+  claim if earlier_tag <= later_tag { result == 0 }
+  claim if earlier_tag >= 2 * later_tag { result == most }
+
+  if earlier_tag <= later_tag { return 0 }
+  if earlier_tag >= 2 * later_tag { return most }
+  most * (earlier_tag - later_tag) / later_tag
+}
+
+fn anchor_percent(position: Size, earlier_tag: Price, later_tag: Price) -> Int {
+  scaled_by_gap(most_anchor_percent(position), earlier_tag, later_tag)
+}
+
+// A dearer piece spoils this one only if the visitor loved it, and doesn't love this one more.
+fn spoil_percent(earlier: Reaction, carpet: Carpet, hearts: Hearts) -> Int {
+  if hearts > earlier.hearts { return 0 }
+  scaled_by_gap(most_spoil_percent(earlier.hearts), earlier.carpet.tag, carpet.tag)
+}
+
+// The earlier piece that does most to make this one's price feel gentle.
+pub fn anchor_for(earlier: [Reaction], carpet: Carpet) -> Sway? {
+  claim if result is some(sway) {
+    0 < sway.percent <= 40
+      and sway.source.tag > carpet.tag
+      and earlier.any(seen => seen.carpet == sway.source)
+  }
+
+  // Opening with a piece that's twice as dear always gives the full effect.
+  claim if earlier.size > 0 and earlier[0].carpet.tag >= 2 * carpet.tag { percent_of(result) == 40 }
+
+  var strongest: Sway? = none
+  for position, seen in earlier {
+    percent = anchor_percent(position, seen.carpet.tag, carpet.tag)
+    if percent > percent_of(strongest) { strongest = Sway { source: seen.carpet, percent } }
+  }
+
+  strongest
+}
+
+// The earlier piece that the visitor can't stop thinking about.
+fn spoiler_for(earlier: [Reaction], carpet: Carpet, hearts: Hearts) -> Sway? {
+  claim if result is some(sway) {
+    -70 <= sway.percent < 0
+      and sway.source.tag > carpet.tag
+      and earlier.any(seen => seen.carpet == sway.source and seen.hearts >= max(2, hearts))
+  }
+
+  var strongest: Sway? = none
+  for seen in earlier {
+    percent = -spoil_percent(seen, carpet, hearts)
+    if percent < percent_of(strongest) { strongest = Sway { source: seen.carpet, percent } }
+  }
+
+  strongest
+}
+
+// Knots look finer straight after coarse ones and coarser after fine ones, and more of the same is
+// a little dull.
+pub fn contrast_for(earlier: [Reaction], carpet: Carpet) -> Sway? {
+  // Every piece changes what the next seems worth.
+  claim (percent_of(result) != 0) == (earlier.size > 0)
+  claim -12 <= percent_of(result) <= 24
+
+  previous = (try earlier.last()).carpet
+  step = carpet.design.weave.grade - previous.design.weave.grade
+  percent = if step > 0 { 8 * step } else if step < 0 { 4 * step } else { -2 }
+  Sway { source: previous, percent }
+}
+
+pub fn percent_of(sway: Sway?) -> Int { sway?.percent else 0 }
+
+pub fn appraise(earlier: [Reaction], carpet: Carpet, hearts: Hearts) -> Appraisal {
+  Appraisal {
+    alone: carpet.tag * percent_of_tag(hearts) / 100,
+    anchor: anchor_for(earlier, carpet),
+    contrast: contrast_for(earlier, carpet),
+    spoiler: spoiler_for(earlier, carpet, hearts),
+  }
+}
+
+// Each sway is rounded by itself, so that the lines that the player sees add up exactly.
+pub fn Appraisal.dinars(self, sway: Sway?) -> Int { @alone * percent_of(sway) / 100 }
+
+pub fn Appraisal.worth(self) -> Int {
+  @alone + @dinars(@anchor) + @dinars(@contrast) + @dinars(@spoiler)
+}

@@ -1,0 +1,61 @@
+import ./carpet { Design }
+import ./samples { four_hearts, no_hearts, one_heart, sample, teacher, three_hearts, two_hearts }
+
+// Shows the teacher these designs with these tags, and appraises the last.
+fn appraise_last(pieces: [(Design, Price)]) -> Appraisal {
+  var shown = List<Reaction>()
+  for serial, (design, tag) in pieces {
+    shown.push(teacher.react_to(sample(serial, design, tag), shown))
+  }
+
+  last = shown.pop() else panic("there's nothing to appraise")
+  appraise(shown, last.carpet, last.hearts)
+}
+
+test "a carpet that's shown first is worth what its hearts make of its tag" {
+  designs = [no_hearts, one_heart, two_hearts, three_hearts, four_hearts]
+  expect designs.map(design => appraise_last([(design, 200)]).worth()) == [80, 140, 200, 260, 330]
+}
+
+test "an expensive piece does more the earlier it comes" {
+  dear = (one_heart, 400)
+  cheap = (one_heart, 50)
+  last = (two_hearts, 100)
+  expect percent_of(appraise_last([dear, cheap, cheap, cheap, last]).anchor) == 40
+  expect percent_of(appraise_last([cheap, dear, cheap, cheap, last]).anchor) == 28
+  expect percent_of(appraise_last([cheap, cheap, dear, cheap, last]).anchor) == 20
+  expect percent_of(appraise_last([cheap, cheap, cheap, dear, last]).anchor) == 14
+}
+
+test "a piece that's only a little dearer does only a little, and an equal one nothing" {
+  expect percent_of(appraise_last([(one_heart, 125), (two_hearts, 100)]).anchor) == 10
+  expect appraise_last([(one_heart, 100), (two_hearts, 100)]).anchor is none
+}
+
+test "only the strongest anchor counts" {
+  appraisal = appraise_last([(one_heart, 150), (one_heart, 900), (two_hearts, 100)])
+  expect appraisal.anchor == Sway { source: sample(1, one_heart, 900), percent: 28 }
+}
+
+test "a dear piece that was loved spoils the rest, unless they're loved more" {
+  expect appraise_last([(two_hearts, 400), (two_hearts, 100)]).worth() == 100 + 40 - 2 - 50
+  expect appraise_last([(four_hearts, 400), (two_hearts, 100)]).worth() == 100 + 40 - 2 - 70
+  expect appraise_last([(two_hearts, 400), (three_hearts, 100)]).worth() == 130 + 52 - 2
+  expect appraise_last([(one_heart, 400), (one_heart, 100)]).spoiler is none
+  expect appraise_last([(four_hearts, 90), (two_hearts, 100)]).spoiler is none
+}
+
+test "the knots are judged against those of the carpet just before" {
+  silk = (Design { ..no_hearts, weave: :silk }, 100)
+  rustic = (no_hearts, 100)
+  expect percent_of(appraise_last([rustic, silk]).contrast) == 24
+  expect percent_of(appraise_last([silk, rustic]).contrast) == -12
+  expect percent_of(appraise_last([rustic, silk, silk]).contrast) == -2
+}
+
+test "no order of showing makes a carpet worth less than nothing" (
+  earlier: List<(Design, Price)>,
+  last: (Design, Price),
+) {
+  expect appraise_last(earlier + [last]).worth() >= 0
+}
