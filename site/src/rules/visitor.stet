@@ -76,3 +76,48 @@ pub fn Visitor.react_to(self, carpet: Carpet, earlier: [Reaction]) -> Reaction {
     can_afford_tag: carpet.tag <= @budget,
   }
 }
+
+// What a carpet seems worth, in dinars. Nothing lifts that to three times the highest tag.
+pub type Worth = Int where 0 <= it <= 300_000
+
+// Why a visitor turned a price down.
+pub type Objection = beyond_purse | a_little_high | far_too_high
+pub Objection is Json
+
+pub data Refusal { serial: Int, worth: Worth, price: Price, objection: Objection }
+pub Refusal is Json
+
+// What someone of this generosity would pay for a carpet, if their purse were deep enough.
+pub fn willing_price(worth: Worth, generosity: Generosity) -> Int { worth * generosity / 100 }
+
+// A price is a little high if a tenth off would do.
+pub fn objection_on_merit(worth: Worth, generosity: Generosity, price: Price) -> Objection? {
+  willing = willing_price(worth, generosity)
+  if price <= willing { return none }
+  if price - price / 10 <= willing { :a_little_high } else { :far_too_high }
+}
+
+pub fn Visitor.objection_to(self, worth: Worth, price: Price) -> Objection? {
+  claim (result is none) == (price <= @budget and price <= willing_price(worth, @generosity))
+  claim (result == :beyond_purse) == (price > @budget)
+
+  if price > @budget { :beyond_purse } else { objection_on_merit(worth, @generosity, price) }
+}
+
+// The highest price that the visitor would accept for a carpet that seems worth this much.
+pub fn Visitor.most_for(self, worth: Worth) -> Int {
+  min(@budget, willing_price(worth, @generosity))
+}
+
+pub fn Refusal.is_honest(self, visitor: Visitor) -> Bool {
+  visitor.objection_to(@worth, @price) == @objection
+}
+
+// All that one visitor has let slip.
+pub data Notes { reactions: List<Reaction> = [], refusals: List<Refusal> = [] }
+pub Notes is Json
+
+pub fn Notes.are_honest(self, visitor: Visitor) -> Bool {
+  @reactions.all(reaction => reaction.is_honest(visitor))
+    and @refusals.all(refusal => refusal.is_honest(visitor))
+}

@@ -2,18 +2,22 @@
 // from the player, since it all follows from the tags and the reactions.
 import ./carpet { Carpet, Price }
 import ./taste { Hearts }
-import ./visitor { Reaction }
+import ./visitor { Reaction, Worth }
 
 // What an earlier carpet does to a later one's worth.
 pub data Sway { source: Carpet, percent: Int }
 
-pub data Appraisal {
+pub type Appraisal {
   // What the carpet would have seemed worth if it had been shown first.
-  alone: Int,
-  anchor: Sway?,
-  contrast: Sway?,
-  spoiler: Sway?,
+  pub readonly alone: Int,
+  pub readonly anchor: Sway?,
+  pub readonly contrast: Sway?,
+  pub readonly spoiler: Sway?,
 }
+  claim 0 <= @alone <= 165_000
+  claim 0 <= percent_of(@anchor) <= 40
+  claim -12 <= percent_of(@contrast) <= 24
+  claim -70 <= percent_of(@spoiler) <= 0
 
 pub table percent_of_tag(hearts: Hearts) -> Int {
   0 => 40
@@ -123,6 +127,6 @@ pub fn appraise(earlier: [Reaction], carpet: Carpet, hearts: Hearts) -> Appraisa
 // Each sway is rounded by itself, so that the lines that the player sees add up exactly.
 pub fn Appraisal.dinars(self, sway: Sway?) -> Int { @alone * percent_of(sway) / 100 }
 
-pub fn Appraisal.worth(self) -> Int {
+pub fn Appraisal.worth(self) -> Worth {
   @alone + @dinars(@anchor) + @dinars(@contrast) + @dinars(@spoiler)
 }

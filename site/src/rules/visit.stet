@@ -1,0 +1,135 @@
+// One visit, from the first carpet to the sale or the goodbye.
+import json { Json }
+import ./carpet { Carpet, Price }
+import ./visitor { Notes, Reaction, Refusal, Visitor }
+import ./worth { Appraisal, appraise }
+
+// A visitor walks out on refusing this many prices.
+pub const patience = 3
+
+pub data Deal { carpet: Carpet, price: Price }
+pub Deal is Json
+
+pub type Outcome = sold(Deal) | said_goodbye | walked_out
+pub Outcome is Json
+
+pub type Visit {
+  pub readonly visitor: Visitor,
+  pub readonly shown: List<Reaction> = [],
+  pub readonly refusals: List<Refusal> = [],
+  pub readonly outcome: Outcome? = none,
+}
+  // The tea runs out, and so does patience.
+  claim @shown.size <= @visitor.cups
+  claim @refusals.size < patience or (@refusals.size == patience and @outcome == :walked_out)
+  // Whatever the visitor says is true.
+  claim every reaction in @shown { reaction.is_honest(@visitor) }
+  claim every refusal in @refusals { refusal.is_honest(@visitor) }
+  // Visitors buy only carpets that they have seen, and never overspend.
+  claim if @outcome is some(:sold(deal)) {
+    deal.price <= @visitor.budget and @shown.any(seen => seen.carpet == deal.carpet)
+  }
+
+pub Visit is Json
+
+pub fn Visit.new(visitor: Visitor) -> Visit { Visit { visitor } }
+
+pub fn Visit.is_open(self) -> Bool { @outcome is none }
+
+pub fn Visit.cups_left(self) -> Int { @visitor.cups - @shown.size }
+
+pub fn Visit.has_seen(self, serial: Int) -> Bool {
+  @shown.any(seen => seen.carpet.serial == serial)
+}
+
+pub fn Visit.position_of(self, serial: Int) -> Size? {
+  @shown.find_where(seen => seen.carpet.serial == serial)
+}
+
+pub fn Visit.deal(self) -> Deal? {
+  if @outcome is some(:sold(deal)) { deal } else { none }
+}
+
+pub fn Visit.notes(self) -> Notes {
+  claim result.are_honest(@visitor)
+
+  Notes { reactions: @shown, refusals: @refusals }
+}
+
+// A carpet's worth is settled as it's unrolled, so later ones don't change it.
+pub fn Visit.appraisal(self, position: Size) -> Appraisal {
+  require position < @shown.size
+
+  appraise(@shown[..position], @shown[position].carpet, @shown[position].hearts)
+}
+
+pub fn Visit.can_unroll(self, serial: Int) -> Bool {
+  @is_open() and @cups_left() > 0 and not @has_seen(serial)
+}
+
+pub fn Visit.unroll(edit self, carpet: Carpet) {
+  claim identical(self, Visit { ..old self, shown: @shown })
+  claim if (old self).can_unroll(carpet.serial) {
+    @shown == old @shown + [@visitor.react_to(carpet, old @shown)]
+  } else {
+    @shown == old @shown
+  }
+
+  if not @can_unroll(carpet.serial) { return }
+  @shown.push(@visitor.react_to(carpet, @shown))
+}
+
+// Asks a price for a carpet that's on the floor.
+pub fn Visit.ask(edit self, serial: Int, price: Price) {
+  claim @visitor == old @visitor and @shown == old @shown
+  claim if (old self).is_open() and @position_of(serial) is some(position) {
+    if price <= @visitor.most_for(@appraisal(position).worth()) {
+      @deal() == Deal { carpet: @shown[position].carpet, price }
+    } else {
+      @deal() is none and @refusals.size == old @refusals.size + 1
+    }
+  } else {
+    identical(self, old self)
+  }
+
+  if not @is_open() { return }
+  position = @position_of(serial) else return
+  worth = @appraisal(position).worth()
+  if @visitor.objection_to(worth, price) is some(objection) {
+    @refusals.push(Refusal { serial, worth, price, objection })
+    if @refusals.size == patience { @outcome = :walked_out }
+  } else {
+    @outcome = :sold(Deal { carpet: @shown[position].carpet, price })
+  }
+}
+
+pub fn Visit.say_goodbye(edit self) {
+  claim identical(self, Visit { ..old self, outcome: old @outcome else :said_goodbye })
+
+  if @is_open() { @outcome = :said_goodbye }
+}
+
+// The part of a sale's price that the visitor paid only because of an earlier carpet.
+pub data Credit { helper: Carpet, role: Role, dinars: Int }
+pub type Role = anchor | foil
+
+// The anchor gets what would have been lost without its effect, and the foil gets what would have
+// been lost on top of that without its own.
+pub fn Visit.credits(self) -> List<Credit> {
+  deal = @deal() else return []
+  position = @position_of(deal.carpet.serial) else panic("a carpet was sold unseen")
+  appraisal = @appraisal(position)
+
+  var credits = List<Credit>(), worth = appraisal.worth(), price: Int = deal.price
+  for (role, effect) in [(Role.anchor, appraisal.anchor), (Role.foil, appraisal.contrast)] {
+    sway = effect else continue
+    worth -= max(0, appraisal.dinars(sway))
+    lost = price - @visitor.most_for(worth)
+    if lost > 0 {
+      credits.push(Credit { helper: sway.source, role, dinars: lost })
+      price -= lost
+    }
+  }
+
+  credits
+}
