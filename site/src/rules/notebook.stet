@@ -1,0 +1,102 @@
+// What the shopkeeper can deduce. It works from the notes alone, and never sees the visitor.
+import ./carpet { CarpetSize, Dye, Pattern, Price, Weave }
+import ./taste { Feature, Taste }
+import ./visitor { Calling, Generosity, Notes, Reaction, Refusal, Visitor, Worth }
+import ./visitor { least_generosity, most_generosity, objection_on_merit, willing_price }
+
+pub type Verdict = loved | possible | ruled_out
+
+fn all_tastes() -> List<Taste> {
+  claim every taste: Taste { result.has(taste) }
+
+  Dye.all.flat_map(dye => Pattern.all.flat_map(pattern => tastes_for(dye, pattern)))
+}
+
+fn tastes_for(dye: Dye, pattern: Pattern) -> List<Taste> {
+  claim every size: CarpetSize, weave: Weave { result.has(Taste { dye, pattern, size, weave }) }
+
+  CarpetSize.all.flat_map(size => Weave.all.map(weave => Taste { dye, pattern, size, weave }))
+}
+
+// The tastes that would explain all of these reactions.
+pub fn suspects(reactions: [Reaction]) -> List<Taste> {
+  claim every taste: Taste {
+    result.has(taste) == reactions.all(reaction => reaction.fits(taste))
+  }
+
+  all_tastes().filter(taste => reactions.all(reaction => reaction.fits(taste)))
+}
+
+pub fn verdict_on(tastes: [Taste], feature: Feature) -> Verdict {
+  if not tastes.any(taste => taste.loves(feature)) { return :ruled_out }
+  if tastes.all(taste => taste.loves(feature)) { :loved } else { :possible }
+}
+
+pub proof fn verdicts_are_true(visitor: Visitor, notes: Notes, feature: Feature) {
+  require notes.are_honest(visitor)
+  claim match verdict_on(suspects(notes.reactions), feature) {
+    :loved => visitor.taste.loves(feature)
+    :ruled_out => not visitor.taste.loves(feature)
+    :possible => true
+  }
+
+  prove suspects(notes.reactions).has(visitor.taste)
+}
+
+// A range that includes both of its ends.
+pub data Bounds { least: Int, most: Int }
+
+pub fn Bounds.has(self, value: Int) -> Bool { @least <= value <= @most }
+
+// Takes in that the purse holds at least this sum, or else that it holds less.
+fn Bounds.learn(edit self, sum: Price, is_affordable: Bool) {
+  if is_affordable { @least = max(@least, sum) } else { @most = min(@most, sum - 1) }
+}
+
+pub fn purse_bounds(calling: Calling, notes: Notes) -> Bounds {
+  claim every visitor: Visitor {
+    if visitor.calling == calling and notes.are_honest(visitor) { result.has(visitor.budget) }
+  }
+
+  var purse = Bounds { least: calling.least_budget, most: calling.most_budget }
+  for seen in notes.reactions { purse.learn(seen.carpet.tag, seen.can_afford_tag) }
+  for refusal in notes.refusals {
+    purse.learn(refusal.price, refusal.objection != :beyond_purse)
+  }
+
+  purse
+}
+
+fn could_refuse(refusals: [Refusal], generosity: Generosity) -> Bool {
+  refusals.all(refusal => {
+    refusal.objection == :beyond_purse
+      or refusal.objection == objection_on_merit(refusal.worth, generosity, refusal.price)
+  })
+}
+
+fn generosity_bounds(refusals: [Refusal]) -> (Generosity, Generosity) {
+  claim every generosity: Generosity {
+    if could_refuse(refusals, generosity) { result.0 <= generosity <= result.1 }
+  }
+
+  var least: Generosity = least_generosity, most: Generosity = most_generosity
+  while least < most and not could_refuse(refusals, least) { least += 1 }
+  while least < most and not could_refuse(refusals, most) { most -= 1 }
+  (least, most)
+}
+
+// Where the visitor's limit lies, for a carpet that seems worth this much.
+pub fn price_bounds(calling: Calling, notes: Notes, worth: Worth) -> Bounds {
+  purse = purse_bounds(calling, notes)
+  (least, most) = generosity_bounds(notes.refusals)
+  Bounds {
+    least: min(purse.least, willing_price(worth, least)),
+    most: min(purse.most, willing_price(worth, most)),
+  }
+}
+
+// A price that the notebook calls safe is accepted, and one that it calls hopeless is refused.
+pub proof fn price_bounds_are_true(visitor: Visitor, notes: Notes, worth: Worth) {
+  require notes.are_honest(visitor)
+  claim price_bounds(visitor.calling, notes, worth).has(visitor.most_for(worth))
+}
