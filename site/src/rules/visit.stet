@@ -111,7 +111,10 @@ pub fn Visit.say_goodbye(edit self) {
 
 // The part of a sale's price that the visitor paid only because of an earlier carpet.
 pub data Credit { helper: Carpet, role: Role, dinars: Int }
+pub Credit is Json
+
 pub type Role = anchor | foil
+pub Role is Json
 
 // The anchor gets what would have been lost without its effect, and the foil gets what would have
 // been lost on top of that without its own.

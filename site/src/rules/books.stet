@@ -1,0 +1,109 @@
+// The shop's cash, and a line for every carpet that it has ever owned.
+import json { Json }
+import ./carpet { Carpet, Price }
+import ./visit { Credit }
+import ./visitor { Visitor }
+
+// What the shop starts with, before it pays for its first stock.
+pub const capital = 1000
+
+pub type Buyer = visitor(Visitor) | dealer
+pub Buyer is Json
+
+pub data Sale { week: Int, buyer: Buyer, price: Price, credits: List<Credit> = [] }
+pub Sale is Json
+
+pub data Entry { carpet: Carpet, cost: Price, sale: Sale? = none }
+pub Entry is Json
+
+pub fn Entry.takings(self) -> Int { @sale?.price else 0 }
+
+fn Entry.cash_flow(self) -> Int { @takings() - @cost }
+
+pub type Books {
+  pub readonly cash: Int = capital,
+  // What has gone into looms and premises.
+  pub readonly invested: Int = 0,
+  pub readonly entries: Map<Int, Entry> = Map(),
+}
+  // Every dinar is accounted for, and the shop is never in debt.
+  claim @cash == capital - @invested + @entries.values().sum(entry => entry.cash_flow())
+  claim @cash >= 0 and @invested >= 0
+  // No two lines are for the same carpet.
+  claim every serial, entry in @entries { entry.carpet.serial == serial }
+
+pub Books is Json
+
+pub fn Books.new() -> Books { Books {} }
+
+// No line has gone, no cost has changed, and no sale has been changed or made twice.
+pub spec fn Books.continues(self, earlier: Books) -> Bool {
+  every serial, before in earlier.entries {
+    @entries.get(serial) is some(now)
+      and now.carpet == before.carpet
+      and now.cost == before.cost
+      and (before.sale is none or now.sale == before.sale)
+  }
+}
+
+pub fn Books.in_stock(self, serial: Int) -> Entry? {
+  entry = try @entries.get(serial)
+  if entry.sale is none { entry } else { none }
+}
+
+pub fn Books.buy(edit self, carpet: Carpet, cost: Price) -> Bool {
+  claim result == (cost <= old @cash and not (old @entries).has(carpet.serial))
+  claim if result {
+    @entries.get(carpet.serial) == Entry { carpet, cost } and @cash == old @cash - cost
+  } else {
+    identical(self, old self)
+  }
+
+  claim @continues(old self)
+
+  if cost > @cash or @entries.has(carpet.serial) { return false }
+  @entries[carpet.serial] = Entry { carpet, cost }
+  @cash -= cost
+  true
+}
+
+pub fn Books.sell(edit self, serial: Int, sale: Sale) {
+  claim if (old self).in_stock(serial) is some(entry) {
+    @entries.get(serial) == Entry { ..entry, sale } and @cash == old @cash + sale.price
+  } else {
+    identical(self, old self)
+  }
+
+  claim @continues(old self)
+
+  entry = @in_stock(serial) else return
+  @entries[serial] = Entry { ..entry, sale }
+  @cash += sale.price
+}
+
+pub fn Books.invest(edit self, sum: Price) -> Bool {
+  claim result == (sum <= old @cash) and identical(@entries, old @entries)
+  claim @cash == old @cash - (if result { sum } else { 0 })
+
+  if sum > @cash { return false }
+  @cash -= sum
+  @invested += sum
+  true
+}
+
+// The carpets on the rack, from the dearest to the cheapest.
+pub fn Books.stock(self) -> List<Entry> {
+  @entries.values().filter(entry => entry.sale is none).sorted_by(entry => -entry.carpet.tag)
+}
+
+pub fn Books.stock_at_cost(self) -> Int { @stock().sum(entry => entry.cost) }
+
+pub fn Books.fortune(self) -> Int { @cash + @stock_at_cost() }
+
+// What a carpet has added to the prices of others.
+pub fn Books.earned_by_showing(self, serial: Int) -> Int {
+  @entries.values().sum(entry => {
+    sale = entry.sale else return 0
+    sale.credits.sum(credit => if credit.helper.serial == serial { credit.dinars } else { 0 })
+  })
+}
