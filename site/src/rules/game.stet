@@ -1,0 +1,202 @@
+// A whole season. `Game.play` is the only way to change one, so its claims cover every move.
+import json { Json }
+import random { Rng }
+import ./books { Books, Sale }
+import ./carpet { Carpet, Design, Price, Register }
+import ./premises { Premises }
+import ./visit { Visit }
+import ./visitor { Visitor }
+import ./workshops { Partner, Workshop, first_stock }
+
+pub const season_weeks = 10
+pub const visitors_a_week = 3
+
+pub type Week = Int where 1 <= it <= season_weeks
+pub type Turn = Int where 1 <= it <= visitors_a_week
+
+pub type Stage = showroom | workshops | season_over
+pub Stage is Json
+
+pub type Move =
+  | unroll(serial: Int)
+  | ask(serial: Int, price: Price)
+  | say_goodbye
+  | carry_on
+  | buy(Workshop, serial: Int)
+  | commission(Workshop, Design)
+  | add_loom(Workshop)
+  | move_premises
+  | sell_to_dealer(serial: Int)
+  | open_shop
+
+pub type Game {
+  seed: u32,
+  register: Register,
+  pub readonly week: Week = 1,
+  pub readonly turn: Turn = 1,
+  pub readonly stage: Stage = :showroom,
+  // The visit that's under way, or else the last one.
+  pub readonly visit: Visit,
+  pub readonly books: Books,
+  pub readonly premises: Premises = :stall,
+  pub readonly partners: [Partner; 3],
+}
+  claim @stage == :showroom or not @visit.is_open()
+  // All that's on the floor is the shop's to sell.
+  claim if @visit.is_open() {
+    every seen in @visit.shown { @books.in_stock(seen.carpet.serial)?.carpet == seen.carpet }
+  }
+  // A deal is in the books at exactly the price that was agreed.
+  claim if @visit.deal() is some(deal) {
+    @books.entries.get(deal.carpet.serial)?.sale?.price == deal.price
+  }
+
+pub Game is Json
+
+const first_stock_percent = 60
+
+pub fn Game.new(seed: u32) -> Game {
+  var rng = random.new(seed), books = Books()
+  var register = Register(edit rng)
+  for piece in first_stock(edit register, edit rng) {
+    is_bought = books.buy(piece, piece.tag * first_stock_percent / 100)
+    if not is_bought { panic("the capital doesn't cover the first stock") }
+  }
+
+  partners = [
+    Partner { workshop: :camp },
+    Partner { workshop: :family },
+    Partner { workshop: :atelier },
+  ]
+  Game { seed, register, visit: Visit(stranger(seed, 1, 1, :stall)), books, partners }
+}
+
+// Chance comes from the season's seed, so reloading the page changes nobody's taste or purse.
+fn stranger(seed: u32, week: Week, turn: Turn, premises: Premises) -> Visitor {
+  arrival = (week - 1) * visitors_a_week + turn
+  var rng = random.stream(seed, arrival)
+  callings = premises.callings()
+  Visitor.draw(edit rng, Int(seed) + arrival, callings[rng.below(callings.size)])
+}
+
+// The streams below zero are the weavers', since the visitors have those above.
+fn Game.weavers_rng(self) -> Rng { random.stream(@seed, -@register.last_serial) }
+
+// A move that isn't allowed just now changes nothing.
+pub fn Game.play(edit self, move: Move) {
+  // Nothing that the shopkeeper does changes a visitor. They can only be followed by the next.
+  claim if (old @visit).is_open() { @visit.visitor == old @visit.visitor }
+  claim @books.continues(old @books)
+  claim every serial, entry in @books.entries {
+    if entry.sale is some(sale) and (old @books).entries.get(serial)?.sale is none {
+      (old self).allows_sale(move, serial, sale)
+    }
+  }
+
+  match (@stage, move) {
+    (:showroom, :unroll(serial)) => @unroll(serial)
+    (:showroom, :ask(serial, price)) => @ask(serial, price)
+    (:showroom, :say_goodbye) => @visit.say_goodbye()
+    (:showroom, :carry_on) => @carry_on()
+    (:workshops, :buy(workshop, serial)) => @buy(workshop, serial)
+    (:workshops, :commission(workshop, design)) => @commission(workshop, design)
+    (:workshops, :add_loom(workshop)) => @add_loom(workshop)
+    (:workshops, :move_premises) => @move_premises()
+    (:workshops, :sell_to_dealer(serial)) => @sell_to_dealer(serial)
+    (:workshops, :open_shop) => @open_shop()
+    else => {}
+  }
+}
+
+// A carpet leaves only at the shopkeeper's word. A visitor has to have seen it, and to have the
+// price that was named.
+spec fn Game.allows_sale(self, move: Move, serial: Int, sale: Sale) -> Bool {
+  match sale.buyer {
+    :visitor(buyer) => move == :ask(serial, sale.price)
+      and buyer == @visit.visitor
+      and @visit.is_open()
+      and @visit.has_seen(serial)
+      and sale.price <= buyer.budget
+    :dealer => move == :sell_to_dealer(serial)
+  }
+}
+
+fn Game.unroll(edit self, serial: Int) {
+  if @books.in_stock(serial) is some(entry) { @visit.unroll(entry.carpet) }
+}
+
+fn Game.ask(edit self, serial: Int, price: Price) {
+  if not @visit.is_open() { return }
+  @visit.ask(serial, price)
+  if @visit.deal() is none { return }
+  sale = Sale { week: @week, buyer: :visitor(@visit.visitor), price, credits: @visit.credits() }
+  @books.sell(serial, sale)
+}
+
+fn Game.carry_on(edit self) {
+  proved require @stage == :showroom
+
+  if @visit.is_open() { return }
+  if @turn < visitors_a_week {
+    @turn += 1
+    @visit = Visit(stranger(@seed, @week, @turn, @premises))
+  } else if @week < season_weeks {
+    @stage = :workshops
+    var rng = @weavers_rng()
+    for edit partner in @partners { partner.start_week(edit @register, edit rng) }
+  } else {
+    @stage = :season_over
+  }
+}
+
+fn Game.open_shop(edit self) {
+  if @week == season_weeks { return }
+  @week += 1
+  @turn = 1
+  @stage = :showroom
+  @visit = Visit(stranger(@seed, @week, @turn, @premises))
+}
+
+pub fn Game.has_room(self) -> Bool { @books.stock().size < @premises.rack_size }
+
+fn Game.buy(edit self, workshop: Workshop, serial: Int) {
+  partner = @partners[Int(workshop)]
+  offer = partner.offers.first_where(piece => piece.serial == serial) else return
+  if @has_room() { _ = @books.buy(offer, partner.cost_of(offer)) }
+}
+
+// The very carpet that a commission would bring, if it were placed now.
+pub fn Game.cartoon(self, design: Design) -> Carpet {
+  var register = copy @register, rng = @weavers_rng()
+  register.enter(design, rng.below(1_000_000))
+}
+
+fn Game.commission(edit self, workshop: Workshop, design: Design) {
+  partner = @partners[Int(workshop)]
+  if partner.has_commission or not partner.can_weave(design) or not @has_room() { return }
+  piece = @cartoon(design)
+  if not @books.buy(piece, partner.commission_cost(design)) { return }
+  _ = @register.enter(design, piece.seed)
+  @partners[Int(workshop)].has_commission = true
+}
+
+fn Game.add_loom(edit self, workshop: Workshop) {
+  cost = @partners[Int(workshop)].next_loom_cost() else return
+  var rng = @weavers_rng()
+  if @books.invest(cost) { @partners[Int(workshop)].add_loom(edit @register, edit rng) }
+}
+
+fn Game.move_premises(edit self) {
+  (next, lease) = @premises.next() else return
+  if @books.invest(lease) { @premises = next }
+}
+
+// The dealer pays less than any workshop charges, so there's no living in buying just for him.
+pub fn dealer_price(carpet: Carpet) -> Price { max(1, carpet.tag * 35 / 100) }
+
+fn Game.sell_to_dealer(edit self, serial: Int) {
+  proved require @stage == :workshops
+
+  entry = @books.in_stock(serial) else return
+  @books.sell(serial, Sale { week: @week, buyer: :dealer, price: dealer_price(entry.carpet) })
+}

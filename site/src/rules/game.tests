@@ -1,0 +1,80 @@
+import ./samples { no_hearts }
+
+fn skip_visitor(edit game: Game) {
+  game.play(:say_goodbye)
+  game.play(:carry_on)
+}
+
+// The shop has 110 dinars and eight carpets.
+fn at_workshops() -> Game {
+  var game = Game(7)
+  for _ in 0..3 { skip_visitor(edit game) }
+  game
+}
+
+test "a season is ten weeks of three visitors, with the workshops in between" {
+  var game = Game(7)
+  for week in 1..=10 {
+    for turn in 1..=3 {
+      expect (game.week, game.turn, game.stage) == (week, turn, :showroom)
+      skip_visitor(edit game)
+    }
+
+    expect game.stage == (if week < 10 { Stage.workshops } else { Stage.season_over })
+    game.play(:open_shop)
+  }
+
+  expect game.stage == :season_over and game.books.fortune() == 1000
+}
+
+test "a visitor can't be hurried past, and nothing can be bought or sold off meanwhile" {
+  var game = Game(7)
+  for move in [Move.carry_on, :open_shop, :add_loom(:camp), :sell_to_dealer(1), :ask(1, 1)] {
+    game.play(move)
+    expect game == Game(7)
+  }
+}
+
+test "a sale is paid for once" {
+  var game = Game(7)
+  for move in [Move.unroll(8), :ask(8, 9), :ask(8, 9)] { game.play(move) }
+  expect game.books.cash == 119 and game.books.stock().size == 7
+}
+
+test "a workshop takes one commission a week, of a kind that it can weave" {
+  var game = at_workshops()
+  promised = game.cartoon(no_hearts)
+  game.play(:commission(:family, no_hearts))
+  expect game.books.cash == 110
+  for _ in 0..2 { game.play(:commission(:camp, no_hearts)) }
+  expect game.books.cash == 78 and game.books.in_stock(promised.serial)?.carpet == promised
+}
+
+test "a loom is paid for and brings another offer, unless it's too dear" {
+  var game = at_workshops()
+  for _ in 0..2 { game.play(:add_loom(:camp)) }
+  expect (game.books.cash, game.partners[0].looms, game.partners[0].offers.size) == (50, 2, 3)
+}
+
+test "new premises bring richer visitors" {
+  var game = at_workshops()
+  game.play(:move_premises)
+  expect game.premises == :stall
+  for move in [Move.sell_to_dealer(1), :move_premises] { game.play(move) }
+  expect game.premises == :shop and game.books.cash == 110 + 245 - 300
+  expect game.premises.callings() == [:teacher, :captain, :doctor, :merchant]
+}
+
+test "a full rack takes no more" {
+  var game = at_workshops()
+  game.play(:sell_to_dealer(1))
+  for _ in 0..4 {
+    game.play(:commission(:camp, no_hearts))
+    game.play(:open_shop)
+    for _ in 0..3 { skip_visitor(edit game) }
+  }
+
+  expect game.books.stock().size == 10 and game.books.cash == 355 - 3 * 32
+  game.play(:buy(:camp, game.partners[0].offers[0].serial))
+  expect game.books.stock().size == 10
+}
