@@ -5,7 +5,7 @@ import ./visit { Credit }
 import ./visitor { Visitor }
 
 // What the shop starts with, before it pays for its first stock.
-pub const capital = 1000
+pub const capital = 1400
 
 pub type Buyer = visitor(Visitor) | dealer
 pub Buyer is Json

@@ -10,13 +10,13 @@ test "purchases, sales and investments add up" {
   expect books.invest(150)
   expect books.stock().map(entry => entry.carpet.serial) == [2, 1]
   books.sell(1, to_teacher(127))
-  expect (books.cash, books.stock_at_cost(), books.fortune()) == (583, 333, 916)
+  expect (books.cash, books.stock_at_cost(), books.fortune()) == (983, 333, 1316)
 }
 
 test "the last dinar can be spent, but no more" {
   var books = Books()
-  expect not books.buy(sample(1, no_hearts, 100), 1001) and not books.invest(1001)
-  expect books.buy(sample(1, no_hearts, 100), 1000) and books.cash == 0
+  expect not books.buy(sample(1, no_hearts, 100), 1401) and not books.invest(1401)
+  expect books.buy(sample(1, no_hearts, 100), 1400) and books.cash == 0
 }
 
 test "a carpet can't be sold twice, or bought again" {
@@ -25,7 +25,7 @@ test "a carpet can't be sold twice, or bought again" {
   books.sell(1, to_teacher(100))
   books.sell(1, to_teacher(200))
   expect not books.buy(sample(1, no_hearts, 100), 60)
-  expect books.cash == 1040
+  expect books.cash == 1440
 }
 
 test "a showpiece's credits add up across sales" {

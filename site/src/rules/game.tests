@@ -5,7 +5,7 @@ fn skip_visitor(edit game: Game) {
   game.play(:carry_on)
 }
 
-// The shop has 110 dinars and eight carpets.
+// The shop has 236 dinars and twelve carpets.
 fn at_workshops() -> Game {
   var game = Game(7)
   for _ in 0..3 { skip_visitor(edit game) }
@@ -24,7 +24,7 @@ test "a season is ten weeks of three visitors, with the workshops in between" {
     game.play(:open_shop)
   }
 
-  expect game.stage == :season_over and game.books.fortune() == 1000
+  expect game.stage == :season_over and game.books.fortune() == 1400
 }
 
 test "a visitor can't be hurried past, and nothing can be bought or sold off meanwhile" {
@@ -38,22 +38,23 @@ test "a visitor can't be hurried past, and nothing can be bought or sold off mea
 test "a sale is paid for once" {
   var game = Game(7)
   for move in [Move.unroll(8), :ask(8, 9), :ask(8, 9)] { game.play(move) }
-  expect game.books.cash == 119 and game.books.stock().size == 7
+  expect game.books.cash == 245 and game.books.stock().size == 11
 }
 
 test "a workshop takes one commission a week, of a kind that it can weave" {
   var game = at_workshops()
   promised = game.cartoon(no_hearts)
   game.play(:commission(:family, no_hearts))
-  expect game.books.cash == 110
+  expect game.books.cash == 236
   for _ in 0..2 { game.play(:commission(:camp, no_hearts)) }
-  expect game.books.cash == 78 and game.books.in_stock(promised.serial)?.carpet == promised
+  expect game.books.cash == 204 and game.books.in_stock(promised.serial)?.carpet == promised
 }
 
 test "a loom is paid for and brings another offer, unless it's too dear" {
   var game = at_workshops()
-  for _ in 0..2 { game.play(:add_loom(:camp)) }
-  expect (game.books.cash, game.partners[0].looms, game.partners[0].offers.size) == (50, 2, 3)
+  for workshop in [Workshop.camp, :atelier] { game.play(:add_loom(workshop)) }
+  expect game.partners[2].looms == 1
+  expect (game.books.cash, game.partners[0].looms, game.partners[0].offers.size) == (176, 2, 3)
 }
 
 test "new premises bring richer visitors" {
@@ -61,7 +62,7 @@ test "new premises bring richer visitors" {
   game.play(:move_premises)
   expect game.premises == :stall
   for move in [Move.sell_to_dealer(1), :move_premises] { game.play(move) }
-  expect game.premises == :shop and game.books.cash == 110 + 245 - 300
+  expect game.premises == :shop and game.books.cash == 236 + 245 - 250
   expect game.premises.callings() == [:teacher, :captain, :doctor, :merchant]
 }
 
@@ -74,7 +75,7 @@ test "a full rack takes no more" {
     for _ in 0..3 { skip_visitor(edit game) }
   }
 
-  expect game.books.stock().size == 10 and game.books.cash == 355 - 3 * 32
+  expect game.books.stock().size == 14 and game.books.cash == 481 - 3 * 32
   game.play(:buy(:camp, game.partners[0].offers[0].serial))
-  expect game.books.stock().size == 10
+  expect game.books.stock().size == 14
 }

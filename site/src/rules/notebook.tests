@@ -34,9 +34,9 @@ test "counting hearts finds what was never said aloud" {
 }
 
 test "tags and refusals close in on the purse" {
-  expect purse_bounds(:teacher, Notes {}) == Bounds { least: 160, most: 380 }
-  var visit = visit_with([(four_hearts, 200), (no_hearts, 350), (no_hearts, 900)])
-  expect purse_bounds(:teacher, visit.notes()) == Bounds { least: 200, most: 349 }
+  expect purse_bounds(:teacher, Notes {}) == Bounds { least: 200, most: 440 }
+  var visit = visit_with([(four_hearts, 220), (no_hearts, 350), (no_hearts, 900)])
+  expect purse_bounds(:teacher, visit.notes()) == Bounds { least: 220, most: 349 }
   visit.ask(0, 320)
   visit.ask(1, 280)
   expect purse_bounds(:teacher, visit.notes()) == Bounds { least: 280, most: 319 }

@@ -4,19 +4,19 @@ import ./carpet { Price }
 import ./visitor { Calling }
 
 pub table Premises | label: Str                | rack_size: Int | poorest: Calling {
-  stall            | "Stall by the gate"       | 10             | :student
-  shop             | "Shop on Dyers' Lane"     | 12             | :teacher
-  gallery          | "Gallery on the square"   | 14             | :doctor
-  emporium         | "Emporium under the dome" | 16             | :judge
+  stall            | "Stall by the gate"       | 14             | :student
+  shop             | "Shop on Dyers' Lane"     | 16             | :teacher
+  gallery          | "Gallery on the square"   | 18             | :doctor
+  emporium         | "Emporium under the dome" | 20             | :judge
 }
 
 pub Premises is Json
 
 // The next address up, and the price of its lease.
 pub table Premises.next(self) -> (Premises, Price)? {
-  :stall    => (:shop, 300)
-  :shop     => (:gallery, 800)
-  :gallery  => (:emporium, 1600)
+  :stall    => (:shop, 250)
+  :shop     => (:gallery, 600)
+  :gallery  => (:emporium, 1200)
   :emporium => none
 }
 

@@ -48,7 +48,7 @@ test "a showpiece that comes afterward is too late to help" {
 test "an anchor and a foil are credited with only what they really added" {
   carpets = [sample(1, one_heart, 900), sample(2, no_hearts, 40), sample(3, two_hearts, 100)]
   for (price, expected) in [
-    (148, [(1, 40), (2, 8)]),
+    (158, [(1, 50), (2, 8)]),
     (120, [(1, 12), (2, 8)]),
     (105, [(2, 5)]),
     (100, []),

@@ -6,15 +6,15 @@ import ./taste { Feature, Hearts, Remark, Taste, features_of }
 
 // Anyone can see what a visitor does for a living, which gives a rough idea of their purse.
 pub table Calling | label: Str       | least_budget: Price | most_budget: Price {
-  student         | "student"        | 70                  | 170
-  baker           | "baker"          | 110                 | 270
-  teacher         | "teacher"        | 160                 | 380
-  captain         | "ferry captain"  | 230                 | 520
-  doctor          | "doctor"         | 330                 | 750
-  merchant        | "spice merchant" | 470                 | 1050
-  judge           | "judge"          | 650                 | 1450
-  singer          | "opera singer"   | 900                 | 2000
-  envoy           | "royal envoy"    | 1300                | 2900
+  student         | "student"        | 90                  | 210
+  baker           | "baker"          | 130                 | 300
+  teacher         | "teacher"        | 200                 | 440
+  captain         | "ferry captain"  | 300                 | 640
+  doctor          | "doctor"         | 440                 | 940
+  merchant        | "spice merchant" | 640                 | 1350
+  judge           | "judge"          | 920                 | 1900
+  singer          | "opera singer"   | 1300                | 2700
+  envoy           | "royal envoy"    | 1800                | 3800
 }
 
 pub Calling is Json
@@ -77,8 +77,8 @@ pub fn Visitor.react_to(self, carpet: Carpet, earlier: [Reaction]) -> Reaction {
   }
 }
 
-// What a carpet seems worth, in dinars. Nothing lifts that to three times the highest tag.
-pub type Worth = Int where 0 <= it <= 300_000
+// What a carpet seems worth, in dinars. Nothing lifts that to four times the highest tag.
+pub type Worth = Int where 0 <= it <= 400_000
 
 // Why a visitor turned a price down.
 pub type Objection = beyond_purse | a_little_high | far_too_high

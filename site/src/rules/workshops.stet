@@ -109,9 +109,13 @@ const first_pieces: List<(Pattern, CarpetSize, Weave)> = [
   (:octagons, :hall, :rustic),
   (:trellis, :mat, :fine),
   (:tree, :runner, :sturdy),
+  (:stripes, :rug, :rustic),
+  (:medallion, :mat, :fine),
+  (:trellis, :runner, :sturdy),
+  (:tree, :rug, :rustic),
   (:octagons, :mat, :sturdy),
   (:stripes, :runner, :rustic),
-  (:stripes, :mat, :rustic),
+  (:garden, :mat, :rustic),
 ]
 
 pub fn first_stock(edit register: Register, edit rng: Rng) -> List<Carpet> {

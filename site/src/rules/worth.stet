@@ -14,32 +14,32 @@ pub type Appraisal {
   pub readonly contrast: Sway?,
   pub readonly spoiler: Sway?,
 }
-  claim 0 <= @alone <= 165_000
-  claim 0 <= percent_of(@anchor) <= 40
+  claim 0 <= @alone <= 220_000
+  claim 0 <= percent_of(@anchor) <= 50
   claim -12 <= percent_of(@contrast) <= 24
-  claim -70 <= percent_of(@spoiler) <= 0
+  claim -80 <= percent_of(@spoiler) <= 0
 
 pub table percent_of_tag(hearts: Hearts) -> Int {
-  0 => 40
-  1 => 70
+  0 => 25
+  1 => 55
   2 => 100
-  3 => 130
-  4 => 165
+  3 => 155
+  4 => 220
 }
 
 // First impressions count for most. The position is that of the expensive piece, from 0.
 table most_anchor_percent(position: Size) -> Int {
-  0    => 40
-  1    => 28
+  0    => 50
+  1    => 30
   2    => 20
-  else => 14
+  else => 10
 }
 
 table most_spoil_percent(hearts: Hearts) -> Int {
   0 or 1 => 0
-  2      => 50
-  3      => 60
-  4      => 70
+  2      => 60
+  3      => 70
+  4      => 80
 }
 
 // An earlier piece has its full effect once its tag is twice the later one's.
@@ -66,13 +66,13 @@ fn spoil_percent(earlier: Reaction, carpet: Carpet, hearts: Hearts) -> Int {
 // The earlier piece that does most to make this one's price feel gentle.
 pub fn anchor_for(earlier: [Reaction], carpet: Carpet) -> Sway? {
   claim if result is some(sway) {
-    0 < sway.percent <= 40
+    0 < sway.percent <= 50
       and sway.source.tag > carpet.tag
       and earlier.any(seen => seen.carpet == sway.source)
   }
 
   // Opening with a piece that's twice as dear always gives the full effect.
-  claim if earlier.size > 0 and earlier[0].carpet.tag >= 2 * carpet.tag { percent_of(result) == 40 }
+  claim if earlier.size > 0 and earlier[0].carpet.tag >= 2 * carpet.tag { percent_of(result) == 50 }
 
   var strongest: Sway? = none
   for position, seen in earlier {
@@ -86,7 +86,7 @@ pub fn anchor_for(earlier: [Reaction], carpet: Carpet) -> Sway? {
 // The earlier piece that the visitor can't stop thinking about.
 fn spoiler_for(earlier: [Reaction], carpet: Carpet, hearts: Hearts) -> Sway? {
   claim if result is some(sway) {
-    -70 <= sway.percent < 0
+    -80 <= sway.percent < 0
       and sway.source.tag > carpet.tag
       and earlier.any(seen => seen.carpet == sway.source and seen.hearts >= max(2, hearts))
   }

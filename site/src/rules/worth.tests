@@ -14,33 +14,33 @@ fn appraise_last(pieces: [(Design, Price)]) -> Appraisal {
 
 test "a carpet that's shown first is worth what its hearts make of its tag" {
   designs = [no_hearts, one_heart, two_hearts, three_hearts, four_hearts]
-  expect designs.map(design => appraise_last([(design, 200)]).worth()) == [80, 140, 200, 260, 330]
+  expect designs.map(design => appraise_last([(design, 200)]).worth()) == [50, 110, 200, 310, 440]
 }
 
 test "an expensive piece does more the earlier it comes" {
   dear = (one_heart, 400)
   cheap = (one_heart, 50)
   last = (two_hearts, 100)
-  expect percent_of(appraise_last([dear, cheap, cheap, cheap, last]).anchor) == 40
-  expect percent_of(appraise_last([cheap, dear, cheap, cheap, last]).anchor) == 28
+  expect percent_of(appraise_last([dear, cheap, cheap, cheap, last]).anchor) == 50
+  expect percent_of(appraise_last([cheap, dear, cheap, cheap, last]).anchor) == 30
   expect percent_of(appraise_last([cheap, cheap, dear, cheap, last]).anchor) == 20
-  expect percent_of(appraise_last([cheap, cheap, cheap, dear, last]).anchor) == 14
+  expect percent_of(appraise_last([cheap, cheap, cheap, dear, last]).anchor) == 10
 }
 
 test "a piece that's only a little dearer does only a little, and an equal one nothing" {
-  expect percent_of(appraise_last([(one_heart, 125), (two_hearts, 100)]).anchor) == 10
+  expect percent_of(appraise_last([(one_heart, 125), (two_hearts, 100)]).anchor) == 12
   expect appraise_last([(one_heart, 100), (two_hearts, 100)]).anchor is none
 }
 
 test "only the strongest anchor counts" {
   appraisal = appraise_last([(one_heart, 150), (one_heart, 900), (two_hearts, 100)])
-  expect appraisal.anchor == Sway { source: sample(1, one_heart, 900), percent: 28 }
+  expect appraisal.anchor == Sway { source: sample(1, one_heart, 900), percent: 30 }
 }
 
 test "a dear piece that was loved spoils the rest, unless they're loved more" {
-  expect appraise_last([(two_hearts, 400), (two_hearts, 100)]).worth() == 100 + 40 - 2 - 50
-  expect appraise_last([(four_hearts, 400), (two_hearts, 100)]).worth() == 100 + 40 - 2 - 70
-  expect appraise_last([(two_hearts, 400), (three_hearts, 100)]).worth() == 130 + 52 - 2
+  expect appraise_last([(two_hearts, 400), (two_hearts, 100)]).worth() == 100 + 50 - 2 - 60
+  expect appraise_last([(four_hearts, 400), (two_hearts, 100)]).worth() == 100 + 50 - 2 - 80
+  expect appraise_last([(two_hearts, 400), (three_hearts, 100)]).worth() == 155 + 77 - 3
   expect appraise_last([(one_heart, 400), (one_heart, 100)]).spoiler is none
   expect appraise_last([(four_hearts, 90), (two_hearts, 100)]).spoiler is none
 }
