@@ -1,0 +1,43 @@
+import ../rules/carpet { Design, Pattern }
+
+fn woven(design: Design, seed: Int, serial: Int = 0) -> Chart {
+  chart_of(Carpet { serial, name: "", design, tag: 1, seed })
+}
+
+const red_rug = Design {
+  field: :madder,
+  border: :indigo,
+  pattern: :tree,
+  size: :rug,
+  weave: :rustic,
+}
+
+test "every kind of carpet can be woven, with both dyes, and mirrors from side to side" {
+  for pattern in Pattern.all {
+    for size in CarpetSize.all {
+      for weave in Weave.all {
+        for seed in [0, 12_345, 777_778, 999_999] {
+          chart = woven(Design { ..red_rug, pattern, size, weave }, seed)
+          expect chart.knots.size == chart.width * chart.length
+          expect chart.knots.has(:field) and chart.knots.has(:border)
+          expect chart.knots.chunks(chart.width).all(row => row == row.reversed())
+        }
+      }
+    }
+  }
+}
+
+test "a finer weave has more knots" {
+  expect Weave.all.map(weave => woven(Design { ..red_rug, weave }, 0).width) == [49, 61, 75, 91]
+}
+
+test "carpets that are otherwise twins have different charts" {
+  smallest = Design { ..red_rug, size: :mat }
+  expect Set.of(List.filled_by(400, serial => woven(smallest, 0, serial).knots)).size == 400
+}
+
+test "a path has a stroke for each run of its yarn" {
+  chart = Chart { width: 3, length: 2, knots: [:ink, :ink, :cream, :ink, :cream, :ink] }
+  expect chart.path(:ink) == "M0 0h2M0 1h1M2 1h1"
+  expect chart.path(:field) == ""
+}
