@@ -1,12 +1,21 @@
-import ./art/picture { Picture }
-import ./rules/game { Game }
-
-var season = Game(u32(Random.below(1_000_000_000)))
+// The frame of the page, round whichever screen the season has reached.
+import ./rules/game { season_weeks, visitors_a_week }
+import ./state
+import ./views/showroom { Showroom }
 
 view Page() {
-  <main class="row">
-    for entry in @season.books.stock() key entry.carpet.serial {
-      <Picture carpet={entry.carpet} height="250"/>
-    }
-  </main>
+  <div class="page dark">
+    <TopBar/>
+    <Showroom/>
+  </div>
+}
+
+view TopBar() {
+  <header class="top-bar">
+    <h1>"The Next Carpet Down"</h1>
+    <p class="calendar">
+      "Week {state.season.week} of {season_weeks} · Visitor {state.season.turn} of {visitors_a_week}"
+    </p>
+    <p class="cash"><b>{state.books.cash.with_commas()}</b>" dinars"</p>
+  </header>
 }

@@ -79,3 +79,13 @@ test "a full rack takes no more" {
   game.play(:buy(:camp, game.partners[0].offers[0].serial))
   expect game.books.stock().size == 14
 }
+
+// A season with a chosen visitor and stock, for the page's tests. Each carpet cost half its tag.
+pub fn arranged(visitor: Visitor, stock: [Carpet], week: Week = 1, turn: Turn = 1) -> Game {
+  var books = Books(), game = Game(7)
+  for piece in stock {
+    if not books.buy(piece, piece.tag / 2) { panic("the stock is too dear") }
+  }
+
+  Game { ..game, visit: Visit(visitor), books, week, turn }
+}

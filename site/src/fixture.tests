@@ -1,0 +1,32 @@
+// A shop whose stock and visitor are known, so that the page's tests can work out every figure.
+import json
+import test_tabs { BrowserTab, open_blank_tab }
+import ./rules/carpet { Carpet, Design }
+import ./rules/game { Game, Turn, Week, arranged }
+import ./rules/samples { four_hearts, no_hearts, one_heart, teacher, two_hearts }
+
+// The visitor is Parvin the teacher, who has 300 dinars and loves indigo, garden, rug and sturdy.
+// The stock cost 700, which leaves 700 in cash.
+pub fn known_season(week: Week = 1, turn: Turn = 1) -> Game {
+  stock = [
+    Carpet { serial: 1, name: "Showpiece", design: Design { ..no_hearts, weave: :silk }, tag: 700 },
+    Carpet { serial: 2, name: "Dream", design: four_hearts, tag: 260 },
+    Carpet { serial: 3, name: "Middling", design: one_heart, tag: 150 },
+    Carpet { serial: 4, name: "Nice", design: two_hearts, tag: 100 },
+    Carpet { serial: 5, name: "Plum", design: Design { ..no_hearts, field: :plum }, tag: 80 },
+    Carpet { serial: 6, name: "Green", design: Design { ..no_hearts, field: :jade }, tag: 70 },
+    Carpet { serial: 7, name: "Doormat", design: no_hearts, tag: 40 },
+  ]
+  arranged(teacher, stock, week: week, turn: turn)
+}
+
+pub fn open_shop(season: Game = known_season()) -> BrowserTab {
+  tab = open_blank_tab()
+  tab.store(:local, "season", json.encode(season))
+  tab.visit("/")
+  tab
+}
+
+pub fn unroll(tab: BrowserTab, names: [Str]) {
+  for name in names { tab.click("Unroll {name}") }
+}

@@ -1,0 +1,20 @@
+// The season that's being played. It's saved after every move, and is the same in every tab.
+import storage
+import ./rules/game { Game, Move }
+
+var first_seed = new_seed()
+
+live saved = storage.slot("season", Game(@first_seed))
+
+pub live season = @saved.value
+pub live visit = @season.visit
+pub live books = @season.books
+
+fn new_seed() -> u32 { u32(Random.below(1_000_000_000)) }
+
+// Without this, a reload before the first move would bring a different visitor.
+task save_new_season {
+  if @saved.found is none { @saved.set(@season) }
+}
+
+pub fn play(move: Move) { @saved.change(season => season.play(move)) }

@@ -1,0 +1,20 @@
+// Small pieces that several screens share.
+import ../art/colors { shades_of }
+import ../rules/taste { Feature, Hearts }
+
+pub view HeartRow(hearts: Hearts) {
+  <span class="hearts" role="img" aria-label="{hearts} of 4 hearts">
+    for place in 0..4 {
+      <svg viewBox="-11 -10 22 20" class.lit={place < hearts}>
+        <path d="M0 9C-16-2-7-14 0-5C7-14 16-2 0 9z"/>
+      </svg>
+    }
+  </span>
+}
+
+pub view FeatureChip(feature: Feature, ...span) {
+  <span class="feature" ...>
+    if feature is :dye(dye) { <i style.background-color={shades_of(dye).plain}></i> }
+    {feature.label()}
+  </span>
+}

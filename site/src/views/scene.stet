@@ -1,0 +1,126 @@
+// The picture of the shop: the visitor, the tea, and the pile of carpets on the floor.
+import ../art/colors { color_of }
+import ../art/picture { Pile }
+import ../art/portrait { Mood, Portrait, TeaGlass }
+import ../art/room { Room }
+import ../rules/carpet { Carpet, CarpetSize }
+import ../rules/taste { Hearts }
+import ../rules/visit { Visit }
+import ../state
+import ../words
+import ./parts { HeartRow }
+
+table mood_for(hearts: Hearts) -> Mood {
+  0    => :bored
+  1    => :curious
+  2    => :pleased
+  else => :delighted
+}
+
+// What the visitor is saying just now.
+data Speech { text: Text, mood: Mood, hearts: Hearts? = none }
+
+fn speech(visit: Visit, on_top: Size?) -> Speech {
+  position = on_top else return Speech { text: words.greeting(visit.visitor), mood: :waiting }
+  seen = visit.shown[position]
+  text = words.reaction_text(visit.visitor, seen, position)
+  Speech { text, mood: mood_for(seen.hearts), hearts: seen.hearts }
+}
+
+// `on_top` is the position of the carpet that's being looked at.
+pub view Scene(on_top: Size?) {
+  live visitor = state.visit.visitor
+  live said = speech(state.visit, on_top)
+
+  <div class="scene">
+    <svg
+      viewBox="0 0 720 420"
+      role="img"
+      aria-label="{words.title_of(@visitor)}, drinking tea in your shop"
+    >
+      <Room premises={state.season.premises}/>
+      if state.visit.shown.is_empty() {
+        <text class="hint" x="470" y="285">"Pick a carpet from the rack to unroll it"</text>
+      }
+      for position, seen in state.visit.shown key seen.carpet.serial {
+        if position != on_top {
+          <LaidCarpet carpet={seen.carpet} position={position} class="beneath"/>
+        }
+      }
+      if on_top is some(position) and state.visit.shown.get(position) is some(seen) {
+        <LaidCarpet
+          key={seen.carpet.serial}
+          carpet={seen.carpet}
+          position={position}
+          class="on-top"
+        />
+      }
+      <g transform="translate(118 305) scale(1.12)">
+        <g class="arriving" key={@visitor.person}>
+          <Portrait person={@visitor.person} mood={@said.mood}/>
+        </g>
+      </g>
+      <TeaTray cups={@visitor.cups} cups_left={state.visit.cups_left()}/>
+    </svg>
+    <div class="speech" role="status">
+      <div class="bubble" key={@said.text}>
+        <div class="speaker">
+          <b>{words.title_of(@visitor)}</b>
+          if @said.hearts is some(hearts) { <HeartRow hearts={hearts}/> }
+        </div>
+        <p>{@said.text}</p>
+      </div>
+    </div>
+  </div>
+}
+
+// Small carpets are drawn larger than life, so that their knots can be seen.
+table zoom_for(size: CarpetSize) -> F64 {
+  :mat    => 2.0
+  :runner => 1.6
+  :rug    => 1.62
+  :hall   => 1.38
+}
+
+const tilts = [-1.5, 2.0, -2.5, 1.0, -0.5, 2.5, -2.0]
+
+view LaidCarpet(carpet: Carpet, position: Size, ...g) {
+  live size = carpet.design.size
+  live half_width = F64(@size.width_cm) / 2.0
+
+  <g transform="translate(472 276) rotate({tilts[position]}) scale({zoom_for(@size)})" ...>
+    <g class="cloth">
+      <rect
+        x={-F64(@size.length_cm) / 2.0}
+        y={2.0 - @half_width}
+        width={@size.length_cm + 1}
+        height={@size.width_cm}
+        opacity="0.4"
+      />
+      <g transform="rotate(-90)"><Pile carpet={carpet}/></g>
+    </g>
+    <g class="roll" style.--reach="{@size.length_cm / 2 + 7}px">
+      <rect
+        x="-9"
+        y={-@half_width - 1.0}
+        width="18"
+        height={@size.width_cm + 2}
+        rx="4"
+        fill={color_of(:border_deep, carpet)}
+      />
+      <rect x="-5" y={-@half_width} width="5" height={@size.width_cm} fill="#fff" opacity="0.2"/>
+    </g>
+  </g>
+}
+
+view TeaTray(cups: Int, cups_left: Int) {
+  <g transform="translate(118 378)">
+    <ellipse cy="5" rx="100" ry="23" fill="#000" opacity="0.25"/>
+    <ellipse rx="98" ry="22" fill="#a87a2e" stroke="#e2b45a" stroke-width="3"/>
+    for cup in 0..cups {
+      <g transform="translate({(2 * cup + 1 - cups) * 12} 7) scale(1.3)">
+        <TeaGlass is_full={cup < cups_left}/>
+      </g>
+    }
+  </g>
+}

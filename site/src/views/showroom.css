@@ -1,0 +1,19 @@
+.showroom {
+  display: grid;
+  grid-template: "rack stage notes" auto "rack counter notes" 1fr / 19.5rem minmax(0, 1fr) 18.5rem;
+  gap: 0.6rem 0.8rem;
+  min-height: min(100dvh - 4.4rem, 56rem);
+}
+.stage { grid-area: stage }
+
+/* The rack is as tall as the other columns, and scrolls inside that. */
+.rack-side { grid-area: rack; display: grid; grid-template-rows: minmax(0, 1fr); contain: size }
+
+@media (max-width: 1150px) {
+  .showroom { grid-template: "rack stage" "rack counter" "rack notes" 1fr / 18rem minmax(0, 1fr) }
+}
+
+@media (max-width: 760px) {
+  .showroom { grid-template: "stage" "rack" "counter" "notes" 1fr / minmax(0, 1fr) }
+  .rack-side { contain: inline-size; grid-template-columns: minmax(0, 1fr) }
+}

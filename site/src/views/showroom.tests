@@ -1,0 +1,35 @@
+import test_tabs { css }
+import ../fixture { open_shop, unroll }
+
+with test_tabs
+
+test "the rack lists the stock from the dearest down" {
+  tab = open_shop()
+  expect tab.texts(css(".rack .tag")) == ["700", "260", "150", "100", "80", "70", "40"]
+  expect tab.texts(css(".rack li:nth-child(2) .feature"))
+    == ["Red", "Indigo", "Garden", "Rug", "Sturdy"]
+}
+
+test "an unrolled carpet lies on the floor, and the visitor reacts to it" {
+  tab = open_shop()
+  unroll(tab, ["Showpiece"])
+  expect tab.texts(css(".bubble p"))
+    == ["No, nothing here for me. I don't care for red. That tag is more than I carry."]
+  expect tab.attribute(css(".portrait"), "data-mood") == "bored"
+  unroll(tab, ["Dream"])
+  expect tab.texts(css(".bubble p"))
+    == ["Where has this been all my life? I've always wanted indigo. I could manage that tag."]
+  expect tab.count(css(".bubble .lit")) == 4
+  expect tab.attribute(css(".on-top .pile"), "data-serial") == "2"
+  expect tab.attribute(css(".beneath .pile"), "data-serial") == "1"
+}
+
+test "each carpet takes a cup, until the tea runs out" {
+  tab = open_shop()
+  tab.double_click("Unroll Showpiece")
+  expect tab.count(css(".glass.full")) == 5 + 1  // The visitor holds one too.
+  unroll(tab, ["Dream", "Middling", "Nice", "Plum"])
+  expect tab.is_visible("1 cup of tea left") and tab.is_enabled("Unroll Doormat")
+  unroll(tab, ["Green"])
+  expect tab.is_disabled("Unroll Doormat")
+}

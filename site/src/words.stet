@@ -1,0 +1,79 @@
+// What visitors are called, and how they put things.
+import ./rules/carpet { Design }
+import ./rules/taste { Feature, Hearts, Remark }
+import ./rules/visitor { Reaction, Visitor }
+
+// Women and men alternate. There are more than a season has visitors, so no name comes up twice.
+const names: List<Text> = [
+  "Parvin", "Idris", "Leyla", "Tomas", "Noor", "Bahram", "Zehra", "Yusuf", "Mirela", "Kaveh",
+  "Amina", "Orhan", "Sabine", "Davit", "Farida", "Emeka", "Shirin", "Rafael", "Nino", "Samir",
+  "Thea", "Jahan", "Maryam", "Anton", "Gulnara", "Tariq", "Esther", "Levon", "Dilara", "Hamid",
+  "Roxana", "Milos",
+]
+
+pub fn name_of(visitor: Visitor) -> Str { names[visitor.person % names.size] }
+
+pub fn title_of(visitor: Visitor) -> Text { "{name_of(visitor)} the {visitor.calling.label}" }
+
+const greetings: List<Text> = [
+  "I'm only looking. But since you've poured…",
+  "My floor is bare, and my mother visits on Friday.",
+  "I'll know it when I see it. Show me something.",
+  "They say that you have an eye. Let's see.",
+  "I have until the tea runs out. Surprise me.",
+  "I came in to get out of the sun. Are those for sale?",
+  "We've just moved, and the whole house echoes.",
+]
+
+pub fn greeting(visitor: Visitor) -> Str { greetings[visitor.person % greetings.size] }
+
+table exclamations(hearts: Hearts) -> List<Text> {
+  0 => ["No, nothing here for me.", "Oh dear, no.", "Not one thing about it."]
+  1 => ["Hm.", "Well, it has something.", "Not quite."]
+  2 => ["Now that's rather nice.", "Oh, I like this.", "You're getting warm."]
+  3 => ["Oh, how lovely!", "That's very nearly perfect!", "Now we're talking!"]
+  4 => ["That's the one I've dreamed of!", "Where has this been all my life?", "It's perfect!"]
+}
+
+// A feature as it's named in the middle of a sentence.
+table phrase(feature: Feature) -> Text {
+  :dye(dye)            => dye.label.lower_ascii()
+  :pattern(:stripes)   => "a striped pattern"
+  :pattern(:octagons)  => "a pattern of octagons"
+  :pattern(:garden)    => "a garden pattern"
+  :pattern(:tree)      => "a tree of life"
+  :pattern(:trellis)   => "a trellis"
+  :pattern(:medallion) => "a medallion"
+  :size(:mat)          => "a little mat"
+  :size(:runner)       => "a long runner"
+  :size(:rug)          => "a middle-sized rug"
+  :size(:hall)         => "a grand carpet"
+  :weave(weave)        => "a {weave.label.lower_ascii()} weave"
+}
+
+table remark_text(remark: Remark, is_even: Bool) -> Text {
+  Remark { is_praise: true, feature }  | true  => "I do love {phrase(feature)}."
+  Remark { is_praise: true, feature }  | false => "I've always wanted {phrase(feature)}."
+  Remark { is_praise: false, feature } | true  => "I don't care for {phrase(feature)}."
+  Remark { is_praise: false, feature } | false => "I wasn't after {phrase(feature)}."
+}
+
+// A tag goes without comment if anyone of that calling could pay it.
+fn tag_text(visitor: Visitor, reaction: Reaction) -> Str {
+  if not reaction.can_afford_tag { return " That tag is more than I carry." }
+  if reaction.carpet.tag > visitor.calling.least_budget { " I could manage that tag." } else { "" }
+}
+
+pub fn reaction_text(visitor: Visitor, reaction: Reaction, position: Size) -> Text {
+  turn = visitor.person + position
+  choices = exclamations(reaction.hearts)
+  "{choices[turn % choices.size]} {remark_text(reaction.remark, turn % 2 == 0)}{tag_text(visitor, reaction)}"
+}
+
+pub fn describe(design: Design) -> Text {
+  "{design.field.label} and {design.border.label}, {design.pattern.label}, {design.size.label}, {design.weave.label}".lower_ascii()
+}
+
+pub fn signed(number: Int) -> Text {
+  if number < 0 { "−{number.abs().with_commas()}" } else { "+{number.with_commas()}" }
+}
