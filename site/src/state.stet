@@ -1,6 +1,7 @@
 // The season that's being played. It's saved after every move, and is the same in every tab.
 import storage
 import ./rules/game { Game, Move }
+import ./rules/notebook
 
 var first_seed = new_seed()
 
@@ -9,6 +10,10 @@ live saved = storage.slot("season", Game(@first_seed))
 pub live season = @saved.value
 pub live visit = @season.visit
 pub live books = @season.books
+pub live notes = @visit.notes()
+
+// The tastes that the visitor could still have.
+pub live suspects = notebook.suspects(@notes.reactions)
 
 fn new_seed() -> u32 { u32(Random.below(1_000_000_000)) }
 

@@ -74,6 +74,10 @@ pub fn describe(design: Design) -> Text {
   "{design.field.label} and {design.border.label}, {design.pattern.label}, {design.size.label}, {design.weave.label}".lower_ascii()
 }
 
+pub fn span(least: Int, most: Int) -> Text {
+  if least == most { least.with_commas() } else { "{least.with_commas()}–{most.with_commas()}" }
+}
+
 pub fn signed(number: Int) -> Text {
   if number < 0 { "−{number.abs().with_commas()}" } else { "+{number.with_commas()}" }
 }

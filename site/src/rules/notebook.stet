@@ -1,6 +1,6 @@
 // What the shopkeeper can deduce. It works from the notes alone, and never sees the visitor.
-import ./carpet { CarpetSize, Dye, Pattern, Price, Weave }
-import ./taste { Feature, Taste }
+import ./carpet { CarpetSize, Design, Dye, Pattern, Price, Weave }
+import ./taste { Feature, Hearts, Taste }
 import ./visitor { Calling, Generosity, Notes, Reaction, Refusal, Visitor, Worth }
 import ./visitor { least_generosity, most_generosity, objection_on_merit, willing_price }
 
@@ -47,6 +47,14 @@ pub proof fn verdicts_are_true(visitor: Visitor, notes: Notes, feature: Feature)
 pub data Bounds { least: Int, most: Int }
 
 pub fn Bounds.has(self, value: Int) -> Bool { @least <= value <= @most }
+
+// How many hearts a carpet could get, if the visitor has one of these tastes.
+pub fn hearts_bounds(tastes: [Taste], design: Design) -> (Hearts, Hearts) {
+  claim every taste in tastes { result.0 <= taste.hearts_for(design) <= result.1 }
+
+  hearts = tastes.map(taste => taste.hearts_for(design))
+  (hearts.min() else 0, hearts.max() else 4)
+}
 
 // Takes in that the purse holds at least this sum, or else that it holds less.
 fn Bounds.learn(edit self, sum: Price, is_affordable: Bool) {

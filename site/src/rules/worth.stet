@@ -127,6 +127,11 @@ pub fn appraise(earlier: [Reaction], carpet: Carpet, hearts: Hearts) -> Appraisa
 // Each sway is rounded by itself, so that the lines that the player sees add up exactly.
 pub fn Appraisal.dinars(self, sway: Sway?) -> Int { @alone * percent_of(sway) / 100 }
 
+// All that the earlier carpets do to this one, as a percentage.
+pub fn Appraisal.net_percent(self) -> Int {
+  percent_of(@anchor) + percent_of(@contrast) + percent_of(@spoiler)
+}
+
 pub fn Appraisal.worth(self) -> Worth {
   @alone + @dinars(@anchor) + @dinars(@contrast) + @dinars(@spoiler)
 }

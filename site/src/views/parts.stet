@@ -1,5 +1,6 @@
 // Small pieces that several screens share.
 import ../art/colors { shades_of }
+import ../rules/notebook { Verdict }
 import ../rules/taste { Feature, Hearts }
 
 pub view HeartRow(hearts: Hearts) {
@@ -12,8 +13,8 @@ pub view HeartRow(hearts: Hearts) {
   </span>
 }
 
-pub view FeatureChip(feature: Feature, ...span) {
-  <span class="feature" ...>
+pub view FeatureChip(feature: Feature, verdict: Verdict = :possible) {
+  <span class="feature" class.loved={verdict == :loved} class.ruled-out={verdict == :ruled_out}>
     if feature is :dye(dye) { <i style.background-color={shades_of(dye).plain}></i> }
     {feature.label()}
   </span>

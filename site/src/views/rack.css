@@ -17,11 +17,14 @@ li { margin: 0; border-top: 1px solid var(--line) }
 }
 .rolled:enabled:hover { background: #ffffff12 }
 .rolled:enabled:hover .thumb { scale: 1.1; rotate: -3deg }
-.rolled:disabled { opacity: 0.4 }
-.thumb { grid-row: span 3; align-self: center; width: 3rem; height: 4.4rem; transition: scale 0.15s, rotate 0.15s }
+.rolled:disabled { opacity: 0.5 }
+.thumb { grid-row: span 3; align-self: center; width: 3rem; height: 3.9rem; transition: scale 0.15s, rotate 0.15s }
 .name { font: 1rem / 1.25 var(--font-heading) }
 .tag { justify-self: end; align-self: start }
-.features { grid-column: 2 / -1; display: flex; flex-wrap: wrap; gap: 2px; font-size: 0.75rem; line-height: 1.4 }
+.features { grid-column: 2 / -1; display: flex; flex-wrap: wrap; gap: 1px; margin-left: -0.2rem; font-size: 0.75rem; line-height: 1.45 }
+.outlook { grid-column: 2 / -1; display: flex; flex-wrap: wrap; justify-content: space-between; font-size: 0.75rem; color: var(--muted-foreground) }
+.heart { color: var(--heart) }
+.earned { color: var(--gold) }
 
 @media (max-width: 760px) {
   ul { display: flex }
@@ -29,6 +32,6 @@ li { margin: 0; border-top: 1px solid var(--line) }
   .rolled { grid-template-columns: 1fr auto; align-content: start; height: 100%; gap: 0.2rem }
   .thumb { grid-area: 1 / 1; width: auto; max-width: 4rem; height: 5rem }
   .tag { grid-area: 1 / 2 }
-  .name, .features { grid-column: 1 / -1 }
+  .name, .features, .outlook { grid-column: 1 / -1 }
   .name { font-size: 0.9rem }
 }

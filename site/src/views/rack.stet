@@ -1,7 +1,10 @@
 // The stock, from which the player picks the next carpet to unroll.
 import ../art/picture { Picture }
 import ../rules/books { Entry }
+import ../rules/carpet { Carpet }
+import ../rules/notebook { hearts_bounds, verdict_on }
 import ../rules/taste { features_of }
+import ../rules/worth { appraise }
 import ../state
 import ../words
 import ./parts { FeatureChip }
@@ -27,6 +30,7 @@ pub view Rack(on.unroll: Int) {
 
 view RackCard(entry: Entry, on.unroll) {
   live piece = entry.carpet
+  live earned = state.books.earned_by_showing(@piece.serial)
 
   <button
     class="plain rolled"
@@ -40,8 +44,37 @@ view RackCard(entry: Entry, on.unroll) {
     <span class="tag">{@piece.tag.with_commas()}</span>
     <span class="features">
       for place, feature in features_of(@piece.design) key place {
-        <FeatureChip feature={feature}/>
+        <FeatureChip feature={feature} verdict={verdict_on(state.suspects, feature)}/>
+      }
+    </span>
+    <span class="outlook">
+      if state.visit.has_seen(@piece.serial) {
+        "On the floor"
+      } else if state.visit.can_unroll(@piece.serial) and not state.notes.reactions.is_empty() {
+        <Forecast carpet={@piece}/>
+      } else {
+        "Cost {entry.cost.with_commas()}"
+      }
+      if @earned > 0 {
+        <span class="earned">"✦ earned {@earned.with_commas()}"</span>
       }
     </span>
   </button>
+}
+
+// How a carpet would go down, if it were the next one to be unrolled.
+view Forecast(carpet: Carpet) {
+  live hearts = hearts_bounds(state.suspects, carpet.design)
+  live worst = appraise(state.visit.shown, carpet, @hearts.0).net_percent()
+  live best = appraise(state.visit.shown, carpet, @hearts.1).net_percent()
+
+  <span class="forecast">
+    <span class="heart">"♥ "</span>
+    {words.span(@hearts.0, @hearts.1)}
+    <span class.gain={@worst > 0} class.loss={@best < 0}>
+      " · "
+      if @worst != @best { "{words.signed(@worst)} to " }
+      "{words.signed(@best)}% if next"
+    </span>
+  </span>
 }

@@ -1,16 +1,17 @@
 .showroom {
   display: grid;
-  grid-template: "rack stage notes" auto "rack counter notes" 1fr / 19.5rem minmax(0, 1fr) 18.5rem;
+  grid-template: "rack stage notes" auto "rack counter notes" 1fr / 21rem minmax(0, 1fr) 17.5rem;
   gap: 0.6rem 0.8rem;
   min-height: min(100dvh - 4.4rem, 56rem);
 }
 .stage { grid-area: stage }
+.notes-side { grid-area: notes }
 
 /* The rack is as tall as the other columns, and scrolls inside that. */
 .rack-side { grid-area: rack; display: grid; grid-template-rows: minmax(0, 1fr); contain: size }
 
 @media (max-width: 1150px) {
-  .showroom { grid-template: "rack stage" "rack counter" "rack notes" 1fr / 18rem minmax(0, 1fr) }
+  .showroom { grid-template: "rack stage" "rack counter" "rack notes" 1fr / 19rem minmax(0, 1fr) }
 }
 
 @media (max-width: 760px) {

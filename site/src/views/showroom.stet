@@ -1,5 +1,6 @@
 // The screen for a visit.
 import ../state
+import ./notebook_page { NotebookPage }
 import ./rack { Rack }
 import ./scene { Scene }
 
@@ -9,5 +10,6 @@ pub view Showroom() {
   <main class="showroom">
     <div class="stage"><Scene on_top={@on_top}/></div>
     <div class="rack-side"><Rack on.unroll={state.play(:unroll(value))}/></div>
+    <div class="notes-side"><NotebookPage/></div>
   </main>
 }
