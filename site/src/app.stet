@@ -6,7 +6,7 @@ import ./views/showroom { Showroom }
 view Page() {
   <div class="page dark">
     <TopBar/>
-    <Showroom/>
+    <Showroom key={(state.season.week, state.season.turn)}/>
   </div>
 }
 

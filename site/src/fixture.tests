@@ -27,6 +27,11 @@ pub fn open_shop(season: Game = known_season()) -> BrowserTab {
   tab
 }
 
+pub fn ask(tab: BrowserTab, price: Int) {
+  tab.type("Your price", "{price}")
+  tab.click("Ask")
+}
+
 pub fn unroll(tab: BrowserTab, names: [Str]) {
   for name in names { tab.click("Unroll {name}") }
 }

@@ -1,7 +1,8 @@
 // What visitors are called, and how they put things.
 import ./rules/carpet { Design }
 import ./rules/taste { Feature, Hearts, Remark }
-import ./rules/visitor { Reaction, Visitor }
+import ./rules/visit { Outcome }
+import ./rules/visitor { Objection, Reaction, Refusal, Visitor }
 
 // Women and men alternate. There are more than a season has visitors, so no name comes up twice.
 const names: List<Text> = [
@@ -70,6 +71,30 @@ pub fn reaction_text(visitor: Visitor, reaction: Reaction, position: Size) -> Te
   "{choices[turn % choices.size]} {remark_text(reaction.remark, turn % 2 == 0)}{tag_text(visitor, reaction)}"
 }
 
+table objection_text(objection: Objection) -> Str {
+  :beyond_purse  => "I simply don't have that much."
+  :a_little_high => "I have it, but that's a little high. You're close."
+  :far_too_high  => "I have it, but that's far too much for this one."
+}
+
+pub fn refusal_text(refusal: Refusal) -> Text {
+  "{refusal.price.with_commas()}? {objection_text(refusal.objection)}"
+}
+
+const thanks: List<Text> = [
+  "Roll it up before I change my mind.",
+  "I know just where it will go.",
+  "My cat will be delighted.",
+  "And your tea is excellent.",
+  "Don't tell anyone what I paid.",
+]
+
+pub table parting_text(visitor: Visitor, outcome: Outcome) -> Text {
+  _ | :sold(deal)   => "{deal.price.with_commas()}? Done! {thanks[visitor.person % thanks.size]}"
+  _ | :said_goodbye => "Thank you for the tea. Another time, perhaps."
+  _ | :walked_out   => "Three prices, and every one too high. Good day!"
+}
+
 pub fn describe(design: Design) -> Text {
   "{design.field.label} and {design.border.label}, {design.pattern.label}, {design.size.label}, {design.weave.label}".lower_ascii()
 }
@@ -80,4 +105,9 @@ pub fn span(least: Int, most: Int) -> Text {
 
 pub fn signed(number: Int) -> Text {
   if number < 0 { "−{number.abs().with_commas()}" } else { "+{number.with_commas()}" }
+}
+
+pub fn outcome_of(profit: Int) -> Text {
+  if profit == 0 { return "break even" }
+  if profit > 0 { "gain {profit.with_commas()}" } else { "lose {profit.abs().with_commas()}" }
 }

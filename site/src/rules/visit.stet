@@ -109,6 +109,12 @@ pub fn Visit.say_goodbye(edit self) {
   if @is_open() { @outcome = :said_goodbye }
 }
 
+// The most that the visitor would have paid for the carpet that they bought.
+pub fn Visit.limit_for_deal(self) -> Int? {
+  position = try @position_of((try @deal()).carpet.serial)
+  @visitor.most_for(@appraisal(position).worth())
+}
+
 // The part of a sale's price that the visitor paid only because of an earlier carpet.
 pub data Credit { helper: Carpet, role: Role, dinars: Int }
 pub Credit is Json

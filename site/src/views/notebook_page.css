@@ -22,4 +22,5 @@ dd { position: relative; display: flex; flex-wrap: wrap; gap: 0.1rem; margin: 0 
 .heard { list-style: none; margin: 0.2rem 0 0; padding: 0 }
 .heard li { margin: 0; padding: 0.3rem 0; border-top: 1px solid #33231d22; line-height: 1.25 }
 .heard div { display: flex; justify-content: space-between; font-size: 0.8rem }
-.heard q { font: italic 0.88rem / 1.15 var(--font-heading); color: #5b463b }
+.heard q.refusal { color: var(--paper-accent) }
+.heard q { display: block; font: italic 0.88rem / 1.15 var(--font-heading); color: #5b463b }

@@ -22,6 +22,11 @@ pub view NotebookPage() {
         <li>
           <div><b>{seen.carpet.name}</b><HeartRow hearts={seen.hearts}/></div>
           <q>{words.reaction_text(state.visit.visitor, seen, position)}</q>
+          for place, refusal in state.visit.refusals key place {
+            if refusal.serial == seen.carpet.serial {
+              <q class="refusal">{words.refusal_text(refusal)}</q>
+            }
+          }
         </li>
       }
     </ol>

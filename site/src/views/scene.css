@@ -38,6 +38,7 @@
   .on-top .cloth { animation: unroll 0.7s ease-out }
   .on-top .roll { animation: roll 0.7s ease-out }
   .arriving { animation: arrive 0.5s ease-out }
+  .coin { animation: drop 0.4s ease-in backwards }
   .bubble { animation: speak 0.25s ease-out }
 }
 @keyframes unroll { from { clip-path: inset(0 100% 0 0) } to { clip-path: inset(0) } }
@@ -46,6 +47,7 @@
   to { opacity: 1; transform: translateX(var(--reach)) scaleX(0.3) }
 }
 @keyframes arrive { from { opacity: 0; transform: translateX(-40px) } }
+@keyframes drop { from { opacity: 0; transform: translateY(-90px) scale(1.8) } }
 @keyframes speak { from { opacity: 0; scale: 0.9 } }
 
 @container (max-width: 480px) {

@@ -5,7 +5,7 @@ import ../art/portrait { Mood, Portrait, TeaGlass }
 import ../art/room { Room }
 import ../rules/carpet { Carpet, CarpetSize }
 import ../rules/taste { Hearts }
-import ../rules/visit { Visit }
+import ../rules/visit { Outcome, Visit }
 import ../state
 import ../words
 import ./parts { HeartRow }
@@ -20,9 +20,23 @@ table mood_for(hearts: Hearts) -> Mood {
 // What the visitor is saying just now.
 data Speech { text: Text, mood: Mood, hearts: Hearts? = none }
 
+table parting_mood(outcome: Outcome) -> Mood {
+  :sold(_)      => :delighted
+  :said_goodbye => :waiting
+  :walked_out   => :put_out
+}
+
 fn speech(visit: Visit, on_top: Size?) -> Speech {
+  if visit.outcome is some(outcome) {
+    return Speech { text: words.parting_text(visit.visitor, outcome), mood: parting_mood(outcome) }
+  }
+
   position = on_top else return Speech { text: words.greeting(visit.visitor), mood: :waiting }
   seen = visit.shown[position]
+  if visit.refusals.last_where(refusal => refusal.serial == seen.carpet.serial) is some(refusal) {
+    return Speech { text: words.refusal_text(refusal), mood: :put_out, hearts: seen.hearts }
+  }
+
   text = words.reaction_text(visit.visitor, seen, position)
   Speech { text, mood: mood_for(seen.hearts), hearts: seen.hearts }
 }
@@ -39,7 +53,7 @@ pub view Scene(on_top: Size?) {
       aria-label="{words.title_of(@visitor)}, drinking tea in your shop"
     >
       <Room premises={state.season.premises}/>
-      if state.visit.shown.is_empty() {
+      if state.visit.shown.is_empty() and state.visit.is_open() {
         <text class="hint" x="470" y="285">"Pick a carpet from the rack to unroll it"</text>
       }
       for position, seen in state.visit.shown key seen.carpet.serial {
@@ -60,6 +74,7 @@ pub view Scene(on_top: Size?) {
           <Portrait person={@visitor.person} mood={@said.mood}/>
         </g>
       </g>
+      if state.visit.deal() is not none { <Coins/> }
       <TeaTray cups={@visitor.cups} cups_left={state.visit.cups_left()}/>
     </svg>
     <div class="speech" role="status">
@@ -111,6 +126,19 @@ view LaidCarpet(carpet: Carpet, position: Size, ...g) {
       <rect x="-5" y={-@half_width} width="5" height={@size.width_cm} fill="#fff" opacity="0.2"/>
     </g>
   </g>
+}
+
+// A scatter of coins, which fall onto the carpet that's been sold.
+view Coins() {
+  for coin in 0..14 {
+    <g transform="translate(472 276) rotate({coin * 137}) translate({20.0 * F64(coin).sqrt()} 0) rotate({-coin * 137})">
+      <g class="coin" style.animation-delay="{coin * 45}ms">
+        <circle cx="1" cy="2" r="12" opacity="0.5"/>
+        <circle r="11" fill="#f5cd62" stroke="#9a6a1c" stroke-width="2"/>
+        <path d="M0-6l6 6-6 6-6-6z" fill="#c9952f"/>
+      </g>
+    </g>
+  }
 }
 
 view TeaTray(cups: Int, cups_left: Int) {

@@ -5,10 +5,14 @@
   min-height: min(100dvh - 4.4rem, 56rem);
 }
 .stage { grid-area: stage }
+.counter-side { grid-area: counter; display: grid }
 .notes-side { grid-area: notes }
 
 /* The rack is as tall as the other columns, and scrolls inside that. */
 .rack-side { grid-area: rack; display: grid; grid-template-rows: minmax(0, 1fr); contain: size }
+
+.welcome ul { margin: 0.5rem 0; padding: 0; list-style: none; font-size: 0.9rem; color: var(--muted-foreground) }
+.welcome b { color: var(--gold) }
 
 @media (max-width: 1150px) {
   .showroom { grid-template: "rack stage" "rack counter" "rack notes" 1fr / 19rem minmax(0, 1fr) }

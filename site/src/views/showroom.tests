@@ -1,5 +1,7 @@
 import test_tabs { css }
 import ../fixture { open_shop, unroll }
+import ../rules/game { arranged }
+import ../rules/samples { teacher }
 
 with test_tabs
 
@@ -32,4 +34,10 @@ test "each carpet takes a cup, until the tea runs out" {
   expect tab.is_visible("1 cup of tea left") and tab.is_enabled("Unroll Doormat")
   unroll(tab, ["Green"])
   expect tab.is_disabled("Unroll Doormat")
+}
+
+test "a shop with nothing to show can still see its visitor out" {
+  tab = open_shop(arranged(teacher, []))
+  tab.click("Apologize, since you have nothing to show")
+  expect tab.is_visible("Parvin left empty-handed") and tab.is_focused("Next visitor")
 }

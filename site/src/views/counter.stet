@@ -1,0 +1,135 @@
+// Where the player sees what a carpet seems worth, and names its price.
+import ../rules/carpet { Price }
+import ../rules/notebook { Bounds, price_bounds }
+import ../rules/visit { patience }
+import ../rules/visitor { Reaction }
+import ../rules/worth { Appraisal, Sway, percent_of }
+import ../state
+import ../words
+import ./parts { HeartRow }
+
+pub view Counter(seen: Reaction, appraisal: Appraisal) {
+  <section class="counter panel" aria-label="Name a price">
+    <Reckoning seen={seen} appraisal={appraisal}/>
+    <PriceForm serial={seen.carpet.serial} appraisal={appraisal}/>
+  </section>
+}
+
+table contrast_text(percent: Int) -> Str {
+  1..=99 => "Looks finer after"
+  -2     => "Same knots as"
+  else   => "Looks coarser after"
+}
+
+view Reckoning(seen: Reaction, appraisal: Appraisal) {
+  <div>
+    <h2>{seen.carpet.name}</h2>
+    <dl class="reckoning">
+      <div><dt>"On the tag"</dt><dd>{seen.carpet.tag.with_commas()}</dd></div>
+      <div>
+        <dt>"To their taste " <HeartRow hearts={seen.hearts}/></dt>
+        <Change dinars={appraisal.alone - seen.carpet.tag}/>
+      </div>
+      <SwayLine appraisal={appraisal} sway={appraisal.anchor} text="Feels gentle after"/>
+      <SwayLine
+        appraisal={appraisal}
+        sway={appraisal.contrast}
+        text={contrast_text(percent_of(appraisal.contrast))}
+      />
+      <SwayLine appraisal={appraisal} sway={appraisal.spoiler} text="Spoiled by"/>
+      <div class="total">
+        <dt>"Seems worth about"</dt><dd>{appraisal.worth().with_commas()}</dd>
+      </div>
+    </dl>
+  </div>
+}
+
+view SwayLine(appraisal: Appraisal, sway: Sway?, text: Str) {
+  if sway is some(effect) {
+    <div>
+      <dt>"{text} " <i>{effect.source.name}</i></dt>
+      <Change dinars={appraisal.dinars(sway)}/>
+    </div>
+  }
+}
+
+view Change(dinars: Int) {
+  <dd class.gain={dinars > 0} class.loss={dinars < 0}>{words.signed(dinars)}</dd>
+}
+
+fn limit_for(appraisal: Appraisal) -> Bounds {
+  price_bounds(state.visit.visitor.calling, state.notes, appraisal.worth())
+}
+
+view PriceForm(serial: Int, appraisal: Appraisal) {
+  var price: Price? = Price.of(max(1, limit_for(appraisal).least))
+  live limit = limit_for(appraisal)
+  live tries_left = patience - state.visit.refusals.size
+
+  // A price that's sure to be refused can't be asked, so a double click never costs two tries.
+  live is_askable = @price is some(asked) and asked <= @limit.most
+
+  fn ask() {
+    if @is_askable and @price is some(asked) { state.play(:ask(serial, asked)) }
+  }
+
+  <form class="haggle" on.submit={ask()}>
+    <div class="asking">
+      <label for="price">"Your price"</label>
+      <input id="price" inputmode="numeric" autocomplete="off" value={edit @price}/>
+      <button class="primary" disabled={not @is_askable}>"Ask"</button>
+    </div>
+    <Gauge limit={@limit} price={@price} on.slide={@price = value}/>
+    <Prospects serial={serial} limit={@limit} price={@price}/>
+    <div class="leave">
+      <span class="tries" class.loss={@tries_left == 1}>
+        "{@tries_left.with_noun("try", "tries")} left"
+      </span>
+      <button type="button" class="link" on.click={state.play(:say_goodbye)}>"Say goodbye"</button>
+    </div>
+  </form>
+}
+
+// A slider that's green where a sale is sure, amber where it's a gamble and red where it's
+// hopeless.
+view Gauge(limit: Bounds, price: Price?, on.slide: Price?) {
+  live margin = max(4, (limit.most - limit.least) / 4)
+  live lowest = max(0, limit.least - @margin)
+  live highest = limit.most + @margin
+
+  <input
+    type="range"
+    class="gauge"
+    aria-label="Slide the price"
+    min={@lowest}
+    max={@highest}
+    value={(price else 0).clamp(@lowest, @highest)}
+    on.input={on.slide(Price.of(value))}
+    style.--sure="{100 * (limit.least - @lowest) / (@highest - @lowest)}%"
+    style.--hopeless="{100 * (limit.most - @lowest) / (@highest - @lowest)}%"
+  />
+}
+
+view Prospects(serial: Int, limit: Bounds, price: Price?) {
+  live cost = state.books.entries.get(serial)?.cost else 0
+
+  <p class="prospects">
+    if price is some(asked) {
+      <span class="odds">
+        if asked <= limit.least {
+          <b class="gain">"A sure sale. "</b>
+        } else if asked <= limit.most {
+          <b class="gamble">"A gamble. "</b>
+        } else {
+          <b class="loss">"Hopeless. "</b>
+        }
+        "Their limit is {words.span(limit.least, limit.most)}."
+      </span>
+      <span class="margin" class.loss={asked < @cost}>
+        "It cost {@cost.with_commas()}, so you'd {words.outcome_of(asked - @cost)}."
+      </span>
+    } else {
+      <span class="odds loss">"Name a whole number of dinars, from 1 to 99,999."</span>
+    }
+  </p>
+}

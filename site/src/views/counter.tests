@@ -1,0 +1,101 @@
+import test_tabs { css }
+import ../fixture { ask, open_shop, unroll }
+
+with test_tabs
+
+test "the reckoning names each earlier carpet's effect, and adds up" {
+  tab = open_shop()
+  unroll(tab, ["Showpiece", "Doormat", "Nice"])
+  expect tab.texts(css(".reckoning dt i")) == ["Showpiece", "Doormat"]
+  expect tab.texts(css(".reckoning dd")) == ["100", "+0", "+50", "+8", "158"]
+  expect tab.has_text(css(".reckoning"), "Looks finer after Doormat")
+  tab.click("Go back to Doormat")
+  expect tab.texts(css(".reckoning dd")) == ["40", "−30", "+5", "−1", "14"]
+  expect tab.has_text(css(".reckoning"), "Looks coarser after Showpiece")
+  expect tab.attribute(css(".on-top .pile"), "data-serial") == "7"
+  expect tab.texts(css(".floor .worth")) == ["175", "14", "158"]
+}
+
+test "a loved showpiece spoils what follows" {
+  tab = open_shop()
+  unroll(tab, ["Dream", "Nice"])
+  expect tab.texts(css(".reckoning dt"))[2..]
+    == ["Feels gentle after Dream", "Same knots as Dream", "Spoiled by Dream", "Seems worth about"]
+  expect tab.texts(css(".reckoning dd")) == ["100", "+0", "+50", "−2", "−80", "68"]
+}
+
+test "the price starts at a sure one, and its prospects follow what's typed or slid" {
+  tab = open_shop()
+  unroll(tab, ["Nice"])
+  expect tab.value("Your price") == "85"
+  expect tab.texts(css(".prospects > span"))
+    == ["A sure sale. Their limit is 85–115.", "It cost 50, so you'd gain 35."]
+  tab.type("Slide the price", "115")
+  expect tab.value("Your price") == "115" and tab.texts(css(".odds b")) == ["A gamble."]
+  tab.type("Your price", "116")
+  expect tab.texts(css(".odds b")) == ["Hopeless."] and tab.is_disabled("Ask")
+  tab.type("Your price", "20")
+  expect tab.texts(css(".margin")) == ["It cost 50, so you'd lose 30."]
+}
+
+test "a price that isn't a whole number of dinars can't be asked" {
+  tab = open_shop()
+  unroll(tab, ["Nice"])
+  for typed in ["", "0", "-5", "9.5", "lots", "99999999999999999999"] {
+    tab.type("Your price", typed)
+    tab.press("enter")
+    expect tab.is_disabled("Ask") and tab.is_visible("3 tries left")
+  }
+}
+
+test "a sale pays the price, empties a place on the rack and credits the helpers" {
+  tab = open_shop()
+  unroll(tab, ["Showpiece", "Doormat", "Nice"])
+  ask(tab, 150)
+  expect tab.texts(css(".cash")) == ["850 dinars"] and not tab.is_visible("Unroll Nice")
+  expect tab.texts(css(".recap h2, .recap p"))[..6] == [
+    "Sold for 150",
+    "Nice cost 50, so you gain 100.",
+    "They'd have gone to 158.",
+    "✦ Showpiece earned 42 of the price, by making it feel gentle.",
+    "✦ Doormat earned 8 of the price, by making the knots look finer.",
+    "All along, Parvin had 300 dinars, and loved",
+  ]
+  expect tab.texts(css(".loves .feature")) == ["Indigo", "Garden", "Rug", "Sturdy"]
+  expect tab.texts(css(".earned")) == ["✦ earned 42", "✦ earned 8"]
+  tab.click("Next visitor")
+  expect tab.is_visible("Week 1 of 10 · Visitor 2 of 3") and tab.count(css(".floor button")) == 0
+}
+
+test "going back to an earlier carpet sells that one, at a price of its own" {
+  tab = open_shop()
+  unroll(tab, ["Nice", "Dream"])
+  tab.type("Your price", "290")
+  tab.click("Go back to Nice")
+  expect tab.value("Your price") == "85"
+  ask(tab, 100)
+  expect tab.is_visible("You got the very last dinar.") and tab.is_visible("Unroll Dream")
+}
+
+test "refusals narrow the limit, and the third sends the visitor away" {
+  tab = open_shop()
+  unroll(tab, ["Dream"])
+  ask(tab, 400)
+  expect tab.texts(css(".bubble p")) == ["400? I simply don't have that much."]
+  expect tab.texts(css(".odds")) == ["Hopeless. Their limit is 260–399."]
+  ask(tab, 350)
+  expect tab.is_visible("1 try left") and tab.texts(css(".purse")) == ["260–349 dinars"]
+  ask(tab, 301)
+  expect tab.is_visible("Parvin lost patience, and left") and tab.count(css(".refusal")) == 3
+  expect tab.texts(css(".cash")) == ["700 dinars"] and tab.is_disabled("Unroll Nice")
+}
+
+test "asking twice, or reloading, neither costs nor wins back a try" {
+  tab = open_shop()
+  unroll(tab, ["Nice"])
+  tab.type("Your price", "105")
+  for _ in 0..2 { tab.press("enter") }
+  tab.reload()
+  expect tab.is_visible("2 tries left")
+  expect tab.texts(css(".bubble p")) == ["105? I have it, but that's a little high. You're close."]
+}

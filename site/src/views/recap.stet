@@ -1,0 +1,77 @@
+// How a visit turned out, and what the visitor had been keeping to themselves.
+import ../rules/game { season_weeks, visitors_a_week }
+import ../rules/taste { Feature }
+import ../rules/visit { Credit, Deal, Outcome }
+import ../state
+import ../words
+import ./parts { FeatureChip }
+
+pub view Recap(outcome: Outcome) {
+  live name = words.name_of(state.visit.visitor)
+
+  <section class="recap panel" aria-label="How it went">
+    <div>
+      match outcome {
+        :sold(deal) => <SaleStory deal={deal}/>
+        :said_goodbye => <h2>"{@name} left empty-handed"</h2>
+        :walked_out => <h2>"{@name} lost patience, and left"</h2>
+      }
+    </div>
+    <div class="secrets">
+      <Secrets/>
+      <button class="primary" autofocus on.click={state.play(:carry_on)}>{onward_label()}</button>
+    </div>
+  </section>
+}
+
+fn onward_label() -> Str {
+  if state.season.turn < visitors_a_week { return "Next visitor" }
+  if state.season.week < season_weeks { "Visit the workshops" } else { "Close the books" }
+}
+
+view SaleStory(deal: Deal) {
+  live cost = state.books.entries.get(deal.carpet.serial)?.cost else 0
+
+  <h2>"Sold for " <b>{deal.price.with_commas()}</b></h2>
+  <p class="profit">
+    "{deal.carpet.name} cost {@cost.with_commas()}, so you {words.outcome_of(deal.price - @cost)}."
+  </p>
+  if state.visit.limit_for_deal() is some(limit) {
+    <p class="limit">
+      if limit == deal.price {
+        "You got the very last dinar."
+      } else {
+        "They'd have gone to {limit.with_commas()}."
+      }
+    </p>
+  }
+  for place, credit in state.visit.credits() key place {
+    <p class="credit">{credit_text(credit)}</p>
+  }
+}
+
+fn credit_text(credit: Credit) -> Text {
+  how = match credit.role {
+    :anchor => "by making it feel gentle"
+    :foil => "by making the knots look finer"
+  }
+
+  "✦ {credit.helper.name} earned {credit.dinars.with_commas()} of the price, {how}."
+}
+
+view Secrets() {
+  live visitor = state.visit.visitor
+  live loved = [
+    Feature.dye(@visitor.taste.dye),
+    :pattern(@visitor.taste.pattern),
+    :size(@visitor.taste.size),
+    :weave(@visitor.taste.weave),
+  ]
+
+  <p class="muted">
+    "All along, {words.name_of(@visitor)} had {@visitor.budget.with_commas()} dinars, and loved"
+  </p>
+  <p class="loves">
+    for place, feature in @loved key place { <FeatureChip feature={feature} verdict={:loved}/> }
+  </p>
+}
