@@ -17,12 +17,24 @@
   --paper-accent: #8f3a2c;
 }
 
-body { background: radial-gradient(90rem 40rem at 50% 0, #35201f, transparent) no-repeat #181011 }
+/* The look's surfaces, warmed to match the shop. The page is always dark. */
+:root, .dark {
+  --background: #211718;
+  --card: #2a1d1e;
+  --popover: #2a1d1e;
+  --muted: #352625;
+  --secondary: #47322d;
+  --accent: #573e36;
+  --muted-foreground: #c3b1a3;
+  --input: #9a8578;
+}
+
+body { background: #181011 }
 
 .page { max-width: 88rem; margin: auto; padding: 0 0.9rem 0.9rem; background: none; color: #f3e9d6 }
 h1, h2, h3 { font-family: var(--font-heading); font-weight: 500; letter-spacing: 0 }
 
-.top-bar { display: flex; flex-wrap: wrap; align-items: center; gap: 0 1.2rem; min-height: 3.4rem }
+.top-bar { position: sticky; top: 0; z-index: 2; margin-inline: -0.9rem; padding-inline: 0.9rem; background: #181011; display: flex; flex-wrap: wrap; align-items: center; gap: 0 1.2rem; min-height: 3.4rem }
 .top-bar h1 { margin: 0; font-size: 1.5rem; color: var(--gold) }
 .top-bar p { margin: 0 }
 .calendar { flex: 1; color: var(--muted-foreground); white-space: nowrap }
@@ -48,6 +60,6 @@ h1, h2, h3 { font-family: var(--font-heading); font-weight: 500; letter-spacing:
 
 @media (max-width: 760px) {
   .page { padding-inline: 0.5rem }
-  .top-bar { gap: 0 0.5rem; padding-block: 0.3rem }
+  .top-bar { gap: 0 0.5rem; margin-inline: -0.5rem; padding: 0.3rem 0.5rem }
   .top-bar h1 { font-size: 1.15rem }
 }

@@ -1,21 +1,35 @@
 // The frame of the page, round whichever screen the season has reached.
+import widgets/dialog
 import ./rules/game { season_weeks, visitors_a_week }
 import ./state
 import ./views/showroom { Showroom }
+import ./views/weekend { Weekend }
 
 view Page() {
   <div class="page dark">
     <TopBar/>
-    <Showroom key={(state.season.week, state.season.turn)}/>
+    if state.season.stage == :workshops {
+      <Weekend/>
+    } else {
+      <Showroom key={(state.season.week, state.season.turn)}/>
+    }
+    <dialog.ConfirmDialog/>
   </div>
 }
 
 view TopBar() {
   <header class="top-bar">
     <h1>"The Next Carpet Down"</h1>
-    <p class="calendar">
-      "Week {state.season.week} of {season_weeks} · Visitor {state.season.turn} of {visitors_a_week}"
-    </p>
+    <p class="calendar">{calendar_text()}</p>
     <p class="cash"><b>{state.books.cash.with_commas()}</b>" dinars"</p>
   </header>
+}
+
+fn calendar_text() -> Text {
+  week = "Week {state.season.week} of {season_weeks}"
+  match state.season.stage {
+    :showroom => "{week} · Visitor {state.season.turn} of {visitors_a_week}"
+    :workshops => "{week} · At the workshops"
+    :season_over => "The season is over"
+  }
 }

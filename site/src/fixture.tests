@@ -2,7 +2,7 @@
 import json
 import test_tabs { BrowserTab, open_blank_tab }
 import ./rules/carpet { Carpet, Design }
-import ./rules/game { Game, Turn, Week, arranged }
+import ./rules/game { Game, Move, Turn, Week, arranged }
 import ./rules/samples { four_hearts, no_hearts, one_heart, teacher, two_hearts }
 
 // The visitor is Parvin the teacher, who has 300 dinars and loves indigo, garden, rug and sturdy.
@@ -25,6 +25,13 @@ pub fn open_shop(season: Game = known_season()) -> BrowserTab {
   tab.store(:local, "season", json.encode(season))
   tab.visit("/")
   tab
+}
+
+// The end of the first week, in which nothing was sold.
+pub fn open_workshops() -> BrowserTab {
+  var season = known_season(turn: 3)
+  for move in [Move.say_goodbye, :carry_on] { season.play(move) }
+  open_shop(season)
 }
 
 pub fn ask(tab: BrowserTab, price: Int) {

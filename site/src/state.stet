@@ -23,3 +23,11 @@ task save_new_season {
 }
 
 pub fn play(move: Move) { @saved.change(season => season.play(move)) }
+
+// The next loom or lease appears just where the last one was, so a double click mustn't buy both.
+pub action invest(move: Move) {
+  skip if running
+
+  play(move)
+  await sleep(400ms)
+}

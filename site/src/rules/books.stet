@@ -96,6 +96,10 @@ pub fn Books.stock(self) -> List<Entry> {
   @entries.values().filter(entry => entry.sale is none).sorted_by(entry => -entry.carpet.tag)
 }
 
+pub fn Books.sales_to_visitors(self) -> List<Entry> {
+  @entries.values().filter(entry => entry.sale?.buyer is some(:visitor(_)))
+}
+
 pub fn Books.stock_at_cost(self) -> Int { @stock().sum(entry => entry.cost) }
 
 pub fn Books.fortune(self) -> Int { @cash + @stock_at_cost() }

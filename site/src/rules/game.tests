@@ -82,6 +82,7 @@ test "a full rack takes no more" {
 
 // A season with a chosen visitor and stock, for the page's tests. Each carpet cost half its tag.
 pub fn arranged(visitor: Visitor, stock: [Carpet], week: Week = 1, turn: Turn = 1) -> Game {
+  // The serials that Game(7) has used are free again, since these books start empty.
   var books = Books(), game = Game(7)
   for piece in stock {
     if not books.buy(piece, piece.tag / 2) { panic("the stock is too dear") }

@@ -1,7 +1,9 @@
 // Small pieces that several screens share.
 import ../art/colors { shades_of }
+import ../art/picture { Picture }
+import ../rules/carpet { Carpet }
 import ../rules/notebook { Verdict }
-import ../rules/taste { Feature, Hearts }
+import ../rules/taste { Feature, Hearts, features_of }
 
 pub view HeartRow(hearts: Hearts) {
   <span class="hearts" role="img" aria-label="{hearts} of 4 hearts">
@@ -18,4 +20,20 @@ pub view FeatureChip(feature: Feature, verdict: Verdict = :possible) {
     if feature is :dye(dye) { <i style.background-color={shades_of(dye).plain}></i> }
     {feature.label()}
   </span>
+}
+
+// A carpet hung up with its particulars. The children go underneath.
+pub view CarpetCard(carpet: Carpet, children: view(), is_wide: Bool = false) {
+  <article class="carpet-card" class.sideways={is_wide} class.masterpiece={carpet.is_masterpiece}>
+    <span class="tag">{carpet.tag.with_commas()}</span>
+    <div class="hanging"><Picture carpet={carpet}/></div>
+    <h3>{carpet.name}</h3>
+    <p class="particulars">
+      if carpet.is_masterpiece { <b>"Masterpiece"</b> }
+      for place, feature in features_of(carpet.design) key place {
+        <FeatureChip feature={feature}/>
+      }
+    </p>
+    children()
+  </article>
 }

@@ -1,0 +1,74 @@
+import test_tabs { BrowserTab, css, wait }
+import ../fixture { ask, known_season, open_shop, open_workshops, unroll }
+
+with test_tabs
+
+const camp = `[data-workshop="camp"]`
+
+fn number_in(tab: BrowserTab, selector: Str) -> Int {
+  text = tab.texts(css(selector)).first() else panic("nothing matches {selector}")
+  text.words().list().filter_map(word => word.replace(",", "").to_int()).first()
+    else panic("there's no number")
+}
+
+test "the third visitor leads to the workshops, with the week's takings, and on to the next week" {
+  tab = open_shop(known_season(turn: 3))
+  unroll(tab, ["Nice"])
+  ask(tab, 90)
+  tab.click("Visit the workshops")
+  expect tab.texts(css(".takings"))
+    == ["This week you sold 1 carpet for 90 dinars. The rack has room for 8 more."]
+  tab.click("Open for week 2")
+  expect tab.is_visible("Week 2 of 10 · Visitor 1 of 3")
+  for _ in 0..3 {
+    unroll(tab, ["Doormat"])
+    tab.click("Say goodbye")
+    tab.click(css(".recap .primary"))
+  }
+
+  expect tab.has_text(css(".takings"), "you sold 0 carpets for 0 dinars")
+}
+
+test "a purchase costs what its button says, and joins the rack" {
+  tab = open_workshops()
+  cost = number_in(tab, "{camp} .buy")
+  expect cost == number_in(tab, "{camp} .tag") * 68 / 100
+  name = tab.texts(css("{camp} h3"))[0]
+  tab.click(css("{camp} li:first-child .buy"))
+  expect number_in(tab, ".cash") == 700 - cost
+    and tab.texts(css(".bought")) == ["Bought for {cost}"]
+  expect tab.texts(css(".stockroom h3")).has(name) and tab.is_visible("8 of 14")
+}
+
+test "a loom is bought once by a double click, and keeps its promise" {
+  tab = open_workshops()
+  for _ in 0..2 { tab.click(css("{camp} .fund")) }
+  expect tab.texts(css(".cash")) == ["640 dinars"] and tab.count(css("{camp} .buy")) == 3
+  expect number_in(tab, "{camp} .buy") == number_in(tab, "{camp} .tag") * 57 / 100
+  wait(1s)
+  tab.click("Fund a loom for 140")
+  expect tab.texts(css("{camp} .terms"))
+    == ["Stripes and Octagons, in these weaves: rustic, sturdy, fine.", "You pay 46% of the tag."]
+}
+
+test "a lease moves the shop, and the next one is out of reach" {
+  tab = open_workshops()
+  expect tab.texts(css(".lease p")) == [
+    "Room for 14 carpets. Visitors carry 90–640 dinars.",
+    "Room for 16 carpets. Visitors carry 200–1,350 dinars.",
+  ]
+  tab.click("Move in for 250")
+  expect tab.texts(css(".lease h2")) == ["Shop on Dyers' Lane", "Gallery on the square"]
+  expect tab.texts(css(".cash")) == ["450 dinars"] and tab.is_disabled("Move in for 600")
+}
+
+test "the dealer takes a carpet only once that's been confirmed" {
+  tab = open_workshops()
+  tab.click("Sell Showpiece to the dealer for 245")
+  tab.click("Keep it")
+  expect tab.is_visible("7 of 14")
+  tab.click("Sell Showpiece to the dealer for 245")
+  tab.click("Sell it")
+  expect tab.is_visible("6 of 14") and tab.texts(css(".cash")) == ["945 dinars"]
+  expect tab.has_text(css(".takings"), "you sold 0 carpets")
+}

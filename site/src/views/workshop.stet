@@ -1,0 +1,76 @@
+// One workshop: its carpets for sale, and the loom that the player could pay for.
+import ../art/looms { LoomRow }
+import ../rules/carpet { Carpet }
+import ../rules/workshops { Looms, Partner, Workshop, cost_percent }
+import ../state
+import ./parts { CarpetCard }
+
+pub view WorkshopPanel(partner: Partner) {
+  live patterns = partner.workshop.patterns().map(pattern => pattern.label).join(" and ")
+  live weaves =
+    partner.workshop.weaves(partner.looms).map(weave => weave.label.lower_ascii()).join(", ")
+
+  <section
+    class="workshop panel"
+    aria-label={partner.workshop.label}
+    data-workshop={partner.workshop.name}
+  >
+    <div class="about">
+      <header>
+        <h2>{partner.workshop.label}</h2>
+        <LoomRow workshop={partner.workshop} looms={partner.looms}/>
+      </header>
+      <p class="terms">"{@patterns}, in these weaves: {@weaves}."</p>
+      <p class="terms">"You pay {cost_percent(partner.looms)}% of the tag."</p>
+    </div>
+    <ul>
+      for offer in partner.offers key offer.serial {
+        <li>
+          <CarpetCard carpet={offer} is_wide={true}>
+            <BuyButton partner={partner} offer={offer}/>
+          </CarpetCard>
+        </li>
+      }
+      if partner.next_loom_cost() is some(cost) {
+        <li class="vacant">
+          <p class="terms">{loom_promise(partner.workshop, partner.looms + 1)}</p>
+          <button
+            class="small fund"
+            disabled={cost > state.books.cash}
+            on.click={state.invest(:add_loom(partner.workshop))}
+          >
+            "Fund a loom for {cost}"
+          </button>
+        </li>
+      }
+    </ul>
+  </section>
+}
+
+fn loom_promise(workshop: Workshop, looms: Looms) -> Text {
+  promise = "Another loom would add a carpet here each week, and you'd pay {cost_percent(looms)}% of the tag."
+  if looms < 3 { return promise }
+  match workshop {
+    :camp => "{promise} They'd learn the fine weave."
+    :family => "{promise} They'd learn to knot silk."
+    :atelier => "{promise} They'd make a masterpiece every week."
+  }
+}
+
+// A carpet that's been bought keeps its place, so that a second click can't buy its neighbor.
+view BuyButton(partner: Partner, offer: Carpet) {
+  live cost = partner.cost_of(offer)
+
+  if state.books.entries.get(offer.serial) is some(entry) {
+    <span class="bought gain">"Bought for {entry.cost.with_commas()}"</span>
+  } else {
+    <button
+      class="small buy"
+      aria-label="Buy {offer.name} for {@cost.with_commas()}"
+      disabled={@cost > state.books.cash or not state.season.has_room()}
+      on.click={state.play(:buy(partner.workshop, offer.serial))}
+    >
+      "Buy for {@cost.with_commas()}"
+    </button>
+  }
+}
