@@ -18,7 +18,7 @@
 }
 
 /* The look's surfaces, warmed to match the shop. The page is always dark. */
-:root, .dark {
+.dark {
   --background: #211718;
   --card: #2a1d1e;
   --popover: #2a1d1e;
@@ -43,6 +43,16 @@ h1, h2, h3 { font-family: var(--font-heading); font-weight: 500; letter-spacing:
 .panel { padding: 0.8rem; border: 1px solid var(--line); border-radius: var(--radius); background: var(--panel) }
 .panel > header { display: flex; align-items: baseline; justify-content: space-between; gap: 0.6rem }
 .panel h2 { margin: 0; font-size: 1.15rem }
+
+/* A page from the shopkeeper's notebook. */
+.paper {
+  padding: 0.7rem 0.8rem;
+  border-left: 6px solid var(--paper-accent);
+  border-radius: 4px var(--radius) var(--radius) 4px;
+  background: var(--paper);
+  color: var(--paper-ink);
+  font-size: 0.85rem;
+}
 
 /* A price tag, with a hole for its string. */
 .tag {

@@ -1,7 +1,7 @@
 // What visitors are called, and how they put things.
 import ./rules/carpet { Design }
 import ./rules/taste { Feature, Hearts, Remark }
-import ./rules/visit { Outcome }
+import ./rules/visit { Outcome, Visit }
 import ./rules/visitor { Objection, Reaction, Refusal, Visitor }
 
 // Women and men alternate. There are more than a season has visitors, so no name comes up twice.
@@ -26,7 +26,10 @@ const greetings: List<Text> = [
   "We've just moved, and the whole house echoes.",
 ]
 
-pub fn greeting(visitor: Visitor) -> Str { greetings[visitor.person % greetings.size] }
+pub fn greeting(visit: Visit) -> Str {
+  if visit.is_second() { return "Here I am again. What have you found for me?" }
+  greetings[visit.visitor.person % greetings.size]
+}
 
 table exclamations(hearts: Hearts) -> List<Text> {
   0 => ["No, nothing here for me.", "Oh dear, no.", "Not one thing about it."]
@@ -92,6 +95,7 @@ const thanks: List<Text> = [
 pub table parting_text(visitor: Visitor, outcome: Outcome) -> Text {
   _ | :sold(deal)   => "{deal.price.with_commas()}? Done! {thanks[visitor.person % thanks.size]}"
   _ | :said_goodbye => "Thank you for the tea. Another time, perhaps."
+  _ | :invited_back => "Something woven just for me? Then I'll be here first thing next week."
   _ | :walked_out   => "Three prices, and every one too high. Good day!"
 }
 

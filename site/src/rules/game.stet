@@ -21,6 +21,7 @@ pub type Move =
   | unroll(serial: Int)
   | ask(serial: Int, price: Price)
   | say_goodbye
+  | invite_back
   | carry_on
   | buy(Workshop, serial: Int)
   | commission(Workshop, Design)
@@ -37,6 +38,8 @@ pub type Game {
   pub readonly stage: Stage = :showroom,
   // The visit that's under way, or else the last one.
   pub readonly visit: Visit,
+  // This week's visit by someone who will be back, as next week's first visitor.
+  pub readonly guest: Visit? = none,
   pub readonly books: Books,
   pub readonly premises: Premises = :stall,
   pub readonly partners: [Partner; 3],
@@ -86,6 +89,10 @@ fn Game.weavers_rng(self) -> Rng { random.stream(@seed, -@register.last_serial) 
 pub fn Game.play(edit self, move: Move) {
   // Nothing that the shopkeeper does changes a visitor. They can only be followed by the next.
   claim if (old @visit).is_open() { @visit.visitor == old @visit.visitor }
+
+  // Someone who's asked back is the same when they come.
+  claim if old @guest is some(guest) { @guest == guest or @visit.visitor == guest.visitor }
+  claim if old @guest is none and @guest is some(guest) { guest.visitor == old @visit.visitor }
   claim @books.continues(old @books)
   claim every serial, entry in @books.entries {
     if entry.sale is some(sale) and (old @books).entries.get(serial)?.sale is none {
@@ -97,6 +104,7 @@ pub fn Game.play(edit self, move: Move) {
     (:showroom, :unroll(serial)) => @unroll(serial)
     (:showroom, :ask(serial, price)) => @ask(serial, price)
     (:showroom, :say_goodbye) => @visit.say_goodbye()
+    (:showroom, :invite_back) => @invite_back()
     (:showroom, :carry_on) => @carry_on()
     (:workshops, :buy(workshop, serial)) => @buy(workshop, serial)
     (:workshops, :commission(workshop, design)) => @commission(workshop, design)
@@ -133,6 +141,21 @@ fn Game.ask(edit self, serial: Int, price: Price) {
   @books.sell(serial, sale)
 }
 
+// One visitor a week can be asked back, and nobody comes three times.
+pub fn Game.can_invite_back(self) -> Bool {
+  @visit.is_open()
+    and not @visit.shown.is_empty()
+    and not @visit.is_second()
+    and @guest is none
+    and @week < season_weeks
+}
+
+fn Game.invite_back(edit self) {
+  if not @can_invite_back() { return }
+  @visit.invite_back()
+  @guest = @visit
+}
+
 fn Game.carry_on(edit self) {
   proved require @stage == :showroom
 
@@ -154,7 +177,7 @@ fn Game.open_shop(edit self) {
   @week += 1
   @turn = 1
   @stage = :showroom
-  @visit = Visit(stranger(@seed, @week, @turn, @premises))
+  @visit = @guest.take()?.again() else Visit(stranger(@seed, @week, @turn, @premises))
 }
 
 pub fn Game.has_room(self) -> Bool { @books.stock().size < @premises.rack_size }

@@ -80,6 +80,27 @@ test "a full rack takes no more" {
   expect game.books.stock().size == 14
 }
 
+test "a guest comes back first thing next week, and can buy only what's unrolled again" {
+  var game = Game(7)
+  for move in [Move.unroll(8), :invite_back, :carry_on] { game.play(move) }
+  first_visit = game.guest else panic("nobody was invited")
+  game.play(:unroll(8))
+  expect not game.can_invite_back()
+
+  for _ in 0..2 { skip_visitor(edit game) }
+  for move in [Move.open_shop, :ask(8, 1)] { game.play(move) }
+  expect game.visit.visitor == first_visit.visitor and game.visit.notes() == first_visit.notes()
+  expect game.visit.is_open() and game.guest is none
+  game.play(:unroll(8))
+  expect not game.can_invite_back()
+}
+
+test "nobody is asked back in the last week" {
+  var game = Game { ..Game(7), week: 10 }
+  for move in [Move.unroll(8), :invite_back] { game.play(move) }
+  expect game.visit.is_open()
+}
+
 // A season with a chosen visitor and stock, for the page's tests. Each carpet cost half its tag.
 pub fn arranged(visitor: Visitor, stock: [Carpet], week: Week = 1, turn: Turn = 1) -> Game {
   // The serials that Game(7) has used are free again, since these books start empty.

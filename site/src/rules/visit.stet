@@ -10,11 +10,13 @@ pub const patience = 3
 pub data Deal { carpet: Carpet, price: Price }
 pub Deal is Json
 
-pub type Outcome = sold(Deal) | said_goodbye | walked_out
+pub type Outcome = sold(Deal) | said_goodbye | walked_out | invited_back
 pub Outcome is Json
 
 pub type Visit {
   pub readonly visitor: Visitor,
+  // What was learned last week, if they were asked to come back.
+  pub readonly remembered: Notes = Notes {},
   pub readonly shown: List<Reaction> = [],
   pub readonly refusals: List<Refusal> = [],
   pub readonly outcome: Outcome? = none,
@@ -23,6 +25,7 @@ pub type Visit {
   claim @shown.size <= @visitor.cups
   claim @refusals.size < patience or (@refusals.size == patience and @outcome == :walked_out)
   // Whatever the visitor says is true.
+  claim @remembered.are_honest(@visitor)
   claim every reaction in @shown { reaction.is_honest(@visitor) }
   claim every refusal in @refusals { refusal.is_honest(@visitor) }
   // Visitors buy only carpets that they have seen, and never overspend.
@@ -33,6 +36,11 @@ pub type Visit {
 pub Visit is Json
 
 pub fn Visit.new(visitor: Visitor) -> Visit { Visit { visitor } }
+
+// The same person, with the same taste and purse, a fresh pot of tea and a bare floor.
+pub fn Visit.again(self) -> Visit { Visit { visitor: @visitor, remembered: @notes() } }
+
+pub fn Visit.is_second(self) -> Bool { not @remembered.reactions.is_empty() }
 
 pub fn Visit.is_open(self) -> Bool { @outcome is none }
 
@@ -53,7 +61,7 @@ pub fn Visit.deal(self) -> Deal? {
 pub fn Visit.notes(self) -> Notes {
   claim result.are_honest(@visitor)
 
-  Notes { reactions: @shown, refusals: @refusals }
+  Notes { reactions: @remembered.reactions + @shown, refusals: @remembered.refusals + @refusals }
 }
 
 // A carpet's worth is settled as it's unrolled, so later ones don't change it.
@@ -70,13 +78,15 @@ pub fn Visit.can_unroll(self, serial: Int) -> Bool {
 pub fn Visit.unroll(edit self, carpet: Carpet) {
   claim identical(self, Visit { ..old self, shown: @shown })
   claim if (old self).can_unroll(carpet.serial) {
-    @shown == old @shown + [@visitor.react_to(carpet, old @shown)]
+    @shown.size == old @shown.size + 1
+      and @shown[..old @shown.size] == old @shown
+      and @shown.last()?.carpet == carpet
   } else {
     @shown == old @shown
   }
 
   if not @can_unroll(carpet.serial) { return }
-  @shown.push(@visitor.react_to(carpet, @shown))
+  @shown.push(@visitor.react_to(carpet, @notes().reactions))
 }
 
 // Asks a price for a carpet that's on the floor.
@@ -107,6 +117,12 @@ pub fn Visit.say_goodbye(edit self) {
   claim identical(self, Visit { ..old self, outcome: old @outcome else :said_goodbye })
 
   if @is_open() { @outcome = :said_goodbye }
+}
+
+pub fn Visit.invite_back(edit self) {
+  claim identical(self, Visit { ..old self, outcome: old @outcome else :invited_back })
+
+  if @is_open() { @outcome = :invited_back }
 }
 
 // The most that the visitor would have paid for the carpet that they bought.

@@ -85,6 +85,11 @@ view PriceForm(serial: Int, appraisal: Appraisal) {
       <span class="tries" class.loss={@tries_left == 1}>
         "{@tries_left.with_noun("try", "tries")} left"
       </span>
+      if state.season.can_invite_back() {
+        <button type="button" class="link" on.click={state.play(:invite_back)}>
+          "Invite back"
+        </button>
+      }
       <button type="button" class="link" on.click={state.play(:say_goodbye)}>"Say goodbye"</button>
     </div>
   </form>

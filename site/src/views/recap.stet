@@ -14,11 +14,16 @@ pub view Recap(outcome: Outcome) {
       match outcome {
         :sold(deal) => <SaleStory deal={deal}/>
         :said_goodbye => <h2>"{@name} left empty-handed"</h2>
+        :invited_back => <h2>"{@name} will be back next week"</h2>
         :walked_out => <h2>"{@name} lost patience, and left"</h2>
       }
     </div>
     <div class="secrets">
-      <Secrets/>
+      if outcome == :invited_back {
+        <p class="muted">"You keep your notes, so have a workshop weave what they love."</p>
+      } else {
+        <Secrets/>
+      }
       <button class="primary" autofocus on.click={state.play(:carry_on)}>{onward_label()}</button>
     </div>
   </section>

@@ -23,6 +23,7 @@ data Speech { text: Text, mood: Mood, hearts: Hearts? = none }
 table parting_mood(outcome: Outcome) -> Mood {
   :sold(_)      => :delighted
   :said_goodbye => :waiting
+  :invited_back => :pleased
   :walked_out   => :put_out
 }
 
@@ -31,7 +32,7 @@ fn speech(visit: Visit, on_top: Size?) -> Speech {
     return Speech { text: words.parting_text(visit.visitor, outcome), mood: parting_mood(outcome) }
   }
 
-  position = on_top else return Speech { text: words.greeting(visit.visitor), mood: :waiting }
+  position = on_top else return Speech { text: words.greeting(visit), mood: :waiting }
   seen = visit.shown[position]
   if visit.refusals.last_where(refusal => refusal.serial == seen.carpet.serial) is some(refusal) {
     return Speech { text: words.refusal_text(refusal), mood: :put_out, hearts: seen.hearts }

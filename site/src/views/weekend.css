@@ -5,6 +5,9 @@ p { margin: 0; color: var(--muted-foreground) }
 
 .workshops { display: grid; gap: 0.6rem }
 
+.guest h2 { margin: 0 0 0.2rem; font-size: 1.15rem }
+.guest :global(dl) { display: flex; flex-wrap: wrap; gap: 0 1.5rem }
+
 .lease { display: flex; flex-wrap: wrap; align-items: center; gap: 0.8rem 2rem }
 .lease > div { flex: 1 1 18rem }
 .lease small { color: var(--gold) }

@@ -3,8 +3,10 @@ import widgets/dialog
 import ../rules/books { Entry }
 import ../rules/game { dealer_price }
 import ../rules/premises { Premises }
+import ../rules/visit { Visit }
 import ../state
 import ../words
+import ./deductions { Deductions }
 import ./parts { CarpetCard }
 import ./workshop { WorkshopPanel }
 
@@ -26,6 +28,7 @@ pub view Weekend() {
         "Open for week {state.season.week + 1}"
       </button>
     </header>
+    if state.season.guest is some(guest) { <GuestNotes guest={guest}/> }
     <div class="workshops">
       for partner in state.season.partners key partner.workshop {
         <WorkshopPanel partner={partner}/>
@@ -49,6 +52,13 @@ fn prospectus(premises: Premises) -> Text {
   callings = premises.callings()
   purses = words.span(callings[0].least_budget, callings[callings.size - 1].most_budget)
   "Room for {premises.rack_size} carpets. Visitors carry {purses} dinars."
+}
+
+view GuestNotes(guest: Visit) {
+  <section class="guest paper">
+    <h2>"{words.title_of(guest.visitor)} is coming back. Your notes:"</h2>
+    <Deductions calling={guest.visitor.calling} notes={guest.notes()}/>
+  </section>
 }
 
 view Lease() {

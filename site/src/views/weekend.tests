@@ -72,3 +72,20 @@ test "the dealer takes a carpet only once that's been confirmed" {
   expect tab.is_visible("6 of 14") and tab.texts(css(".cash")) == ["945 dinars"]
   expect tab.has_text(css(".takings"), "you sold 0 carpets")
 }
+
+test "a visitor who's invited back keeps their secrets, and the notes on them are kept" {
+  tab = open_shop(known_season(turn: 3))
+  unroll(tab, ["Middling"])
+  tab.click("Invite back")
+  expect tab.is_visible("Parvin will be back next week") and tab.count(css(".loves")) == 0
+  tab.click("Visit the workshops")
+  expect tab.texts(css(".guest .loved")) == ["Sturdy"]
+  tab.click("Open for week 2")
+  expect tab.texts(css(".speaker")) == ["Parvin the teacher"]
+    and tab.is_visible("6 cups of tea left")
+  expect tab.texts(css(".notebook .loved")) == ["Sturdy"]
+  unroll(tab, ["Dream"])
+  expect not tab.is_visible("Invite back")
+  ask(tab, 300)
+  expect tab.is_visible("You got the very last dinar.")
+}

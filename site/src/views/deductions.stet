@@ -1,0 +1,57 @@
+// What the notes on a visitor prove about their taste and their purse.
+import ../rules/carpet { CarpetSize, Dye, Pattern, Weave }
+import ../rules/notebook { Verdict, purse_bounds, suspects, verdict_on }
+import ../rules/taste { Feature, Taste }
+import ../rules/visitor { Calling, Notes }
+import ../words
+import ./parts { FeatureChip }
+
+pub view Deductions(calling: Calling, notes: Notes) {
+  live tastes = suspects(notes.reactions)
+
+  <dl>
+    <Row label="Color" tastes={@tastes} features={Dye.all.map(it => Feature.dye(it))}/>
+    <Row label="Pattern" tastes={@tastes} features={Pattern.all.map(it => Feature.pattern(it))}/>
+    <Row label="Size" tastes={@tastes} features={CarpetSize.all.map(it => Feature.size(it))}/>
+    <Row label="Knots" tastes={@tastes} features={Weave.all.map(it => Feature.weave(it))}/>
+    <Purse calling={calling} notes={notes}/>
+  </dl>
+}
+
+table spoken(verdict: Verdict) -> Str {
+  :loved     => " (loved), "
+  :possible  => ", "
+  :ruled_out => " (ruled out), "
+}
+
+view Row(label: Str, tastes: List<Taste>, features: List<Feature>) {
+  <div>
+    <dt>{label}</dt>
+    <dd>
+      for place, feature in features key place {
+        verdict = verdict_on(tastes, feature)
+        <FeatureChip feature={feature} verdict={verdict}/>
+        <span class="sr-only">{spoken(verdict)}</span>
+      }
+    </dd>
+  </div>
+}
+
+// The bar stands for all that someone of this calling might carry.
+view Purse(calling: Calling, notes: Notes) {
+  live purse = purse_bounds(calling, notes)
+  live whole = calling.most_budget - calling.least_budget
+
+  <div>
+    <dt>"Purse"</dt>
+    <dd class="purse">
+      <b>"{words.span(@purse.least, @purse.most)} dinars"</b>
+      <span class="bar">
+        <span
+          style.left="{100 * (@purse.least - calling.least_budget) / @whole}%"
+          style.right="{100 * (calling.most_budget - @purse.most) / @whole}%"
+        ></span>
+      </span>
+    </dd>
+  </div>
+}
