@@ -1,7 +1,8 @@
 // The season that's being played. It's saved after every move, and is the same in every tab.
 import storage
 import ./rules/game { Game, Move }
-import ./rules/notebook
+import ./rules/notebook { Verdict }
+import ./rules/taste { Feature }
 
 var first_seed = new_seed()
 
@@ -14,6 +15,11 @@ pub live notes = @visit.notes()
 
 // The tastes that the visitor could still have.
 pub live suspects = notebook.suspects(@notes.reactions)
+
+// The same for the visitor who's coming back next week, if there is one.
+pub live guest_suspects = notebook.suspects(@season.guest?.notes().reactions else [])
+
+pub fn guest_verdict(feature: Feature) -> Verdict { notebook.verdict_on(@guest_suspects, feature) }
 
 fn new_seed() -> u32 { u32(Random.below(1_000_000_000)) }
 

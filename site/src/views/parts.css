@@ -20,3 +20,4 @@
 .sideways > .hanging { grid-area: 1 / 1 / -1; height: 8.6rem }
 .carpet-card.sideways > .tag { position: static; justify-self: start }
 .sideways .particulars { justify-content: start; margin-left: -0.2rem }
+.guest-forecast { flex-basis: 100%; padding: 0 0.28em; color: var(--loss) }

@@ -1,9 +1,11 @@
 // Small pieces that several screens share.
 import ../art/colors { shades_of }
 import ../art/picture { Picture }
-import ../rules/carpet { Carpet }
-import ../rules/notebook { Verdict }
+import ../rules/carpet { Carpet, Design }
+import ../rules/notebook { Verdict, hearts_bounds }
 import ../rules/taste { Feature, Hearts, features_of }
+import ../state
+import ../words
 
 pub view HeartRow(hearts: Hearts) {
   <span class="hearts" role="img" aria-label="{hearts} of 4 hearts">
@@ -22,6 +24,16 @@ pub view FeatureChip(feature: Feature, verdict: Verdict = :possible) {
   </span>
 }
 
+// How the visitor who's coming back might take to a design.
+pub view GuestForecast(design: Design) {
+  if state.season.guest is some(guest) {
+    (least, most) = hearts_bounds(state.guest_suspects, design)
+    <span class="guest-forecast">
+      "♥ {words.span(least, most)} from {words.name_of(guest.visitor)}"
+    </span>
+  }
+}
+
 // A carpet hung up with its particulars. The children go underneath.
 pub view CarpetCard(carpet: Carpet, children: view(), is_wide: Bool = false) {
   <article class="carpet-card" class.sideways={is_wide} class.masterpiece={carpet.is_masterpiece}>
@@ -33,6 +45,7 @@ pub view CarpetCard(carpet: Carpet, children: view(), is_wide: Bool = false) {
       for place, feature in features_of(carpet.design) key place {
         <FeatureChip feature={feature}/>
       }
+      <GuestForecast design={carpet.design}/>
     </p>
     children()
   </article>

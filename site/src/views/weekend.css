@@ -6,7 +6,8 @@ p { margin: 0; color: var(--muted-foreground) }
 .workshops { display: grid; gap: 0.6rem }
 
 .guest h2 { margin: 0 0 0.2rem; font-size: 1.15rem }
-.guest :global(dl) { display: flex; flex-wrap: wrap; gap: 0 1.5rem }
+.guest :global(dl) { display: flex; flex-wrap: wrap; gap: 0 1.1rem }
+.guest :global(dl > div) { grid-template-columns: auto 1fr; gap: 0.3rem; align-content: start; border: 0 }
 
 .lease { display: flex; flex-wrap: wrap; align-items: center; gap: 0.8rem 2rem }
 .lease > div { flex: 1 1 18rem }

@@ -29,12 +29,12 @@ pub view Weekend() {
       </button>
     </header>
     if state.season.guest is some(guest) { <GuestNotes guest={guest}/> }
+    <Lease/>
     <div class="workshops">
       for partner in state.season.partners key partner.workshop {
         <WorkshopPanel partner={partner}/>
       }
     </div>
-    <Lease/>
     <Stockroom/>
   </main>
 }

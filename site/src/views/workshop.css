@@ -3,6 +3,7 @@
 header { display: flex; align-items: center; justify-content: space-between; gap: 0.4rem; width: 100% }
 header :global(svg) { flex: none }
 .terms { margin: 0; font-size: 0.82rem; line-height: 1.35; color: var(--muted-foreground) }
+.order { margin-top: auto }
 
 ul { display: grid; grid-template-columns: repeat(auto-fill, minmax(14.5rem, 1fr)); gap: 0.5rem; margin: 0; padding: 0; list-style: none }
 li { display: grid; margin: 0 }

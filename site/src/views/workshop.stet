@@ -3,9 +3,11 @@ import ../art/looms { LoomRow }
 import ../rules/carpet { Carpet }
 import ../rules/workshops { Looms, Partner, Workshop, cost_percent }
 import ../state
+import ./commission { CommissionDialog }
 import ./parts { CarpetCard }
 
 pub view WorkshopPanel(partner: Partner) {
+  var is_designing = false
   live patterns = partner.workshop.patterns().map(pattern => pattern.label).join(" and ")
   live weaves =
     partner.workshop.weaves(partner.looms).map(weave => weave.label.lower_ascii()).join(", ")
@@ -22,6 +24,12 @@ pub view WorkshopPanel(partner: Partner) {
       </header>
       <p class="terms">"{@patterns}, in these weaves: {@weaves}."</p>
       <p class="terms">"You pay {cost_percent(partner.looms)}% of the tag."</p>
+      <button class="small order" disabled={partner.has_commission} on.click={@is_designing = true}>
+        if partner.has_commission { "Commission delivered" } else { "Design your own…" }
+      </button>
+      if @is_designing {
+        <CommissionDialog partner={partner} on.close={@is_designing = false}/>
+      }
     </div>
     <ul>
       for offer in partner.offers key offer.serial {

@@ -1,0 +1,16 @@
+.commission { width: 50rem; max-width: calc(100vw - 1rem) }
+dialog.commission h2 { margin: 0 0 1rem; font-size: 1.4rem }
+.choices p { margin: 0; font-size: 0.82rem }
+.drawing-board { display: flex; flex-wrap: wrap; justify-content: center; gap: 1rem 1.5rem }
+.cartoon { display: grid; justify-items: center; align-content: start; gap: 0.2rem; width: 14rem }
+.cartoon :global(svg) { width: 100%; height: min(20rem, 36vh) }
+.cartoon p { margin: 0 }
+.cartoon i { font: 1.1rem var(--font-heading) }
+
+.choices { flex: 1 1 20rem; display: grid; gap: 0.6rem; align-content: start }
+.choice > span { color: var(--gold); font: italic 1rem var(--font-heading) }
+.choice > div { display: flex; flex-wrap: wrap; gap: 0.3rem }
+.choice button { padding-inline: 0.35rem }
+.choice button[aria-pressed="true"] { box-shadow: inset 0 0 0 2px var(--gold) }
+
+footer { display: flex; flex-wrap: wrap; align-items: center; justify-content: end; gap: 0.6rem; margin-top: 1rem }

@@ -1,0 +1,129 @@
+// The dialog in which the player designs a carpet for a workshop to weave.
+import widgets/dialog
+import ../art/picture { Picture }
+import ../rules/carpet { CarpetSize, Design, Dye }
+import ../rules/taste { Feature }
+import ../rules/workshops { Partner }
+import ../state
+import ../words
+import ./parts { FeatureChip, GuestForecast }
+
+pub view CommissionDialog(partner: Partner, on.close) {
+  var design = Design {
+    field: :madder,
+    border: :indigo,
+    pattern: partner.workshop.patterns()[0],
+    size: :rug,
+    weave: partner.workshop.weaves(partner.looms)[0],
+  }
+
+  live cartoon = state.season.cartoon(@design)
+  live cost = partner.commission_cost(@design)
+
+  fn order() {
+    state.play(:commission(partner.workshop, @design))
+    on.close()
+  }
+
+  <dialog.Dialog class="commission" aria-label="Commission a carpet" on.close={on.close()}>
+    <h2>"A commission for {partner.workshop.label}"</h2>
+    <div class="drawing-board">
+      <div class="cartoon">
+        <Picture carpet={@cartoon}/>
+        <p><i>{@cartoon.name}</i>" " <span class="tag">{@cartoon.tag.with_commas()}</span></p>
+        <GuestForecast design={@design}/>
+      </div>
+      <DesignChoices partner={partner} design={edit @design}/>
+    </div>
+    <footer>
+      if obstacle(@cost) is some(reason) { <span class="obstacle loss">{reason}</span> }
+      <button on.click={on.close()}>"Cancel"</button>
+      <button class="primary" disabled={obstacle(@cost) is not none} on.click={order()}>
+        "Order it for {@cost.with_commas()}"
+      </button>
+    </footer>
+  </dialog.Dialog>
+}
+
+fn obstacle(cost: Int) -> Text? {
+  if not state.season.has_room() { return "Your rack is full." }
+  if cost > state.books.cash {
+    "You have only {state.books.cash.with_commas()} dinars."
+  } else {
+    none
+  }
+}
+
+view DesignChoices(partner: Partner, edit design: Design) {
+  live dyes = Dye.all.map(it => Feature.dye(it))
+  live patterns = partner.workshop.patterns()
+  live weaves = partner.workshop.weaves(partner.looms)
+
+  // The two dyes have to differ, so choosing the other one's dye swaps them.
+  fn dye_field(dye: Dye) {
+    if dye == @design.border { @design.border = @design.field }
+    @design.field = dye
+  }
+
+  fn dye_border(dye: Dye) {
+    if dye == @design.field { @design.field = @design.border }
+    @design.border = dye
+  }
+
+  <div class="choices">
+    <Choice
+      label="Field"
+      options={@dyes}
+      chosen={:dye(@design.field)}
+      on.choose={dye_field(Dye.all[value])}
+    />
+    <Choice
+      label="Border"
+      options={@dyes}
+      chosen={:dye(@design.border)}
+      on.choose={dye_border(Dye.all[value])}
+    />
+    <Choice
+      label="Pattern"
+      options={@patterns.map(it => Feature.pattern(it))}
+      chosen={:pattern(@design.pattern)}
+      on.choose={@design.pattern = @patterns[value]}
+    />
+    <Choice
+      label="Size"
+      options={CarpetSize.all.map(it => Feature.size(it))}
+      chosen={:size(@design.size)}
+      on.choose={@design.size = CarpetSize.all[value]}
+    />
+    <Choice
+      label="Knots"
+      options={@weaves.map(it => Feature.weave(it))}
+      chosen={:weave(@design.weave)}
+      on.choose={@design.weave = @weaves[value]}
+    />
+    if state.season.guest is some(guest) {
+      <p class="muted">
+        "The marks are from your notes on {words.name_of(guest.visitor)}. You can still choose anything."
+      </p>
+    }
+  </div>
+}
+
+// `on.choose` gives the position of the option that was picked.
+view Choice(label: Str, options: List<Feature>, chosen: Feature, on.choose: Size) {
+  <div class="choice" role="group" aria-label={label}>
+    <span>{label}</span>
+    <div>
+      for place, option in options key place {
+        <button
+          class="small"
+          aria-label="{label}: {option.label()}"
+          aria-pressed={option == chosen}
+          on.click={on.choose(place)}
+        >
+          <FeatureChip feature={option} verdict={state.guest_verdict(option)}/>
+        </button>
+      }
+    </div>
+  </div>
+}

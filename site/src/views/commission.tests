@@ -1,0 +1,48 @@
+import test_tabs { BrowserTab, css }
+import ../fixture { known_season, open_shop, open_workshops, unroll }
+
+with test_tabs
+
+fn design_at(tab: BrowserTab, workshop: Str, choices: [Str]) {
+  tab.click(css(`[data-workshop="` + workshop + `"] .order`))
+  for choice in choices { tab.click(choice) }
+}
+
+test "a commission delivers the very carpet that was drawn, once a week" {
+  tab = open_workshops()
+  design_at(tab, "family", ["Field: Green", "Pattern: Tree", "Size: Grand", "Knots: Fine"])
+  expect tab.texts(css(".cartoon .tag")) == ["595"]
+  drawn = tab.attribute(css(".cartoon .pile g path:first-child"), "d")
+  tab.click("Order it for 476")
+  expect tab.texts(css(".cash")) == ["224 dinars"] and tab.is_disabled("Commission delivered")
+  delivered = ".stockroom li:nth-child(2)"
+  expect tab.texts(css("{delivered} .feature")) == ["Green", "Indigo", "Tree", "Grand", "Fine"]
+  expect drawn is not none
+    and tab.attribute(css("{delivered} .pile g path:first-child"), "d") == drawn
+}
+
+test "choosing the border's dye for the field swaps the two" {
+  tab = open_workshops()
+  design_at(tab, "camp", ["Field: Indigo"])
+  expect tab.texts(css(`.choice [aria-pressed="true"]`))[..2] == ["Indigo", "Red"]
+  tab.click("Border: Indigo")
+  expect tab.texts(css(`.choice [aria-pressed="true"]`))[..2] == ["Red", "Indigo"]
+}
+
+test "a commission that's too dear says so, and one that's abandoned costs nothing" {
+  tab = open_workshops()
+  design_at(tab, "atelier", ["Size: Grand", "Knots: Silk"])
+  expect tab.is_disabled("Order it for 952") and tab.is_visible("You have only 700 dinars.")
+  tab.press("escape")
+  expect tab.count(css(".commission")) == 0 and tab.texts(css(".cash")) == ["700 dinars"]
+}
+
+test "a design is measured against the notes on the visitor who's coming back" {
+  tab = open_shop(known_season(turn: 3))
+  unroll(tab, ["Dream", "Doormat"])
+  tab.click("Invite back")
+  tab.click("Visit the workshops")
+  design_at(tab, "family", ["Size: Mat"])
+  expect tab.texts(css(".cartoon .guest-forecast")) == ["♥ 3 from Parvin"]
+  expect tab.texts(css(".choice .loved")) == ["Indigo", "Indigo", "Garden", "Rug", "Sturdy"]
+}
