@@ -1,7 +1,9 @@
 // The frame of the page, round whichever screen the season has reached.
+import icons { Icon }
 import widgets/dialog
 import ./rules/game { season_weeks, visitors_a_week }
 import ./state
+import ./views/ledger { LedgerDialog }
 import ./views/showroom { Showroom }
 import ./views/weekend { Weekend }
 
@@ -18,11 +20,19 @@ view Page() {
 }
 
 view TopBar() {
+  var is_ledger_open = false
+
   <header class="top-bar">
     <h1>"The Next Carpet Down"</h1>
     <p class="calendar">{calendar_text()}</p>
     <p class="cash"><b>{state.books.cash.with_commas()}</b>" dinars"</p>
+    <nav>
+      <button class="ghost small" on.click={@is_ledger_open = true}>
+        <Icon name={icons.book_open}/><span>"Ledger"</span>
+      </button>
+    </nav>
   </header>
+  if @is_ledger_open { <LedgerDialog on.close={@is_ledger_open = false}/> }
 }
 
 fn calendar_text() -> Text {

@@ -1,4 +1,5 @@
 // What visitors are called, and how they put things.
+import ./rules/books { Entry }
 import ./rules/carpet { Design }
 import ./rules/taste { Feature, Hearts, Remark }
 import ./rules/visit { Outcome, Visit }
@@ -114,4 +115,12 @@ pub fn signed(number: Int) -> Text {
 pub fn outcome_of(profit: Int) -> Text {
   if profit == 0 { return "break even" }
   if profit > 0 { "gain {profit.with_commas()}" } else { "lose {profit.abs().with_commas()}" }
+}
+
+pub fn fate_of(entry: Entry) -> Text {
+  sale = entry.sale else return "On the rack"
+  match sale.buyer {
+    :visitor(visitor) => "{title_of(visitor)}, week {sale.week}"
+    :dealer => "The dealer, week {sale.week}"
+  }
 }

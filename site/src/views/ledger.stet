@@ -1,0 +1,72 @@
+// The books: where every dinar went, and a line for every carpet.
+import fields
+import extra/data_table
+import widgets/dialog
+import ../art/picture { Picture }
+import ../rules/books { Books, Entry, capital }
+import ../state
+import ../words
+
+data Line { serial: Int, name: Text, cost: Int, price: Int?, profit: Int?, earned: Int, fate: Text }
+Line is fields.Fields
+
+fn line_for(entry: Entry, books: Books) -> Line {
+  Line {
+    serial: entry.carpet.serial,
+    name: entry.carpet.name,
+    cost: entry.cost,
+    price: entry.sale?.price,
+    profit: entry.sale.map(sale => sale.price - entry.cost),
+    earned: books.earned_by_showing(entry.carpet.serial),
+    fate: words.fate_of(entry),
+  }
+}
+
+pub view LedgerDialog(on.close) {
+  live lines = state.books.entries.values().map(entry => line_for(entry, state.books))
+  live columns = [
+    data_table.column("name", "Carpet", width: 230),
+    data_table.column("cost", "Cost", width: 85, numeric: true),
+    data_table.column("price", "Sold for", width: 100, numeric: true),
+    data_table.column("profit", "Profit", width: 85, numeric: true),
+    data_table.column("earned", "Earned by showing", width: 155, numeric: true),
+    data_table.column("fate", "Where it went", width: 285),
+  ]
+  live table = data_table.table(@lines, line => "{line.serial}", @columns, is_paged: false)
+
+  <dialog.Dialog class="ledger" aria-label="The ledger" on.close={on.close()}>
+    <header>
+      <h2>"The ledger"</h2>
+      <button class="small" on.click={on.close()}>"Close"</button>
+    </header>
+    <CashAccount/>
+    <data_table.Table table={@table} label="Every carpet" class="lines">
+      view cell(line, field) {
+        if field == "name" and state.books.entries.get(line.serial) is some(entry) {
+          <span class="carpet"><Picture carpet={entry.carpet} is_sideways={true}/>{line.name}</span>
+        } else {
+          "{@table.cell_text(line, field)}"
+        }
+      }
+    </data_table.Table>
+    <p class="muted">
+      "What a carpet earned by showing is already counted in the prices of the others."
+    </p>
+  </dialog.Dialog>
+}
+
+view CashAccount() {
+  live entries = state.books.entries.values()
+
+  <dl class="account">
+    <div><dt>"Capital"</dt><dd>{capital.with_commas()}</dd></div>
+    <div><dt>"Carpets bought"</dt><dd>{words.signed(-@entries.sum(entry => entry.cost))}</dd></div>
+    <div>
+      <dt>"Carpets sold"</dt><dd>{words.signed(@entries.sum(entry => entry.takings()))}</dd>
+    </div>
+    <div><dt>"Looms and leases"</dt><dd>{words.signed(-state.books.invested)}</dd></div>
+    <div class="sum"><dt>"Cash"</dt><dd>{state.books.cash.with_commas()}</dd></div>
+    <div><dt>"Stock, at cost"</dt><dd>{words.signed(state.books.stock_at_cost())}</dd></div>
+    <div class="sum"><dt>"Your fortune"</dt><dd>{state.books.fortune().with_commas()}</dd></div>
+  </dl>
+}

@@ -1,0 +1,39 @@
+import test_tabs { BrowserTab, css }
+import ../fixture { ask, known_season, open_shop, unroll }
+
+with test_tabs
+
+fn row(tab: BrowserTab, name: Str) -> List<Text> {
+  cells = tab.texts(css(".lines tbody td"))
+  start = cells.find_where(cell => cell == name) else panic("{name} has no line")
+  cells[start..start + 6]
+}
+
+test "the ledger has each carpet's cost, price and fate, and its account adds up" {
+  tab = open_shop(known_season(turn: 3))
+  unroll(tab, ["Showpiece", "Doormat", "Nice"])
+  ask(tab, 150)
+  for button in [
+    "Visit the workshops",
+    "Fund a loom for 60",
+    "Sell Plum to the dealer for 28",
+    "Sell it",
+    "Ledger",
+  ] {
+    tab.click(button)
+  }
+
+  expect tab.texts(css(".account dd")) == ["1,400", "−700", "+178", "−60", "818", "+610", "1,428"]
+  expect row(tab, "Nice") == ["Nice", "50", "150", "100", "0", "Parvin the teacher, week 1"]
+  expect row(tab, "Plum") == ["Plum", "40", "28", "-12", "0", "The dealer, week 1"]
+  expect row(tab, "Showpiece") == ["Showpiece", "350", "", "", "42", "On the rack"]
+}
+
+test "a look at the ledger leaves a half-named price as it was" {
+  tab = open_shop()
+  unroll(tab, ["Nice"])
+  tab.type("Your price", "97")
+  tab.click("Ledger")
+  tab.click("Close")
+  expect tab.value("Your price") == "97"
+}
