@@ -3,17 +3,25 @@ import icons { Icon }
 import widgets/dialog
 import ./rules/game { season_weeks, visitors_a_week }
 import ./state
+import ./views/finale { Finale }
 import ./views/ledger { LedgerDialog }
 import ./views/showroom { Showroom }
 import ./views/weekend { Weekend }
 
+// Each screen starts at its top, however far down the last one was left.
+task scroll_to_top {
+  restart on state.season.stage, state.season.turn
+
+  Window.scroll_to("page")
+}
+
 view Page() {
-  <div class="page dark">
+  <div id="page" class="page dark">
     <TopBar/>
-    if state.season.stage == :workshops {
-      <Weekend/>
-    } else {
-      <Showroom key={(state.season.week, state.season.turn)}/>
+    match state.season.stage {
+      :showroom => <Showroom key={(state.season.week, state.season.turn)}/>
+      :workshops => <Weekend/>
+      :season_over => <Finale/>
     }
     <dialog.ConfirmDialog/>
   </div>

@@ -7,6 +7,10 @@ import ./rules/taste { Feature }
 var first_seed = new_seed()
 
 live saved = storage.slot("season", Game(@first_seed))
+live saved_best = storage.slot("best", 0)
+
+// The largest fortune that an earlier season ended with.
+pub live best_fortune = @saved_best.found
 
 pub live season = @saved.value
 pub live visit = @season.visit
@@ -29,6 +33,11 @@ task save_new_season {
 }
 
 pub fn play(move: Move) { @saved.change(season => season.play(move)) }
+
+pub fn start_new_season() {
+  if @season.stage == :season_over { @saved_best.set(max(@saved_best.value, @books.fortune())) }
+  @saved.set(Game(new_seed()))
+}
 
 // The next loom or lease appears just where the last one was, so a double click mustn't buy both.
 pub action invest(move: Move) {

@@ -124,3 +124,12 @@ pub fn fate_of(entry: Entry) -> Text {
     :dealer => "The dealer, week {sale.week}"
   }
 }
+
+pub table rank_for(fortune: Int) -> Str {
+  ..=1999     => "A Pourer of Tea"
+  2000..=3499 => "An Honest Stallholder"
+  3500..=4999 => "A Shrewd Shopkeeper"
+  5000..=6999 => "A Merchant of Note"
+  7000..=9499 => "Master of the Bazaar"
+  else        => "A Legend of the Silk Road"
+}

@@ -1,0 +1,34 @@
+import test_tabs { css }
+import ../fixture { ask, known_season, open_shop, unroll }
+
+with test_tabs
+
+test "the last visitor closes the books, and the honors go to the right carpets" {
+  tab = open_shop(known_season(week: 10, turn: 3))
+  unroll(tab, ["Showpiece", "Doormat", "Nice"])
+  ask(tab, 150)
+  tab.click("Close the books")
+  expect tab.texts(css(".finale > header h2, .result")) == [
+    "A Pourer of Tea",
+    "You turned 1,400 dinars into 1,500, in cash and stock, and sold visitors 1 carpet.",
+  ]
+  expect tab.texts(css(".honors h3")) == ["Nice", "Showpiece"]
+  expect tab.texts(css(".honors article > p:last-child"))
+    == ["Bought for 50, and sold for 150.", "Bought for 350, and earned 42 by being shown."]
+  expect tab.texts(css(".homes small")) == ["150 from Parvin the teacher, week 10"]
+  tab.click("Begin a new season")
+  expect tab.is_visible("Week 1 of 10 · Visitor 1 of 3")
+    and tab.texts(css(".cash")) == ["236 dinars"]
+  expect tab.stored(:local, "best") == "1500"
+}
+
+test "a season without a sale has no honors, and doesn't displace the record" {
+  tab = open_shop(known_season(week: 10, turn: 3))
+  tab.store(:local, "best", "5000")
+  unroll(tab, ["Nice"])
+  tab.click("Say goodbye")
+  tab.click("Close the books")
+  expect tab.count(css(".carpet-card")) == 0 and tab.is_visible("Your best is 5,000.")
+  tab.click("Begin a new season")
+  expect tab.stored(:local, "best") == "5000"
+}
