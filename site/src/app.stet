@@ -4,6 +4,7 @@ import widgets/dialog
 import ./rules/game { season_weeks, visitors_a_week }
 import ./state
 import ./views/finale { Finale }
+import ./views/help { HelpDialog }
 import ./views/ledger { LedgerDialog }
 import ./views/showroom { Showroom }
 import ./views/weekend { Weekend }
@@ -29,6 +30,7 @@ view Page() {
 
 view TopBar() {
   var is_ledger_open = false
+  var is_help_open = false
 
   <header class="top-bar">
     <h1>"The Next Carpet Down"</h1>
@@ -38,9 +40,13 @@ view TopBar() {
       <button class="ghost small" on.click={@is_ledger_open = true}>
         <Icon name={icons.book_open}/><span>"Ledger"</span>
       </button>
+      <button class="ghost small" on.click={@is_help_open = true}>
+        <Icon name={icons.scroll_text}/><span>"How to play"</span>
+      </button>
     </nav>
   </header>
   if @is_ledger_open { <LedgerDialog on.close={@is_ledger_open = false}/> }
+  if @is_help_open { <HelpDialog on.close={@is_help_open = false}/> }
 }
 
 fn calendar_text() -> Text {

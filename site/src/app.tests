@@ -29,3 +29,13 @@ test "a save that's been damaged gives a new season" {
   tab.reload()
   expect tab.texts(css(".cash")) == ["236 dinars"]
 }
+
+test "a season is given up only once that's been confirmed, and sets no record" {
+  tab = open_shop()
+  for button in ["How to play", "Start a new season…", "Cancel"] { tab.click(button) }
+  expect tab.texts(css(".cash")) == ["700 dinars"]
+  expect tab.texts(css(".scale b")) == ["25%", "55%", "100%", "155%", "220%"]
+  for button in ["Start a new season…", "Give it up"] { tab.click(button) }
+  expect tab.texts(css(".cash")) == ["236 dinars"] and tab.count(css(".help")) == 0
+  expect tab.stored(:local, "best") is none
+}

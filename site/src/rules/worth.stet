@@ -28,7 +28,7 @@ pub table percent_of_tag(hearts: Hearts) -> Int {
 }
 
 // First impressions count for most. The position is that of the expensive piece, from 0.
-table most_anchor_percent(position: Size) -> Int {
+pub table most_anchor_percent(position: Size) -> Int {
   0    => 50
   1    => 30
   2    => 20

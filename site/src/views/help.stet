@@ -1,0 +1,78 @@
+// The rules, as a player needs them. The figures come from the rules' own tables.
+import widgets/dialog
+import ../rules/game { season_weeks, visitors_a_week }
+import ../rules/visit { patience }
+import ../rules/visitor { most_generosity }
+import ../rules/worth { most_anchor_percent, percent_of_tag }
+import ../state
+import ./parts { HeartRow }
+
+pub view HelpDialog(on.close) {
+  action start_over() {
+    skip if running
+
+    if await dialog.confirm(
+      "Give up this season?",
+      detail: "Your stock and your ledger will be lost.",
+      accept: "Give it up",
+      is_destructive: true,
+    ) {
+      state.start_new_season()
+      await on.close()
+    }
+  }
+
+  <dialog.Dialog class="help" aria-label="How to play" on.close={on.close()}>
+    <header>
+      <h2>"How to play"</h2>
+      <button class="small" on.click={on.close()}>"Close"</button>
+    </header>
+    <p>
+      "You have {season_weeks} weeks, with {visitors_a_week} visitors in each, to build the largest fortune that you can. "
+      "That's your cash, and your stock at what it cost."
+    </p>
+    <h3>"Learn what they love"</h3>
+    <p>
+      "Everyone loves one color, one pattern, one size and one kind of knot. A carpet gets a heart for each that it has, "
+      "and the color can be in its field or its border. Nobody lies, and your notebook does the deducing. "
+      "The hearts settle how much of its tag a carpet seems worth."
+    </p>
+    <ul class="scale">
+      for hearts in 0..=4 {
+        <li><HeartRow hearts={hearts}/><b>"{percent_of_tag(hearts)}%"</b></li>
+      }
+    </ul>
+    <OrderRules/>
+    <h3>"Name your price"</h3>
+    <p>
+      "Someone will pay within {most_generosity - 100}% of what a carpet seems worth, but never more than they carry. "
+      "You can go back to any carpet on the floor, and you get {patience} tries in all."
+    </p>
+    <h3>"Grow the shop"</h3>
+    <p>
+      "Between weeks, buy carpets, fund looms for better terms, and move to where the purses are deeper. "
+      "Once a week you can invite a visitor back, in place of one of next week's strangers, and have their dream woven meanwhile."
+    </p>
+    <footer><button class="small" on.click={start_over()}>"Start a new season…"</button></footer>
+  </dialog.Dialog>
+}
+
+view OrderRules() {
+  <h3>"Mind the order"</h3>
+  <p>"A carpet's worth is settled as it's unrolled, by the ones that came before it."</p>
+  <ul class="order">
+    <li>
+      <b>"A dearer piece makes it feel gentle. "</b>
+      "One with twice the tag adds {most_anchor_percent(0)}% if it was shown first, {most_anchor_percent(1)}% if second, and less after that. "
+      "Only the strongest counts."
+    </li>
+    <li>
+      <b>"A dearer piece that they love spoils it. "</b>
+      "If that got two hearts or more, and this one gets no more, it takes away more than it gave."
+    </li>
+    <li>
+      <b>"The carpet just before sets off its knots. "</b>
+      "They look finer after coarse ones, and coarser after fine ones."
+    </li>
+  </ul>
+}
