@@ -10,7 +10,7 @@
 .carpet-card { position: relative; display: flex; flex-direction: column; gap: 0.25rem; padding: 0.6rem; border-radius: 8px; background: #00000030; text-align: center }
 .carpet-card.masterpiece { box-shadow: inset 0 0 0 1px var(--gold), inset 0 0 30px #e9be6833 }
 .carpet-card > .tag { position: absolute; inset: 0.5rem 0.4rem auto auto; z-index: 1 }
-.hanging { display: block; width: 100%; height: var(--hanging-height, 10.5rem) }
+.hanging { display: block; padding: 0; cursor: zoom-in; width: 100%; height: var(--hanging-height, 10.5rem) }
 .hanging :global(svg) { width: 100%; height: 100% }
 .carpet-card h3 { margin: 0; font-size: 1rem }
 .particulars { display: flex; flex: 1; flex-wrap: wrap; align-content: start; justify-content: center; margin: 0; font-size: 0.75rem; line-height: 1.4; color: var(--muted-foreground) }

@@ -6,6 +6,7 @@ import ../rules/notebook { Verdict, hearts_bounds }
 import ../rules/taste { Feature, Hearts, features_of }
 import ../state
 import ../words
+import ./loupe { LoupeButton }
 
 pub view HeartRow(hearts: Hearts) {
   <span class="hearts" role="img" aria-label="{hearts} of 4 hearts">
@@ -38,7 +39,7 @@ pub view GuestForecast(design: Design) {
 pub view CarpetCard(carpet: Carpet, children: view(), is_wide: Bool = false) {
   <article class="carpet-card" class.sideways={is_wide} class.masterpiece={carpet.is_masterpiece}>
     <span class="tag">{carpet.tag.with_commas()}</span>
-    <div class="hanging"><Picture carpet={carpet}/></div>
+    <LoupeButton carpet={carpet} class="plain hanging"><Picture carpet={carpet}/></LoupeButton>
     <h3>{carpet.name}</h3>
     <p class="particulars">
       if carpet.is_masterpiece { <b>"Masterpiece"</b> }

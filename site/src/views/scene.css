@@ -1,6 +1,7 @@
 .scene { position: relative; container-type: inline-size }
 .scene > svg { display: block; width: 100%; border-radius: var(--radius) }
 .hint { fill: #f1e4c6; opacity: 0.8; font: italic 20px var(--font-heading); text-anchor: middle }
+.look { position: absolute; top: calc(100cqw * 420 / 720 - 2.4rem); right: 0.4rem }
 
 .speech { position: absolute; inset: 4% 4% auto 27% }
 .bubble {

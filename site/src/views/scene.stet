@@ -1,4 +1,5 @@
 // The picture of the shop: the visitor, the tea, and the pile of carpets on the floor.
+import icons { Icon }
 import ../art/colors { color_of }
 import ../art/picture { Pile }
 import ../art/portrait { Mood, Portrait, TeaGlass }
@@ -8,6 +9,7 @@ import ../rules/taste { Hearts }
 import ../rules/visit { Outcome, Visit }
 import ../state
 import ../words
+import ./loupe { LoupeButton }
 import ./parts { HeartRow }
 
 table mood_for(hearts: Hearts) -> Mood {
@@ -78,6 +80,11 @@ pub view Scene(on_top: Size?) {
       if state.visit.deal() is not none { <Coins/> }
       <TeaTray cups={@visitor.cups} cups_left={state.visit.cups_left()}/>
     </svg>
+    if on_top is some(position) and state.visit.shown.get(position) is some(seen) {
+      <LoupeButton carpet={seen.carpet} class="icon small look">
+        <Icon name={icons.zoom_in}/>
+      </LoupeButton>
+    }
     <div class="speech" role="status">
       <div class="bubble" key={@said.text}>
         <div class="speaker">

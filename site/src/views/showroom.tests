@@ -41,3 +41,13 @@ test "a shop with nothing to show can still see its visitor out" {
   tab.click("Apologize, since you have nothing to show")
   expect tab.is_visible("Parvin left empty-handed") and tab.is_focused("Next visitor")
 }
+
+test "the loupe shows the carpet that's on top, and takes no tea" {
+  tab = open_shop()
+  unroll(tab, ["Nice", "Dream"])
+  tab.click("Look closely at Dream")
+  expect tab.attribute(css(".loupe .pile"), "data-serial") == "2"
+  expect tab.has_text(css(".provenance"), "No. 2 · 140 × 215 cm · 14 knots to the cm²")
+  tab.click("Close")
+  expect tab.is_visible("4 cups of tea left")
+}
