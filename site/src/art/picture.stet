@@ -31,7 +31,9 @@ pub view Pile(carpet: Carpet, shows_knots: Bool = false) {
         <path d={@chart.path(yarn)} stroke={color_of(yarn, carpet)}/>
       }
     </g>
-    if shows_knots { <KnotLines width={@chart.width} length={@chart.length} transform={@scale}/> }
+    if shows_knots {
+      <KnotLines width={@chart.width} length={@chart.length} transform={@scale}/>
+    }
   </g>
 }
 
@@ -51,6 +53,8 @@ pub view Picture(carpet: Carpet, is_sideways: Bool = false, shows_knots: Bool = 
   live height = if is_sideways { @across } else { @along }
 
   <svg viewBox="{-@width / 2.0} {-@height / 2.0} {@width} {@height}" aria-hidden="true" ...>
-    <g transform="rotate({if is_sideways { -90 } else { 0 }})"><Pile carpet={carpet} shows_knots={shows_knots}/></g>
+    <g transform="rotate({if is_sideways { -90 } else { 0 }})">
+      <Pile carpet={carpet} shows_knots={shows_knots}/>
+    </g>
   </svg>
 }

@@ -13,7 +13,7 @@ test "the reckoning names each earlier carpet's effect, and adds up" {
   expect tab.texts(css(".reckoning dd")) == ["40", "−30", "+5", "−1", "14"]
   expect tab.has_text(css(".reckoning"), "Looks coarser after Showpiece")
   expect tab.attribute(css(".on-top .pile"), "data-serial") == "7"
-  expect tab.texts(css(".floor .worth")) == ["175", "14", "158"]
+  expect tab.texts(css(".floor .worth")) == ["≈175", "≈14", "≈158"]
 }
 
 test "a loved showpiece spoils what follows" {

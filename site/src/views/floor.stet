@@ -18,7 +18,7 @@ pub view Floor(on_top: Size?, on.choose: Size) {
             <Picture carpet={seen.carpet} is_sideways={true}/>
             <span class="verdict">
               <HeartRow hearts={seen.hearts}/>
-              <b class="worth">{state.visit.appraisal(position).worth().with_commas()}</b>
+              <b class="worth">"≈{state.visit.appraisal(position).worth().with_commas()}"</b>
             </span>
           </button>
         } else {

@@ -9,6 +9,9 @@ pub view NotebookPage() {
     <h2>"What does {words.name_of(state.visit.visitor)} love?"</h2>
     <p class="aside">"One thing in each row. Each is worth a heart."</p>
     <Deductions calling={state.visit.visitor.calling} notes={state.notes}/>
+    if state.visit.shown.is_empty() {
+      <p class="aside">"All that they say is true, and will be noted here."</p>
+    }
     <ol class="heard" aria-label="What was said">
       for position, seen in state.visit.shown key position {
         <li>

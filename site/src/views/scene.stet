@@ -11,6 +11,7 @@ import ../state
 import ../words
 import ./loupe { LoupeButton }
 import ./parts { HeartRow }
+import ./rolls { Rolls }
 
 table mood_for(hearts: Hearts) -> Mood {
   0    => :bored
@@ -45,7 +46,7 @@ fn speech(visit: Visit, on_top: Size?) -> Speech {
 }
 
 // `on_top` is the position of the carpet that's being looked at.
-pub view Scene(on_top: Size?) {
+pub view Scene(on_top: Size?, on.unroll: Int) {
   live visitor = state.visit.visitor
   live said = speech(state.visit, on_top)
 
@@ -57,7 +58,8 @@ pub view Scene(on_top: Size?) {
     >
       <Room premises={state.season.premises}/>
       if state.visit.shown.is_empty() and state.visit.is_open() {
-        <text class="hint" x="470" y="285">"Pick a carpet from the rack to unroll it"</text>
+        <Rolls on.unroll={on.unroll(value)}/>
+        <text class="hint" x="472" y="398">"Pick a carpet from the rack to unroll it"</text>
       }
       for position, seen in state.visit.shown key seen.carpet.serial {
         if position != on_top {

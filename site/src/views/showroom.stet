@@ -1,4 +1,5 @@
 // The screen for a visit.
+import ../rules/game { season_weeks }
 import ../state
 import ../words
 import ./counter { Counter }
@@ -20,7 +21,7 @@ pub view Showroom() {
 
   <main class="showroom">
     <div class="stage">
-      <Scene on_top={@on_top}/>
+      <Scene on_top={@on_top} on.unroll={unroll(value)}/>
       <Floor on_top={@on_top} on.choose={@pulled_up = value}/>
     </div>
     <div class="rack-side"><Rack on.unroll={unroll(value)}/></div>
@@ -51,15 +52,20 @@ view Welcome() {
     <h2>
       "{words.name_of(@visitor)} will sit through {@visitor.cups} carpets. Which comes first?"
     </h2>
+    if state.books.sales_to_visitors().is_empty() {
+      <p>"You have {season_weeks} weeks to turn this shop into a fortune."</p>
+    }
     <ul>
       <li>
-        <b>"Listen. "</b>"Each reaction narrows down what they love, and love is what they pay for."
+        <b>"Listen"</b>"Each reaction narrows down what they love, and love is what they pay for."
       </li>
       <li>
-        <b>"Mind the order. "</b>
+        <b>"Mind the order"</b>
         "A dear piece shown early makes later prices feel gentle, unless they fall for it."
       </li>
-      <li><b>"Name your price "</b>"for any one carpet that they've seen."</li>
+      <li>
+        <b>"Name your price"</b>"They buy one carpet at most, and it can be any that they've seen."
+      </li>
     </ul>
     if state.books.stock().is_empty() {
       <button on.click={state.play(:say_goodbye)}>

@@ -51,3 +51,9 @@ test "the loupe shows the carpet that's on top, and takes no tea" {
   tab.click("Close")
   expect tab.is_visible("4 cups of tea left")
 }
+
+test "a click on a standing roll unrolls that carpet" {
+  tab = open_shop()
+  tab.click(css(`.standing:has([data-serial="4"])`))
+  expect tab.texts(css(".counter h2")) == ["Nice"] and tab.count(css(".standing")) == 0
+}
