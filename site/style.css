@@ -31,7 +31,7 @@
 
 body { background: #181011 }
 
-.page { max-width: 88rem; margin: auto; padding: 0 0.9rem 0.9rem; background: none; color: #f3e9d6 }
+.page { max-width: 96rem; margin: auto; padding: 0 0.9rem 0.9rem; background: none; color: #f3e9d6 }
 h1, h2, h3 { font-family: var(--font-heading); font-weight: 500; letter-spacing: 0 }
 
 .top-bar { position: sticky; top: 0; z-index: 2; margin-inline: -0.9rem; padding-inline: 0.9rem; background: #181011; display: flex; flex-wrap: wrap; align-items: center; gap: 0 1.2rem; min-height: 3.4rem }

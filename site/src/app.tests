@@ -1,5 +1,5 @@
-import test_tabs { css, open_tab }
-import ./fixture { open_shop, unroll }
+import test_tabs { BrowserTab, css, open_tab }
+import ./fixture { known_season, open_shop, open_workshops, unroll }
 
 with test_tabs
 
@@ -38,4 +38,60 @@ test "a season is given up only once that's been confirmed, and sets no record" 
   for button in ["Start a new season…", "Give it up"] { tab.click(button) }
   expect tab.texts(css(".cash")) == ["236 dinars"] and tab.count(css(".help")) == 0
   expect tab.stored(:local, "best") is none
+}
+
+fn cash_in(tab: BrowserTab) -> Int {
+  tab.texts(css(".cash b"))[0].replace(",", "").to_int() else panic("the cash isn't a number")
+}
+
+// Shows the dearest carpet and one more, and takes the price that the page calls sure.
+fn make_a_sure_sale(tab: BrowserTab) {
+  for place in 1..=2 { tab.click(css(".rack li:nth-child({place}) button")) }
+  price = tab.value("Your price").to_int() else panic("no price was suggested")
+  before = cash_in(tab)
+  tab.click("Ask")
+  expect cash_in(tab) == before + price
+  tab.click(css(".recap .primary"))
+}
+
+test "a whole season can be played, and every sure sale goes through" {
+  set_time_limit(180s)
+  tab = open_tab("/")
+  for week in 1..=10 {
+    for _ in 0..3 { make_a_sure_sale(tab) }
+    if week == 10 { break }
+    for (workshop, place) in [("camp", 1), ("camp", 2), ("family", 1), ("family", 2)] {
+      offer = css(`[data-workshop="` + workshop + `"] li:nth-child(` + "{place}) .buy")
+      if tab.is_enabled(offer) { tab.click(offer) }
+    }
+
+    tab.click("Open for week {week + 1}")
+  }
+
+  expect tab.has_text(css(".result"), "sold visitors 30 carpets")
+  expect Set.of(tab.texts(css(".homes h3"))).size == 30
+}
+
+test "no screen is wider than a phone" {
+  set_time_limit(120s)
+  tab = open_shop(known_season(week: 9, turn: 3))
+  tab.resize(360, 740)
+  for button in [
+    "Unroll Showpiece",
+    "Unroll Nice",
+    "Invite back",
+    "Visit the workshops",
+    "Ledger",
+  ] {
+    tab.click(button)
+    expect not tab.overflows_horizontally(css("html"))
+  }
+}
+
+test "random clicks, keys and reloads break nothing" {
+  set_time_limit(120s)
+  for tab in [open_shop(), open_workshops()] {
+    tab.run_random_steps(60)
+    expect cash_in(tab) >= 0
+  }
 }

@@ -20,7 +20,7 @@ table headwear_of(person: Int) -> Headwear {
   else   => :fez
 }
 
-const skins: List<Literal> = ["#e8b98f", "#c68b5e", "#8f5a3a", "#dba577", "#6f442c"]
+const skins: List<Literal> = ["#e8b98f", "#c68b5e", "#a06a44", "#dba577", "#855336"]
 const hairs: List<Literal> = ["#2a1c1a", "#4d2f22", "#c9c3bd"]
 
 // Nobody wears one of the carpets' dyes, since that would look like a clue.

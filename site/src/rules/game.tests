@@ -1,4 +1,4 @@
-import ./samples { no_hearts }
+import ./samples { no_hearts, sample }
 
 fn skip_visitor(edit game: Game) {
   game.play(:say_goodbye)
@@ -101,13 +101,50 @@ test "nobody is asked back in the last week" {
   expect game.visit.is_open()
 }
 
-// A season with a chosen visitor and stock, for the page's tests. Each carpet cost half its tag.
+// A season with a chosen visitor and stock, for the page's tests. Each carpet cost half its tag,
+// and their serials can be from 1 to 12, which the workshops won't use.
 pub fn arranged(visitor: Visitor, stock: [Carpet], week: Week = 1, turn: Turn = 1) -> Game {
-  // The serials that Game(7) has used are free again, since these books start empty.
   var books = Books(), game = Game(7)
   for piece in stock {
     if not books.buy(piece, piece.tag / 2) { panic("the stock is too dear") }
   }
 
   Game { ..game, visit: Visit(visitor), books, week, turn }
+}
+
+// Makes a move that might well be allowed, though nothing checks that it is.
+fn any_move(game: Game, edit rng: Rng) -> Move {
+  serial = rng.choice(game.books.entries.keys()) else 0
+  partner = game.partners[rng.below(3)]
+  offer = rng.choice(partner.offers) else sample(0, no_hearts, 1)
+  moves: List<Move> = [
+    :unroll(serial),
+    :ask(game.visit.shown.last()?.carpet.serial else serial, rng.between(1, 250)),
+    :buy(partner.workshop, offer.serial),
+    :commission(partner.workshop, offer.design),
+    :carry_on,
+  ]
+  rarer: List<Move> = [
+    :say_goodbye,
+    :invite_back,
+    :open_shop,
+    :move_premises,
+    :add_loom(partner.workshop),
+    :sell_to_dealer(serial),
+  ]
+  rng.choice(if rng.chance(0.8) { moves } else { rarer }) else :carry_on
+}
+
+test "in seasons of haphazard moves, the rack never overflows and no two carpets share a name" {
+  for seed in 0..10 {
+    var game = Game(u32(seed)), rng = random.new(seed)
+    while game.stage != :season_over {
+      game.play(any_move(game, edit rng))
+      expect game.books.stock().size <= game.premises.rack_size
+    }
+
+    carpets = game.books.entries.values().map(entry => entry.carpet)
+    expect Set.of(carpets.map(piece => piece.name)).size == carpets.size
+    expect game.register.last_serial < 400
+  }
 }

@@ -86,7 +86,12 @@ view PriceForm(serial: Int, appraisal: Appraisal) {
         "{@tries_left.with_noun("try", "tries")} left"
       </span>
       if state.season.can_invite_back() {
-        <button type="button" class="link" on.click={state.play(:invite_back)}>
+        <button
+          type="button"
+          class="link"
+          title="End this visit, and have them come again next week"
+          on.click={state.play(:invite_back)}
+        >
           "Invite back"
         </button>
       }

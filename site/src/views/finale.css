@@ -8,5 +8,6 @@ p { margin: 0 }
 
 .honors { --hanging-height: 17rem; display: flex; flex-wrap: wrap; justify-content: center; gap: 1rem }
 .honors section { display: grid; flex: 0 1 23rem; grid-template-rows: auto 1fr; gap: 0.5rem; text-align: center }
-.honors p, small { font-size: 0.85rem; color: var(--gold) }
+.honors p, .price { font-size: 0.85rem; color: var(--gold) }
+small { min-height: 2.5em; font-size: 0.75rem; line-height: 1.25 }
 .homes > div { display: grid; grid-template-columns: repeat(auto-fill, minmax(10rem, 1fr)); gap: 0.5rem; margin-top: 0.6rem }

@@ -34,7 +34,8 @@ pub view Finale() {
         <div>
           for entry in @sales key entry.carpet.serial {
             <CarpetCard carpet={entry.carpet}>
-              <small>"{entry.takings().with_commas()} from {words.fate_of(entry)}"</small>
+              <b class="price">"Sold for {entry.takings().with_commas()}"</b>
+              <small>{words.fate_of(entry)}</small>
             </CarpetCard>
           }
         </div>

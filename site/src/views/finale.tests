@@ -15,7 +15,8 @@ test "the last visitor closes the books, and the honors go to the right carpets"
   expect tab.texts(css(".honors h3")) == ["Nice", "Showpiece"]
   expect tab.texts(css(".honors article > p:last-child"))
     == ["Bought for 50, and sold for 150.", "Bought for 350, and earned 42 by being shown."]
-  expect tab.texts(css(".homes small")) == ["150 from Parvin the teacher, week 10"]
+  expect tab.texts(css(".homes .price, .homes small"))
+    == ["Sold for 150", "Parvin the teacher, week 10"]
   tab.click("Begin a new season")
   expect tab.is_visible("Week 1 of 10 · Visitor 1 of 3")
     and tab.texts(css(".cash")) == ["236 dinars"]

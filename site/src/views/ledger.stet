@@ -42,10 +42,13 @@ pub view LedgerDialog(on.close) {
     <CashAccount/>
     <data_table.Table table={@table} label="Every carpet" class="lines">
       view cell(line, field) {
-        if field == "name" and state.books.entries.get(line.serial) is some(entry) {
-          <span class="carpet"><Picture carpet={entry.carpet} is_sideways={true}/>{line.name}</span>
-        } else {
-          "{@table.cell_text(line, field)}"
+        match field {
+          "name" => <CarpetName line={line}/>
+          "cost" => "{line.cost.with_commas()}"
+          "price" => if line.price is some(price) { {price.with_commas()} }
+          "profit" => if line.profit is some(profit) { {words.signed(profit)} }
+          "earned" => if line.earned > 0 { "✦ {line.earned.with_commas()}" }
+          else => "{line.fate}"
         }
       }
     </data_table.Table>
@@ -53,6 +56,15 @@ pub view LedgerDialog(on.close) {
       "What a carpet earned by showing is already counted in the prices of the others."
     </p>
   </dialog.Dialog>
+}
+
+view CarpetName(line: Line) {
+  <span class="carpet">
+    if state.books.entries.get(line.serial) is some(entry) {
+      <Picture carpet={entry.carpet} is_sideways={true}/>
+    }
+    {line.name}
+  </span>
 }
 
 view CashAccount() {

@@ -24,9 +24,9 @@ test "the ledger has each carpet's cost, price and fate, and its account adds up
   }
 
   expect tab.texts(css(".account dd")) == ["1,400", "−700", "+178", "−60", "818", "+610", "1,428"]
-  expect row(tab, "Nice") == ["Nice", "50", "150", "100", "0", "Parvin the teacher, week 1"]
-  expect row(tab, "Plum") == ["Plum", "40", "28", "-12", "0", "The dealer, week 1"]
-  expect row(tab, "Showpiece") == ["Showpiece", "350", "", "", "42", "On the rack"]
+  expect row(tab, "Nice") == ["Nice", "50", "150", "+100", "", "Parvin the teacher, week 1"]
+  expect row(tab, "Plum") == ["Plum", "40", "28", "−12", "", "The dealer, week 1"]
+  expect row(tab, "Showpiece") == ["Showpiece", "350", "", "", "✦ 42", "On the rack"]
 }
 
 test "a look at the ledger leaves a half-named price as it was" {

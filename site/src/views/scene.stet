@@ -103,8 +103,8 @@ pub view Scene(on_top: Size?, on.unroll: Int) {
 table zoom_for(size: CarpetSize) -> F64 {
   :mat    => 2.0
   :runner => 1.6
-  :rug    => 1.62
-  :hall   => 1.38
+  :rug    => 1.56
+  :hall   => 1.3
 }
 
 const tilts = [-1.5, 2.0, -2.5, 1.0, -0.5, 2.5, -2.0]

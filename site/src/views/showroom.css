@@ -2,7 +2,7 @@
   display: grid;
   grid-template: "rack stage notes" auto "rack counter notes" 1fr / 21rem minmax(0, 1fr) 17.5rem;
   gap: 0.6rem 0.8rem;
-  min-height: min(100dvh - 4.4rem, 56rem);
+  min-height: min(100dvh - 4.4rem, 21vw + 28rem, 52rem);
 }
 .stage { grid-area: stage }
 .counter-side { grid-area: counter; display: grid }

@@ -1,5 +1,6 @@
 import test_tabs { css }
-import ../fixture { open_shop, unroll }
+import ../art/chart { chart_of }
+import ../fixture { known_season, open_shop, unroll }
 import ../rules/game { arranged }
 import ../rules/samples { teacher }
 
@@ -56,4 +57,13 @@ test "a click on a standing roll unrolls that carpet" {
   tab = open_shop()
   tab.click(css(`.standing:has([data-serial="4"])`))
   expect tab.texts(css(".counter h2")) == ["Nice"] and tab.count(css(".standing")) == 0
+}
+
+test "a carpet is drawn in its own dyes, knot for knot" {
+  tab = open_shop()
+  unroll(tab, ["Dream"])
+  dream = known_season().books.entries.get(2)?.carpet else panic("it isn't in stock")
+  (red, indigo) = (`.on-top path[stroke="#a8282a"]`, `.on-top path[stroke="#24407f"]`)
+  expect tab.attribute(css(red), "d") == chart_of(dream).path(:field)
+  expect tab.attribute(css(indigo), "d") == chart_of(dream).path(:border)
 }
