@@ -102,7 +102,7 @@ test "nobody is asked back in the last week" {
 }
 
 // A season with a chosen visitor and stock, for the page's tests. Each carpet cost half its tag,
-// and their serials can be from 1 to 12, which the workshops won't use.
+// and any serial up to 12 is free, since the workshops start after that.
 pub fn arranged(visitor: Visitor, stock: [Carpet], week: Week = 1, turn: Turn = 1) -> Game {
   var books = Books(), game = Game(7)
   for piece in stock {

@@ -100,6 +100,7 @@ pub fn objection_on_merit(worth: Worth, generosity: Generosity, price: Price) ->
 pub fn Visitor.objection_to(self, worth: Worth, price: Price) -> Objection? {
   claim (result is none) == (price <= @budget and price <= willing_price(worth, @generosity))
   claim (result == :beyond_purse) == (price > @budget)
+
   // Someone who says that a price is close would really take a tenth less.
   claim if result == :a_little_high { price - price / 10 <= @most_for(worth) }
   claim if result == :far_too_high { price - price / 10 > @most_for(worth) }

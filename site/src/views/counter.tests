@@ -99,3 +99,13 @@ test "asking twice, or reloading, neither costs nor wins back a try" {
   expect tab.is_visible("2 tries left")
   expect tab.texts(css(".bubble p")) == ["105? I have it, but that's a little high. You're close."]
 }
+
+test "the slider changes color at the two ends of the visitor's limit" {
+  tab = open_shop()
+  unroll(tab, ["Nice"])
+  expect (tab.attribute(css(".gauge"), "min"), tab.attribute(css(".gauge"), "max")) == ("78", "122")
+
+  // 85 and 115 are 7 and 37 steps along its 44.
+  style = tab.attribute(css(".gauge"), "style") else ""
+  expect style.contains("--sure: 15%") and style.contains("--hopeless: 84%")
+}

@@ -1,5 +1,6 @@
 import test_tabs { css }
 import ../fixture { ask, known_season, open_shop, unroll }
+import ../rules/game { Move }
 
 with test_tabs
 
@@ -32,4 +33,14 @@ test "a season without a sale has no honors, and doesn't displace the record" {
   expect tab.count(css(".carpet-card")) == 0 and tab.is_visible("Your best is 5,000.")
   tab.click("Begin a new season")
   expect tab.stored(:local, "best") == "5000"
+}
+
+test "the best sale is the one with the most profit, and not the highest price" {
+  var season = known_season(week: 10, turn: 2)
+  dear_at_a_loss = [Move.unroll(1), :ask(1, 170), :carry_on]
+  cheap_at_a_smaller_loss = [Move.unroll(7), :ask(7, 1), :carry_on]
+  for move in dear_at_a_loss[..] + cheap_at_a_smaller_loss { season.play(move) }
+  tab = open_shop(season)
+  expect tab.texts(css(".homes h3")) == ["Showpiece", "Doormat"]
+  expect tab.texts(css(".honors h3")) == ["Doormat"]
 }

@@ -22,6 +22,7 @@ pub view Rolls(on.unroll: Int) {
   for place, entry in @stock key entry.carpet.serial {
     <g
       class="standing"
+      role="presentation"
       transform="translate({472 + @spacing * (2 * place + 1 - @stock.size) / 2} {350 + place % 2 * 7})"
       on.click={on.unroll(entry.carpet.serial)}
     >

@@ -67,3 +67,11 @@ test "a carpet is drawn in its own dyes, knot for knot" {
   expect tab.attribute(css(red), "d") == chart_of(dream).path(:field)
   expect tab.attribute(css(indigo), "d") == chart_of(dream).path(:border)
 }
+
+test "the visitor's face follows their hearts" {
+  tab = open_shop()
+  for (name, mood) in [("Middling", "curious"), ("Nice", "pleased"), ("Dream", "delighted")] {
+    unroll(tab, [name])
+    expect tab.attribute(css(".portrait"), "data-mood") == mood
+  }
+}

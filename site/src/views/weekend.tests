@@ -1,5 +1,7 @@
 import test_tabs { BrowserTab, css, wait }
 import ../fixture { ask, known_season, open_shop, open_workshops, unroll }
+import ../rules/game { arranged }
+import ../rules/samples { no_hearts, sample, teacher }
 
 with test_tabs
 
@@ -45,6 +47,7 @@ test "a loom is bought once by a double click, and keeps its promise" {
   for _ in 0..2 { tab.click(css("{camp} .fund")) }
   expect tab.texts(css(".cash")) == ["640 dinars"] and tab.count(css("{camp} .buy")) == 3
   expect number_in(tab, "{camp} .buy") == number_in(tab, "{camp} .tag") * 57 / 100
+  expect tab.count(css("{camp} > div svg rect")) == 2
   wait(1s)
   tab.click("Fund a loom for 140")
   expect tab.texts(css("{camp} .terms"))
@@ -88,4 +91,16 @@ test "a visitor who's invited back keeps their secrets, and the notes on them ar
   expect not tab.is_visible("Invite back")
   ask(tab, 300)
   expect tab.is_visible("You got the very last dinar.")
+}
+
+test "a full rack says so, and nothing can be bought or ordered" {
+  var season =
+    arranged(teacher, List.filled_by(14, place => sample(-place, no_hearts, 10)), turn: 3)
+  season.play(:say_goodbye)
+  season.play(:carry_on)
+  tab = open_shop(season)
+  expect tab.has_text(css(".takings"), "The rack is full")
+  expect tab.count(css(".buy:disabled")) == 6
+  tab.click(css("{camp} .order"))
+  expect tab.is_visible("Your rack is full.") and tab.is_disabled("Order it for 80")
 }
