@@ -45,6 +45,9 @@ These are **proved,** for every input, of the code in site/src/rules/:
   to nothing. Only a dearer carpet that was shown earlier can make a price feel gentle, and only one
   that also got two hearts or more can spoil it.
 
+Those proofs take two short definitions as given, and tests check them: `Taste.loves`, which says
+whether a feature is loved, and `willing_price`, which turns a carpet's worth into a limit.
+
 These are **only tested:**
 
 - The exact sizes of those effects, how a sale's credit is shared out, and that the notebook's

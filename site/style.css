@@ -29,7 +29,7 @@
   --input: #9a8578;
 }
 
-body { background: #181011 }
+html, body { background: #181011 }
 
 .page { max-width: 96rem; margin: auto; padding: 0 0.9rem 0.9rem; background: none; color: #f3e9d6 }
 h1, h2, h3 { font-family: var(--font-heading); font-weight: 500; letter-spacing: 0 }
