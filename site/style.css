@@ -34,15 +34,37 @@ html, body { background: #181011 }
 .page { max-width: 96rem; margin: auto; padding: 0 0.9rem 0.9rem; background: none; color: #f3e9d6 }
 h1, h2, h3 { font-family: var(--font-heading); font-weight: 500; letter-spacing: 0 }
 
-.top-bar { position: sticky; top: 0; z-index: 2; margin-inline: -0.9rem; padding-inline: 0.9rem; background: #181011; display: flex; flex-wrap: wrap; align-items: center; gap: 0 1.2rem; min-height: 3.4rem }
+.top-bar {
+  position: sticky;
+  top: 0;
+  z-index: 2;
+  margin-inline: -0.9rem;
+  padding-inline: 0.9rem;
+  background: #181011;
+  display: flex;
+  flex-wrap: wrap;
+  align-items: center;
+  gap: 0 1.2rem;
+  min-height: 3.4rem;
+}
 .top-bar h1 { margin: 0; font-size: 1.5rem; color: var(--gold) }
 .top-bar p { margin: 0 }
 .top-bar nav { display: flex; margin-left: auto }
 .calendar { flex: 1; color: var(--muted-foreground); white-space: nowrap }
 .cash b { font: 600 1.4rem var(--font-heading); color: var(--gold) }
 
-.panel { padding: 0.8rem; border: 1px solid var(--line); border-radius: var(--radius); background: var(--panel) }
-.panel > header { display: flex; align-items: baseline; justify-content: space-between; gap: 0.6rem }
+.panel {
+  padding: 0.8rem;
+  border: 1px solid var(--line);
+  border-radius: var(--radius);
+  background: var(--panel);
+}
+.panel > header {
+  display: flex;
+  align-items: baseline;
+  justify-content: space-between;
+  gap: 0.6rem;
+}
 .panel h2 { margin: 0; font-size: 1.15rem }
 
 dialog > header { display: flex; align-items: center; justify-content: space-between; gap: 1rem }

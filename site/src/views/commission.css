@@ -13,4 +13,11 @@ dialog.commission h2 { margin: 0 0 1rem; font-size: 1.4rem }
 .choice button { padding-inline: 0.35rem }
 .choice button[aria-pressed="true"] { box-shadow: inset 0 0 0 2px var(--gold) }
 
-footer { display: flex; flex-wrap: wrap; align-items: center; justify-content: end; gap: 0.6rem; margin-top: 1rem }
+footer {
+  display: flex;
+  flex-wrap: wrap;
+  align-items: center;
+  justify-content: end;
+  gap: 0.6rem;
+  margin-top: 1rem;
+}

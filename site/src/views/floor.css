@@ -1,10 +1,41 @@
-.floor { display: grid; grid-auto-flow: column; grid-auto-columns: minmax(0, 1fr); gap: 0.35rem; margin: 0.5rem 0 0; padding: 0; list-style: none }
+.floor {
+  display: grid;
+  grid-auto-flow: column;
+  grid-auto-columns: minmax(0, 1fr);
+  gap: 0.35rem;
+  margin: 0.5rem 0 0;
+  padding: 0;
+  list-style: none;
+}
 li { display: grid; grid-template-columns: minmax(0, 1fr); height: 4.3rem; margin: 0 }
 button, .vacant { border: 1px solid var(--line); border-radius: 8px }
-button { display: grid; grid-template: minmax(0, 1fr) auto / minmax(0, 1fr); gap: 0.15rem; min-height: 0; padding: 0.3rem 0.15rem 0.1rem; background: var(--panel); opacity: 1 }
+button {
+  display: grid;
+  grid-template: minmax(0, 1fr) auto / minmax(0, 1fr);
+  gap: 0.15rem;
+  min-height: 0;
+  padding: 0.3rem 0.15rem 0.1rem;
+  background: var(--panel);
+  opacity: 1;
+}
 button > :global(svg) { width: 100%; height: 100% }
 button:enabled:hover { border-color: #fff6 }
 button[aria-pressed="true"] { border-color: var(--gold); box-shadow: 0 0 0 1px var(--gold) }
-.verdict { display: flex; flex-wrap: wrap; align-items: center; justify-content: center; gap: 0 0.35rem; font-size: 0.68rem; line-height: 1.4 }
+.verdict {
+  display: flex;
+  flex-wrap: wrap;
+  align-items: center;
+  justify-content: center;
+  gap: 0 0.35rem;
+  font-size: 0.68rem;
+  line-height: 1.4;
+}
 .worth { font-size: 0.78rem }
-.vacant { display: grid; place-items: center; border-style: dashed; border-color: #ffffff2a; color: #ffffff55; font: 1.3rem var(--font-heading) }
+.vacant {
+  display: grid;
+  place-items: center;
+  border-style: dashed;
+  border-color: #ffffff2a;
+  color: #ffffff55;
+  font: 1.3rem var(--font-heading);
+}

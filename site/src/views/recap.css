@@ -1,4 +1,9 @@
-.recap { display: grid; grid-template-columns: repeat(auto-fit, minmax(15rem, 1fr)); gap: 0.8rem 1.5rem; align-content: start }
+.recap {
+  display: grid;
+  grid-template-columns: repeat(auto-fit, minmax(15rem, 1fr));
+  gap: 0.8rem 1.5rem;
+  align-content: start;
+}
 .recap h2 { margin-bottom: 0.3rem; font-size: 1.5rem }
 h2 b { color: var(--gold) }
 p { margin: 0 0 0.2rem; font-size: 0.88rem; line-height: 1.35 }

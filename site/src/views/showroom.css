@@ -12,7 +12,16 @@
 .rack-side { grid-area: rack; display: grid; grid-template-rows: minmax(0, 1fr); contain: size }
 
 .welcome p { margin: 0.1rem 0 0; font-size: 0.9rem }
-.welcome ul { display: grid; grid-template-columns: repeat(auto-fit, minmax(10rem, 1fr)); gap: 0.6rem 1.4rem; margin: 0.8rem 0; padding: 0; list-style: none; font-size: 0.9rem; color: var(--muted-foreground) }
+.welcome ul {
+  display: grid;
+  grid-template-columns: repeat(auto-fit, minmax(10rem, 1fr));
+  gap: 0.6rem 1.4rem;
+  margin: 0.8rem 0;
+  padding: 0;
+  list-style: none;
+  font-size: 0.9rem;
+  color: var(--muted-foreground);
+}
 .welcome li { margin: 0; line-height: 1.35 }
 .welcome b { display: block; color: var(--gold); font: italic 1.15rem / 1.5 var(--font-heading) }
 
