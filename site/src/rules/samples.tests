@@ -1,4 +1,4 @@
-// Carpets and a visitor for the rules' tests to share.
+// Carpets and visitors for the rules' tests to share.
 import ./carpet { Carpet, Design, Price }
 import ./taste { Taste }
 import ./visitor { Visitor }
@@ -28,4 +28,28 @@ pub const four_hearts = Design { ..three_hearts, size: :rug }
 
 pub fn sample(serial: Int, design: Design, tag: Price) -> Carpet {
   Carpet { serial, name: "Sample {serial}", design, tag }
+}
+
+pub const tariq = Visitor {
+  person: 25,
+  calling: :baker,
+  cups: 6,
+  taste: Taste { dye: :madder, pattern: :medallion, size: :mat, weave: :silk },
+  budget: 174,
+  generosity: 104,
+}
+
+// Tariq gives each of these two hearts, so the first spoils the second.
+pub const salt_quince = Carpet {
+  serial: 1,
+  name: "Salt Quince",
+  design: Design { field: :plum, border: :indigo, pattern: :medallion, size: :rug, weave: :silk },
+  tag: 700,
+}
+
+pub const quiet_almond = Carpet {
+  serial: 2,
+  name: "Quiet Almond",
+  design: Design { field: :plum, border: :saffron, pattern: :medallion, size: :mat, weave: :fine },
+  tag: 140,
 }

@@ -1,4 +1,7 @@
+import ./carpet { Design }
 import ./samples { four_hearts, no_hearts, one_heart, sample, teacher, two_hearts }
+import ./samples { quiet_almond, salt_quince, tariq }
+import ./taste { Taste }
 
 fn visit_with(carpets: [Carpet]) -> Visit {
   var visit = Visit(teacher)
@@ -64,4 +67,78 @@ test "an anchor gets no credit if the purse would have been emptied anyway" {
   var visit = visit_with([sample(1, one_heart, 900), sample(2, four_hearts, 200)])
   visit.ask(2, 300)
   expect visit.deal() is not none and visit.credits().is_empty()
+}
+
+// Unrolls the carpets in order and sells the last. Each credit comes with its carpet's serial.
+fn credits_for(visitor: Visitor, carpets: [Carpet], price: Price) -> List<(Int, Role, Int)> {
+  var visit = Visit(visitor)
+  for carpet in carpets { visit.unroll(carpet) }
+  visit.ask(carpets[carpets.size - 1].serial, price)
+  if visit.deal() is none { panic("{price} was refused") }
+  visit.credits().map(credit => (credit.helper.serial, credit.role, credit.dinars))
+}
+
+const mat_lover = Visitor { ..teacher, taste: Taste { ..teacher.taste, size: :mat } }
+
+// The mat gets two hearts from the mat lover, so by itself it seems worth its tag.
+const red_and_plum = Design {
+  field: :madder,
+  border: :plum,
+  pattern: :garden,
+  size: :mat,
+  weave: :fine,
+}
+
+const mat = sample(1, red_and_plum, 140)
+
+const silk =
+  sample(2, Design { ..red_and_plum, pattern: :medallion, size: :rug, weave: :silk }, 700)
+
+const runner =
+  sample(3, Design { ..red_and_plum, pattern: :stripes, size: :runner, weave: :rustic }, 65)
+
+const grand = Design {
+  field: :indigo,
+  border: :madder,
+  pattern: :garden,
+  size: :hall,
+  weave: :sturdy,
+}
+
+const sturdy_grand = sample(4, grand, 306)
+const rustic_grand = sample(5, Design { ..grand, weave: :rustic }, 170)
+
+test "a carpet that took off more than it added earns nothing" {
+  // Its lines are +70, −5 and −84.
+  expect credits_for(tariq, [salt_quince, quiet_almond], 120) == []
+}
+
+test "coarser knots come off a carpet's gentle line, and the rest counts as far as it was needed" {
+  // The silk's lines are +70 and −5.
+  expect credits_for(mat_lover, [silk, mat], 205) == [(silk.serial, :anchor, 65)]
+  expect credits_for(mat_lover, [silk, mat], 141) == [(silk.serial, :anchor, 1)]
+  expect credits_for(mat_lover, [silk, mat], 140) == []
+  expect credits_for(Visitor { ..mat_lover, budget: 200 }, [silk, mat], 200)
+    == [(silk.serial, :anchor, 60)]
+}
+
+test "carpets that took nothing off keep their whole lines" {
+  expect credits_for(mat_lover, [silk, runner, mat], 232)
+    == [(silk.serial, :anchor, 70), (runner.serial, :foil, 22)]
+}
+
+test "what one carpet took off isn't set against another's lines" {
+  // The silk's line is +70, and the grand one's are +11 and −98.
+  expect credits_for(mat_lover, [silk, sturdy_grand, mat], 123) == [(silk.serial, :anchor, 70)]
+}
+
+test "spoiling uses up a carpet's gentle line before its finer one" {
+  // Its lines are +14, +22 and −16.
+  expect credits_for(mat_lover, [rustic_grand, mat], 160) == [(rustic_grand.serial, :foil, 20)]
+}
+
+test "a generous visitor doesn't lift a credit above its line" {
+  // The lines are +70 and +22, and 266 is 115% of the 232 that the mat seems worth.
+  expect credits_for(Visitor { ..mat_lover, generosity: 115 }, [silk, runner, mat], 266)
+    == [(silk.serial, :anchor, 70), (runner.serial, :foil, 22)]
 }

@@ -1,5 +1,7 @@
 import test_tabs { css }
 import ../fixture { ask, open_shop, unroll }
+import ../rules/game { arranged }
+import ../rules/samples { quiet_almond, salt_quince, tariq }
 
 with test_tabs
 
@@ -65,6 +67,15 @@ test "a sale pays the price, empties a place on the rack and credits the helpers
   expect tab.texts(css(".earned")) == ["✦ earned 42", "✦ earned 8"]
   tab.click("Next visitor")
   expect tab.is_visible("Week 1 of 10 · Visitor 2 of 3") and tab.count(css(".floor button")) == 0
+}
+
+test "a showpiece isn't credited for a sale that it spoiled" {
+  tab = open_shop(arranged(tariq, [salt_quince, quiet_almond]))
+  unroll(tab, ["Salt Quince", "Quiet Almond"])
+  expect tab.texts(css(".reckoning dd")) == ["140", "+0", "+70", "−5", "−84", "121"]
+  ask(tab, 120)
+  expect tab.is_visible("Sold for 120") and tab.texts(css(".cash")) == ["1,100 dinars"]
+  expect tab.texts(css(".credit, .earned")) == []
 }
 
 test "going back to an earlier carpet sells that one, at a price of its own" {
