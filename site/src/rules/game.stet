@@ -100,6 +100,14 @@ pub fn Game.play(edit self, move: Move) {
     }
   }
 
+  // A new sale is recorded with its visit's credits. This isn't claimed of the books themselves,
+  // since a saved season keeps its credits as they were recorded.
+  claim every serial, entry in @books.entries {
+    if entry.sale is some(sale) and (old @books).entries.get(serial)?.sale is none {
+      if sale.buyer == :dealer { sale.credits.is_empty() } else { sale.credits == @visit.credits() }
+    }
+  }
+
   match (@stage, move) {
     (:showroom, :unroll(serial)) => @unroll(serial)
     (:showroom, :ask(serial, price)) => @ask(serial, price)

@@ -1,7 +1,7 @@
 // One visit, from the first carpet to the sale or the goodbye.
 import json { Json }
 import ./carpet { Carpet, Price }
-import ./visitor { Notes, Reaction, Refusal, Visitor }
+import ./visitor { Notes, Reaction, Refusal, Visitor, willing_price }
 import ./worth { Appraisal, appraise }
 
 // A visitor walks out on refusing this many prices.
@@ -138,9 +138,35 @@ pub Credit is Json
 pub type Role = anchor | foil
 pub Role is Json
 
+spec fn credited_to(credits: [Credit], serial: Int) -> Int {
+  credits.sum(credit => if credit.helper.serial == serial { credit.dinars } else { 0 })
+}
+
+// The sum of the reckoning's lines that name this carpet.
+spec fn lines_naming(appraisal: Appraisal, serial: Int) -> Int {
+  [appraisal.anchor, appraisal.contrast, appraisal.spoiler].sum(
+    line => if line?.source.serial == serial { appraisal.dinars(line) } else { 0 }
+  )
+}
+
 // The anchor gets what would have been lost without its effect, and the foil gets what would have
 // been lost on top of that without its own.
 pub fn Visit.credits(self) -> List<Credit> {
+  claim every credit in result { credit.dinars > 0 }
+  claim result.sum(credit => credit.dinars) <= (@deal()?.price else 0)
+  claim if @deal() is some(sold) and @position_of(sold.carpet.serial) is some(place) {
+    every serial: Int {
+      credited = credited_to(result, serial)
+      added = max(0, lines_naming(@appraisal(place), serial))
+
+      // No carpet gets more than it added on balance. It gets all of that if the price is the most
+      // that the sold one's worth allows, and is no less than that worth.
+      worth = @appraisal(place).worth()
+      needs_every_line = sold.price >= max(worth, willing_price(worth, @visitor.generosity))
+      credited <= added and (if needs_every_line { credited == added })
+    }
+  }
+
   deal = @deal() else return []
   position = @position_of(deal.carpet.serial) else panic("a carpet was sold unseen")
   appraisal = @appraisal(position)

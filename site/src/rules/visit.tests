@@ -1,7 +1,8 @@
-import ./carpet { Design }
+import ./carpet { Design, usual_tag }
 import ./samples { four_hearts, no_hearts, one_heart, sample, teacher, two_hearts }
 import ./samples { quiet_almond, salt_quince, tariq }
 import ./taste { Taste }
+import ./visitor { Generosity }
 
 fn visit_with(carpets: [Carpet]) -> Visit {
   var visit = Visit(teacher)
@@ -69,13 +70,17 @@ test "an anchor gets no credit if the purse would have been emptied anyway" {
   expect visit.deal() is not none and visit.credits().is_empty()
 }
 
-// Unrolls the carpets in order and sells the last. Each credit comes with its carpet's serial.
+fn summary_of(credits: [Credit]) -> List<(Int, Role, Int)> {
+  credits.map(credit => (credit.helper.serial, credit.role, credit.dinars))
+}
+
+// Unrolls the carpets in order, and sells the last.
 fn credits_for(visitor: Visitor, carpets: [Carpet], price: Price) -> List<(Int, Role, Int)> {
   var visit = Visit(visitor)
   for carpet in carpets { visit.unroll(carpet) }
   visit.ask(carpets[carpets.size - 1].serial, price)
   if visit.deal() is none { panic("{price} was refused") }
-  visit.credits().map(credit => (credit.helper.serial, credit.role, credit.dinars))
+  summary_of(visit.credits())
 }
 
 const mat_lover = Visitor { ..teacher, taste: Taste { ..teacher.taste, size: :mat } }
@@ -141,4 +146,54 @@ test "a generous visitor doesn't lift a credit above its line" {
   // The lines are +70 and +22, and 266 is 115% of the 232 that the mat seems worth.
   expect credits_for(Visitor { ..mat_lover, generosity: 115 }, [silk, runner, mat], 266)
     == [(silk.serial, :anchor, 70), (runner.serial, :foil, 22)]
+}
+
+// The rule for credits, worked out a dinar at a time.
+fn model_credits(visitor: Visitor, appraisal: Appraisal, price: Price) -> List<(Int, Role, Int)> {
+  var taken_off = Map<Int, Int>()
+  for line in [appraisal.contrast, appraisal.spoiler] {
+    sway = line else continue
+    taken_off.get_or_insert(sway.source.serial, 0) -= min(0, appraisal.dinars(line))
+  }
+
+  var credits = List<(Int, Role, Int)>(), worth = appraisal.worth()
+  for (role, line) in [(Role.anchor, appraisal.anchor), (Role.foil, appraisal.contrast)] {
+    serial = line?.source.serial else continue
+    var left = max(0, appraisal.dinars(line))
+    while left > 0 and taken_off.get_or_insert(serial, 0) > 0 {
+      left -= 1
+      taken_off.get_or_insert(serial, 0) -= 1
+    }
+
+    // A dinar of the price needed the line if the visitor would pay it with, but not without.
+    var earned = 0
+    for dinar in 1..=price {
+      is_needed = visitor.most_for(worth - left) < dinar <= visitor.most_for(worth)
+      if is_needed and earned < left { earned += 1 }
+    }
+
+    if earned > 0 { credits.push((serial, role, earned)) }
+    worth -= left
+  }
+
+  credits
+}
+
+test "credits agree with a slow model, for any carpet on the floor and at high and low prices" (
+  designs: [Design; 4],
+  taste: Taste,
+  generosity: Generosity,
+) {
+  visitor = Visitor { ..teacher, taste, generosity }
+  var visit = Visit(visitor)
+  for serial, design in designs { visit.unroll(sample(serial, design, usual_tag(design))) }
+  for serial in 0..designs.size {
+    appraisal = visit.appraisal(serial)
+    for percent in [100, 95, 80, 60, 30] {
+      price = Price.of(visitor.most_for(appraisal.worth()) * percent / 100) else continue
+      var sold = copy visit
+      sold.ask(serial, price)
+      expect summary_of(sold.credits()) == model_credits(visitor, appraisal, price)
+    }
+  }
 }
