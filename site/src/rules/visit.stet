@@ -149,8 +149,8 @@ spec fn lines_naming(appraisal: Appraisal, serial: Int) -> Int {
   )
 }
 
-// The anchor gets what would have been lost without its effect, and the foil gets what would have
-// been lost on top of that without its own.
+// The anchor gets what would have been lost without what's left of its line, and the foil gets what
+// would have been lost on top of that without what's left of its own.
 pub fn Visit.credits(self) -> List<Credit> {
   claim every credit in result { credit.dinars > 0 }
   claim result.sum(credit => credit.dinars) <= (@deal()?.price else 0)
@@ -171,15 +171,26 @@ pub fn Visit.credits(self) -> List<Credit> {
   position = @position_of(deal.carpet.serial) else panic("a carpet was sold unseen")
   appraisal = @appraisal(position)
 
-  var credits = List<Credit>(), worth = appraisal.worth(), price: Int = deal.price
-  for (role, effect) in [(Role.anchor, appraisal.anchor), (Role.foil, appraisal.contrast)] {
-    sway = effect else continue
-    worth -= max(0, appraisal.dinars(sway))
-    lost = price - @visitor.most_for(worth)
-    if lost > 0 {
-      credits.push(Credit { helper: sway.source, role, dinars: lost })
-      price -= lost
-    }
+  worth = appraisal.worth()
+  gentle = appraisal.gentle_left()
+  finer = appraisal.finer_left()
+  without_gentle = @visitor.most_for(worth - gentle)
+  without_either = @visitor.most_for(worth - gentle - finer)
+
+  // A generous visitor's limit falls by more than a line, but no carpet gets that excess.
+  for_anchor = min(gentle, max(0, deal.price - without_gentle))
+  for_foil = min(finer, max(0, deal.price - for_anchor - without_either))
+  prove if deal.price >= max(worth, willing_price(worth, @visitor.generosity)) {
+    for_anchor == gentle and for_foil == finer
+  }
+
+  var credits = List<Credit>()
+  if for_anchor > 0 and appraisal.anchor is some(sway) {
+    credits.push(Credit { helper: sway.source, role: :anchor, dinars: for_anchor })
+  }
+
+  if for_foil > 0 and appraisal.contrast is some(sway) {
+    credits.push(Credit { helper: sway.source, role: :foil, dinars: for_foil })
   }
 
   credits

@@ -135,3 +135,25 @@ pub fn Appraisal.net_percent(self) -> Int {
 pub fn Appraisal.worth(self) -> Worth {
   @alone + @dinars(@anchor) + @dinars(@contrast) + @dinars(@spoiler)
 }
+
+fn Appraisal.dinars_from(self, source: Carpet, sway: Sway?) -> Int {
+  if sway?.source.serial == source.serial { @dinars(sway) } else { 0 }
+}
+
+// What an earlier carpet took off, by spoiling this one or by its knots.
+fn Appraisal.taken_off_by(self, source: Carpet) -> Int {
+  -@dinars_from(source, @spoiler) - min(0, @dinars_from(source, @contrast))
+}
+
+// What's left of the "feels gentle" line, once all that its carpet took off is set against it.
+pub fn Appraisal.gentle_left(self) -> Int {
+  sway = @anchor else return 0
+  max(0, @dinars(sway) - @taken_off_by(sway.source))
+}
+
+// What's left of the "looks finer" line. It bears only what its carpet's own gentle line couldn't.
+pub fn Appraisal.finer_left(self) -> Int {
+  sway = @contrast else return 0
+  still_owed = max(0, @taken_off_by(sway.source) - @dinars_from(sway.source, @anchor))
+  max(0, @dinars(sway) - still_owed)
+}
