@@ -29,6 +29,21 @@ test "the ledger has each carpet's cost, price and fate, and its account adds up
   expect row(tab, "Showpiece") == ["Showpiece", "350", "", "", "✦ 42", "On the rack"]
 }
 
+// A real save, from when Salt Quince was credited with 67 of a sale that it spoiled.
+const spoiled_sale: Str = embed "spoiled_sale.json"
+
+test "a saved season keeps its cash, and shows its credits as they were recorded" {
+  tab = open_shop()
+  tab.store(:local, "season", spoiled_sale)
+  tab.reload()
+  expect tab.texts(css(".cash")) == ["1,100 dinars"]
+  expect tab.texts(css(".earned")) == ["✦ earned 67"]
+  expect tab.texts(css(".credit"))
+    == ["✦ Salt Quince earned 67 of the price, by making it feel gentle."]
+  for button in ["Next visitor", "Ledger"] { tab.click(button) }
+  expect row(tab, "Salt Quince") == ["Salt Quince", "350", "", "", "✦ 67", "On the rack"]
+}
+
 test "a look at the ledger leaves a half-named price as it was" {
   tab = open_shop()
   unroll(tab, ["Nice"])

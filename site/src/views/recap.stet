@@ -35,7 +35,11 @@ fn onward_label() -> Str {
 }
 
 view SaleStory(deal: Deal) {
-  live cost = state.books.entries.get(deal.carpet.serial)?.cost else 0
+  live entry = state.books.entries.get(deal.carpet.serial)
+  live cost = @entry?.cost else 0
+
+  // These come from the books, so that a saved season's recap agrees with its ledger.
+  live credits = @entry?.sale?.credits else []
 
   <h2>"Sold for " <b>{deal.price.with_commas()}</b></h2>
   <p class="profit">
@@ -50,7 +54,7 @@ view SaleStory(deal: Deal) {
       }
     </p>
   }
-  for place, credit in state.visit.credits() key place {
+  for place, credit in @credits key place {
     <p class="credit">{credit_text(credit)}</p>
   }
 }
