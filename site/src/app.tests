@@ -1,5 +1,5 @@
 import test_tabs { BrowserTab, css, open_tab }
-import ./fixture { known_season, open_shop, open_workshops, unroll }
+import ./fixture { ask, known_season, open_shop, open_workshops, unroll }
 
 with test_tabs
 
@@ -38,6 +38,33 @@ test "a season is given up only once that's been confirmed, and sets no record" 
   for button in ["Start a new season…", "Give it up"] { tab.click(button) }
   expect tab.texts(css(".cash")) == ["236 dinars"] and tab.count(css(".help")) == 0
   expect tab.stored(:local, "best") is none
+}
+
+test "the recap, the rack, the dealer, the ledger and the honors all give a carpet's net credit" {
+  set_time_limit(120s)
+  tab = open_shop(known_season(week: 9, turn: 3))
+  unroll(tab, ["Showpiece", "Nice"])
+  expect tab.texts(css(".reckoning dd")) == ["100", "+0", "+50", "−8", "142"]
+  ask(tab, 142)
+  expect tab.texts(css(".credit"))
+    == ["✦ Showpiece earned 42 of the price, by making it feel gentle."]
+  expect tab.texts(css(".earned")) == ["✦ earned 42"]
+
+  for button in ["Visit the workshops", "Sell Showpiece to the dealer for 245"] {
+    tab.click(button)
+  }
+
+  expect tab.texts(css(".stockroom .earned")) == ["✦ earned 42"]
+  expect tab.is_visible("It cost 350, and has earned 42 by being shown.")
+  for button in ["Keep it", "Ledger"] { tab.click(button) }
+  expect tab.texts(css(".lines tbody td")).filter(cell => cell.starts_with("✦")) == ["✦ 42"]
+
+  for button in ["Close", "Open for week 10"] { tab.click(button) }
+  for onward in ["Next visitor", "Next visitor", "Close the books"] {
+    for button in ["Unroll Doormat", "Say goodbye", onward] { tab.click(button) }
+  }
+
+  expect tab.is_visible("Bought for 350, and earned 42 by being shown.")
 }
 
 fn cash_in(tab: BrowserTab) -> Int {
