@@ -25,6 +25,22 @@ and it has been tried only in Chromium.
 The season is saved in the browser after every move, and chance comes from its seed, so reloading
 changes nothing. Your score is your cash and your stock at cost. "How to play" has the figures.
 
+## What a carpet earns by being shown
+
+A carpet is credited only for what it added on balance, going by the lines that name it in the sold
+carpet's reckoning.
+
+- Whatever it took off, by spoiling or by coarser or same knots, is set against its own "feels
+  gentle" line first, and then against its own "looks finer" line. It's never set against another
+  carpet's lines.
+- What's left of those lines is credited, gentle first, and only so far as the price needed it. With
+  nothing left there's no credit.
+- A credit is never more than what's left of its line, even if the visitor pays over 100% of what a
+  carpet seems worth.
+
+So a showpiece with lines of +70 and −5 earns at most 65, and one with +70, −5 and −84 earns nothing.
+Credits are recorded with the sale, and a saved season keeps them as they were recorded.
+
 ## The rules that it keeps
 
 These are **proved,** for every input, of the code in site/src/rules/:
@@ -44,14 +60,21 @@ These are **proved,** for every input, of the code in site/src/rules/:
 - Every carpet sways the next one's worth by some percentage, though on a cheap piece that can round
   to nothing. Only a dearer carpet that was shown earlier can make a price feel gentle, and only one
   that also got two hearts or more can spoil it.
+- On a sale, no carpet is credited with more than the sum of the reckoning's lines that name it, and
+  it gets nothing if that sum is zero or less. It gets the whole sum if a visitor who pays 100% or
+  more goes to their limit, and their purse didn't hold that limit down.
+- Every credit is positive, and a sale's credits never add up to more than its price. A new sale
+  goes into the books with just those credits, and one to the dealer with none.
 
 Those proofs take two short definitions as given, and tests check them: `Taste.loves`, which says
 whether a feature is loved, and `willing_price`, which turns a carpet's worth into a limit.
 
 These are **only tested:**
 
-- The exact sizes of those effects, how a sale's credit is shared out, and that the notebook's
-  ranges are as narrow as they should be.
+- The exact sizes of those effects and of the reckoning's lines, and that the notebook's ranges are
+  as narrow as they should be.
+- How much of a carpet's sum is credited on any other sale, how that's split between its two lines,
+  and adding up its credits over a season.
 - That allowed moves go through, that workshops, leases and the dealer charge what they say, and
   that the rack never overflows.
 - That no two carpets in a season have the same name, or the same knots. Each has its serial knotted
