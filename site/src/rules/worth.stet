@@ -2,6 +2,7 @@
 // from the player, since it all follows from the tags and the reactions.
 import ./carpet { Carpet, Price }
 import ./taste { Hearts }
+import ./sways { is_strongest_anchor, is_strongest_spoiler, knots_percent }
 import ./visitor { Reaction, Worth }
 
 // What an earlier carpet does to a later one's worth.
@@ -65,6 +66,7 @@ fn spoil_percent(earlier: Reaction, carpet: Carpet, hearts: Hearts) -> Int {
 
 // The earlier piece that does most to make this one's price feel gentle.
 pub fn anchor_for(earlier: [Reaction], carpet: Carpet) -> Sway? {
+  claim is_strongest_anchor(result, earlier, carpet)
   claim if result is some(sway) {
     0 < sway.percent <= 50
       and sway.source.tag > carpet.tag
@@ -85,6 +87,7 @@ pub fn anchor_for(earlier: [Reaction], carpet: Carpet) -> Sway? {
 
 // The earlier piece that the visitor can't stop thinking about.
 fn spoiler_for(earlier: [Reaction], carpet: Carpet, hearts: Hearts) -> Sway? {
+  claim is_strongest_spoiler(result, earlier, carpet, hearts)
   claim if result is some(sway) {
     -80 <= sway.percent < 0
       and sway.source.tag > carpet.tag
@@ -116,6 +119,18 @@ pub fn contrast_for(earlier: [Reaction], carpet: Carpet) -> Sway? {
 pub fn percent_of(sway: Sway?) -> Int { sway?.percent else 0 }
 
 pub fn appraise(earlier: [Reaction], carpet: Carpet, hearts: Hearts) -> Appraisal {
+  claim never panics
+  claim result.alone == carpet.tag * [25, 55, 100, 155, 220][hearts] / 100
+  claim is_strongest_anchor(result.anchor, earlier, carpet)
+  claim is_strongest_spoiler(result.spoiler, earlier, carpet, hearts)
+  claim if earlier.last() is some(previous) {
+    result.contrast is some(sway)
+      and sway.source == previous.carpet
+      and sway.percent == knots_percent(previous.carpet, carpet)
+  } else {
+    result.contrast is none
+  }
+
   Appraisal {
     alone: carpet.tag * percent_of_tag(hearts) / 100,
     anchor: anchor_for(earlier, carpet),
@@ -125,7 +140,17 @@ pub fn appraise(earlier: [Reaction], carpet: Carpet, hearts: Hearts) -> Appraisa
 }
 
 // Each sway is rounded by itself, so that the lines that the player sees add up exactly.
-pub fn Appraisal.dinars(self, sway: Sway?) -> Int { @alone * percent_of(sway) / 100 }
+pub fn Appraisal.dinars(self, sway: Sway?) -> Int {
+  require -100 <= percent_of(sway) <= 100
+  claim never panics
+
+  // It's the percentage of the carpet's worth alone, less any fraction of a dinar.
+  spec hundredths = @alone * percent_of(sway)
+  claim if hundredths >= 0 { 0 <= hundredths - 100 * result < 100 }
+  claim if hundredths <= 0 { 0 <= 100 * result - hundredths < 100 }
+
+  @alone * percent_of(sway) / 100
+}
 
 // All that the earlier carpets do to this one, as a percentage.
 pub fn Appraisal.net_percent(self) -> Int {
@@ -133,6 +158,15 @@ pub fn Appraisal.net_percent(self) -> Int {
 }
 
 pub fn Appraisal.worth(self) -> Worth {
+  claim never panics
+  claim result == @alone + [@anchor, @contrast, @spoiler].sum(line => @dinars(line))
+
+  // Rounding never puts it as much as three dinars from the percentage that the rack forecast.
+  claim (100 * result - @alone * (100 + @net_percent())).abs() < 300
+
+  // No order of showing takes off more than 92%, or adds more than 74%.
+  claim 8 * @alone <= 100 * result <= 174 * @alone
+
   @alone + @dinars(@anchor) + @dinars(@contrast) + @dinars(@spoiler)
 }
 
@@ -156,4 +190,16 @@ pub fn Appraisal.finer_left(self) -> Int {
   sway = @contrast else return 0
   still_owed = max(0, @taken_off_by(sway.source) - @dinars_from(sway.source, @anchor))
   max(0, @dinars(sway) - still_owed)
+}
+
+// The rack forecasts a range from the fewest hearts and the most, which has to cover those between.
+pub proof fn more_hearts_never_hurt(
+  earlier: [Reaction],
+  carpet: Carpet,
+  fewer: Hearts,
+  more: Hearts,
+) {
+  require fewer <= more
+  claim appraise(earlier, carpet, fewer).net_percent()
+    <= appraise(earlier, carpet, more).net_percent()
 }

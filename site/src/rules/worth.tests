@@ -59,3 +59,20 @@ test "no order of showing makes a carpet worth less than nothing" (
 ) {
   expect appraise_last(earlier + [last]).worth() >= 0
 }
+
+test "the best order adds 74%, and the worst takes off 82%" {
+  silk = Design { ..two_hearts, pattern: :garden, weave: :silk }
+  expect appraise_last([(no_hearts, 200), (silk, 100)]).worth() == 174
+
+  // Whatever spoils a carpet also makes it feel gentle, if only by 10%.
+  plain = Design { ..silk, weave: :rustic }
+  cheap = (silk, 10)
+  expect appraise_last([cheap, cheap, cheap, (four_hearts, 200), cheap, (plain, 100)]).worth() == 18
+}
+
+test "each line drops its own fraction of a dinar, whether it's a gain or a loss" {
+  appraisal = appraise_last([(two_hearts, 400), (two_hearts, 99)])
+  lines = [appraisal.anchor, appraisal.contrast, appraisal.spoiler]
+  expect lines.map(line => appraisal.dinars(line)) == [49, -1, -59]
+  expect appraisal.worth() == 88
+}
