@@ -27,6 +27,8 @@ pub fn Taste.draw(edit rng: Rng) -> Taste {
 }
 
 pub fn Taste.loves(self, feature: Feature) -> Bool {
+  claim result == [Feature.dye(@dye), :pattern(@pattern), :size(@size), :weave(@weave)].has(feature)
+
   match feature {
     :dye(dye) => dye == @dye
     :pattern(pattern) => pattern == @pattern
@@ -53,6 +55,15 @@ fn one_if(is_true: Bool) -> Int {
 }
 
 pub fn features_of(design: Design) -> [Feature; 5] {
+  claim every feature: Feature {
+    result.has(feature) == match feature {
+      :dye(dye) => dye == design.field or dye == design.border
+      :pattern(pattern) => pattern == design.pattern
+      :size(size) => size == design.size
+      :weave(weave) => weave == design.weave
+    }
+  }
+
   [
     :dye(design.field),
     :dye(design.border),

@@ -1,6 +1,7 @@
 // One visit, from the first carpet to the sale or the goodbye.
 import json { Json }
 import ./carpet { Carpet, Price }
+import ./taste { features_of }
 import ./visitor { Notes, Reaction, Refusal, Visitor, willing_price }
 import ./worth { Appraisal, appraise }
 
@@ -38,7 +39,12 @@ pub Visit is Json
 pub fn Visit.new(visitor: Visitor) -> Visit { Visit { visitor } }
 
 // The same person, with the same taste and purse, a fresh pot of tea and a bare floor.
-pub fn Visit.again(self) -> Visit { Visit { visitor: @visitor, remembered: @notes() } }
+pub fn Visit.again(self) -> Visit {
+  claim result.visitor == @visitor and result.remembered == @notes()
+  claim result.is_open() and result.shown.is_empty() and result.refusals.is_empty()
+
+  Visit { visitor: @visitor, remembered: @notes() }
+}
 
 pub fn Visit.is_second(self) -> Bool { not @remembered.reactions.is_empty() }
 
@@ -51,6 +57,9 @@ pub fn Visit.has_seen(self, serial: Int) -> Bool {
 }
 
 pub fn Visit.position_of(self, serial: Int) -> Size? {
+  claim (result is none) == every seen in @shown { seen.carpet.serial != serial }
+  claim if result is some(at) { at < @shown.size and @shown[at].carpet.serial == serial }
+
   @shown.find_where(seen => seen.carpet.serial == serial)
 }
 
@@ -61,17 +70,29 @@ pub fn Visit.deal(self) -> Deal? {
 pub fn Visit.notes(self) -> Notes {
   claim result.are_honest(@visitor)
 
+  // Nothing that the visitor said is left out.
+  claim result.reactions == @remembered.reactions + @shown
+  claim result.refusals == @remembered.refusals + @refusals
+
   Notes { reactions: @remembered.reactions + @shown, refusals: @remembered.refusals + @refusals }
 }
 
 // A carpet's worth is settled as it's unrolled, so later ones don't change it.
 pub fn Visit.appraisal(self, position: Size) -> Appraisal {
   require position < @shown.size
+  claim never panics
+
+  // It goes by the hearts that this visitor really has for it, and by just the carpets before it.
+  spec piece = @shown[position].carpet
+  claim result == appraise(@shown[..position], piece, @visitor.taste.hearts_for(piece.design))
 
   appraise(@shown[..position], @shown[position].carpet, @shown[position].hearts)
 }
 
 pub fn Visit.can_unroll(self, serial: Int) -> Bool {
+  spec is_new = every seen in @shown { seen.carpet.serial != serial }
+  claim result == (@outcome is none and @shown.size < @visitor.cups and is_new)
+
   @is_open() and @cups_left() > 0 and not @has_seen(serial)
 }
 
@@ -81,6 +102,7 @@ pub fn Visit.unroll(edit self, carpet: Carpet) {
     @shown.size == old @shown.size + 1
       and @shown[..old @shown.size] == old @shown
       and @shown.last()?.carpet == carpet
+      and features_of(carpet.design).has(@shown[old @shown.size].remark.feature)
   } else {
     @shown == old @shown
   }
@@ -91,7 +113,7 @@ pub fn Visit.unroll(edit self, carpet: Carpet) {
 
 // Asks a price for a carpet that's on the floor.
 pub fn Visit.ask(edit self, serial: Int, price: Price) {
-  claim @visitor == old @visitor and @shown == old @shown
+  claim @visitor == old @visitor and @shown == old @shown and @remembered == old @remembered
   claim if (old self).is_open() and @position_of(serial) is some(position) {
     if price <= @visitor.most_for(@appraisal(position).worth()) {
       @deal() == Deal { carpet: @shown[position].carpet, price }
@@ -100,6 +122,15 @@ pub fn Visit.ask(edit self, serial: Int, price: Price) {
     }
   } else {
     identical(self, old self)
+  }
+
+  // A refusal is noted for the very price that was named, and only the last allowed ends the visit.
+  claim if (old self).is_open() and @deal() is none and @position_of(serial) is some(position) {
+    @refusals.last() is some(refusal)
+      and @refusals == old @refusals + [refusal]
+      and (refusal.serial, refusal.price) == (serial, price)
+      and refusal.worth == @appraisal(position).worth()
+      and @is_open() == (@refusals.size < 3)
   }
 
   if not @is_open() { return }

@@ -88,7 +88,14 @@ pub data Refusal { serial: Int, worth: Worth, price: Price, objection: Objection
 pub Refusal is Json
 
 // What someone of this generosity would pay for a carpet, if their purse were deep enough.
-pub fn willing_price(worth: Worth, generosity: Generosity) -> Int { worth * generosity / 100 }
+pub fn willing_price(worth: Worth, generosity: Generosity) -> Int {
+  claim 100 * result <= worth * generosity < 100 * (result + 1)
+
+  // Everyone is within 15% of what it seems worth, as "How to play" promises.
+  claim 85 * worth / 100 <= result <= 115 * worth / 100
+
+  worth * generosity / 100
+}
 
 // A price is a little high if a tenth off would do.
 pub fn objection_on_merit(worth: Worth, generosity: Generosity, price: Price) -> Objection? {
@@ -110,6 +117,9 @@ pub fn Visitor.objection_to(self, worth: Worth, price: Price) -> Objection? {
 
 // The highest price that the visitor would accept for a carpet that seems worth this much.
 pub fn Visitor.most_for(self, worth: Worth) -> Int {
+  claim result <= @budget and 100 * result <= worth * @generosity
+  claim result == @budget or 100 * (result + 1) > worth * @generosity
+
   min(@budget, willing_price(worth, @generosity))
 }
 
