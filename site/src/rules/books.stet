@@ -93,6 +93,8 @@ pub fn Books.invest(edit self, sum: Price) -> Bool {
 
 // The carpets on the rack, from the dearest to the cheapest.
 pub fn Books.stock(self) -> List<Entry> {
+  claim result.size == @entries.values().count(entry => entry.sale is none)
+
   @entries.values().filter(entry => entry.sale is none).sorted_by(entry => -entry.carpet.tag)
 }
 

@@ -70,6 +70,14 @@ pub Register is Json
 
 pub fn Register.new(edit rng: Rng) -> Register { Register { name_offset: rng.below(name_count) } }
 
+pub fn Register.has_given(self, serial: Int) -> Bool { 1 <= serial <= @last_serial }
+
+// These carpets have the serials that were given out since `earlier`, in order.
+pub spec fn Register.has_just_given(self, carpets: [Carpet], earlier: Register) -> Bool {
+  @last_serial == earlier.last_serial + carpets.size
+    and every place, piece in carpets { piece.serial == earlier.last_serial + place + 1 }
+}
+
 pub fn Register.enter(
   edit self,
   design: Design,

@@ -53,15 +53,52 @@ pub type Game {
   claim if @visit.deal() is some(deal) {
     @books.entries.get(deal.carpet.serial)?.sale?.price == deal.price
   }
+  // The workshops are always followed by another week, and the rack never overflows.
+  claim @stage != :workshops or @week < season_weeks
+  claim @books.entries.values().count(entry => entry.sale is none) <= @premises.rack_size
+  // A move names a workshop, and has to reach the one whose prices were shown.
+  claim every place, partner in @partners { Int(partner.workshop) == place }
+  // The register has given out every serial that's in use, so its next one is new.
+  claim every serial, _ in @books.entries { @register.has_given(serial) }
+  claim every partner in @partners {
+    every offer in partner.offers { @register.has_given(offer.serial) }
+  }
+  // An offer shares its serial with no other offer, and with a line only if that's its own.
+  // allow(slow-guard): There are three workshops, with up to four offers each.
+  claim every place, partner in @partners {
+    every other in 0..place { partner.shares_no_offer_with(@partners[other]) }
+  }
+  claim every partner in @partners { partner.offers_each_once() }
+  claim every partner in @partners {
+    every offer in partner.offers {
+      if @books.entries.get(offer.serial) is some(entry) { entry.carpet == offer }
+    }
+  }
+  // Only so many carpets are made in a season, so there are enough names and signatures for all.
+  claim every partner in @partners { partner.offers.size <= partner.looms + 1 }
+  claim 0
+    <= @register.last_serial
+    <= most_carpets_a_week * @week + made_this_weekend(@stage, @partners)
 
 pub Game is Json
+
+// Each of the three workshops makes up to four offers and a commission. The first stock is smaller.
+const most_carpets_a_week = 15
+
+fn made_this_weekend(stage: Stage, partners: [Partner; 3]) -> Int {
+  if stage != :workshops { return 0 }
+  partners[0].carpets_made() + partners[1].carpets_made() + partners[2].carpets_made()
+}
 
 const first_stock_percent = 60
 
 pub fn Game.new(seed: u32) -> Game {
   var rng = random.new(seed), books = Books()
   var register = Register(edit rng)
-  for piece in first_stock(edit register, edit rng) {
+  stock = first_stock(edit register, edit rng)
+  for bought, piece in stock {
+    invariant books.entries.size == bought
+
     is_bought = books.buy(piece, piece.tag * first_stock_percent / 100)
     if not is_bought { panic("the capital doesn't cover the first stock") }
   }
@@ -188,7 +225,11 @@ fn Game.open_shop(edit self) {
   @visit = @guest.take()?.again() else Visit(stranger(@seed, @week, @turn, @premises))
 }
 
-pub fn Game.has_room(self) -> Bool { @books.stock().size < @premises.rack_size }
+pub fn Game.has_room(self) -> Bool {
+  claim result == (@books.entries.values().count(entry => entry.sale is none) < @premises.rack_size)
+
+  @books.stock().size < @premises.rack_size
+}
 
 fn Game.buy(edit self, workshop: Workshop, serial: Int) {
   partner = @partners[Int(workshop)]
@@ -203,6 +244,8 @@ pub fn Game.cartoon(self, design: Design) -> Carpet {
 }
 
 fn Game.commission(edit self, workshop: Workshop, design: Design) {
+  proved require @stage == :workshops
+
   partner = @partners[Int(workshop)]
   if partner.has_commission or not partner.can_weave(design) or not @has_room() { return }
   piece = @cartoon(design)
@@ -212,6 +255,8 @@ fn Game.commission(edit self, workshop: Workshop, design: Design) {
 }
 
 fn Game.add_loom(edit self, workshop: Workshop) {
+  proved require @stage == :workshops
+
   cost = @partners[Int(workshop)].next_loom_cost() else return
   var rng = @weavers_rng()
   if @books.invest(cost) { @partners[Int(workshop)].add_loom(edit @register, edit rng) }

@@ -1,3 +1,4 @@
+import json
 import ./samples { no_hearts, sample }
 
 fn skip_visitor(edit game: Game) {
@@ -102,14 +103,16 @@ test "nobody is asked back in the last week" {
 }
 
 // A season with a chosen visitor and stock, for the page's tests. Each carpet cost half its tag,
-// and any serial up to 12 is free, since the workshops start after that.
+// and any serial from 1 to 15 is free, since the workshops start after the highest.
 pub fn arranged(visitor: Visitor, stock: [Carpet], week: Week = 1, turn: Turn = 1) -> Game {
-  var books = Books(), game = Game(7)
+  game = Game(7)
+  var books = Books(), register = game.register
   for piece in stock {
     if not books.buy(piece, piece.tag / 2) { panic("the stock is too dear") }
+    while register.last_serial < piece.serial { _ = register.enter(piece.design, 0) }
   }
 
-  Game { ..game, visit: Visit(visitor), books, week, turn }
+  Game { ..game, register, visit: Visit(visitor), books, week, turn }
 }
 
 // Makes a move that might well be allowed, though nothing checks that it is.
@@ -147,4 +150,61 @@ test "in seasons of haphazard moves, the rack never overflows and no two carpets
     expect Set.of(carpets.map(piece => piece.name)).size == carpets.size
     expect game.register.last_serial < 400
   }
+}
+
+// Whether a save can still be read once a part of its text has been changed.
+fn is_read_with(game: Game, part: Str, changed: Str) -> Bool {
+  saved = json.encode(game)
+  if not saved.contains(part) { panic("the save has no {part}") }
+  json.try_decode<Game>(saved.replace(part, changed)) is not none
+}
+
+test "a save is refused if its register would give a serial out again" {
+  expect is_read_with(Game(7), `"last_serial":12`, `"last_serial":12`)
+  expect not is_read_with(Game(7), `"last_serial":12`, `"last_serial":11`)
+
+  // Nothing has been bought, but 13 to 18 are on offer.
+  expect is_read_with(at_workshops(), `"last_serial":18`, `"last_serial":18`)
+  expect not is_read_with(at_workshops(), `"last_serial":18`, `"last_serial":17`)
+}
+
+test "a save is refused if two of its carpets have one serial" {
+  // The camp offers 13 and 14, the family has 15, and 12 is on the rack.
+  for serial in [12, 14, 15] {
+    expect not is_read_with(at_workshops(), `"serial":13,`, `"serial":` + "{serial},")
+  }
+}
+
+test "a save is refused if its register is further on than a season could be" {
+  expect not is_read_with(Game(7), `"last_serial":12`, `"last_serial":449`)
+}
+
+test "a save is refused if it's at the workshops with no week to follow" {
+  expect not is_read_with(at_workshops(), `"week":1,`, `"week":10,`)
+}
+
+test "a save is refused if its rack overflows" {
+  var game = Game { ..Game(7), premises: :shop }
+  for _ in 0..3 {
+    for _ in 0..3 { skip_visitor(edit game) }
+    for move in [Move.commission(:camp, no_hearts), :open_shop] { game.play(move) }
+  }
+
+  expect is_read_with(game, `"premises":"shop"`, `"premises":"gallery"`)
+  expect not is_read_with(game, `"premises":"shop"`, `"premises":"stall"`)
+}
+
+test "a save is refused if its workshops are out of order" {
+  expect not is_read_with(at_workshops(), `"workshop":"camp"`, `"workshop":"family"`)
+}
+
+// A real save from before those checks, with a guest, two sales, a loom, a purchase and a
+// commission.
+const busy_weekend: Str = embed "busy_weekend.json"
+
+test "a season that an earlier version saved is read whole, and can be played on" {
+  var game = json.try_decode<Game>(busy_weekend) else panic("the save was refused")
+  expect json.encode(game) == busy_weekend.trim()
+  game.play(:open_shop)
+  expect game.week == 2 and game.visit.is_second()
 }

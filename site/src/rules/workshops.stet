@@ -71,7 +71,24 @@ pub fn Partner.next_loom_cost(self) -> Price? {
   }
 }
 
+pub fn Partner.carpets_made(self) -> Int {
+  @offers.size + if @has_commission { 1 } else { 0 }
+}
+
+pub fn Partner.offers_each_once(self) -> Bool {
+  every place, offer in @offers {
+    every other in 0..place { @offers[other].serial != offer.serial }
+  }
+}
+
+pub fn Partner.shares_no_offer_with(self, other: Partner) -> Bool {
+  @offers.all(ours => other.offers.all(theirs => ours.serial != theirs.serial))
+}
+
 pub fn Partner.start_week(edit self, edit register: Register, edit rng: Rng) {
+  claim identical(self, Partner { ..old self, offers: @offers, has_commission: false })
+  claim @offers.size == @looms + 1 and register.has_just_given(@offers, old register)
+
   @offers.clear()
   @has_commission = false
   for _ in 0..=@looms { @weave_offer(edit register, edit rng) }
@@ -80,6 +97,10 @@ pub fn Partner.start_week(edit self, edit register: Register, edit rng: Rng) {
 // The new loom has a carpet to show at once.
 pub fn Partner.add_loom(edit self, edit register: Register, edit rng: Rng) {
   require @looms < most_looms
+  claim identical(self, Partner { ..old self, offers: @offers, looms: old @looms + 1 })
+  claim @offers.last() is some(offer)
+    and @offers == old @offers + [offer]
+    and register.has_just_given([offer], old register)
 
   @looms += 1
   @weave_offer(edit register, edit rng)
@@ -119,6 +140,8 @@ const first_pieces: List<(Pattern, CarpetSize, Weave)> = [
 ]
 
 pub fn first_stock(edit register: Register, edit rng: Rng) -> List<Carpet> {
+  claim result.size == 12 and register.has_just_given(result, old register)
+
   dyes = rng.sample(Dye.all, Dye.all.size)
   var stock = List<Carpet>()
   for at, (pattern, size, weave) in first_pieces {

@@ -95,7 +95,7 @@ test "a visitor who's invited back keeps their secrets, and the notes on them ar
 
 test "a full rack says so, and nothing can be bought or ordered" {
   var season =
-    arranged(teacher, List.filled_by(14, place => sample(-place, no_hearts, 10)), turn: 3)
+    arranged(teacher, List.filled_by(14, place => sample(place + 1, no_hearts, 10)), turn: 3)
   season.play(:say_goodbye)
   season.play(:carry_on)
   tab = open_shop(season)
