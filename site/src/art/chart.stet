@@ -38,6 +38,8 @@ table bands_for(half_width: Int) -> List<Band> {
 }
 
 pub fn chart_of(carpet: Carpet) -> Chart {
+  claim is_signed(result.knots, carpet.serial)
+
   design = carpet.design
   half_width = rustic_half_width(design.size) * knots_percent(design.weave) / 100
   half_length = half_width * design.size.length_cm / design.size.width_cm
@@ -67,9 +69,27 @@ pub fn chart_of(carpet: Carpet) -> Chart {
 
 // The serial is knotted into the top edge in binary, so that no two carpets have the same chart.
 fn sign(edit knots: [Yarn], serial: Int) {
+  claim is_signed(knots, serial)
+
   for bit in 0..12 {
-    if (serial >> bit) & 1 == 1 { knots[3 + 2 * bit] = :accent }
+    knots[3 + 2 * bit] = if (serial >> bit) & 1 == 1 { :accent } else { :ink }
   }
+}
+
+spec fn is_signed(knots: [Yarn], serial: Int) -> Bool {
+  knots.size > 25 and every bit in 0..12 {
+    (knots[3 + 2 * bit] == :accent) == ((serial >> bit) & 1 == 1)
+  }
+}
+
+// A season's serials are all different and below 400, as `game.carpets_are_unique` shows.
+pub proof fn knots_differ(one: Carpet, other: Carpet) {
+  require 0 <= one.serial < other.serial < 4096
+  claim if chart_of(one) returns ours and chart_of(other) returns theirs {
+    ours.knots != theirs.knots
+  }
+
+  prove any bit in 0..12 { (one.serial >> bit) & 1 != (other.serial >> bit) & 1 }
 }
 
 // `inset` is the distance from the nearest edge, and `along` the distance from the corner.

@@ -36,6 +36,13 @@ test "carpets that are otherwise twins have different charts" {
   expect Set.of(List.filled_by(400, serial => woven(smallest, 0, serial).knots)).size == 400
 }
 
+test "a serial is knotted into a top edge that's otherwise all ink" {
+  chart = woven(Design { ..red_rug, size: :runner }, 0, serial: 5)
+  edge = chart.knots[..chart.width]
+  expect edge[3] == :accent and edge[7] == :accent
+  expect edge.count(yarn => yarn == :ink) == edge.size - 2
+}
+
 test "a path has a stroke for each run of its yarn" {
   chart = Chart { width: 3, length: 2, knots: [:ink, :ink, :cream, :ink, :cream, :ink] }
   expect chart.path(:ink) == "M0 0h2M0 1h1M2 1h1"

@@ -72,10 +72,18 @@ pub fn Register.new(edit rng: Rng) -> Register { Register { name_offset: rng.bel
 
 pub fn Register.has_given(self, serial: Int) -> Bool { 1 <= serial <= @last_serial }
 
-// These carpets have the serials that were given out since `earlier`, in order.
+// The carpet has the name that goes with its serial this season.
+pub spec fn Register.has_named(self, carpet: Carpet) -> Bool {
+  carpet.name == name_at(@name_offset, carpet.serial)
+}
+
+// These carpets have the serials and names that were given out since `earlier`, in order.
 pub spec fn Register.has_just_given(self, carpets: [Carpet], earlier: Register) -> Bool {
   @last_serial == earlier.last_serial + carpets.size
-    and every place, piece in carpets { piece.serial == earlier.last_serial + place + 1 }
+    and @name_offset == earlier.name_offset
+    and every place, piece in carpets {
+      piece.serial == earlier.last_serial + place + 1 and @has_named(piece)
+    }
 }
 
 pub fn Register.enter(
@@ -85,11 +93,11 @@ pub fn Register.enter(
   is_masterpiece: Bool = false,
 ) -> Carpet {
   claim result.serial == @last_serial and @last_serial == old @last_serial + 1
-  claim result.design == design
+  claim result.design == design and @has_named(result) and @name_offset == old @name_offset
 
   @last_serial += 1
   tag = usual_tag(design) * (if is_masterpiece { masterpiece_percent } else { 100 }) / 100
-  name = name_at(@name_offset + @last_serial)
+  name = name_at(@name_offset, @last_serial)
   Carpet { serial: @last_serial, name, design, tag, is_masterpiece, seed }
 }
 
@@ -108,8 +116,48 @@ const second_words: List<Text> = [
 const name_count = first_words.size * second_words.size
 
 // The two lists' sizes have no common factor, so every pair comes up before any comes up again.
-fn name_at(position: Int) -> Text {
+fn name_at(offset: Int, serial: Int) -> Text {
+  position = offset.floor_mod(name_count) + serial.floor_mod(name_count)
   first = first_words[position.floor_mod(first_words.size)]
   second = second_words[position.floor_mod(second_words.size)]
   "{first} {second}"
+}
+
+pub proof fn names_differ(register: Register, one: Carpet, other: Carpet) {
+  require register.has_named(one) and register.has_named(other)
+  require 0 < (one.serial - other.serial).abs() < 400
+  claim one.name != other.name
+
+  start = register.name_offset.floor_mod(name_count)
+  here = start + one.serial.floor_mod(name_count)
+  there = start + other.serial.floor_mod(name_count)
+  (firsts, seconds) = (first_words.size, second_words.size)
+  prove here % firsts != there % firsts or here % seconds != there % seconds
+
+  // A name can be cut back into its two words, and no word is listed twice.
+  prove are_words_distinct
+  cuts_back(first_words[here % firsts], second_words[here % seconds])
+  cuts_back(first_words[there % firsts], second_words[there % seconds])
+}
+
+const are_words_distinct: Bool =
+  are_distinct_words(first_words) and are_distinct_words(second_words)
+
+fn are_distinct_words(words: [Text]) -> Bool {
+  claim if result {
+    every place, word in words {
+      not word.has(' ') and every other in 0..place { words[other] != word }
+    }
+  }
+
+  for place, word in words {
+    if word.has(' ') or words[..place].has(word) { return false }
+  }
+
+  true
+}
+
+proof fn cuts_back(first: Str, second: Str) {
+  require not first.has(' ')
+  claim "{first} {second}".cut(' ') == (first, some(second))
 }

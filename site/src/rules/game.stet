@@ -92,7 +92,32 @@ fn made_this_weekend(stage: Stage, partners: [Partner; 3]) -> Int {
 
 const first_stock_percent = 60
 
+// A new season is, and every move keeps it so. It isn't asked of a save, whose names are only
+// shown.
+spec fn Game.is_named_by_register(self) -> Bool {
+  (every _, entry in @books.entries { @register.has_named(entry.carpet) })
+    and every partner in @partners {
+      every offer in partner.offers { @register.has_named(offer) }
+    }
+}
+
+// The carpet is in the books or on offer.
+pub spec fn Game.has_carpet(self, carpet: Carpet) -> Bool {
+  (any _, entry in @books.entries { entry.carpet == carpet })
+    or any partner in @partners { partner.offers.has(carpet) }
+}
+
+pub proof fn carpets_are_unique(game: Game, one: Carpet, other: Carpet) {
+  require game.has_carpet(one) and game.has_carpet(other) and one != other
+  claim one.serial != other.serial and 1 <= one.serial < 400 and 1 <= other.serial < 400
+  claim if game.is_named_by_register() { one.name != other.name }
+
+  if game.is_named_by_register() { carpet.names_differ(game.register, one, other) }
+}
+
 pub fn Game.new(seed: u32) -> Game {
+  claim result.is_named_by_register()
+
   var rng = random.new(seed), books = Books()
   var register = Register(edit rng)
   stock = first_stock(edit register, edit rng)
@@ -130,6 +155,7 @@ pub fn Game.play(edit self, move: Move) {
   // Someone who's asked back is the same when they come.
   claim if old @guest is some(guest) { @guest == guest or @visit.visitor == guest.visitor }
   claim if old @guest is none and @guest is some(guest) { guest.visitor == old @visit.visitor }
+  claim if (old self).is_named_by_register() { @is_named_by_register() }
   claim @books.continues(old @books)
   claim every serial, entry in @books.entries {
     if entry.sale is some(sale) and (old @books).entries.get(serial)?.sale is none {
