@@ -1,7 +1,7 @@
 // The shop's cash, and a line for every carpet that it has ever owned.
 import json { Json }
 import ./carpet { Carpet, Price }
-import ./visit { Credit }
+import ./visit { Credit, credited_to }
 import ./visitor { Visitor }
 
 // What the shop starts with, before it pays for its first stock.
@@ -47,6 +47,8 @@ pub spec fn Books.continues(self, earlier: Books) -> Bool {
 }
 
 pub fn Books.in_stock(self, serial: Int) -> Entry? {
+  claim result == if @entries.get(serial)?.sale is none { @entries.get(serial) } else { none }
+
   entry = try @entries.get(serial)
   if entry.sale is none { entry } else { none }
 }
@@ -94,6 +96,8 @@ pub fn Books.invest(edit self, sum: Price) -> Bool {
 // The carpets on the rack, from the dearest to the cheapest.
 pub fn Books.stock(self) -> List<Entry> {
   claim result.size == @entries.values().count(entry => entry.sale is none)
+  claim is_permutation(result, @entries.values().filter(entry => entry.sale is none))
+  claim every at in 1..result.size { result[at - 1].carpet.tag >= result[at].carpet.tag }
 
   @entries.values().filter(entry => entry.sale is none).sorted_by(entry => -entry.carpet.tag)
 }
@@ -104,10 +108,21 @@ pub fn Books.sales_to_visitors(self) -> List<Entry> {
 
 pub fn Books.stock_at_cost(self) -> Int { @stock().sum(entry => entry.cost) }
 
-pub fn Books.fortune(self) -> Int { @cash + @stock_at_cost() }
+pub fn Books.fortune(self) -> Int {
+  // Buying stock neither makes nor loses a fortune. Only sales and investments do.
+  claim result == capital - @invested + @entries.values().sum(entry => entry.profit())
+
+  @cash + @stock_at_cost()
+}
+
+spec fn Entry.profit(self) -> Int {
+  if @sale is some(sale) { sale.price - @cost } else { 0 }
+}
 
 // What a carpet has added to the prices of others.
 pub fn Books.earned_by_showing(self, serial: Int) -> Int {
+  claim result == @entries.values().sum(entry => credited_to(entry.sale?.credits else [], serial))
+
   @entries.values().sum(entry => {
     sale = entry.sale else return 0
     sale.credits.sum(credit => if credit.helper.serial == serial { credit.dinars } else { 0 })

@@ -62,7 +62,12 @@ pub Carpet is Json
 
 const masterpiece_percent = 220
 
-pub fn usual_tag(design: Design) -> Price { design.size.base_tag * design.weave.tag_percent / 100 }
+pub fn usual_tag(design: Design) -> Price {
+  claim result
+    == [40, 65, 100, 170][Int(design.size)] * [100, 180, 350, 700][Int(design.weave)] / 100
+
+  design.size.base_tag * design.weave.tag_percent / 100
+}
 
 // Numbers and names a season's carpets, so that no two are alike.
 pub type Register { pub readonly last_serial: Int = 0, name_offset: Int }
@@ -94,6 +99,7 @@ pub fn Register.enter(
 ) -> Carpet {
   claim result.serial == @last_serial and @last_serial == old @last_serial + 1
   claim result.design == design and @has_named(result) and @name_offset == old @name_offset
+  claim result.tag == usual_tag(design) * (if is_masterpiece { 220 } else { 100 }) / 100
 
   @last_serial += 1
   tag = usual_tag(design) * (if is_masterpiece { masterpiece_percent } else { 100 }) / 100

@@ -1,8 +1,8 @@
 // A whole season. `Game.play` is the only way to change one, so its claims cover every move.
 import json { Json }
 import random { Rng }
-import ./books { Books, Sale }
-import ./carpet { Carpet, Design, Price, Register }
+import ./books { Books, Sale, capital }
+import ./carpet { Carpet, Design, Price, Register, usual_tag }
 import ./premises { Premises }
 import ./visit { Visit }
 import ./visitor { Visitor }
@@ -117,6 +117,8 @@ pub proof fn carpets_are_unique(game: Game, one: Carpet, other: Carpet) {
 
 pub fn Game.new(seed: u32) -> Game {
   claim result.is_named_by_register()
+  claim (result.week, result.turn, result.stage) == (1, 1, :showroom) and result.visit.is_open()
+  claim result.books.entries.size == 12 and result.books.fortune() == capital
 
   var rng = random.new(seed), books = Books()
   var register = Register(edit rng)
@@ -265,6 +267,10 @@ fn Game.buy(edit self, workshop: Workshop, serial: Int) {
 
 // The very carpet that a commission would bring, if it were placed now.
 pub fn Game.cartoon(self, design: Design) -> Carpet {
+  claim never panics
+  claim result.design == design and result.tag == usual_tag(design)
+  claim not @books.entries.has(result.serial)
+
   var register = copy @register, rng = @weavers_rng()
   register.enter(design, rng.below(1_000_000))
 }
@@ -294,7 +300,16 @@ fn Game.move_premises(edit self) {
 }
 
 // The dealer pays less than any workshop charges, so there's no living in buying just for him.
-pub fn dealer_price(carpet: Carpet) -> Price { max(1, carpet.tag * 35 / 100) }
+pub fn dealer_price(carpet: Carpet) -> Price {
+  claim result == 1 or 100 * result <= 35 * carpet.tag
+  claim 35 * carpet.tag < 100 * (result + 1)
+  claim every partner: Partner { result <= partner.cost_of(carpet) }
+  claim every partner: Partner {
+    if carpet.tag == usual_tag(carpet.design) { result < partner.commission_cost(carpet.design) }
+  }
+
+  max(1, carpet.tag * 35 / 100)
+}
 
 fn Game.sell_to_dealer(edit self, serial: Int) {
   proved require @stage == :workshops

@@ -169,7 +169,7 @@ pub Credit is Json
 pub type Role = anchor | foil
 pub Role is Json
 
-spec fn credited_to(credits: [Credit], serial: Int) -> Int {
+pub spec fn credited_to(credits: [Credit], serial: Int) -> Int {
   credits.sum(credit => if credit.helper.serial == serial { credit.dinars } else { 0 })
 }
 

@@ -50,10 +50,14 @@ pub data Partner {
 pub Partner is Json
 
 pub fn Partner.cost_of(self, carpet: Carpet) -> Price {
+  claim result == max(1, carpet.tag * [68, 57, 46][@looms - 1] / 100)
+
   max(1, carpet.tag * cost_percent(@looms) / 100)
 }
 
 pub fn Partner.commission_cost(self, design: Design) -> Price {
+  claim result == carpet.usual_tag(design) * [80, 69, 58][@looms - 1] / 100
+
   carpet.usual_tag(design) * (cost_percent(@looms) + commission_percent) / 100
 }
 
@@ -64,6 +68,8 @@ pub fn Partner.can_weave(self, design: Design) -> Bool {
 }
 
 pub fn Partner.next_loom_cost(self) -> Price? {
+  claim (result is none) == (@looms == most_looms)
+
   match @looms {
     1 => @workshop.second_loom
     2 => @workshop.third_loom
