@@ -3,6 +3,7 @@ import json { Json }
 import random { Rng }
 import ./books { Books, Sale, capital }
 import ./carpet { Carpet, Design, Price, Register, usual_tag }
+import ./moves { is_allowed, is_booked }
 import ./premises { Premises }
 import ./visit { Visit }
 import ./visitor { Visitor }
@@ -151,6 +152,9 @@ fn Game.weavers_rng(self) -> Rng { random.stream(@seed, -@register.last_serial) 
 
 // A move that isn't allowed just now changes nothing.
 pub fn Game.play(edit self, move: Move) {
+  claim if not is_allowed(old self, move) { identical(self, old self) }
+  claim if is_allowed(old self, move) { is_booked(old self, move, self) }
+
   // Nothing that the shopkeeper does changes a visitor. They can only be followed by the next.
   claim if (old @visit).is_open() { @visit.visitor == old @visit.visitor }
 

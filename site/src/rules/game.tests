@@ -67,6 +67,29 @@ test "new premises bring richer visitors" {
   expect game.premises.callings() == [:teacher, :captain, :doctor, :merchant]
 }
 
+test "an offer is sold once, and only by its own workshop" {
+  var game = at_workshops()
+  offer = copy game.partners[0].offers[0]
+  game.play(:buy(:family, offer.serial))
+  expect game == at_workshops()
+  for _ in 0..2 { game.play(:buy(:camp, offer.serial)) }
+  expect game.books.cash == 236 - offer.tag * 68 / 100
+
+  // The dealer's carpet can't be bought back from the workshop either.
+  for move in [Move.sell_to_dealer(offer.serial), :buy(:camp, offer.serial)] { game.play(move) }
+  expect game.books.cash == 236 - offer.tag * 68 / 100 + offer.tag * 35 / 100
+}
+
+test "there's no fourth loom or fifth address to pay for" {
+  var game = Game { ..at_workshops(), premises: :emporium }
+  game.play(:sell_to_dealer(1))
+  for move in [Move.add_loom(:camp), :add_loom(:camp), :add_loom(:camp), :move_premises] {
+    game.play(move)
+  }
+
+  expect (game.partners[0].looms, game.books.invested) == (3, 60 + 140)
+}
+
 test "a full rack takes no more" {
   var game = at_workshops()
   game.play(:sell_to_dealer(1))
