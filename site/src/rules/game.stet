@@ -3,7 +3,7 @@ import json { Json }
 import random { Rng }
 import ./books { Books, Sale, capital }
 import ./carpet { Carpet, Design, Price, Register, usual_tag }
-import ./moves { is_allowed, is_booked }
+import ./moves { is_allowed, is_booked, is_hosted, is_on_calendar, is_supplied }
 import ./premises { Premises }
 import ./visit { Visit }
 import ./visitor { Visitor }
@@ -154,6 +154,10 @@ fn Game.weavers_rng(self) -> Rng { random.stream(@seed, -@register.last_serial) 
 pub fn Game.play(edit self, move: Move) {
   claim if not is_allowed(old self, move) { identical(self, old self) }
   claim if is_allowed(old self, move) { is_booked(old self, move, self) }
+  claim if is_allowed(old self, move) { is_hosted(old self, move, self) }
+  claim if is_allowed(old self, move) { is_on_calendar(old self, move, self) }
+  claim if is_allowed(old self, move) { is_supplied(old self, move, self) }
+  claim never panics
 
   // Nothing that the shopkeeper does changes a visitor. They can only be followed by the next.
   claim if (old @visit).is_open() { @visit.visitor == old @visit.visitor }
@@ -243,7 +247,11 @@ fn Game.carry_on(edit self) {
   } else if @week < season_weeks {
     @stage = :workshops
     var rng = @weavers_rng()
-    for edit partner in @partners { partner.start_week(edit @register, edit rng) }
+    for place, edit partner in @partners {
+      invariant @register.last_serial <= old @register.last_serial + 4 * place
+
+      partner.start_week(edit @register, edit rng)
+    }
   } else {
     @stage = :season_over
   }

@@ -2,8 +2,9 @@
 // Each price here comes from the same function as the one on the move's button.
 import ./books { Books, Entry, Sale }
 import ./carpet { Carpet, Price }
-import ./game { Game, Move, dealer_price }
-import ./visit { Deal, Visit }
+import ./game { Game, Move, Stage, dealer_price }
+import ./premises { Premises }
+import ./visit { Visit }
 import ./workshops { Partner, Workshop }
 
 pub spec fn is_allowed(game: Game, move: Move) -> Bool {
@@ -103,4 +104,77 @@ spec fn has_invested(was: Books, now: Books, sum: Price) -> Bool {
   identical(now.entries, was.entries)
     and now.invested == was.invested + sum
     and now.cash == was.cash - sum
+}
+
+// What an allowed move does to the visit, and to whoever has been asked back.
+pub spec fn is_hosted(before: Game, move: Move, after: Game) -> Bool {
+  (was, now) = (before.visit, after.visit)
+  guest = match move {
+    :invite_back => some(now)
+    :open_shop => none
+    else => before.guest
+  }
+
+  after.guest == guest and match move {
+    :unroll(serial) => now.is_open()
+      and now.shown.last() is some(seen)
+      and now.shown == was.shown + [seen]
+      and seen.carpet == before.books.in_stock(serial)?.carpet
+      and (now.remembered, now.refusals) == (was.remembered, was.refusals)
+    :ask(serial, price) => (now.remembered, now.shown) == (was.remembered, was.shown)
+      and if is_within_limit(was, serial, price) {
+        now.deal() is some(deal) and (deal.carpet.serial, deal.price) == (serial, price)
+      } else {
+        now.refusals.last() is some(refusal)
+          and now.refusals == was.refusals + [refusal]
+          and (refusal.serial, refusal.price) == (serial, price)
+          and now.deal() is none
+          and now.is_open() == (now.refusals.size < 3)
+      }
+    :say_goodbye => now.outcome == :said_goodbye and now.notes() == was.notes()
+    :invite_back => now.outcome == :invited_back and now.notes() == was.notes()
+    :carry_on if before.turn < 3 => is_stranger(now, before.premises)
+    :open_shop => if before.guest is some(invited) {
+      now == invited.again()
+    } else {
+      is_stranger(now, before.premises)
+    }
+    else => now == was
+  }
+}
+
+spec fn is_stranger(visit: Visit, premises: Premises) -> Bool {
+  visit == Visit(visit.visitor) and premises.callings().has(visit.visitor.calling)
+}
+
+// A season is ten weeks of three visits, with the workshops in between.
+pub spec fn is_on_calendar(before: Game, move: Move, after: Game) -> Bool {
+  (week, turn) = (before.week, before.turn)
+  match move {
+    :carry_on if turn < 3 =>
+      (after.week, after.stage) == (week, :showroom) and after.turn == turn + 1
+    :carry_on => (after.week, after.turn) == (week, turn)
+      and after.stage == (if week < 10 { Stage.workshops } else { Stage.season_over })
+    :open_shop => after.week == week + 1 and (after.turn, after.stage) == (1, :showroom)
+    else => (after.week, after.turn, after.stage) == (week, turn, before.stage)
+  }
+}
+
+// The shop gets the address or the loom that it paid for, and nothing that it didn't.
+pub spec fn is_supplied(before: Game, move: Move, after: Game) -> Bool {
+  premises = if move == :move_premises { before.premises.next()?.0 } else { some(before.premises) }
+  after.premises == premises and every place in 0..3 {
+    (was, now) = (before.partners[place], after.partners[place])
+    match move {
+      :carry_on if after.stage == :workshops =>
+        now.looms == was.looms and now.offers.size == now.looms + 1 and not now.has_commission
+      :add_loom(workshop) if workshop == was.workshop => now.looms == was.looms + 1
+        and now.offers.last() is some(offer)
+        and now.offers == was.offers + [offer]
+        and now.has_commission == was.has_commission
+      :commission(workshop, _) if workshop == was.workshop => now
+        == Partner { ..was, has_commission: true }
+      else => now == was
+    }
+  }
 }
