@@ -30,6 +30,18 @@ test "a save that's been damaged gives a new season" {
   expect tab.texts(css(".cash")) == ["236 dinars"]
 }
 
+test "a save whose register is behind its books gives a new season" {
+  tab = open_shop()
+  saved = tab.stored(:local, "season") else panic("nothing was saved")
+  tab.store(:local, "season", saved.replace(`"last_serial":12`, `"last_serial":6`))
+  tab.reload()
+  expect tab.texts(css(".cash")) == ["236 dinars"]
+
+  // The refused save is set aside at the first move.
+  tab.click(css(".rack li:first-child button"))
+  expect tab.stored(:local, "season.unread")?.contains(`"last_serial":6`) == true
+}
+
 test "a season is given up only once that's been confirmed, and sets no record" {
   tab = open_shop()
   for button in ["How to play", "Start a new season…", "Cancel"] { tab.click(button) }

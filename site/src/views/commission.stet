@@ -36,16 +36,18 @@ pub view CommissionDialog(partner: Partner, on.close) {
       <DesignChoices partner={partner} design={edit @design}/>
     </div>
     <footer>
-      if obstacle(@cost) is some(reason) { <span class="obstacle loss">{reason}</span> }
+      if obstacle(partner, @cost) is some(reason) { <span class="obstacle loss">{reason}</span> }
       <button on.click={on.close()}>"Cancel"</button>
-      <button class="primary" disabled={obstacle(@cost) is not none} on.click={order()}>
+      <button class="primary" disabled={obstacle(partner, @cost) is not none} on.click={order()}>
         "Order it for {@cost.with_commas()}"
       </button>
     </footer>
   </dialog.Dialog>
 }
 
-fn obstacle(cost: Int) -> Text? {
+fn obstacle(partner: Partner, cost: Int) -> Text? {
+  // Another tab can place it while this dialog is open.
+  if partner.has_commission { return "They've woven your commission for this week." }
   if not state.season.has_room() { return "Your rack is full." }
   if cost > state.books.cash {
     "You have only {state.books.cash.with_commas()} dinars."

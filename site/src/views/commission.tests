@@ -1,4 +1,4 @@
-import test_tabs { BrowserTab, css }
+import test_tabs { BrowserTab, css, open_tab }
 import ../fixture { known_season, open_shop, open_workshops, unroll }
 
 with test_tabs
@@ -35,6 +35,26 @@ test "a commission that's too dear says so, and one that's abandoned costs nothi
   expect tab.is_disabled("Order it for 952") and tab.is_visible("You have only 700 dinars.")
   tab.press("escape")
   expect tab.count(css(".commission")) == 0 and tab.texts(css(".cash")) == ["700 dinars"]
+}
+
+test "an open commission follows what another tab does to its price" {
+  tab = open_workshops()
+  design_at(tab, "camp", [])
+  expect tab.is_enabled("Order it for 80")
+  open_tab("/").click("Fund a loom for 60")
+  name = tab.texts(css(".cartoon i"))[0]
+  tab.click("Order it for 69")
+  expect tab.texts(css(".cash")) == ["571 dinars"] and tab.texts(css(".stockroom h3")).has(name)
+}
+
+test "a commission can't be ordered once another tab has placed that week's" {
+  tab = open_workshops()
+  design_at(tab, "camp", [])
+  other = open_tab("/")
+  design_at(other, "camp", [])
+  other.click("Order it for 80")
+  expect tab.is_disabled("Order it for 80")
+  expect tab.texts(css(".obstacle")) == ["They've woven your commission for this week."]
 }
 
 test "a design is measured against the notes on the visitor who's coming back" {

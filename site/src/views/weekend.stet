@@ -90,7 +90,10 @@ action offer_to_dealer(entry: Entry) {
   question = "Let {piece.name} go for {dealer_price(piece).with_commas()}?"
   detail = "It cost {entry.cost.with_commas()}, and has earned {state.books.earned_by_showing(piece.serial).with_commas()} by being shown."
   if await dialog.confirm(question, detail: detail, accept: "Sell it", decline: "Keep it") {
-    state.play(:sell_to_dealer(piece.serial))
+    // Another tab may have begun a new season meanwhile, in which this serial is another carpet's.
+    if state.books.in_stock(piece.serial)?.carpet == piece {
+      state.play(:sell_to_dealer(piece.serial))
+    }
   }
 }
 

@@ -1,4 +1,4 @@
-import test_tabs { BrowserTab, css, wait }
+import test_tabs { BrowserTab, css, open_tab, wait }
 import ../fixture { ask, known_season, open_shop, open_workshops, unroll }
 import ../rules/game { arranged }
 import ../rules/samples { no_hearts, sample, teacher }
@@ -74,6 +74,23 @@ test "the dealer takes a carpet only once that's been confirmed" {
   tab.click("Sell it")
   expect tab.is_visible("6 of 14") and tab.texts(css(".cash")) == ["945 dinars"]
   expect tab.has_text(css(".takings"), "you sold 0 carpets")
+}
+
+test "the dealer's offer lapses if another tab has put a different season in its place" {
+  tab = open_workshops()
+  tab.click("Sell Nice to the dealer for 35")
+
+  // In the new season, the carpet with Nice's serial has a tag of 140.
+  other = open_tab("/")
+  for button in ["How to play", "Start a new season…", "Give it up"] { other.click(button) }
+  for _ in 0..3 {
+    other.click(css(".rack li:first-child button"))
+    other.click("Say goodbye")
+    other.click(css(".recap .primary"))
+  }
+
+  tab.click("Sell it")
+  expect tab.texts(css(".cash")) == ["236 dinars"] and tab.is_visible("12 of 14")
 }
 
 test "a visitor who's invited back keeps their secrets, and the notes on them are kept" {
