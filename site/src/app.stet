@@ -9,6 +9,14 @@ import ./views/ledger { LedgerDialog }
 import ./views/showroom { Showroom }
 import ./views/weekend { Weekend }
 
+// A carpet goes to the dealer only once the player has agreed to his offer.
+claim before state.play(move) {
+  if move is :sell_to_dealer(_) { dialog.confirm returned true }
+}
+
+// Whatever a screen does, it can save a season only by making a move or beginning a new one.
+claim never uses Storage.set except [state.play, state.start_new_season, state.save_new_season]
+
 // Each screen starts at its top, however far down the last one was left.
 task scroll_to_top {
   restart on state.season.stage, state.season.turn
