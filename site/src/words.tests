@@ -15,6 +15,28 @@ test "a visitor's words say what their reaction means" (
   expect text.contains("more than I carry") == (carpet.tag > visitor.budget)
 }
 
+test "a visitor never says that they can pay a tag that they can't" (
+  visitor: Visitor,
+  carpet: Carpet,
+) {
+  text = reaction_text(visitor, visitor.react_to(carpet, []), 0)
+  expect text.contains("could manage")
+    == (visitor.calling.least_budget < carpet.tag <= visitor.budget)
+}
+
+test "a refusal's words give its true reason" {
+  said = [301, 111, 112].map(price => {
+    objection = teacher.objection_to(100, price) else panic("{price} was accepted")
+    refusal_text(Refusal { serial: 1, worth: 100, price, objection })
+  })
+
+  expect said == [
+    "301? I simply don't have that much.",
+    "111? I have it, but that's a little high. You're close.",
+    "112? I have it, but that's far too much for this one.",
+  ]
+}
+
 test "a feature is spoken of by the name that the notebook gives it" (feature: Feature) {
   expect phrase(feature).contains(feature.label().lower_ascii().first_bytes(5))
 }

@@ -34,3 +34,26 @@ test "the first stock has every dye and every pattern" (seed: Int) {
   expect Pattern.all.all(pattern => designs.any(design => design.pattern == pattern))
   expect designs.all(design => design.field != design.border)
 }
+
+test "each workshop has its own price for a second loom and a third" {
+  for (looms, costs) in [(1, [60, 120, 250]), (2, [140, 300, 500])] {
+    expect Workshop.all.map(workshop => Partner { workshop, looms }.next_loom_cost() else 0)
+      == costs
+  }
+}
+
+test "a workshop weaves just its own two patterns, in its own weaves, with two different dyes" {
+  (workshop, looms) = (each(Workshop.all), each(1, 2, 3))
+  design = Design {
+    ..no_hearts,
+    pattern: each(Pattern.all),
+    weave: each(Weave.all),
+    border: each(Dye.madder, Dye.ivory),
+  }
+
+  coarsest = Int(workshop) + 1
+  finest = coarsest + (if looms == 3 { 2 } else { 1 })
+  is_theirs = Int(design.pattern) / 2 == Int(workshop) and coarsest <= design.weave.grade <= finest
+  expect Partner { workshop, looms }.can_weave(design)
+    == (is_theirs and design.field != design.border)
+}

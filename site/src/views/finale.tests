@@ -35,6 +35,16 @@ test "a season without a sale has no honors, and doesn't displace the record" {
   expect tab.stored(:local, "best") == "5000"
 }
 
+test "a fortune that beats the record says so, and takes its place" {
+  tab = open_shop(known_season(week: 10, turn: 3))
+  tab.store(:local, "best", "1399")
+  unroll(tab, ["Nice"])
+  for button in ["Say goodbye", "Close the books"] { tab.click(button) }
+  expect tab.is_visible("That beats your best of 1,399.")
+  tab.click("Begin a new season")
+  expect tab.stored(:local, "best") == "1400"
+}
+
 test "the best sale is the one with the most profit, and not the highest price" {
   var season = known_season(week: 10, turn: 2)
   dear_at_a_loss = [Move.unroll(1), :ask(1, 170), :carry_on]
