@@ -40,6 +40,7 @@ pub proof fn verdicts_are_true(visitor: Visitor, notes: Notes, feature: Feature)
     :possible => true
   }
 
+  // The true taste is always among the suspects, so what holds of them all holds of it.
   prove suspects(notes.reactions).has(visitor.taste)
 }
 

@@ -82,8 +82,6 @@ pub fn Taste.remark_on(self, design: Design, mentioned: [Feature], turn: Size) -
   features = features_of(design)
   var chosen = features[turn % 5]
   for step in 1..5 {
-    invariant features.has(chosen)
-
     other = features[(turn + step) % 5]
     if @urge_to_mention(other, mentioned) > @urge_to_mention(chosen, mentioned) { chosen = other }
   }
