@@ -43,54 +43,95 @@ Credits are recorded with the sale, and a saved season keeps them as they were r
 
 ## The rules that it keeps
 
-These are **proved,** for every input, of the code in site/src/rules/:
+### Proved
+
+These hold for every input. They're about the code in site/src/rules/, unless they say otherwise.
+
+**Visitors**
 
 - No move changes a visitor during their visit, and one who's invited back returns with the same
-  taste and purse.
+  taste and purse, and with your notes.
 - Hearts count exactly the loved features that a carpet has. Praise, complaints, remarks on a tag
-  and the reasons for refusing a price are all true.
+  and the reasons for refusing a price are all true, and the notes leave none of them out.
 - A visitor buys only a carpet that they've seen during this visit, at the price that you named, and
-  never for more than they carry. An open visit accepts every price that's within their limit.
-- A visitor sees no more carpets than they have cups, and refuses at most three prices.
-- The books have one line for each serial. No move changes a recorded cost or sale, so nothing is
-  sold twice, and a deal is recorded at exactly the agreed price.
-- Cash is exactly the capital, less purchases and investments, plus sales. It's never negative.
+  never for more than they carry. An open visit accepts every price that's within their limit, which
+  is their purse or their own 85% to 115% of the carpet's worth, whichever is less.
+- A visitor sees no more carpets than they have cups, and leaves on refusing a third price.
 - The notebook never marks a feature wrongly. Its ranges for the purse and for a price always hold
   the true figure, and its forecast of hearts covers every taste that's still possible.
+
+**Moves and money**
+
+- A move that's allowed does what moves.stet says to the books, the visit, the calendar, the
+  workshops and the premises. One that isn't allowed changes nothing, and no move panics.
+- A carpet that you buy is recorded at its workshop's price, which is 68%, 57% or 46% of the tag, or
+  12 points more for a commission. A commission brings the very carpet that was drawn for it.
+- The dealer pays his offer, which is 35% of the tag and never more than a workshop charges. These
+  prices drop any fraction of a dinar, but are at least 1.
+- A loom or a lease costs what its table says, and you get it. The rack never overflows.
+- No move changes a recorded cost or sale, so nothing is sold twice, and a deal is recorded at
+  exactly the agreed price.
+- Cash is exactly the capital, less purchases and investments, plus sales. It's never negative. Your
+  fortune is the capital, less investments, plus the profit or loss on each sale.
+
+**Each carpet is unique**
+
+- No two carpets in the books or on offer have the same serial, and the register's next one is new.
+- No two of them have the same name, in a season that the game began.
+- No two of them have the same chart of knots, since art/chart.stet knots each one's serial into its
+  top edge.
+
+**Worth and credits**
+
+- Every line of a reckoning has exactly the carpet and the size that sways.stet gives it, and the
+  lines add up to the worth. That goes by the visitor's true hearts, and by just the carpets that
+  came before. The order of showing never adds more than 74%, or makes a worth negative.
 - Every carpet sways the next one's worth by some percentage, though on a cheap piece that can round
   to nothing. Only a dearer carpet that was shown earlier can make a price feel gentle, and only one
-  that also got two hearts or more can spoil it.
+  that also got two hearts or more can spoil it. More hearts never make the percentage worse.
 - On a sale, no carpet is credited with more than the sum of the reckoning's lines that name it, and
   it gets nothing if that sum is zero or less. It gets the whole sum if a visitor who pays 100% or
   more goes to their limit, and their purse didn't hold that limit down.
 - Every credit is positive, and a sale's credits never add up to more than its price. A new sale
-  goes into the books with just those credits, and one to the dealer with none.
+  goes into the books with just those credits, and one to the dealer with none. What a carpet has
+  earned is the sum of its recorded credits.
 
-Those proofs take two short definitions as given, and tests check them: `Taste.loves`, which says
-whether a feature is loved, and `willing_price`, which turns a carpet's worth into a limit.
+**The page** (app.stet), if the browser behaves as Stet's experimental model of it says:
 
-These are **only tested:**
+- No screen sells to the dealer without a yes to a question, and only state.stet saves a season.
 
-- The exact sizes of those effects and of the reckoning's lines, and that the notebook's ranges are
-  as narrow as they should be.
-- How much of a carpet's sum is credited on any other sale, how that's split between its two lines,
-  and adding up its credits over a season.
-- That allowed moves go through, that workshops, leases and the dealer charge what they say, and
-  that the rack never overflows.
-- That no two carpets in a season have the same name, or the same knots. Each has its serial knotted
-  into its top edge.
-- All that the page shows, including the visitors' wording, and saving and sharing between tabs.
+### Only tested
+
+The proofs stop at the rules' answers, and say nothing of what's drawn. They also take a few tables
+as given, since the claims and the code read the same ones.
+
+- All that the page shows, including the visitors' wording and the pictures. That covers each button
+  showing the price that the rules give, and making the move that it names.
+- Saving, and sharing between tabs, even while a dialog is open.
+- The tables of what looms and leases cost, how much each rack holds, who comes to each address and
+  what each workshop can weave.
+- Which designs a workshop offers, and what the first stock costs.
+- How much of a carpet's sum is credited on any other sale, and how that's split between its two
+  lines. Those are compared with a slow model.
+- That the notebook's marks and ranges are as narrow as they should be.
 - That the game rewards its own advice. Scripted shopkeepers play whole seasons, and those who skip
   the showpiece, don't listen or don't reinvest end up poorer on average.
 
-A saved season whose books don't add up is replaced by a new one. Nothing stops a player from
-reading a visitor's secrets in the browser's storage.
+### Checked as the page runs
+
+A saved season is checked whenever it's read. It's refused if its books don't add up, its notes
+aren't true of its visitor, its rack overflows, two carpets share a serial, or its register is
+behind a serial that's in use or further on than a season could be. You then get a new season, and
+at your first move the old text is set aside in the browser's storage, as "season.unread".
+
+A save's names, tags and past prices aren't checked, so they can be edited by hand if the sums still
+add up. Nothing stops a player from reading a visitor's secrets there, either.
 
 ## The code
 
 | In site/src/ | What's there |
 |-|-|
-| rules/ | The game, with no vars or views. Start at game.stet, where `Game.play` makes every move |
+| rules/ | The game, with no vars or views. Start at game.stet, where `Game.play` makes every move. moves.stet and sways.stet are only for the proofs |
 | art/ | The loom that charts each carpet knot by knot, and the drawings of the room and its visitors |
 | views/ | The screens and dialogs, each with its styles beside it |
 | state.stet, words.stet | The saved season, and what people say |
