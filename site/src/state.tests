@@ -49,3 +49,48 @@ test "a yes to giving up one season doesn't erase another that has begun since" 
   tab.click("Give it up")
   expect other.texts(css(".calendar")) == ["Week 1 of 10 · Visitor 2 of 3"]
 }
+
+// Every way to change a season: where it has to stand, and what to press there.
+fn ways_to_save() -> List<(Game, List<Text>)> {
+  haggling = played(known_season(), [:unroll(4)])
+  camp = `[data-workshop="camp"]`
+  [
+    (known_season(), ["Unroll Nice"]),
+    (haggling, ["Ask"]),
+    (haggling, ["Invite back"]),
+    (haggling, ["Say goodbye"]),
+    (haggling, ["How to play", "Start a new season…", "Give it up"]),
+    (played(haggling, [:say_goodbye]), ["Next visitor"]),
+    (rich_weekend(), [css("{camp} li:first-child .buy")]),
+    (rich_weekend(), [css("{camp} .order"), "Order it for 80"]),
+    (rich_weekend(), ["Fund a loom for 60"]),
+    (rich_weekend(), ["Move in for 250"]),
+    (rich_weekend(), ["Sell Nice to the dealer for 35", "Sell it"]),
+    (rich_weekend(), ["Open for week 2"]),
+    (finished_season(), ["Begin a new season"]),
+  ]
+}
+
+fn saved_in(tab: BrowserTab) -> Game? { json.try_decode<Game>(try tab.stored(:local, "season")) }
+
+test "a press changes only the season that was on the screen, and otherwise the tab catches up" {
+  set_time_limit(120s)
+  ways = ways_to_save()
+  (seen, presses) = ways[each(0..ways.size)]
+  moves = [Move.unroll(4), :say_goodbye, :carry_on]
+  other = match each("none", "haggling", "between visitors", "at the workshops") {
+    "haggling" => some(played(Game(8), moves[..1]))
+    "between visitors" => some(played(Game(8), moves[..2]))
+    "at the workshops" => some(played(Game(8), moves[..] + moves + moves))
+    else => none
+  }
+
+  tab = open_shop(seen)
+  if other is some(missed) { save_unheard(tab, missed) }
+  for target in presses { tab.click(target) }
+  if other is some(missed) {
+    expect saved_in(tab) == missed and tab.texts(css(".cash")) == ["236 dinars"]
+  } else {
+    expect saved_in(tab) is some(changed) and changed != seen
+  }
+}
