@@ -23,7 +23,8 @@ and it has been tried only in Chromium.
   or let the dealer take dead stock. Once a week you can invite a visitor back, and keep your notes.
 
 The season is saved in the browser after every move, and chance comes from its seed, so reloading
-changes nothing. Your score is your cash and your stock at cost. "How to play" has the figures.
+changes nothing. Tabs share it, and a press in one that has fallen behind only brings that up to
+date. Your score is your cash and your stock at cost. "How to play" has the figures.
 
 ## What a carpet earns by being shown
 

@@ -32,11 +32,23 @@ task save_new_season {
   if @saved.found is none { @saved.set(@season) }
 }
 
-pub fn play(move: Move) { @saved.change(season => season.play(move)) }
+pub fn play(move: Move) {
+  var next = copy @season
+  next.play(move)
+  save_over(@season, next)
+}
 
-pub fn start_new_season() {
-  if @season.stage == :season_over { @saved_best.set(max(@saved_best.value, @books.fortune())) }
-  @saved.set(Game(new_seed()))
+// `seen` is the season that the player chose to leave.
+pub fn start_new_season(seen: Game) {
+  fortune = seen.books.fortune()
+  if seen.stage == :season_over { @saved_best.change(best => best = max(best, fortune)) }
+  save_over(seen, Game(new_seed()))
+}
+
+// Another tab may have saved while this one was frozen, or while a question was open. The player's
+// choice wasn't about that season, so this tab only catches up with it.
+fn save_over(seen: Game, next: Game) {
+  @saved.change(newest => if newest == seen { newest = next })
 }
 
 // The next loom or lease appears just where the last one was, so a double click mustn't buy both.

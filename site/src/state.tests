@@ -1,6 +1,6 @@
 import json
 import test_tabs { BrowserTab, css, open_tab }
-import ./fixture { known_season, open_shop }
+import ./fixture { known_season, open_shop, unroll }
 
 with test_tabs
 
@@ -93,4 +93,14 @@ test "a press changes only the season that was on the screen, and otherwise the 
   } else {
     expect saved_in(tab) is some(changed) and changed != seen
   }
+}
+
+test "play goes on while storage is full, and is all saved once there's room" {
+  tab = open_shop()
+  tab.set_storage_full(true)
+  unroll(tab, ["Nice", "Dream"])
+  tab.set_storage_full(false)
+  unroll(tab, ["Plum"])
+  tab.reload()
+  expect tab.texts(css(".heard b")) == ["Nice", "Dream", "Plum"]
 }

@@ -25,7 +25,9 @@ pub view Finale() {
           }
         </p>
       }
-      <button class="primary" on.click={state.start_new_season()}>"Begin a new season"</button>
+      <button class="primary" on.click={state.start_new_season(state.season)}>
+        "Begin a new season"
+      </button>
     </header>
     <Honors sales={@sales}/>
     if not @sales.is_empty() {

@@ -11,13 +11,14 @@ pub view HelpDialog(on.close) {
   action start_over() {
     skip if running
 
+    seen = copy state.season
     if await dialog.confirm(
       "Give up this season?",
       detail: "Your stock and your ledger will be lost.",
       accept: "Give it up",
       is_destructive: true,
     ) {
-      state.start_new_season()
+      state.start_new_season(seen)
       await on.close()
     }
   }
