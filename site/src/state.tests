@@ -1,5 +1,5 @@
 import json
-import test_tabs { BrowserTab, css, open_tab }
+import test_tabs { BrowserTab, css, open_blank_tab, open_tab }
 import ./fixture { known_season, open_shop, unroll }
 
 with test_tabs
@@ -103,4 +103,13 @@ test "play goes on while storage is full, and is all saved once there's room" {
   unroll(tab, ["Plum"])
   tab.reload()
   expect tab.texts(css(".heard b")) == ["Nice", "Dream", "Plum"]
+}
+
+test "the visitor who follows a refused save is still there after a reload" {
+  tab = open_blank_tab()
+  tab.store(:local, "season", "junk")
+  tab.visit("/")
+  visitor = tab.texts(css(".speaker"))
+  tab.reload()
+  expect tab.texts(css(".speaker")) == visitor
 }
