@@ -113,3 +113,30 @@ test "the visitor who follows a refused save is still there after a reload" {
   tab.reload()
   expect tab.texts(css(".speaker")) == visitor
 }
+
+test "whatever becomes of the save, every tab shows one season, through a reload and a move" {
+  whole = json.encode(known_season())
+  text = each(
+    none,
+    some(whole),
+    some(""),
+    some("\{}"),
+    some("{whole.first_bytes(500)}"),
+    some(whole.replace(`"cash":700`, `"cash":9000`)),
+  )
+
+  earlier = open_tab("/")
+  earlier.store(:local, "season", text)
+  shown = earlier.screen()
+  later = open_tab("/")
+  expect later.screen() == shown and earlier.screen() == shown
+  later.reload()
+  expect later.screen() == shown
+
+  // Another version of the page may still be able to read what's refused here.
+  if text is not none { expect later.stored(:local, "season") == text }
+
+  first_carpet = earlier.texts(css(".rack .name"))[0]
+  earlier.click("Unroll {first_carpet}")
+  expect later.texts(css(".heard b")) == [first_carpet]
+}
