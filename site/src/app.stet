@@ -15,7 +15,7 @@ claim before state.play(move) {
 }
 
 // Whatever a screen does, it can save a season only by making a move or beginning a new one.
-claim never uses Storage.set except [state.play, state.start_new_season, state.save_new_season]
+claim never uses Storage.set except [state.play, state.start_new_season, state.settle_stand_in]
 
 // Each screen starts at its top, however far down the last one was left.
 task scroll_to_top {

@@ -1,12 +1,16 @@
 // The season that's being played. It's saved after every move, and is the same in every tab.
+import crc
 import storage
 import ./rules/game { Game, Move }
 import ./rules/notebook { Verdict }
 import ./rules/taste { Feature }
 
-var first_seed = new_seed()
+const season_key = "season"
 
-live saved = storage.slot("season", Game(@first_seed))
+// The seed of the season that's shown while there's no save that can be read.
+var stand_in_seed = choose_stand_in()
+
+live saved = storage.slot(season_key, Game(@stand_in_seed), on.outside_change: settle_stand_in())
 live saved_best = storage.slot("best", 0)
 
 // The largest fortune that an earlier season ended with.
@@ -27,10 +31,20 @@ pub fn guest_verdict(feature: Feature) -> Verdict { notebook.verdict_on(@guest_s
 
 fn new_seed() -> u32 { u32(Random.below(1_000_000_000)) }
 
-// Without this, a reload before the first move would bring a different visitor.
-task save_new_season {
-  if @saved.found is none { @saved.set(@season) }
+// A refused save stays in place until the first move, so its text gives every tab the same seed.
+fn choose_stand_in() -> u32 {
+  refused = Storage.get(:local, season_key) else return new_seed()
+  crc.crc32(0, refused)
 }
+
+// Without this, a reload before the first move would bring a different visitor.
+fn settle_stand_in() {
+  if @saved.found is not none { return }
+  @stand_in_seed = choose_stand_in()
+  if not @saved.is_unreadable { @saved.set(@season) }
+}
+
+task settle_first_season { settle_stand_in() }
 
 pub fn play(move: Move) {
   var next = copy @season

@@ -127,6 +127,7 @@ test "whatever becomes of the save, every tab shows one season, through a reload
 
   earlier = open_tab("/")
   earlier.store(:local, "season", text)
+  if text is some(damaged) and damaged != whole { earlier.reload() }
   shown = earlier.screen()
   later = open_tab("/")
   expect later.screen() == shown and earlier.screen() == shown
@@ -139,4 +140,14 @@ test "whatever becomes of the save, every tab shows one season, through a reload
   first_carpet = earlier.texts(css(".rack .name"))[0]
   earlier.click("Unroll {first_carpet}")
   expect later.texts(css(".heard b")) == [first_carpet]
+}
+
+test "a tab that's open when its save is damaged keeps its season, and saves it at the next move" {
+  tab = open_shop()
+  unroll(tab, ["Nice"])
+  tab.store(:local, "season", "junk")
+  unroll(tab, ["Dream"])
+  tab.reload()
+  expect tab.texts(css(".heard b")) == ["Nice", "Dream"]
+  expect tab.stored(:local, "season.unread") == "junk"
 }
