@@ -121,3 +121,18 @@ test "a full rack says so, and nothing can be bought or ordered" {
   tab.click(css("{camp} .order"))
   expect tab.is_visible("Your rack is full.") and tab.is_disabled("Order it for 80")
 }
+
+// With the showpiece sold there are 945 dinars, which is enough for any two looms or leases.
+fn open_rich_workshops() -> BrowserTab {
+  tab = open_workshops()
+  for button in ["Sell Showpiece to the dealer for 245", "Sell it"] { tab.click(button) }
+  tab
+}
+
+test "a slow double click takes one lease" {
+  tab = open_rich_workshops()
+  tab.click(css(".lease button"))
+  wait(450ms)
+  tab.click(css(".lease button"))
+  expect tab.texts(css(".cash")) == ["695 dinars"]
+}
