@@ -136,3 +136,20 @@ test "a slow double click takes one lease" {
   tab.click(css(".lease button"))
   expect tab.texts(css(".cash")) == ["695 dinars"]
 }
+
+test "a second investment is dropped only if it's on the same button, within half a second" {
+  set_time_limit(120s)
+  buttons = [
+    (".lease button", 250, 600),
+    (`[data-workshop="camp"] .fund`, 60, 140),
+    (`[data-workshop="family"] .fund`, 120, 300),
+  ]
+  (first, second, gap) = (buttons[each(0..3)], buttons[each(0..3)], each(50ms, 450ms, 600ms))
+
+  tab = open_rich_workshops()
+  tab.click(css(first.0))
+  wait(gap)
+  tab.click(css(second.0))
+  second_cost = if second != first { second.1 } else if gap > 500ms { second.2 } else { 0 }
+  expect number_in(tab, ".cash") == 945 - first.1 - second_cost
+}
