@@ -64,11 +64,3 @@ pub fn start_new_season(seen: Game) {
 fn save_over(seen: Game, next: Game) {
   @saved.change(newest => if newest == seen { newest = next })
 }
-
-// The next loom or lease appears just where the last one was, so a double click mustn't buy both.
-pub action invest(move: Move) {
-  skip if running
-
-  play(move)
-  await sleep(400ms)
-}

@@ -2,6 +2,7 @@
 import ../art/colors { shades_of }
 import ../art/picture { Picture }
 import ../rules/carpet { Carpet, Design }
+import ../rules/game { Move }
 import ../rules/notebook { Verdict, hearts_bounds }
 import ../rules/taste { Feature, Hearts, features_of }
 import ../state
@@ -50,4 +51,16 @@ pub view CarpetCard(carpet: Carpet, children: view(), is_wide: Bool = false) {
     </p>
     children()
   </article>
+}
+
+// Pays for a loom or a lease. It then offers the next one, so a double click mustn't buy both.
+pub view InvestButton(move: Move, cost: Int, children: view(), ...button) {
+  action invest() {
+    skip if running
+
+    state.play(move)
+    await sleep(500ms)
+  }
+
+  <button disabled={cost > state.books.cash} on.click={invest()} ...>children()</button>
 }

@@ -7,7 +7,7 @@ import ../rules/visit { Visit }
 import ../state
 import ../words
 import ./deductions { Deductions }
-import ./parts { CarpetCard }
+import ./parts { CarpetCard, InvestButton }
 import ./workshop { WorkshopPanel }
 
 pub view Weekend() {
@@ -74,9 +74,9 @@ view Lease() {
         <h2>{next.label}</h2>
         <p>{prospectus(next)}</p>
       </div>
-      <button disabled={lease > state.books.cash} on.click={state.invest(:move_premises)}>
+      <InvestButton move={:move_premises} cost={lease}>
         "Move in for {lease.with_commas()}"
-      </button>
+      </InvestButton>
     } else {
       <p>"There's no finer address in the city."</p>
     }

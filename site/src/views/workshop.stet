@@ -4,7 +4,7 @@ import ../rules/carpet { Carpet }
 import ../rules/workshops { Looms, Partner, Workshop, cost_percent }
 import ../state
 import ./commission { CommissionDialog }
-import ./parts { CarpetCard }
+import ./parts { CarpetCard, InvestButton }
 
 pub view WorkshopPanel(partner: Partner) {
   var is_designing = false
@@ -42,13 +42,9 @@ pub view WorkshopPanel(partner: Partner) {
       if partner.next_loom_cost() is some(cost) {
         <li class="vacant">
           <p class="terms">{loom_promise(partner.workshop, partner.looms + 1)}</p>
-          <button
-            class="small fund"
-            disabled={cost > state.books.cash}
-            on.click={state.invest(:add_loom(partner.workshop))}
-          >
+          <InvestButton class="small fund" move={:add_loom(partner.workshop)} cost={cost}>
             "Fund a loom for {cost}"
-          </button>
+          </InvestButton>
         </li>
       }
     </ul>
