@@ -203,3 +203,19 @@ pub proof fn more_hearts_never_hurt(
   claim appraise(earlier, carpet, fewer).net_percent()
     <= appraise(earlier, carpet, more).net_percent()
 }
+
+// "How to play" says that spoiling undoes a piece's gentleness. That holds even if the reckoning
+// names another, stronger spoiler.
+pub proof fn spoiling_undoes_gentleness(
+  earlier: [Reaction],
+  position: Size,
+  carpet: Carpet,
+  hearts: Hearts,
+) {
+  require position < earlier.size and earlier[position].hearts >= max(2, hearts)
+  claim -percent_of(appraise(earlier, carpet, hearts).spoiler)
+    >= sways.gentleness(position, earlier[position].carpet, carpet)
+
+  loved = earlier[position]
+  prove sways.spoilage(loved, carpet, hearts) >= sways.gentleness(position, loved.carpet, carpet)
+}

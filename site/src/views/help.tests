@@ -1,8 +1,11 @@
 import test_tabs { css }
 import ../fixture { open_shop, unroll }
-import ../rules/carpet { Design }
+import ../rules/carpet { Design, Price }
 import ../rules/game { arranged }
-import ../rules/samples { sample, teacher, three_hearts }
+import ../rules/samples { four_hearts, no_hearts, one_heart, sample, teacher }
+import ../rules/samples { three_hearts, two_hearts }
+import ../rules/visit { Visit }
+import ../rules/worth { Appraisal, percent_of }
 
 with test_tabs
 
@@ -14,4 +17,33 @@ test "the help allows for a spoiler that adds more than it takes off" {
   expect tab.texts(css(".reckoning dd")) == ["140", "+0", "+14", "+22", "−16", "160"]
   tab.click("How to play")
   expect tab.has_text(css(".order"), "That undoes its gentleness, but its knots still count.")
+}
+
+fn appraise_last(pieces: [(Design, Price)]) -> Appraisal {
+  var showing = Visit(teacher)
+  for serial, (design, tag) in pieces { showing.unroll(sample(serial, design, tag)) }
+  showing.appraisal(pieces.size - 1)
+}
+
+fn percents_in(text: Str) -> List<Int> {
+  text.words().list().filter(word => word.has('%')).filter_map(word => word.cut('%').0.to_int())
+}
+
+test "the help gives each effect of the order at the size that a visit does" {
+  dear: (Design, Price) = (no_hearts, 200)
+  cheap: (Design, Price) = (no_hearts, 100)
+  gentle = [appraise_last([dear, cheap]).anchor, appraise_last([cheap, dear, cheap]).anchor]
+  spoiled = [two_hearts, three_hearts, four_hearts].map(
+    loved => appraise_last([(loved, 200), cheap]).spoiler
+  )
+
+  (rustic, sturdy) = (no_hearts, one_heart)
+  knots = [(rustic, sturdy), (sturdy, rustic), (sturdy, sturdy)].map(
+    ((previous, next)) => appraise_last([(previous, 100), (next, 100)]).contrast
+  )
+
+  tab = open_shop()
+  tab.click("How to play")
+  expect tab.texts(css(".order li")).map(rule => percents_in(rule))
+    == [gentle[..], spoiled[..], knots[..]].map(lines => lines.map(line => percent_of(line).abs()))
 }
