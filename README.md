@@ -90,6 +90,7 @@ These hold for every input. They're about the code in site/src/rules/, unless th
 - Every carpet sways the next one's worth by some percentage, though on a cheap piece that can round
   to nothing. Only a dearer carpet that was shown earlier can make a price feel gentle, and only one
   that also got two hearts or more can spoil it. More hearts never make the percentage worse.
+- A piece that could spoil a carpet never adds more by gentleness than the spoiler's line takes off.
 - On a sale, no carpet is credited with more than the sum of the reckoning's lines that name it, and
   it gets nothing if that sum is zero or less. It gets the whole sum if a visitor who pays 100% or
   more goes to their limit, and their purse didn't hold that limit down.

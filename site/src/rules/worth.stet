@@ -36,12 +36,19 @@ pub table most_anchor_percent(position: Size) -> Int {
   else => 10
 }
 
-table most_spoil_percent(hearts: Hearts) -> Int {
+pub table most_spoil_percent(hearts: Hearts) -> Int {
   0 or 1 => 0
   2      => 60
   3      => 70
   4      => 80
 }
+
+// What each grade of knots adds or takes off, against the carpet just before.
+pub const finer_percent = 8
+pub const coarser_percent = 4
+
+// What's taken off if the two have the same knots.
+pub const sameness_percent = 2
 
 // An earlier piece has its full effect once its tag is twice the later one's.
 fn scaled_by_gap(most: Size, earlier_tag: Price, later_tag: Price) -> Int {
@@ -112,7 +119,8 @@ pub fn contrast_for(earlier: [Reaction], carpet: Carpet) -> Sway? {
 
   previous = (try earlier.last()).carpet
   step = carpet.design.weave.grade - previous.design.weave.grade
-  percent = if step > 0 { 8 * step } else if step < 0 { 4 * step } else { -2 }
+  per_grade = if step > 0 { finer_percent } else { coarser_percent }
+  percent = if step == 0 { -sameness_percent } else { per_grade * step }
   Sway { source: previous, percent }
 }
 

@@ -3,7 +3,8 @@ import widgets/dialog
 import ../rules/game { season_weeks, visitors_a_week }
 import ../rules/visit { patience }
 import ../rules/visitor { most_generosity }
-import ../rules/worth { most_anchor_percent, percent_of_tag }
+import ../rules/worth { coarser_percent, finer_percent, sameness_percent }
+import ../rules/worth { most_anchor_percent, most_spoil_percent, percent_of_tag }
 import ../state
 import ./parts { HeartRow }
 
@@ -69,11 +70,13 @@ view OrderRules() {
     </li>
     <li>
       <b>"A dearer piece that they love spoils it. "</b>
-      "If that got two hearts or more, and this one gets no more, it takes away more than it gave."
+      "If that got two hearts or more, and this one gets no more, it takes off up to "
+      "{most_spoil_percent(2)}%, {most_spoil_percent(3)}% or {most_spoil_percent(4)}%, for its two, three or four hearts. "
+      "That undoes its gentleness, but its knots still count. Only the strongest spoils."
     </li>
     <li>
       <b>"The carpet just before sets off its knots. "</b>
-      "They look finer after coarse ones, and coarser after fine ones."
+      "Each grade finer adds {finer_percent}%, each grade coarser takes off {coarser_percent}%, and the same knots take off {sameness_percent}%."
     </li>
   </ul>
 }
