@@ -1,6 +1,7 @@
 import json
 import test_tabs { BrowserTab, css, open_blank_tab, open_tab }
 import ./fixture { known_season, open_shop, unroll }
+import ./rules/game { Week }
 
 with test_tabs
 
@@ -150,4 +151,43 @@ test "a tab that's open when its save is damaged keeps its season, and saves it 
   tab.reload()
   expect tab.texts(css(".heard b")) == ["Nice", "Dream"]
   expect tab.stored(:local, "season.unread") == "junk"
+}
+
+// The save, with this number in every field of this name.
+fn with_number(game: Game, field: Str, number: Int) -> Text {
+  label = `"` + field + `":`
+  pieces = json.encode(game).split_text(label).list().map(piece => "{piece}")
+  var text = copy pieces[0]
+  for piece in pieces[1..] {
+    text.add("{label}{number}{piece[piece.bytes.skip(0, ascii_set("0123456789"))..]}")
+  }
+
+  text
+}
+
+test "a save with a huge seed for a carpet still has its rack drawn" {
+  tab = open_shop()
+  damaged = json.encode(known_season()).replace(`"seed":0`, `"seed":9000000000000000000`)
+  tab.store(:local, "season", damaged)
+  expect tab.count(css(".rack .pile")) == 7
+}
+
+// The showpiece is credited on both sales, and the third visitor has refused a price.
+fn after_two_sales(week: Week) -> Game {
+  var game = known_season(week: week)
+  for serial in [4, 7] {
+    game = played(game, [:unroll(1), :unroll(serial)])
+    limit = game.visit.visitor.most_for(game.visit.appraisal(1).worth())
+    game = played(game, [:ask(serial, limit), :carry_on])
+    expect game.books.entries.get(serial)?.sale?.credits.size == 1
+  }
+
+  played(game, [:unroll(1), :ask(1, 9000)])
+}
+
+test "a save whose credits are more than their sales' prices gives a new season" {
+  tab = open_blank_tab()
+  tab.store(:local, "season", with_number(after_two_sales(1), "dinars", Int.max_value()))
+  tab.visit("/")
+  expect tab.texts(css(".cash")) == ["236 dinars"]
 }
