@@ -1,7 +1,7 @@
 import json
 import test_tabs { BrowserTab, css, open_blank_tab, open_tab }
 import ./fixture { known_season, open_shop, unroll }
-import ./rules/game { Week }
+import ./rules/game { Stage, Week }
 
 with test_tabs
 
@@ -190,4 +190,38 @@ test "a save whose credits are more than their sales' prices gives a new season"
   tab.store(:local, "season", with_number(after_two_sales(1), "dinars", Int.max_value()))
   tab.visit("/")
   expect tab.texts(css(".cash")) == ["236 dinars"]
+}
+
+fn numeric_fields(game: Game) -> List<Text> {
+  pieces = json.encode(game).split('"').list().map(piece => "{piece}")
+  var fields = List<Text>()
+  for at in 1..pieces.size {
+    is_number = pieces[at].bytes is [':', '0'..='9', ..]
+    if is_number and not fields.has(pieces[at - 1]) { fields.push(pieces[at - 1]) }
+  }
+
+  fields
+}
+
+test "whatever number is put in a save, it's either refused or drawn without a panic" {
+  set_time_limit(120s)
+  ending = [Move.invite_back, :say_goodbye, :carry_on]
+  game = match each(Stage.all) {
+    :showroom => after_two_sales(1)
+    :workshops => played(after_two_sales(1), ending)
+    :season_over => played(after_two_sales(10), ending)
+  }
+
+  fields = numeric_fields(game)
+  expect fields.has("seed") and fields.has("dinars")
+
+  tab = open_shop(game)
+  for field in fields {
+    for number in [Int.min_value(), -1, 0, 1, 99_999, Int.max_value()] {
+      text = with_number(game, field, number)
+      accepted = json.try_decode<Game>(text) else continue
+      tab.store(:local, "season", text)
+      expect tab.texts(css(".cash b")) == [accepted.books.cash.with_commas()]
+    }
+  }
 }

@@ -48,3 +48,8 @@ test "a path has a stroke for each run of its yarn" {
   expect chart.path(:ink) == "M0 0h2M0 1h1M2 1h1"
   expect chart.path(:field) == ""
 }
+
+test "any carpet that a save could hold can be charted" (carpet: Carpet) {
+  chart = chart_of(carpet)
+  expect chart.knots.size == chart.width * chart.length
+}
