@@ -122,10 +122,10 @@ as given, since the claims and the code read the same ones.
 ### Checked as the page runs
 
 A saved season is checked whenever it's read. It's refused if its books don't add up, its notes
-aren't true of its visitor, its rack overflows, two carpets share a serial, or its register is
-behind a serial that's in use or further on than a season could be. You then get a new season, which
-is the same in every tab and after a reload. At your first move the old text is set aside in the
-browser's storage, as "season.unread".
+aren't true of its visitor, its rack overflows, a credit isn't from 1 to its sale's price, two
+carpets share a serial, or its register is behind a serial that's in use or further on than a season
+could be. You then get a new season, which is the same in every tab and after a reload. At your
+first move the old text is set aside in the browser's storage, as "season.unread".
 
 A save's names, tags and past prices aren't checked, so they can be edited by hand if the sums still
 add up. Nothing stops a player from reading a visitor's secrets there, either.

@@ -1,7 +1,7 @@
 import json
 import test_tabs { BrowserTab, css, open_blank_tab, open_tab }
 import ./fixture { known_season, open_shop, unroll }
-import ./rules/game { Stage, Week }
+import ./rules/game { Stage }
 
 with test_tabs
 
@@ -173,8 +173,8 @@ test "a save with a huge seed for a carpet still has its rack drawn" {
 }
 
 // The showpiece is credited on both sales, and the third visitor has refused a price.
-fn after_two_sales(week: Week) -> Game {
-  var game = known_season(week: week)
+fn after_two_sales() -> Game {
+  var game = known_season()
   for serial in [4, 7] {
     game = played(game, [:unroll(1), :unroll(serial)])
     limit = game.visit.visitor.most_for(game.visit.appraisal(1).worth())
@@ -187,7 +187,7 @@ fn after_two_sales(week: Week) -> Game {
 
 test "a save whose credits are more than their sales' prices gives a new season" {
   tab = open_blank_tab()
-  tab.store(:local, "season", with_number(after_two_sales(1), "dinars", Int.max_value()))
+  tab.store(:local, "season", with_number(after_two_sales(), "dinars", Int.max_value()))
   tab.visit("/")
   expect tab.texts(css(".cash")) == ["236 dinars"]
 }
@@ -205,11 +205,10 @@ fn numeric_fields(game: Game) -> List<Text> {
 
 test "whatever number is put in a save, it's either refused or drawn without a panic" {
   set_time_limit(120s)
-  ending = [Move.invite_back, :say_goodbye, :carry_on]
-  game = match each(Stage.all) {
-    :showroom => after_two_sales(1)
-    :workshops => played(after_two_sales(1), ending)
-    :season_over => played(after_two_sales(10), ending)
+  stage = each(Stage.all)
+  var game = after_two_sales()
+  while game.stage != stage {
+    game = played(game, [:open_shop, :invite_back, :say_goodbye, :carry_on])
   }
 
   fields = numeric_fields(game)

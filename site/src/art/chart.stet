@@ -48,7 +48,7 @@ pub fn chart_of(carpet: Carpet) -> Chart {
   field = Field {
     half_width: half_width - margin,
     half_length: half_length - margin,
-    whim: carpet.seed,
+    whim: u32.wrap(carpet.seed),
   }
 
   var knots = List<Yarn>()

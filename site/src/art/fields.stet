@@ -4,7 +4,7 @@ import ../rules/carpet { Pattern }
 import ./motifs { Outline, Yarn, Yarns, motif, rosette, zigzag }
 
 // The part inside the borders. `whim` holds the weaver's own choices.
-pub data Field { half_width: Int, half_length: Int, whim: Int }
+pub data Field { half_width: Int, half_length: Int, whim: u32 }
 
 const bright: Yarns = [:cream, :border, :accent]
 const bold: Yarns = [:border, :cream, :ink]

@@ -13,6 +13,8 @@ pub Buyer is Json
 pub data Sale { week: Int, buyer: Buyer, price: Price, credits: List<Credit> = [] }
 pub Sale is Json
 
+fn Sale.covers_each_credit(self) -> Bool { @credits.all(credit => 0 < credit.dinars <= @price) }
+
 pub data Entry { carpet: Carpet, cost: Price, sale: Sale? = none }
 pub Entry is Json
 
@@ -31,6 +33,9 @@ pub type Books {
   claim @cash >= 0 and @invested >= 0
   // No two lines are for the same carpet.
   claim every serial, entry in @entries { entry.carpet.serial == serial }
+  claim every _, entry in @entries {
+    if entry.sale is some(sale) { sale.covers_each_credit() }
+  }
 
 pub Books is Json
 
@@ -70,6 +75,7 @@ pub fn Books.buy(edit self, carpet: Carpet, cost: Price) -> Bool {
 }
 
 pub fn Books.sell(edit self, serial: Int, sale: Sale) {
+  proved require sale.covers_each_credit()
   claim if (old self).in_stock(serial) is some(entry) {
     @entries.get(serial) == Entry { ..entry, sale } and @cash == old @cash + sale.price
   } else {

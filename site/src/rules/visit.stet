@@ -183,7 +183,7 @@ spec fn lines_naming(appraisal: Appraisal, serial: Int) -> Int {
 // The anchor gets what would have been lost without what's left of its line, and the foil gets what
 // would have been lost on top of that without what's left of its own.
 pub fn Visit.credits(self) -> List<Credit> {
-  claim every credit in result { credit.dinars > 0 }
+  claim every credit in result { 0 < credit.dinars <= (@deal()?.price else 0) }
   claim result.sum(credit => credit.dinars) <= (@deal()?.price else 0)
   claim if @deal() is some(sold) and @position_of(sold.carpet.serial) is some(place) {
     every serial: Int {
