@@ -2,7 +2,6 @@
 import ../art/colors { shades_of }
 import ../art/picture { Picture }
 import ../rules/carpet { Carpet, Design }
-import ../rules/game { Move }
 import ../rules/notebook { Verdict, hearts_bounds }
 import ../rules/taste { Feature, Hearts, features_of }
 import ../state
@@ -54,11 +53,11 @@ pub view CarpetCard(carpet: Carpet, children: view(), is_wide: Bool = false) {
 }
 
 // Pays for a loom or a lease. It then offers the next one, so a double click mustn't buy both.
-pub view InvestButton(move: Move, cost: Int, children: view(), ...button) {
+pub view InvestButton(cost: Int, children: view(), on.invest, ...button) {
   action invest() {
     skip if running
 
-    state.play(move)
+    on.invest()
     await sleep(500ms)
   }
 

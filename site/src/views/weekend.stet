@@ -74,7 +74,7 @@ view Lease() {
         <h2>{next.label}</h2>
         <p>{prospectus(next)}</p>
       </div>
-      <InvestButton move={:move_premises} cost={lease}>
+      <InvestButton cost={lease} on.invest={state.play(:move_premises)}>
         "Move in for {lease.with_commas()}"
       </InvestButton>
     } else {

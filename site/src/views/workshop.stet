@@ -42,7 +42,11 @@ pub view WorkshopPanel(partner: Partner) {
       if partner.next_loom_cost() is some(cost) {
         <li class="vacant">
           <p class="terms">{loom_promise(partner.workshop, partner.looms + 1)}</p>
-          <InvestButton class="small fund" move={:add_loom(partner.workshop)} cost={cost}>
+          <InvestButton
+            class="small fund"
+            cost={cost}
+            on.invest={state.play(:add_loom(partner.workshop))}
+          >
             "Fund a loom for {cost}"
           </InvestButton>
         </li>
