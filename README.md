@@ -100,7 +100,9 @@ These hold for every input. They're about the code in site/src/rules/, unless th
 
 **The page** (app.stet), if the browser behaves as Stet's experimental model of it says:
 
-- No screen sells to the dealer without a yes to a question, and only state.stet saves a season.
+- No screen sells to the dealer, or gives up an unfinished season, without a yes to a question. That
+  the yes was about that very carpet or season is only tested.
+- Only state.stet saves a season.
 
 ### Only tested
 

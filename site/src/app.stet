@@ -14,6 +14,11 @@ claim before state.play(move) {
   if move is :sell_to_dealer(_) { dialog.confirm returned true }
 }
 
+// A season that's still being played is given up only once the player has agreed to that.
+claim before state.start_new_season(seen) {
+  seen.stage == :season_over or dialog.confirm returned true
+}
+
 // Whatever a screen does, it can save a season only by making a move or beginning a new one.
 claim never uses Storage.set except [state.play, state.start_new_season, state.settle_stand_in]
 

@@ -25,9 +25,7 @@ pub view Finale() {
           }
         </p>
       }
-      <button class="primary" on.click={state.start_new_season(state.season)}>
-        "Begin a new season"
-      </button>
+      <button class="primary" on.click={begin_again()}>"Begin a new season"</button>
     </header>
     <Honors sales={@sales}/>
     if not @sales.is_empty() {
@@ -44,6 +42,11 @@ pub view Finale() {
       </section>
     }
   </main>
+}
+
+fn begin_again() {
+  seen = copy state.season
+  if seen.stage == :season_over { state.start_new_season(seen) }
 }
 
 fn earned_by(entry: Entry) -> Int { state.books.earned_by_showing(entry.carpet.serial) }
