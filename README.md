@@ -9,6 +9,19 @@ and it has been tried only in Chromium.
     stet prove          # proves the claims
     stet release        # writes the site to site/dist
 
+## Open questions for the owner
+
+- **Must every piece change the next one's worth by at least a dinar?** The spec says that every
+  piece changes it, but the lines can round to nothing or cancel out. With two carpets from the
+  first stock, the worth is unchanged about 6% of the time. Rounding away from zero would mend most
+  of that, and would change many prices and credits by a dinar.
+- **Should every taste be weavable?** The page says to have a guest's dream woven, but no workshop
+  ever makes 8 of the 24 pairings of a pattern and a weave, such as silk stripes. Commissions could
+  allow any weave, or the words could promise less.
+- **Should a player be told when their save is refused?** Today they just find a new season.
+- **Should a save resist cheating?** A past sale can be edited to more than its buyer carried, and a
+  visitor's secrets can be read. More checks would stop the first, but only a server the second.
+
 ## How to play
 
 - **Unroll carpets** from the rack. Each takes a cup of tea, and a visitor has five to seven.
@@ -87,9 +100,10 @@ These hold for every input. They're about the code in site/src/rules/, unless th
 - Every line of a reckoning has exactly the carpet and the size that sways.stet gives it, and the
   lines add up to the worth. That goes by the visitor's true hearts, and by just the carpets that
   came before. The order of showing never adds more than 74%, or makes a worth negative.
-- Every carpet sways the next one's worth by some percentage, though on a cheap piece that can round
-  to nothing. Only a dearer carpet that was shown earlier can make a price feel gentle, and only one
-  that also got two hearts or more can spoil it. More hearts never make the percentage worse.
+- Every carpet puts a line for its knots in the next one's reckoning, and that's never 0%. It may
+  still round to no dinars, or be canceled by the other lines.
+- Only a dearer carpet that was shown earlier can make a price feel gentle, and only one that also
+  got two hearts or more can spoil it. More hearts never make the percentage worse.
 - A piece that could spoil a carpet never adds more by gentleness than the spoiler's line takes off.
 - On a sale, no carpet is credited with more than the sum of the reckoning's lines that name it, and
   it gets nothing if that sum is zero or less. It gets the whole sum if a visitor who pays 100% or
@@ -111,7 +125,8 @@ as given, since the claims and the code read the same ones.
 
 - All that the page shows, including the visitors' wording and the pictures. That covers each button
   showing the price that the rules give, and making the move that it names.
-- Saving, and sharing between tabs, even while a dialog is open.
+- Saving, and sharing between tabs, even while a dialog is open or after a tab has missed a save.
+- That a save which passes its checks can be drawn.
 - The tables of what looms and leases cost, how much each rack holds, who comes to each address and
   what each workshop can weave.
 - Which designs a workshop offers, and what the first stock costs.

@@ -113,7 +113,7 @@ fn spoiler_for(earlier: [Reaction], carpet: Carpet, hearts: Hearts) -> Sway? {
 // Knots look finer straight after coarse ones and coarser after fine ones, and more of the same is
 // a little dull.
 pub fn contrast_for(earlier: [Reaction], carpet: Carpet) -> Sway? {
-  // Every piece changes what the next seems worth.
+  // Every piece gives the next a percentage, though that may round to no dinars.
   claim (percent_of(result) != 0) == (earlier.size > 0)
   claim -12 <= percent_of(result) <= 24
 
