@@ -117,6 +117,7 @@ pub fn Books.stock_at_cost(self) -> Int { @stock().sum(entry => entry.cost) }
 pub fn Books.fortune(self) -> Int {
   // Buying stock neither makes nor loses a fortune. Only sales and investments do.
   claim result == capital - @invested + @entries.values().sum(entry => entry.profit())
+  claim if every _, entry in @entries { entry.sale is none } { result == capital - @invested }
 
   @cash + @stock_at_cost()
 }

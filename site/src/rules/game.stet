@@ -126,6 +126,10 @@ pub fn Game.new(seed: u32) -> Game {
   stock = first_stock(edit register, edit rng)
   for bought, piece in stock {
     invariant books.entries.size == bought
+    invariant every serial, _ in books.entries { register.has_given(serial) }
+
+    // Nothing is invested or sold, so the fortune is still the capital.
+    invariant books.invested == 0 and every _, entry in books.entries { entry.sale is none }
 
     is_bought = books.buy(piece, piece.tag * first_stock_percent / 100)
     if not is_bought { panic("the capital doesn't cover the first stock") }
