@@ -1,5 +1,9 @@
 import test_tabs { BrowserTab, css, open_tab }
 import ../fixture { known_season, open_shop, open_workshops, unroll }
+import ../rules/game { arranged }
+import ../rules/samples { no_hearts, sample, teacher }
+import ../rules/taste { Taste }
+import ../rules/visitor { Visitor }
 
 with test_tabs
 
@@ -65,4 +69,19 @@ test "a design is measured against the notes on the visitor who's coming back" {
   design_at(tab, "family", ["Size: Mat"])
   expect tab.texts(css(".cartoon .guest-forecast")) == ["♥ 3 from Parvin"]
   expect tab.texts(css(".choice .loved")) == ["Indigo", "Indigo", "Garden", "Rug", "Sturdy"]
+}
+
+test "a guest's dream is woven in knots that its workshop has no ready-made carpets in" {
+  taste = Taste { dye: :indigo, pattern: :garden, size: :mat, weave: :rustic }
+  shirin = Visitor { ..teacher, person: 16, taste }
+  tab = open_shop(arranged(shirin, [sample(1, no_hearts, 40)], turn: 3))
+  for button in ["Unroll Sample 1", "Invite back", "Visit the workshops"] { tab.click(button) }
+
+  design_at(tab, "family", ["Field: Indigo", "Border: Red", "Size: Mat", "Knots: Rustic"])
+  expect tab.texts(css(".cartoon .tag")) == ["40"]
+  dream = tab.texts(css(".cartoon i"))[0]
+  for button in ["Order it for 32", "Open for week 2", "Unroll {dream}"] { tab.click(button) }
+  expect tab.texts(css(".speaker")) == ["Shirin the teacher"]
+  expect tab.name_of(css(".speech .hearts")) == "4 of 4 hearts"
+  expect tab.texts(css(".reckoning dd")) == ["40", "+48", "88"]
 }
