@@ -1,9 +1,10 @@
 // When each move is allowed, and what it then has to do. `Game.play` is proved to keep to this.
 // Each price here comes from the same function as the one on the move's button.
 import ./books { Books, Entry, Sale }
-import ./carpet { Carpet, Price }
+import ./carpet { Carpet, Design, Price }
 import ./game { Game, Move, Stage, dealer_price }
 import ./premises { Premises }
+import ./taste { Taste }
 import ./visit { Visit }
 import ./workshops { Partner, Workshop }
 
@@ -45,6 +46,31 @@ spec fn offer_at(game: Game, workshop: Workshop, serial: Int) -> Carpet? {
 }
 
 spec fn can_stock(game: Game, cost: Price) -> Bool { game.has_room() and cost <= game.books.cash }
+
+// Whatever a guest loves, and however few looms there are, a workshop will weave it. Only the rack,
+// the cash or that week's commission can stand in the way.
+pub proof fn every_dream_can_be_ordered(game: Game, taste: Taste) {
+  require game.stage == :workshops
+  claim any partner in game.partners {
+    any design: Design {
+      taste.hearts_for(design) == 4
+        and partner.can_weave(design)
+        and is_allowed(game, :commission(partner.workshop, design))
+          == (not partner.has_commission and can_stock(game, partner.commission_cost(design)))
+    }
+  }
+
+  dream = Design {
+    field: taste.dye,
+    border: if taste.dye == :madder { :indigo } else { :madder },
+    pattern: taste.pattern,
+    size: taste.size,
+    weave: taste.weave,
+  }
+
+  prove taste.hearts_for(dream) == 4
+  prove any partner in game.partners { partner.can_weave(dream) }
+}
 
 // The one line or investment that an allowed move puts in the books, and nothing else.
 pub spec fn is_booked(before: Game, move: Move, after: Game) -> Bool {

@@ -1,9 +1,11 @@
 import test_tabs { BrowserTab, css, open_tab }
 import ../fixture { known_season, open_shop, open_workshops, unroll }
+import ../rules/carpet { Pattern, Weave }
 import ../rules/game { arranged }
 import ../rules/samples { no_hearts, sample, teacher }
 import ../rules/taste { Taste }
 import ../rules/visitor { Visitor }
+import ../rules/workshops { Workshop }
 
 with test_tabs
 
@@ -84,4 +86,24 @@ test "a guest's dream is woven in knots that its workshop has no ready-made carp
   expect tab.texts(css(".speaker")) == ["Shirin the teacher"]
   expect tab.name_of(css(".speech .hearts")) == "4 of 4 hearts"
   expect tab.texts(css(".reckoning dd")) == ["40", "+48", "88"]
+}
+
+test "any pattern can be ordered in any weave, and arrives as it was drawn, at the price shown" {
+  set_time_limit(120s)
+  (pattern, weave) = (each(Pattern.all), each(Weave.all))
+  workshop = Workshop.all[Int(pattern) / 2]
+  cost = [80, 144, 280, 560][Int(weave)]
+
+  tab = open_workshops()
+  design_at(tab, workshop.name, ["Pattern: {pattern.label}", "Knots: {weave.label}"])
+  serial = tab.attribute(css(".cartoon .pile"), "data-serial") else panic("nothing was drawn")
+  drawn = tab.attribute(css(".cartoon .pile g path:first-child"), "d")
+  tab.click("Order it for {cost}")
+
+  delivered = `.stockroom li:has([data-serial="` + serial + `"])`
+  expect tab.texts(css(".cash b")) == ["{700 - cost}"]
+  expect tab.texts(css("{delivered} .feature"))
+    == ["Red", "Indigo", pattern.label, "Rug", weave.label]
+  expect drawn is not none
+    and tab.attribute(css("{delivered} .pile g path:first-child"), "d") == drawn
 }
