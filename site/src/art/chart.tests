@@ -53,3 +53,27 @@ test "any carpet that a save could hold can be charted" (carpet: Carpet) {
   chart = chart_of(carpet)
   expect chart.knots.size == chart.width * chart.length
 }
+
+// Whether a pattern can be recognized is for the eye, but one that had vanished would fail this.
+test "in every weave and size, a pattern fills its field and is unlike the other five" {
+  (size, weave, seed) = (each(CarpetSize.all), each(Weave.all), each(0, 12_345, 777_778))
+  middles =
+    Pattern.all.map(pattern => middle_of(woven(Design { ..red_rug, pattern, size, weave }, seed)))
+  for place, ours in middles {
+    expect ours.count(yarn => yarn != :field) > ours.size / 10
+    for theirs in middles[..place] {
+      expect List.filled_by(ours.size, at => ours[at] != theirs[at]).count(differs => differs)
+        > ours.size / 3
+    }
+  }
+}
+
+// The middle half of the chart each way, which is clear of the border.
+fn middle_of(chart: Chart) -> List<Yarn> {
+  var middle = List<Yarn>()
+  for y in chart.length / 4..chart.length * 3 / 4 {
+    middle.extend(chart.knots[y * chart.width..][chart.width / 4..chart.width * 3 / 4])
+  }
+
+  middle
+}

@@ -231,3 +231,28 @@ test "a season that an earlier version saved is read whole, and can be played on
   game.play(:open_shop)
   expect game.week == 2 and game.visit.is_second()
 }
+
+test "that season goes on with the visitors and offers that it would have had then" {
+  var game = json.try_decode<Game>(busy_weekend) else panic("the save was refused")
+  var visitors = List<(Int, Int)>()
+  for _ in 0..2 {
+    game.play(:open_shop)
+    for _ in 0..3 {
+      visitors.push((game.visit.visitor.person, game.visit.visitor.budget))
+      skip_visitor(edit game)
+    }
+  }
+
+  expect visitors == [(8, 340), (12, 433), (13, 245), (14, 278), (15, 346), (16, 290)]
+  offers = game.partners.flat_map(partner => partner.offers)
+  expect offers.map(it => "{it.name}: {it.design.pattern.name}, {it.design.weave.name}, {it.tag}")
+    == [
+      "Wandering Tulip: stripes, rustic, 40",
+      "Sleeping Bridge: stripes, sturdy, 180",
+      "River Thunder: octagons, rustic, 40",
+      "Lucky Cypress: garden, fine, 350",
+      "Evening Letter: tree, fine, 140",
+      "Salt Peacock: medallion, fine, 595",
+      "Patient Well: trellis, fine, 140",
+    ]
+}

@@ -19,6 +19,16 @@ test "a workshop offers only what it can weave, and more with each loom" (
   expect partner.offers.count(offer => offer.is_masterpiece) == masterpieces
 }
 
+test "ready-made carpets come in just a workshop's own weaves, and a third loom adds a finer one" {
+  (workshop, looms) = (each(Workshop.all), each(1, 2, 3))
+  offers = List.filled_by(40, seed => stocked(workshop, looms, seed)).flat_map(it => it.offers)
+  coarsest = Int(workshop) + 1
+  finest = coarsest + (if looms == 3 { 2 } else { 1 })
+  for weave in Weave.all {
+    expect offers.any(offer => offer.design.weave == weave) == (coarsest <= weave.grade <= finest)
+  }
+}
+
 test "each loom lowers what a carpet costs, and a commission costs a little more" {
   partners = [1, 2, 3].map(looms => Partner { workshop: :camp, looms })
   expect partners.map(partner => partner.cost_of(sample(1, no_hearts, 200))) == [136, 114, 92]

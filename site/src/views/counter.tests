@@ -1,7 +1,8 @@
 import test_tabs { css }
 import ../fixture { ask, open_shop, unroll }
+import ../rules/carpet { Design }
 import ../rules/game { arranged }
-import ../rules/samples { quiet_almond, salt_quince, tariq }
+import ../rules/samples { no_hearts, quiet_almond, salt_quince, sample, tariq, teacher }
 
 with test_tabs
 
@@ -24,6 +25,17 @@ test "a loved showpiece spoils what follows" {
   expect tab.texts(css(".reckoning dt"))[2..]
     == ["Feels gentle after Dream", "Same knots as Dream", "Spoiled by Dream", "Seems worth about"]
   expect tab.texts(css(".reckoning dd")) == ["100", "+0", "+50", "−2", "−80", "68"]
+}
+
+test "a line that rounds to no dinars is still shown, and changes nothing" {
+  var visitor = teacher
+  visitor.taste.size = :mat
+  mat = sample(1, Design { ..no_hearts, border: :plum, pattern: :garden }, 40)
+  runner = sample(2, Design { ..no_hearts, border: :plum, size: :runner }, 65)
+  tab = open_shop(arranged(visitor, [mat, runner]))
+  unroll(tab, ["Sample 1", "Sample 2"])
+  expect tab.texts(css(".reckoning dt"))[2] == "Same knots as Sample 1"
+  expect tab.texts(css(".reckoning dd")) == ["65", "−49", "+0", "16"]
 }
 
 test "the price starts at a sure one, and its prospects follow what's typed or slid" {
