@@ -15,9 +15,6 @@ and it has been tried only in Chromium.
   piece changes it, but the lines can round to nothing or cancel out. With two carpets from the
   first stock, the worth is unchanged about 6% of the time. Rounding away from zero would mend most
   of that, and would change many prices and credits by a dinar.
-- **Should every taste be weavable?** The page says to have a guest's dream woven, but no workshop
-  ever makes 8 of the 24 pairings of a pattern and a weave, such as silk stripes. Commissions could
-  allow any weave, or the words could promise less.
 - **Should a player be told when their save is refused?** Today they just find a new season.
 - **Should a save resist cheating?** A past sale can be edited to more than its buyer carried, and a
   visitor's secrets can be read. More checks would stop the first, but only a server the second.
@@ -34,6 +31,8 @@ and it has been tried only in Chromium.
   carpet lifted the price, the ledger credits it, so you can see what earns its place unsold.
 - **Between weeks,** buy carpets, commission your own designs, fund looms, move to a better address
   or let the dealer take dead stock. Once a week you can invite a visitor back, and keep your notes.
+- **Have a dream woven.** Each workshop takes one commission a week, in either of its two patterns,
+  with two different dyes and in any weave. Only its ready-made carpets keep to its own weaves.
 
 The season is saved in the browser after every move, and chance comes from its seed, so reloading
 changes nothing. Tabs share it, and a press in one that has fallen behind only brings that up to
@@ -80,6 +79,8 @@ These hold for every input. They're about the code in site/src/rules/, unless th
   workshops and the premises. One that isn't allowed changes nothing, and no move panics.
 - A carpet that you buy is recorded at its workshop's price, which is 68%, 57% or 46% of the tag, or
   12 points more for a commission. A commission brings the very carpet that was drawn for it.
+- For every taste, and with any number of looms, some workshop will take a commission that gets four
+  hearts, given the cash, the room and that week's commission unused.
 - The dealer pays his offer, which is 35% of the tag and never more than a workshop charges. These
   prices drop any fraction of a dinar, but are at least 1.
 - A loom or a lease costs what its table says, and you get it. The rack never overflows.
@@ -128,8 +129,10 @@ as given, since the claims and the code read the same ones.
 - Saving, and sharing between tabs, even while a dialog is open or after a tab has missed a save.
 - That a save which passes its checks can be drawn.
 - The tables of what looms and leases cost, how much each rack holds, who comes to each address and
-  what each workshop can weave.
-- Which designs a workshop offers, and what the first stock costs.
+  which two patterns each workshop has.
+- That the commission dialog offers every pattern in every weave, and that the six patterns differ
+  in every weave and size. That each can be recognized was checked only by eye.
+- Which ready-made designs a workshop offers, and what the first stock costs.
 - How much of a carpet's sum is credited on any other sale, and how that's split between its two
   lines. Those are compared with a slow model.
 - That the notebook's marks and ranges are as narrow as they should be.

@@ -21,7 +21,7 @@ pub table Workshop.patterns(self) -> List<Pattern> {
 }
 
 // A third loom brings a finer weave. The atelier already has silk, so it makes masterpieces.
-pub table Workshop.weaves(self, looms: Looms) -> List<Weave> {
+pub table Workshop.ready_made_weaves(self, looms: Looms) -> List<Weave> {
   :camp    | 3 => [:rustic, :sturdy, :fine]
   :camp    | _ => [:rustic, :sturdy]
   :family  | 3 => [:sturdy, :fine, :silk]
@@ -61,10 +61,9 @@ pub fn Partner.commission_cost(self, design: Design) -> Price {
   carpet.usual_tag(design) * (cost_percent(@looms) + commission_percent) / 100
 }
 
+// A commission can have any weave, however few looms there are.
 pub fn Partner.can_weave(self, design: Design) -> Bool {
-  @workshop.patterns().has(design.pattern)
-    and @workshop.weaves(@looms).has(design.weave)
-    and design.field != design.border
+  @workshop.patterns().has(design.pattern) and design.field != design.border
 }
 
 pub fn Partner.next_loom_cost(self) -> Price? {
@@ -121,7 +120,7 @@ fn Partner.weave_offer(edit self, edit register: Register, edit rng: Rng) {
     border: dyes[1],
     pattern: pick(edit rng, @workshop.patterns()),
     size: pick(edit rng, if is_masterpiece { CarpetSize.all[2..] } else { CarpetSize.all[..] }),
-    weave: if is_masterpiece { :silk } else { pick(edit rng, @workshop.weaves(@looms)) },
+    weave: if is_masterpiece { :silk } else { pick(edit rng, @workshop.ready_made_weaves(@looms)) },
   }
 
   @offers.push(register.enter(design, rng.below(1_000_000), is_masterpiece))

@@ -52,7 +52,7 @@ test "each workshop has its own price for a second loom and a third" {
   }
 }
 
-test "a workshop weaves just its own two patterns, in its own weaves, with two different dyes" {
+test "a commission has one of the workshop's two patterns and two different dyes, in any weave" {
   (workshop, looms) = (each(Workshop.all), each(1, 2, 3))
   design = Design {
     ..no_hearts,
@@ -61,9 +61,7 @@ test "a workshop weaves just its own two patterns, in its own weaves, with two d
     border: each(Dye.madder, Dye.ivory),
   }
 
-  coarsest = Int(workshop) + 1
-  finest = coarsest + (if looms == 3 { 2 } else { 1 })
-  is_theirs = Int(design.pattern) / 2 == Int(workshop) and coarsest <= design.weave.grade <= finest
+  is_theirs = Int(design.pattern) / 2 == Int(workshop)
   expect Partner { workshop, looms }.can_weave(design)
     == (is_theirs and design.field != design.border)
 }

@@ -1,7 +1,7 @@
 // The dialog in which the player designs a carpet for a workshop to weave.
 import widgets/dialog
 import ../art/picture { Picture }
-import ../rules/carpet { CarpetSize, Design, Dye }
+import ../rules/carpet { CarpetSize, Design, Dye, Weave }
 import ../rules/taste { Feature }
 import ../rules/workshops { Partner }
 import ../state
@@ -14,7 +14,7 @@ pub view CommissionDialog(partner: Partner, on.close) {
     border: :indigo,
     pattern: partner.workshop.patterns()[0],
     size: :rug,
-    weave: partner.workshop.weaves(partner.looms)[0],
+    weave: partner.workshop.ready_made_weaves(partner.looms)[0],
   }
 
   live cartoon = state.season.cartoon(@design)
@@ -59,7 +59,6 @@ fn obstacle(partner: Partner, cost: Int) -> Text? {
 view DesignChoices(partner: Partner, edit design: Design) {
   live dyes = Dye.all.map(it => Feature.dye(it))
   live patterns = partner.workshop.patterns()
-  live weaves = partner.workshop.weaves(partner.looms)
 
   // The two dyes have to differ, so choosing the other one's dye swaps them.
   fn dye_field(dye: Dye) {
@@ -99,9 +98,9 @@ view DesignChoices(partner: Partner, edit design: Design) {
     />
     <Choice
       label="Knots"
-      options={@weaves.map(it => Feature.weave(it))}
+      options={Weave.all.map(it => Feature.weave(it))}
       chosen={:weave(@design.weave)}
-      on.choose={@design.weave = @weaves[value]}
+      on.choose={@design.weave = Weave.all[value]}
     />
     if state.season.guest is some(guest) {
       <p class="muted">

@@ -1,7 +1,7 @@
 import test_tabs { BrowserTab, css, open_tab }
 import ../fixture { known_season, open_shop, open_workshops, unroll }
 import ../rules/carpet { Pattern, Weave }
-import ../rules/game { arranged }
+import ../rules/game { Move, arranged }
 import ../rules/samples { no_hearts, sample, teacher }
 import ../rules/taste { Taste }
 import ../rules/visitor { Visitor }
@@ -106,4 +106,56 @@ test "any pattern can be ordered in any weave, and arrives as it was drawn, at t
     == ["Red", "Indigo", pattern.label, "Rug", weave.label]
   expect drawn is not none
     and tab.attribute(css("{delivered} .pile g path:first-child"), "d") == drawn
+}
+
+// The end of the first week, with this much cash, and then these moves.
+fn open_workshops_with(cash: Int, moves: [Move] = []) -> BrowserTab {
+  var season = arranged(teacher, [sample(1, no_hearts, 2 * (1400 - cash))], turn: 3)
+  for move in [Move.say_goodbye, :carry_on][..] + moves { season.play(move) }
+  open_shop(season)
+}
+
+test "a silk runner from the camp takes the last dinar, and can't be had for one less" {
+  cash = each(363, 364)
+  tab = open_workshops_with(cash)
+  design_at(tab, "camp", ["Size: Runner", "Knots: Silk"])
+  expect tab.texts(css(".cartoon .tag")) == ["455"]
+  expect tab.is_enabled("Order it for 364") == (cash == 364)
+  if cash < 364 { return }
+
+  name = tab.texts(css(".cartoon i"))[0]
+  for button in ["Order it for 364", "Ledger"] { tab.click(button) }
+  expect tab.texts(css(".cash")) == ["0 dinars"]
+  cells = tab.texts(css(".lines tbody td"))
+  expect cells.find(name) is some(at) and cells[at + 1] == "364"
+}
+
+test "a sturdy commission from the atelier's three looms is no masterpiece, and is the week's only one" {
+  tab = open_workshops_with(1000, [:add_loom(:atelier), :add_loom(:atelier)])
+  design_at(tab, "atelier", ["Pattern: Medallion", "Size: Grand", "Knots: Sturdy"])
+  expect tab.texts(css(".cartoon .tag")) == ["306"]
+  tab.click("Order it for 177")
+  expect tab.texts(css(".cash")) == ["73 dinars"] and tab.is_disabled("Commission delivered")
+  expect tab.texts(css(".stockroom .tag")) == ["800", "306"]
+  expect (tab.count(css(".workshop .masterpiece")), tab.count(css(".stockroom .masterpiece")))
+    == (1, 0)
+}
+
+test "a fine commission from the camp changes neither its ready-made carpets nor its patterns" {
+  tab = open_workshops_with(700, [:add_loom(:camp)])
+  design_at(tab, "camp", ["Pattern: Octagons", "Knots: Fine"])
+  expect tab.texts(css(".cartoon .tag")) == ["350"]
+  tab.click("Order it for 241")
+  expect tab.texts(css(".cash")) == ["399 dinars"]
+
+  offered = css(`[data-workshop="camp"] li .feature:last-of-type`)
+  this_week = tab.texts(offered)
+  tab.click("Open for week 2")
+  for onward in ["Next visitor", "Next visitor", "Visit the workshops"] {
+    for button in ["Unroll Sample 1", "Say goodbye", onward] { tab.click(button) }
+  }
+
+  expect (this_week + tab.texts(offered)).count(weave => weave is "Rustic" | "Sturdy") == 6
+  design_at(tab, "camp", [])
+  expect tab.texts(css(`[aria-label="Pattern"] button`)) == ["Stripes", "Octagons"]
 }

@@ -10,7 +10,7 @@ pub view WorkshopPanel(partner: Partner) {
   var is_designing = false
   live patterns = partner.workshop.patterns().map(pattern => pattern.label).join(" and ")
   live weaves =
-    partner.workshop.weaves(partner.looms).map(weave => weave.label.lower_ascii()).join(", ")
+    partner.workshop.ready_made_weaves(partner.looms).map(weave => weave.label.lower_ascii()).join(", ")
 
   <section
     class="workshop panel"
