@@ -55,6 +55,10 @@ pub view HelpDialog(on.close) {
       "Between weeks, buy carpets, fund looms for better terms, and move to where the purses are deeper. "
       "Once a week you can invite a visitor back, in place of one of next week's strangers, and have their dream woven meanwhile."
     </p>
+    <p>
+      "Each workshop takes one commission a week, in either of its two patterns and in any weave, however few looms it has. "
+      "Only its ready-made carpets are limited to certain weaves."
+    </p>
     <footer><button class="small" on.click={start_over()}>"Start a new season…"</button></footer>
   </dialog.Dialog>
 }

@@ -50,8 +50,31 @@ test "a loom is bought once by a double click, and keeps its promise" {
   expect tab.count(css("{camp} > div svg rect")) == 2
   wait(1s)
   tab.click("Fund a loom for 140")
-  expect tab.texts(css("{camp} .terms"))
-    == ["Stripes and Octagons, in these weaves: rustic, sturdy, fine.", "You pay 46% of the tag."]
+  expect tab.texts(css("{camp} .terms")) == [
+    "Stripes and Octagons. Ready-made weaves: rustic, sturdy, fine. A commission can have any weave.",
+    "You pay 46% of the tag.",
+  ]
+}
+
+test "each workshop, its third loom and the help say that only ready-made weaves are limited" {
+  tab = open_workshops()
+  for cost in [60, 120, 250] { tab.click("Fund a loom for {cost}") }
+  expect tab.texts(css(".about .terms:first-of-type")) == [
+    "Stripes and Octagons. Ready-made weaves: rustic, sturdy. A commission can have any weave.",
+    "Garden and Tree. Ready-made weaves: sturdy, fine. A commission can have any weave.",
+    "Trellis and Medallion. Ready-made weaves: fine, silk. A commission can have any weave.",
+  ]
+
+  terms = "Another loom would add a carpet here each week, and you'd pay 46% of the tag."
+  expect tab.texts(css(".vacant .terms")) == [
+    "{terms} Ready-made carpets would come in the fine weave too.",
+    "{terms} Ready-made carpets would come in silk too.",
+    "{terms} One ready-made carpet a week would be a masterpiece.",
+  ]
+
+  tab.click("How to play")
+  expect tab.has_text(css(".help"), "in any weave, however few looms it has")
+  expect tab.has_text(css(".help"), "Only its ready-made carpets are limited to certain weaves.")
 }
 
 test "a lease moves the shop, and the next one is out of reach" {

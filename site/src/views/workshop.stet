@@ -22,7 +22,9 @@ pub view WorkshopPanel(partner: Partner) {
         <h2>{partner.workshop.label}</h2>
         <LoomRow workshop={partner.workshop} looms={partner.looms}/>
       </header>
-      <p class="terms">"{@patterns}, in these weaves: {@weaves}."</p>
+      <p class="terms">
+        "{@patterns}. Ready-made weaves: {@weaves}. A commission can have any weave."
+      </p>
       <p class="terms">"You pay {cost_percent(partner.looms)}% of the tag."</p>
       <button class="small order" disabled={partner.has_commission} on.click={@is_designing = true}>
         if partner.has_commission { "Commission delivered" } else { "Design your own…" }
@@ -59,9 +61,9 @@ fn loom_promise(workshop: Workshop, looms: Looms) -> Text {
   promise = "Another loom would add a carpet here each week, and you'd pay {cost_percent(looms)}% of the tag."
   if looms < 3 { return promise }
   match workshop {
-    :camp => "{promise} They'd learn the fine weave."
-    :family => "{promise} They'd learn to knot silk."
-    :atelier => "{promise} They'd make a masterpiece every week."
+    :camp => "{promise} Ready-made carpets would come in the fine weave too."
+    :family => "{promise} Ready-made carpets would come in silk too."
+    :atelier => "{promise} One ready-made carpet a week would be a masterpiece."
   }
 }
 
