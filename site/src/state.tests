@@ -1,5 +1,5 @@
 import json
-import test_tabs { BrowserTab, css, open_blank_tab, open_tab }
+import test_tabs { BrowserTab, css, open_blank_tab, open_tab, wait }
 import ./fixture { known_season, open_shop, unroll }
 import ./rules/game { Stage }
 
@@ -223,4 +223,41 @@ test "whatever number is put in a save, it's either refused or drawn without a p
       expect tab.texts(css(".cash b")) == [accepted.books.cash.with_commas()]
     }
   }
+}
+
+const notice = "Your saved season couldn't be read, so this is a new one. The old one has been kept in this browser."
+
+fn shows_notice(tab: BrowserTab) -> Bool {
+  wait(200ms)
+  tab.screen().contains(notice)
+}
+
+fn open_with_save(text: Str?) -> BrowserTab {
+  tab = open_blank_tab()
+  tab.store(:local, "season", text)
+  tab.visit("/")
+  tab
+}
+
+fn one_dinar_too_rich() -> Text {
+  json.encode(known_season(week: 4)).replace(`"cash":700`, `"cash":701`)
+}
+
+test "a refused save is told of at each reload, until the first move sets it aside" {
+  tab = open_with_save(one_dinar_too_rich())
+  expect shows_notice(tab) and tab.is_visible("Week 1 of 10 · Visitor 1 of 3")
+  visitor = tab.texts(css(".speaker"))
+  wait(1h)
+  tab.click(each("Got it", "Dismiss"))
+  expect not shows_notice(tab) and tab.stored(:local, "season") == one_dinar_too_rich()
+
+  tab.reload()
+  expect shows_notice(tab) and tab.texts(css(".speaker")) == visitor
+  first_carpet = tab.texts(css(".rack .name"))[0]
+  tab.click("Unroll {first_carpet}")
+  expect not shows_notice(tab)
+
+  tab.reload()
+  expect not shows_notice(tab) and tab.texts(css(".heard b")) == [first_carpet]
+  expect tab.stored(:local, "season.unread") == one_dinar_too_rich()
 }
