@@ -261,3 +261,70 @@ test "a refused save is told of at each reload, until the first move sets it asi
   expect not shows_notice(tab) and tab.texts(css(".heard b")) == [first_carpet]
   expect tab.stored(:local, "season.unread") == one_dinar_too_rich()
 }
+
+test "there's no notice on a first visit, or beside text that was set aside earlier" {
+  tab = open_blank_tab()
+  tab.store(:local, "season", each(none, some(json.encode(known_season()))))
+  tab.store(:local, "season.unread", each(none, some("junk")))
+  tab.visit("/")
+  expect not shows_notice(tab)
+}
+
+type Save = missing | whole | empty | cut_short | too_rich
+
+table Save.text(self) -> Text? {
+  :missing   => none
+  :whole     => json.encode(known_season())
+  :empty     => ""
+  :cut_short => "{json.encode(known_season()).first_bytes(500)}"
+  :too_rich  => one_dinar_too_rich()
+}
+
+fn Save.is_refused(self) -> Bool { self is not (:missing | :whole) }
+
+type Tab = left | right
+type Step = store(Save) | reload(Tab) | dismiss(Tab) | unroll(Tab) | start_over(Tab)
+
+// Every visitor has at least five cups of tea.
+type Steps = List<Step> where it.size <= 5
+
+test "a tab has the notice from opening on a refused save, until it's dismissed or one can be read" (
+  first: Save,
+  steps: Steps,
+) {
+  set_time_limit(120s)
+  tabs = [open_with_save(first.text()), open_tab("/")]
+  var save = first, is_told = [first.is_refused(); 2]
+  expect tabs.map(tab => shows_notice(tab)) == is_told
+  for step in steps {
+    match step {
+      :store(other) => {
+        tabs[0].store(:local, "season", other.text())
+        save = other
+      }
+      :reload(tab) => {
+        tabs[Int(tab)].reload()
+        is_told[Int(tab)] = save.is_refused()
+      }
+      :dismiss(tab) => {
+        if is_told[Int(tab)] { tabs[Int(tab)].click("Dismiss") }
+        is_told[Int(tab)] = false
+      }
+      :unroll(tab) => {
+        name = tabs[Int(tab)].texts(css(".rack button:enabled .name"))[0]
+        tabs[Int(tab)].click("Unroll {name}")
+        save = :whole
+      }
+      :start_over(tab) => {
+        for button in ["How to play", "Start a new season…", "Give it up"] {
+          tabs[Int(tab)].click(button)
+        }
+
+        save = :whole
+      }
+    }
+
+    if not save.is_refused() { is_told = [false, false] }
+    expect tabs.map(tab => shows_notice(tab)) == is_told
+  }
+}
