@@ -15,7 +15,6 @@ and it has been tried only in Chromium.
   piece changes it, but the lines can round to nothing or cancel out. With two carpets from the
   first stock, the worth is unchanged about 6% of the time. Rounding away from zero would mend most
   of that, and would change many prices and credits by a dinar.
-- **Should a player be told when their save is refused?** Today they just find a new season.
 - **Should a save resist cheating?** A past sale can be edited to more than its buyer carried, and a
   visitor's secrets can be read. More checks would stop the first, but only a server the second.
 
@@ -127,6 +126,8 @@ as given, since the claims and the code read the same ones.
 - All that the page shows, including the visitors' wording and the pictures. That covers each button
   showing the price that the rules give, and making the move that it names.
 - Saving, and sharing between tabs, even while a dialog is open or after a tab has missed a save.
+- That a player is told when a refused save is replaced, and that nobody else is. The notice is in a
+  live region, but hasn't been tried with a real screen reader.
 - That a save which passes its checks can be drawn.
 - The tables of what looms and leases cost, how much each rack holds, who comes to each address and
   which two patterns each workshop has.
@@ -147,6 +148,10 @@ carpets share a serial, or its register is behind a serial that's in use or furt
 could be. You then get a new season, which is the same in every tab and after a reload. At your
 first move the old text is set aside in the browser's storage, as "season.unread".
 
+A notice says so, until you dismiss it or make a move in any tab. Before that move, a reload or
+another tab shows it again. There's none on a first visit, after a save was removed, or in a tab that
+was open when its save was damaged, since that still has your season and saves it at your next move.
+
 A save's names, tags and past prices aren't checked, so they can be edited by hand if the sums still
 add up. Nothing stops a player from reading a visitor's secrets there, either.
 
@@ -159,6 +164,6 @@ add up. Nothing stops a player from reading a visitor's secrets there, either.
 | views/ | The screens and dialogs, each with its styles beside it |
 | state.stet, words.stet | The saved season, and what people say |
 
-It uses Stet's look, icons, dialogs, data table and zoomable picture. It leaves extra/sortable, since
-the order is chosen a carpet at a time and can't be rearranged. It leaves toasts and tooltips too,
-since each result stays in view where it happened, and the only two hints are plain titles.
+It uses Stet's look, icons, dialogs, toasts, data table and zoomable picture. It leaves
+extra/sortable, since the order is chosen a carpet at a time and can't be rearranged. It leaves
+tooltips too, since the only two hints are plain titles.

@@ -1,6 +1,7 @@
 // The frame of the page, round whichever screen the season has reached.
 import icons { Icon }
 import widgets/dialog
+import widgets/toasts
 import ./rules/game { season_weeks, visitors_a_week }
 import ./state
 import ./views/finale { Finale }
@@ -29,6 +30,20 @@ task scroll_to_top {
   Window.scroll_to("page")
 }
 
+// A toast with a button goes when its task stops, which is at the first move in any tab.
+task tell_of_lost_season {
+  run while state.is_season_lost
+
+  // A screen reader announces only what's added to a list of toasts that it has already seen.
+  await sleep(100ms)
+  _ = await toasts.show_with_button(
+    "Your saved season couldn't be read, so this is a new one. The old one has been kept in this browser.",
+    "Got it",
+    kind: :warning,
+    duration: 0s,
+  )
+}
+
 view Page() {
   <div id="page" class="page dark">
     <TopBar/>
@@ -38,6 +53,7 @@ view Page() {
       :season_over => <Finale/>
     }
     <dialog.ConfirmDialog/>
+    <toasts.ToastList/>
   </div>
 }
 

@@ -16,6 +16,10 @@ live saved_best = storage.slot("best", 0)
 // The largest fortune that an earlier season ended with.
 pub live best_fortune = @saved_best.found
 
+// A new season is standing in for a refused save. A tab that was open when the save was damaged
+// still has the season that it found.
+pub live is_season_lost = @saved.is_unreadable and @saved.found is none
+
 pub live season = @saved.value
 pub live visit = @season.visit
 pub live books = @season.books

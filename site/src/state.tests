@@ -328,3 +328,54 @@ test "a tab has the notice from opening on a refused save, until it's dismissed 
     expect tabs.map(tab => shows_notice(tab)) == is_told
   }
 }
+
+test "the notice is in view and announced, and is in the way of no move" {
+  set_time_limit(120s)
+  (width, height) = each((390, 844), (320, 568), (844, 390), (1280, 800))
+  tab = open_with_save("not a season")
+  tab.resize(width, height)
+  tab.reload()
+  expect shows_notice(tab) and tab.has_text(css(`[aria-live="polite"]`), notice)
+  box = tab.bounding_box(css(".toast"))
+  expect box.x >= 0.0 and box.x + box.width <= F64(width)
+  expect box.y >= 0.0 and box.y + box.height <= F64(height)
+
+  // In Chromium, a click fails if its button is covered.
+  first_carpet = css(".rack li:first-child button")
+  if width == 390 { expect not box.overlaps(tab.bounding_box(css(".rack"))) }
+  presses: List<Text> = each([first_carpet], ["How to play", "Start a new season…", "Give it up"])
+  for target in presses {
+    expect shows_notice(tab)
+    tab.click(target)
+  }
+
+  expect not shows_notice(tab) and tab.stored(:local, "season.unread") == "not a season"
+}
+
+test "the notice goes at the first move, even if storage is too full to save it" {
+  tab = open_with_save("not a season")
+  expect shows_notice(tab)
+  tab.set_storage_full(true)
+  tab.click(css(".rack li:first-child button"))
+  expect not shows_notice(tab) and tab.stored(:local, "season") == "not a season"
+}
+
+test "a tab that missed the damage to its save keeps its season, and has no notice" {
+  tab = open_shop()
+  tab.store(:local, "season", "junk", is_heard: false)
+  if each(false, true) {
+    tab.hide()
+    tab.show()
+  }
+
+  unroll(tab, ["Nice"])
+  expect not shows_notice(tab) and tab.texts(css(".heard b")) == ["Nice"]
+}
+
+test "a tab with the notice drops it on catching up with a season that it missed" {
+  tab = open_with_save("junk")
+  expect shows_notice(tab)
+  save_unheard(tab, known_season())
+  tab.click(css(".rack li:first-child button"))
+  expect not shows_notice(tab) and tab.texts(css(".cash")) == ["700 dinars"]
+}
