@@ -9,15 +9,6 @@ and it has been tried only in Chromium.
     stet prove          # proves the claims
     stet release        # writes the site to site/dist
 
-## Open questions for the owner
-
-- **Must every piece change the next one's worth by at least a dinar?** The spec says that every
-  piece changes it, but the lines can round to nothing or cancel out. With two carpets from the
-  first stock, the worth is unchanged about 6% of the time. Rounding away from zero would mend most
-  of that, and would change many prices and credits by a dinar.
-- **Should a save resist cheating?** A past sale can be edited to more than its buyer carried, and a
-  visitor's secrets can be read. More checks would stop the first, but only a server the second.
-
 ## How to play
 
 - **Unroll carpets** from the rack. Each takes a cup of tea, and a visitor has five to seven.
@@ -152,8 +143,12 @@ A notice says so, until you dismiss it or make a move in any tab. Before that mo
 another tab shows it again. There's none on a first visit, after a save was removed, or in a tab that
 was open when its save was damaged, since that still has your season and saves it at your next move.
 
-A save's names, tags and past prices aren't checked, so they can be edited by hand if the sums still
-add up. Nothing stops a player from reading a visitor's secrets there, either.
+## Settled limits
+
+- **A piece needn't change the next one's worth by a whole dinar.** Every piece gives the next a
+  percentage, which may round to no dinars or be canceled by other lines.
+- **A save needn't resist cheating,** since the player cheats nobody else. Its names, tags and past
+  prices can be edited by hand if the sums still add up, and a visitor's secrets can be read there.
 
 ## The code
 
