@@ -9,8 +9,9 @@ import ./parts { CarpetCard, InvestButton }
 pub view WorkshopPanel(partner: Partner) {
   var is_designing = false
   live patterns = partner.workshop.patterns().map(pattern => pattern.label).join(" and ")
-  live weaves =
-    partner.workshop.ready_made_weaves(partner.looms).map(weave => weave.label.lower_ascii()).join(", ")
+  live weaves = partner.workshop.ready_made_weaves(partner.looms)
+    .map(weave => weave.label.lower_ascii())
+    .join(", ")
 
   <section
     class="workshop panel"
