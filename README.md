@@ -1,8 +1,8 @@
 # The Next Carpet Down
 
-A game about running a carpet shop, as a web page of HTML and SVG. You have ten weeks and thirty
-visits in which to turn a stall into a fortune. It's written in Stet, whose pages are experimental,
-and it has been tried only in Chromium.
+A game about running a carpet shop, as a web page of HTML and SVG. You have ten weeks of three
+visits, and the regulars that you win, in which to turn a stall into a fortune. It's written in
+Stet, whose pages are experimental, and it has been tried only in Chromium.
 
     stet run --watch    # serves it at http://127.0.0.1:8080 (needs Node 22.15 or later)
     stet test           # checks the code and runs its tests, some of them in Chromium
@@ -17,8 +17,10 @@ and it has been tried only in Chromium.
 - **Mind the order.** A dearer piece makes later ones seem worth up to 50% more, and does most when
   it comes first. But if the visitor loves it, it spoils whatever they don't love more. Knots also
   look finer straight after coarse ones.
-- **Name a price** for any carpet on the floor. The third refusal ends the visit. When an earlier
-  carpet lifted the price, the ledger credits it, so you can see what earns its place unsold.
+- **Name a price** for any carpet on the floor, where each shows its profit or loss at its highest
+  sure price. The third refusal ends the visit. When an earlier carpet lifted the price, the ledger
+  credits it, so you can see what earns its place unsold.
+- **Take the last dinar, or win a regular.** A buyer who's pleased can be asked to come again.
 - **Between weeks,** buy carpets, commission your own designs, fund looms, move to a better address
   or let the dealer take dead stock. Once a week you can invite a visitor back, and keep your notes.
 - **Have a dream woven.** Each workshop takes one commission a week, in either of its two patterns,
@@ -26,7 +28,26 @@ and it has been tried only in Chromium.
 
 The season is saved in the browser after every move, and chance comes from its seed, so reloading
 changes nothing. Tabs share it, and a press in one that has fallen behind only brings that up to
-date. Your score is your cash and your stock at cost. "How to play" has the figures.
+date. Your score is your cash and your stock at cost, and the five higher titles start at 2,000,
+4,000, 7,000, 10,000 and 14,000. "How to play" has the other figures.
+
+## Regulars
+
+- A carpet's **worth at home** is its tag adjusted for taste, without any line from earlier carpets.
+  A sale **pleases** if the carpet got two hearts or more and the price is at most that worth. The
+  counter says whether your price would, and one press fills in the highest that would.
+- A pleased buyer with money left goes into the **customer book**, except in week 10. So can a guest.
+- Each weekend you may **write to one regular**, free, and change your mind until the shop opens.
+  They come fourth that week, after the usual three, and can't be invited back. The others wait.
+- Offers, the rack and commissions forecast the hearts of the guest and of that regular, by name. A
+  commission also gives its worth at home to each.
+- A regular has the same taste, cups and generosity, and brings only **what's left of their purse**.
+  Your notes carry over. A price that they paid proves that they had that much, and then comes off
+  both ends of the purse's range, which starts at 1 or more for anyone in the book.
+- They **stay in the book** only by another pleasing sale that leaves them money.
+- The recap says who joined, stayed or left, and why. It keeps the taste, purse and limit of anyone
+  in the book secret, and in week 10 it tells all.
+- A season that was saved before there were regulars opens with an empty book.
 
 ## What a carpet earns by being shown
 
