@@ -1,4 +1,4 @@
-import test_tabs { BrowserTab, css, open_tab, wait }
+import test_tabs { BrowserTab, css, open_blank_tab, open_tab, wait }
 import ../fixture { ask, known_season, open_shop, open_workshops, unroll }
 import ../rules/game { arranged }
 import ../rules/samples { no_hearts, sample, teacher }
@@ -175,4 +175,28 @@ test "a second investment is dropped only if it's on the same button, within hal
   tab.click(css(second.0))
   second_cost = if second != first { second.1 } else if gap > 500ms { second.2 } else { 0 }
   expect number_in(tab, ".cash") == 945 - first.1 - second_cost
+}
+
+// A real save from before there were regulars. The last visitor paid 150 of their 224 dinars for a
+// carpet that got two hearts and is tagged 180.
+const pleased_weekend: Str = embed "pleased_weekend.json"
+
+test "a season from before there were regulars opens with the same offers, guest and strangers" {
+  tab = open_blank_tab()
+  tab.store(:local, "season", pleased_weekend)
+  tab.visit("/")
+  wait(1s)
+  expect tab.count(css(".toast")) == 0 and tab.texts(css(".cash")) == ["386 dinars"]
+  expect tab.texts(css(".workshop .tag")) == ["40", "72", "306", "306", "140", "1,190"]
+  expect tab.texts(css(".guest h2")) == ["Nino the baker is coming back. Your notes:"]
+
+  tab.click("Open for week 2")
+  for visitor in ["Nino the baker", "Maryam the baker", "Anton the ferry captain"] {
+    expect tab.texts(css(".speaker")) == [visitor]
+    for button in ["Unroll Distant Tulip", "Say goodbye", css(".recap .primary")] {
+      tab.click(button)
+    }
+  }
+
+  expect tab.texts(css(".workshop .tag")) == ["170", "306", "595", "117", "595", "280"]
 }
