@@ -4,6 +4,8 @@ import test_tabs { BrowserTab, open_blank_tab }
 import ./rules/carpet { Carpet, Design }
 import ./rules/game { Game, Move, Turn, Week, arranged }
 import ./rules/samples { four_hearts, no_hearts, one_heart, teacher, two_hearts }
+import ./rules/samples { dilara, garden_mat, garden_rug, silk_rug }
+import ./rules/visitor { Visitor }
 
 // The visitor is Parvin the teacher, who has 300 dinars and loves indigo, garden, rug and sturdy.
 // The stock cost 700, which leaves 700 in cash.
@@ -18,6 +20,11 @@ pub fn known_season(week: Week = 1, turn: Turn = 1) -> Game {
     Carpet { serial: 7, name: "Doormat", design: no_hearts, tag: 40 },
   ]
   arranged(teacher, stock, week: week, turn: turn)
+}
+
+// The stock cost 420, 108 and 84, which leaves 788 in cash.
+pub fn garden_season(visitor: Visitor = dilara, week: Week = 1, turn: Turn = 3) -> Game {
+  arranged(visitor, [silk_rug, garden_rug, garden_mat], week: week, turn: turn, cost_percent: 60)
 }
 
 pub fn open_shop(season: Game = known_season()) -> BrowserTab {

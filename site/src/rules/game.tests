@@ -125,13 +125,13 @@ test "nobody is asked back in the last week" {
   expect game.visit.is_open()
 }
 
-// A season with a chosen visitor and stock, for the page's tests. Each carpet cost half its tag,
-// and any serial from 1 to 15 is free, since the workshops start after the highest.
-pub fn arranged(visitor: Visitor, stock: [Carpet], week: Week = 1, turn: Turn = 1) -> Game {
+// A season with a chosen visitor and stock, for the page's tests. Any serial from 1 to 15 is free,
+// since the workshops start after the highest.
+pub fn arranged(visitor: Visitor, stock: [Carpet], week: Week = 1, turn: Turn = 1, cost_percent: Int = 50) -> Game {
   game = Game(7)
   var books = Books(), register = game.register
   for piece in stock {
-    if not books.buy(piece, piece.tag / 2) { panic("the stock is too dear") }
+    if not books.buy(piece, piece.tag * cost_percent / 100) { panic("the stock is too dear") }
     while register.last_serial < piece.serial { _ = register.enter(piece.design, 0) }
   }
 

@@ -30,6 +30,49 @@ pub fn sample(serial: Int, design: Design, tag: Price) -> Carpet {
   Carpet { serial, name: "Sample {serial}", design, tag }
 }
 
+// Her number, like the other teacher's, is above those of the strangers in the tests' seasons.
+pub const dilara = Visitor {
+  person: 60,
+  calling: :teacher,
+  cups: 6,
+  taste: Taste { dye: :ivory, pattern: :garden, size: :mat, weave: :silk },
+  budget: 437,
+  generosity: 100,
+}
+
+// Dilara gives this one heart.
+pub const silk_rug = Carpet {
+  serial: 1,
+  name: "Silk Rug",
+  design: Design { field: :plum, border: :jade, pattern: :medallion, size: :rug, weave: :silk },
+  tag: 700,
+}
+
+// She gives this two.
+pub const garden_rug = Carpet {
+  serial: 2,
+  name: "Garden Rug",
+  design: Design { field: :ivory, border: :madder, pattern: :garden, size: :rug, weave: :sturdy },
+  tag: 180,
+}
+
+pub const hamid = Visitor {
+  person: 61,
+  calling: :teacher,
+  cups: 6,
+  taste: Taste { dye: :indigo, pattern: :garden, size: :mat, weave: :sturdy },
+  budget: 300,
+  generosity: 90,
+}
+
+// Hamid gives this two hearts.
+pub const garden_mat = Carpet {
+  serial: 3,
+  name: "Garden Mat",
+  design: Design { field: :madder, border: :plum, pattern: :garden, size: :mat, weave: :fine },
+  tag: 140,
+}
+
 pub const tariq = Visitor {
   person: 25,
   calling: :baker,

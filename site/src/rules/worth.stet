@@ -28,6 +28,13 @@ pub table percent_of_tag(hearts: Hearts) -> Int {
   4 => 220
 }
 
+// A carpet's tag adjusted for taste, with no other carpet there to sway it.
+pub fn worth_at_home(tag: Price, hearts: Hearts) -> Int {
+  claim result == tag * [25, 55, 100, 155, 220][hearts] / 100
+
+  tag * percent_of_tag(hearts) / 100
+}
+
 // First impressions count for most. The position is that of the expensive piece, from 0.
 pub table most_anchor_percent(position: Size) -> Int {
   0    => 50
@@ -140,7 +147,7 @@ pub fn appraise(earlier: [Reaction], carpet: Carpet, hearts: Hearts) -> Appraisa
   }
 
   Appraisal {
-    alone: carpet.tag * percent_of_tag(hearts) / 100,
+    alone: worth_at_home(carpet.tag, hearts),
     anchor: anchor_for(earlier, carpet),
     contrast: contrast_for(earlier, carpet),
     spoiler: spoiler_for(earlier, carpet, hearts),

@@ -1,6 +1,7 @@
 // Where the player sees what a carpet seems worth, and names its price.
 import ../rules/carpet { Price }
 import ../rules/notebook { Bounds, price_bounds }
+import ../rules/regulars { is_pleasing, most_to_please }
 import ../rules/visit { patience }
 import ../rules/visitor { Reaction }
 import ../rules/worth { Appraisal, Sway, percent_of }
@@ -11,7 +12,7 @@ import ./parts { HeartRow }
 pub view Counter(seen: Reaction, appraisal: Appraisal) {
   <section class="counter panel" aria-label="Name a price">
     <Reckoning seen={seen} appraisal={appraisal}/>
-    <PriceForm serial={seen.carpet.serial} appraisal={appraisal}/>
+    <PriceForm seen={seen} appraisal={appraisal}/>
   </section>
 }
 
@@ -61,7 +62,7 @@ fn limit_for(appraisal: Appraisal) -> Bounds {
   price_bounds(state.visit.visitor.calling, state.notes, appraisal.worth())
 }
 
-view PriceForm(serial: Int, appraisal: Appraisal) {
+view PriceForm(seen: Reaction, appraisal: Appraisal) {
   var price: Price? = Price.of(max(1, limit_for(appraisal).least))
   live limit = limit_for(appraisal)
   live tries_left = patience - state.visit.refusals.size
@@ -70,7 +71,7 @@ view PriceForm(serial: Int, appraisal: Appraisal) {
   live is_askable = @price is some(asked) and asked <= @limit.most
 
   fn ask() {
-    if @is_askable and @price is some(asked) { state.play(:ask(serial, asked)) }
+    if @is_askable and @price is some(asked) { state.play(:ask(seen.carpet.serial, asked)) }
   }
 
   <form class="haggle" on.submit={ask()}>
@@ -80,7 +81,8 @@ view PriceForm(serial: Int, appraisal: Appraisal) {
       <button class="primary" disabled={not @is_askable}>"Ask"</button>
     </div>
     <Gauge limit={@limit} price={@price} on.slide={@price = value}/>
-    <Prospects serial={serial} limit={@limit} price={@price}/>
+    <Prospects serial={seen.carpet.serial} limit={@limit} price={@price}/>
+    <Pleasing seen={seen} price={edit @price}/>
     <div class="leave">
       <span class="tries" class.loss={@tries_left == 1}>
         "{@tries_left.with_noun("try", "tries")} left"
@@ -142,4 +144,31 @@ view Prospects(serial: Int, limit: Bounds, price: Price?) {
       <span class="odds loss">"Name a whole number of dinars, from 1 to 99,999."</span>
     }
   </p>
+}
+
+view Pleasing(seen: Reaction, edit price: Price?) {
+  <div class="pleasing">
+    if most_to_please(seen.carpet.tag, seen.hearts) is some(most) {
+      <p>
+        if @price is some(asked) {
+          if is_pleasing(seen.carpet.tag, seen.hearts, asked) {
+            <b class="gain">"Would please. "</b>
+          } else {
+            <b class="loss">"Won't please. "</b>
+          }
+        }
+        "Worth {most.with_commas()} at home."
+      </p>
+      <button
+        type="button"
+        class="small"
+        title="The highest price that would please"
+        on.click={@price = Price.of(most)}
+      >
+        "Fill in {most.with_commas()}"
+      </button>
+    } else {
+      <p><b class="loss">"Won't please. "</b>"That takes two hearts or more."</p>
+    }
+  </div>
 }

@@ -1,8 +1,8 @@
 import test_tabs { css }
-import ../fixture { ask, open_shop, unroll }
+import ../fixture { ask, garden_season, open_shop, unroll }
 import ../rules/carpet { Design }
 import ../rules/game { arranged }
-import ../rules/samples { no_hearts, quiet_almond, salt_quince, sample, tariq, teacher }
+import ../rules/samples { hamid, no_hearts, quiet_almond, salt_quince, sample, tariq, teacher }
 
 with test_tabs
 
@@ -131,4 +131,30 @@ test "the slider changes color at the two ends of the visitor's limit" {
   // 85 and 115 are 7 and 37 steps along its 44.
   style = tab.attribute(css(".gauge"), "style") else ""
   expect style.contains("--sure: 15%") and style.contains("--hopeless: 84%")
+}
+
+test "the counter says whether a price would please, and one press fills in the highest that would" {
+  tab = open_shop(garden_season())
+  unroll(tab, ["Silk Rug", "Garden Rug"])
+  expect tab.texts(css(".total dd")) == ["256"] and tab.value("Your price") == "200"
+  expect tab.texts(css(".pleasing p")) == ["Won't please. Worth 180 at home."]
+  tab.click("Fill in 180")
+  expect tab.value("Your price") == "180" and tab.is_visible("3 tries left")
+  expect tab.texts(css(".pleasing p")) == ["Would please. Worth 180 at home."]
+  tab.type("Your price", "181")
+  expect tab.texts(css(".pleasing b")) == ["Won't please."]
+  tab.type("Your price", "")
+  expect tab.texts(css(".pleasing p")) == ["Worth 180 at home."]
+
+  tab.click("Go back to Silk Rug")
+  tab.type("Your price", "1")
+  expect tab.texts(css(".pleasing")) == ["Won't please. That takes two hearts or more."]
+}
+
+test "a price that would please can still be refused" {
+  tab = open_shop(garden_season(hamid))
+  for button in ["Unroll Garden Mat", "Fill in 140"] { tab.click(button) }
+  expect tab.texts(css(".pleasing b")) == ["Would please."]
+  tab.click("Ask")
+  expect tab.texts(css(".bubble p")) == ["140? I have it, but that's a little high. You're close."]
 }
