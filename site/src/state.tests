@@ -177,7 +177,7 @@ fn after_two_sales() -> Game {
   var game = known_season()
   for serial in [4, 7] {
     game = played(game, [:unroll(1), :unroll(serial)])
-    limit = game.visit.visitor.most_for(game.visit.appraisal(1).worth())
+    limit = game.visit.most_for(game.visit.appraisal(1).worth())
     game = played(game, [:ask(serial, limit), :carry_on])
     expect game.books.entries.get(serial)?.sale?.credits.size == 1
   }

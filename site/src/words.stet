@@ -63,10 +63,14 @@ table remark_text(remark: Remark, is_even: Bool) -> Text {
   Remark { is_praise: false, feature } | false => "I wasn't after {phrase(feature)}."
 }
 
-// A tag goes without comment if anyone of that calling could pay it.
+// A tag goes without comment if anyone of that calling could pay it, after what they've spent.
 fn tag_text(visitor: Visitor, reaction: Reaction) -> Str {
   if not reaction.can_afford_tag { return " That tag is more than I carry." }
-  if reaction.carpet.tag > visitor.calling.least_budget { " I could manage that tag." } else { "" }
+  if reaction.carpet.tag > visitor.calling.least_budget - reaction.spent {
+    " I could manage that tag."
+  } else {
+    ""
+  }
 }
 
 pub fn reaction_text(visitor: Visitor, reaction: Reaction, position: Size) -> Text {

@@ -5,28 +5,30 @@ test "a visitor's words say what their reaction means" (
   visitor: Visitor,
   carpet: Carpet,
   position: u8,
+  spent: u8,
 ) {
-  reaction = visitor.react_to(carpet, [])
+  reaction = visitor.react_to(carpet, [], Int(spent))
   text = reaction_text(visitor, reaction, position)
   feature = reaction.remark.feature
   expect text.contains(phrase(feature))
   expect (text.contains("do love") or text.contains("always wanted"))
     == visitor.taste.loves(feature)
-  expect text.contains("more than I carry") == (carpet.tag > visitor.budget)
+  expect text.contains("more than I carry") == (carpet.tag > visitor.budget - Int(spent))
 }
 
 test "a visitor never says that they can pay a tag that they can't" (
   visitor: Visitor,
   carpet: Carpet,
+  spent: u8,
 ) {
-  text = reaction_text(visitor, visitor.react_to(carpet, []), 0)
+  text = reaction_text(visitor, visitor.react_to(carpet, [], Int(spent)), 0)
   expect text.contains("could manage")
-    == (visitor.calling.least_budget < carpet.tag <= visitor.budget)
+    == (visitor.calling.least_budget < Int(spent) + carpet.tag <= visitor.budget)
 }
 
 test "a refusal's words give its true reason" {
   said = [301, 111, 112].map(price => {
-    objection = teacher.objection_to(100, price) else panic("{price} was accepted")
+    objection = teacher.objection_to(100, price, 0) else panic("{price} was accepted")
     refusal_text(Refusal { serial: 1, worth: 100, price, objection })
   })
 

@@ -209,7 +209,7 @@ spec fn Game.allows_sale(self, move: Move, serial: Int, sale: Sale) -> Bool {
       and buyer == @visit.visitor
       and @visit.is_open()
       and @visit.has_seen(serial)
-      and sale.price <= buyer.budget
+      and @visit.remembered.spent + sale.price <= buyer.budget
     :dealer => move == :sell_to_dealer(serial)
   }
 }

@@ -127,7 +127,13 @@ test "nobody is asked back in the last week" {
 
 // A season with a chosen visitor and stock, for the page's tests. Any serial from 1 to 15 is free,
 // since the workshops start after the highest.
-pub fn arranged(visitor: Visitor, stock: [Carpet], week: Week = 1, turn: Turn = 1, cost_percent: Int = 50) -> Game {
+pub fn arranged(
+  visitor: Visitor,
+  stock: [Carpet],
+  week: Week = 1,
+  turn: Turn = 1,
+  cost_percent: Int = 50,
+) -> Game {
   game = Game(7)
   var books = Books(), register = game.register
   for piece in stock {
@@ -227,7 +233,12 @@ const busy_weekend: Str = embed "busy_weekend.json"
 
 test "a season that an earlier version saved is read whole, and can be played on" {
   var game = json.try_decode<Game>(busy_weekend) else panic("the save was refused")
-  expect json.encode(game) == busy_weekend.trim()
+  var saved = json.encode(game)
+  for newer_field in [`,"spent":0`, `,"is_spent_out":false`] {
+    saved = saved.replace(newer_field, "")
+  }
+
+  expect saved == busy_weekend.trim()
   game.play(:open_shop)
   expect game.week == 2 and game.visit.is_second()
 }

@@ -104,8 +104,7 @@ pub spec fn is_booked(before: Game, move: Move, after: Game) -> Bool {
 }
 
 spec fn is_within_limit(visit: Visit, serial: Int, price: Price) -> Bool {
-  visit.position_of(serial) is some(at)
-    and price <= visit.visitor.most_for(visit.appraisal(at).worth())
+  visit.position_of(serial) is some(at) and price <= visit.most_for(visit.appraisal(at).worth())
 }
 
 spec fn has_bought(was: Books, now: Books, carpet: Carpet, cost: Price) -> Bool {

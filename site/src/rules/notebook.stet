@@ -1,5 +1,5 @@
 // What the shopkeeper can deduce. It works from the notes alone, and never sees the visitor.
-import ./carpet { CarpetSize, Design, Dye, Pattern, Price, Weave }
+import ./carpet { CarpetSize, Design, Dye, Pattern, Weave }
 import ./taste { Feature, Hearts, Taste }
 import ./visitor { Calling, Generosity, Notes, Reaction, Refusal, Visitor, Worth }
 import ./visitor { least_generosity, most_generosity, objection_on_merit, willing_price }
@@ -57,23 +57,34 @@ pub fn hearts_bounds(tastes: [Taste], design: Design) -> (Hearts, Hearts) {
   (hearts.min() else 0, hearts.max() else 4)
 }
 
-// Takes in that the purse holds at least this sum, or else that it holds less.
-fn Bounds.learn(edit self, sum: Price, is_affordable: Bool) {
+// Takes in that the purse held at least this sum, or else that it held less.
+fn Bounds.learn(edit self, sum: Size, is_affordable: Bool) {
   if is_affordable { @least = max(@least, sum) } else { @most = min(@most, sum - 1) }
 }
 
+// What the visitor has left. Everything is first read as news of the purse that they first came
+// with.
 pub fn purse_bounds(calling: Calling, notes: Notes) -> Bounds {
   claim every visitor: Visitor {
-    if visitor.calling == calling and notes.are_honest(visitor) { result.has(visitor.budget) }
+    if visitor.calling == calling and notes.are_honest(visitor) {
+      result.has(visitor.budget - notes.spent)
+    }
   }
+
+  claim result.least >= if notes.is_spent_out { 0 } else { 1 }
 
   var purse = Bounds { least: calling.least_budget, most: calling.most_budget }
-  for seen in notes.reactions { purse.learn(seen.carpet.tag, seen.can_afford_tag) }
-  for refusal in notes.refusals {
-    purse.learn(refusal.price, refusal.objection != :beyond_purse)
+  for seen in notes.reactions {
+    purse.learn(seen.spent + seen.carpet.tag, seen.can_afford_tag)
   }
 
-  purse
+  for refusal in notes.refusals {
+    purse.learn(refusal.spent + refusal.price, refusal.objection != :beyond_purse)
+  }
+
+  purse.learn(notes.spent, true)
+  purse.learn(notes.spent + 1, not notes.is_spent_out)
+  Bounds { least: purse.least - notes.spent, most: purse.most - notes.spent }
 }
 
 fn could_refuse(refusals: [Refusal], generosity: Generosity) -> Bool {
@@ -107,5 +118,5 @@ pub fn price_bounds(calling: Calling, notes: Notes, worth: Worth) -> Bounds {
 // A price that the notebook calls safe is accepted, and one that it calls hopeless is refused.
 pub proof fn price_bounds_are_true(visitor: Visitor, notes: Notes, worth: Worth) {
   require notes.are_honest(visitor)
-  claim price_bounds(visitor.calling, notes, worth).has(visitor.most_for(worth))
+  claim price_bounds(visitor.calling, notes, worth).has(visitor.most_for(worth, notes.spent))
 }

@@ -1,5 +1,6 @@
-import ./carpet { Design }
+import ./carpet { Design, Price }
 import ./samples { four_hearts, no_hearts, one_heart, sample, teacher, two_hearts }
+import ./samples { dilara, garden_mat, garden_rug, hamid, silk_rug }
 import ./taste { features_of }
 import ./visit { Visit }
 
@@ -49,4 +50,28 @@ test "refusals close in on the price" {
   expect price_bounds(:teacher, visit.notes(), 100) == Bounds { least: 85, most: 102 }
   visit.ask(0, 102)
   expect price_bounds(:teacher, visit.notes(), 100) == Bounds { least: 92, most: 101 }
+}
+
+test "a price that's paid proves that they had it, and then comes off both ends of the range" {
+  var visit = Visit(dilara)
+  for piece in [silk_rug, garden_rug] { visit.unroll(piece) }
+  visit.ask(garden_rug.serial, 180)
+  expect purse_bounds(:teacher, visit.notes()) == Bounds { least: 20, most: 260 }
+
+  // She has 257, and can't manage a tag that she could have on her first visit.
+  visit = visit.again()
+  visit.unroll(sample(9, Design { ..garden_rug.design, size: :mat, weave: :silk }, 259))
+  expect purse_bounds(:teacher, visit.notes()) == Bounds { least: 20, most: 258 }
+  visit.ask(9, 258)
+  expect purse_bounds(:teacher, visit.notes()) == Bounds { least: 20, most: 257 }
+  (price, least, most) = each((10, 10, 247), (250, 1, 7), (257, 0, 0))
+  visit.ask(9, price)
+  expect purse_bounds(:teacher, visit.notes()) == Bounds { least, most }
+}
+
+test "a price that was refused as high still proves that they had it" {
+  var visit = Visit(hamid)
+  visit.unroll(garden_mat)
+  for price in [250, 126] { visit.ask(garden_mat.serial, price) }
+  expect purse_bounds(:teacher, visit.notes()) == Bounds { least: 124, most: 314 }
 }

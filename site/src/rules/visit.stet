@@ -2,7 +2,7 @@
 import json { Json }
 import ./carpet { Carpet, Price }
 import ./taste { features_of }
-import ./visitor { Notes, Reaction, Refusal, Visitor, willing_price }
+import ./visitor { Notes, Reaction, Refusal, Visitor, Worth, willing_price }
 import ./worth { Appraisal, appraise }
 
 // A visitor walks out on refusing this many prices.
@@ -16,7 +16,7 @@ pub Outcome is Json
 
 pub type Visit {
   pub readonly visitor: Visitor,
-  // What was learned last week, if they were asked to come back.
+  // What was learned and paid on earlier visits, if they were asked to come back.
   pub readonly remembered: Notes = Notes {},
   pub readonly shown: List<Reaction> = [],
   pub readonly refusals: List<Refusal> = [],
@@ -29,16 +29,20 @@ pub type Visit {
   claim @remembered.are_honest(@visitor)
   claim every reaction in @shown { reaction.is_honest(@visitor) }
   claim every refusal in @refusals { refusal.is_honest(@visitor) }
+  // What they say of money goes by the purse that they've brought today.
+  claim every reaction in @shown { reaction.spent == @remembered.spent }
+  claim every refusal in @refusals { refusal.spent == @remembered.spent }
   // Visitors buy only carpets that they have seen, and never overspend.
   claim if @outcome is some(:sold(deal)) {
-    deal.price <= @visitor.budget and @shown.any(seen => seen.carpet == deal.carpet)
+    @remembered.spent + deal.price <= @visitor.budget
+      and @shown.any(seen => seen.carpet == deal.carpet)
   }
 
 pub Visit is Json
 
 pub fn Visit.new(visitor: Visitor) -> Visit { Visit { visitor } }
 
-// The same person, with the same taste and purse, a fresh pot of tea and a bare floor.
+// The same person, with what's left of their purse, a fresh pot of tea and a bare floor.
 pub fn Visit.again(self) -> Visit {
   claim result.visitor == @visitor and result.remembered == @notes()
   claim result.is_open() and result.shown.is_empty() and result.refusals.is_empty()
@@ -73,8 +77,23 @@ pub fn Visit.notes(self) -> Notes {
   // Nothing that the visitor said is left out.
   claim result.reactions == @remembered.reactions + @shown
   claim result.refusals == @remembered.refusals + @refusals
+  claim result.spent == @remembered.spent + (@deal()?.price else 0)
 
-  Notes { reactions: @remembered.reactions + @shown, refusals: @remembered.refusals + @refusals }
+  spent = @remembered.spent + (@deal()?.price else 0)
+  Notes {
+    reactions: @remembered.reactions + @shown,
+    refusals: @remembered.refusals + @refusals,
+    spent,
+    is_spent_out: spent == @visitor.budget,
+  }
+}
+
+// The highest price that the visitor would accept today, for a carpet that seems worth this much.
+pub fn Visit.most_for(self, worth: Worth) -> Int {
+  claim result
+    == min(@visitor.budget - @remembered.spent, willing_price(worth, @visitor.generosity))
+
+  @visitor.most_for(worth, @remembered.spent)
 }
 
 // A carpet's worth is settled as it's unrolled, so later ones don't change it.
@@ -108,14 +127,14 @@ pub fn Visit.unroll(edit self, carpet: Carpet) {
   }
 
   if not @can_unroll(carpet.serial) { return }
-  @shown.push(@visitor.react_to(carpet, @notes().reactions))
+  @shown.push(@visitor.react_to(carpet, @notes().reactions, @remembered.spent))
 }
 
 // Asks a price for a carpet that's on the floor.
 pub fn Visit.ask(edit self, serial: Int, price: Price) {
   claim @visitor == old @visitor and @shown == old @shown and @remembered == old @remembered
   claim if (old self).is_open() and @position_of(serial) is some(position) {
-    if price <= @visitor.most_for(@appraisal(position).worth()) {
+    if price <= @most_for(@appraisal(position).worth()) {
       @deal() == Deal { carpet: @shown[position].carpet, price }
     } else {
       @deal() is none and @refusals.size == old @refusals.size + 1
@@ -136,8 +155,9 @@ pub fn Visit.ask(edit self, serial: Int, price: Price) {
   if not @is_open() { return }
   position = @position_of(serial) else return
   worth = @appraisal(position).worth()
-  if @visitor.objection_to(worth, price) is some(objection) {
-    @refusals.push(Refusal { serial, worth, price, objection })
+  spent = @remembered.spent
+  if @visitor.objection_to(worth, price, spent) is some(objection) {
+    @refusals.push(Refusal { serial, worth, price, objection, spent })
     if @refusals.size == patience { @outcome = :walked_out }
   } else {
     @outcome = :sold(Deal { carpet: @shown[position].carpet, price })
@@ -159,7 +179,7 @@ pub fn Visit.invite_back(edit self) {
 // The most that the visitor would have paid for the carpet that they bought.
 pub fn Visit.limit_for_deal(self) -> Int? {
   position = try @position_of((try @deal()).carpet.serial)
-  @visitor.most_for(@appraisal(position).worth())
+  @most_for(@appraisal(position).worth())
 }
 
 // The part of a sale's price that the visitor paid only because of an earlier carpet.
@@ -205,8 +225,8 @@ pub fn Visit.credits(self) -> List<Credit> {
   worth = appraisal.worth()
   gentle = appraisal.gentle_left()
   finer = appraisal.finer_left()
-  without_gentle = @visitor.most_for(worth - gentle)
-  without_either = @visitor.most_for(worth - gentle - finer)
+  without_gentle = @most_for(worth - gentle)
+  without_either = @most_for(worth - gentle - finer)
 
   // A generous visitor's limit falls by more than a line, but no carpet gets that excess.
   for_anchor = min(gentle, max(0, deal.price - without_gentle))

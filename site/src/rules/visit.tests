@@ -168,7 +168,7 @@ fn model_credits(visitor: Visitor, appraisal: Appraisal, price: Price) -> List<(
     // A dinar of the price needed the line if the visitor would pay it with, but not without.
     var earned = 0
     for dinar in 1..=price {
-      is_needed = visitor.most_for(worth - left) < dinar <= visitor.most_for(worth)
+      is_needed = visitor.most_for(worth - left, 0) < dinar <= visitor.most_for(worth, 0)
       if is_needed and earned < left { earned += 1 }
     }
 
@@ -190,7 +190,7 @@ test "credits agree with a slow model, for any carpet on the floor and at high a
   for serial in 0..designs.size {
     appraisal = visit.appraisal(serial)
     for percent in [100, 95, 80, 60, 30] {
-      price = Price.of(visitor.most_for(appraisal.worth()) * percent / 100) else continue
+      price = Price.of(visit.most_for(appraisal.worth()) * percent / 100) else continue
       var sold = copy visit
       sold.ask(serial, price)
       expect summary_of(sold.credits()) == model_credits(visitor, appraisal, price)

@@ -34,6 +34,7 @@ pub data Visitor {
   calling: Calling,
   cups: Cups,
   taste: Taste,
+  // The purse that they first come with. It's never refilled.
   budget: Price,
   generosity: Generosity,
 } where calling.least_budget <= budget <= calling.most_budget
@@ -51,8 +52,19 @@ pub fn Visitor.draw(edit rng: Rng, person: Size, calling: Calling) -> Visitor {
   }
 }
 
+// All that someone has paid the shop so far. What they say of money goes by what that leaves them,
+// so each reaction and refusal is noted with it.
+pub type Spent = Int where 0 <= it <= 99_999
+
 // All that a visitor gives away on seeing a carpet.
-pub data Reaction { carpet: Carpet, hearts: Hearts, remark: Remark, can_afford_tag: Bool }
+pub data Reaction {
+  carpet: Carpet,
+  hearts: Hearts,
+  remark: Remark,
+  can_afford_tag: Bool,
+  spent: Spent = 0,
+}
+
 pub Reaction is Json
 
 // Whether someone with this taste could have reacted so, and meant it.
@@ -61,11 +73,11 @@ pub fn Reaction.fits(self, taste: Taste) -> Bool {
 }
 
 pub fn Reaction.is_honest(self, visitor: Visitor) -> Bool {
-  @fits(visitor.taste) and @can_afford_tag == (@carpet.tag <= visitor.budget)
+  @fits(visitor.taste) and @can_afford_tag == (@carpet.tag <= visitor.budget - @spent)
 }
 
-pub fn Visitor.react_to(self, carpet: Carpet, earlier: [Reaction]) -> Reaction {
-  claim result.carpet == carpet and result.is_honest(self)
+pub fn Visitor.react_to(self, carpet: Carpet, earlier: [Reaction], spent: Spent) -> Reaction {
+  claim result.carpet == carpet and result.spent == spent and result.is_honest(self)
   claim features_of(carpet.design).has(result.remark.feature)
 
   mentioned = earlier.map(reaction => reaction.remark.feature)
@@ -73,7 +85,8 @@ pub fn Visitor.react_to(self, carpet: Carpet, earlier: [Reaction]) -> Reaction {
     carpet,
     hearts: @taste.hearts_for(carpet.design),
     remark: @taste.remark_on(carpet.design, mentioned, earlier.size),
-    can_afford_tag: carpet.tag <= @budget,
+    can_afford_tag: carpet.tag <= @budget - spent,
+    spent,
   }
 }
 
@@ -84,7 +97,7 @@ pub type Worth = Int where 0 <= it <= 400_000
 pub type Objection = beyond_purse | a_little_high | far_too_high
 pub Objection is Json
 
-pub data Refusal { serial: Int, worth: Worth, price: Price, objection: Objection }
+pub data Refusal { serial: Int, worth: Worth, price: Price, objection: Objection, spent: Spent = 0 }
 pub Refusal is Json
 
 // What someone of this generosity would pay for a carpet, if their purse were deep enough.
@@ -104,34 +117,48 @@ pub fn objection_on_merit(worth: Worth, generosity: Generosity, price: Price) ->
   if price - price / 10 <= willing { :a_little_high } else { :far_too_high }
 }
 
-pub fn Visitor.objection_to(self, worth: Worth, price: Price) -> Objection? {
-  claim (result is none) == (price <= @budget and price <= willing_price(worth, @generosity))
-  claim (result == :beyond_purse) == (price > @budget)
+pub fn Visitor.objection_to(self, worth: Worth, price: Price, spent: Spent) -> Objection? {
+  claim (result is none)
+    == (spent + price <= @budget and price <= willing_price(worth, @generosity))
+  claim (result == :beyond_purse) == (spent + price > @budget)
 
   // Someone who says that a price is close would really take a tenth less.
-  claim if result == :a_little_high { price - price / 10 <= @most_for(worth) }
-  claim if result == :far_too_high { price - price / 10 > @most_for(worth) }
+  claim if result == :a_little_high { price - price / 10 <= @most_for(worth, spent) }
+  claim if result == :far_too_high { price - price / 10 > @most_for(worth, spent) }
 
-  if price > @budget { :beyond_purse } else { objection_on_merit(worth, @generosity, price) }
+  if price > @budget - spent {
+    :beyond_purse
+  } else {
+    objection_on_merit(worth, @generosity, price)
+  }
 }
 
 // The highest price that the visitor would accept for a carpet that seems worth this much.
-pub fn Visitor.most_for(self, worth: Worth) -> Int {
-  claim result <= @budget and 100 * result <= worth * @generosity
-  claim result == @budget or 100 * (result + 1) > worth * @generosity
+pub fn Visitor.most_for(self, worth: Worth, spent: Spent) -> Int {
+  claim spent + result <= @budget and 100 * result <= worth * @generosity
+  claim spent + result == @budget or 100 * (result + 1) > worth * @generosity
 
-  min(@budget, willing_price(worth, @generosity))
+  min(@budget - spent, willing_price(worth, @generosity))
 }
 
 pub fn Refusal.is_honest(self, visitor: Visitor) -> Bool {
-  visitor.objection_to(@worth, @price) == @objection
+  visitor.objection_to(@worth, @price, @spent) == @objection
 }
 
 // All that one visitor has let slip.
-pub data Notes { reactions: List<Reaction> = [], refusals: List<Refusal> = [] }
+pub data Notes {
+  reactions: List<Reaction> = [],
+  refusals: List<Refusal> = [],
+  spent: Spent = 0,
+  // Every buyer lets on whether that was their last dinar.
+  is_spent_out: Bool = false,
+}
+
 pub Notes is Json
 
 pub fn Notes.are_honest(self, visitor: Visitor) -> Bool {
   @reactions.all(reaction => reaction.is_honest(visitor))
     and @refusals.all(refusal => refusal.is_honest(visitor))
+    and @spent <= visitor.budget
+    and @is_spent_out == (@spent == visitor.budget)
 }

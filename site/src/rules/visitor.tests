@@ -2,7 +2,7 @@ import ./samples { four_hearts, no_hearts, one_heart, sample, teacher, three_hea
 
 test "each loved feature earns a heart" {
   designs = [no_hearts, one_heart, two_hearts, three_hearts, four_hearts]
-  expect designs.map(design => teacher.react_to(sample(1, design, 100), []).hearts)
+  expect designs.map(design => teacher.react_to(sample(1, design, 100), [], 0).hearts)
     == [0, 1, 2, 3, 4]
 }
 
@@ -17,14 +17,14 @@ test "the loved dye earns one heart, whether it's in the field, the border or bo
 }
 
 test "a tag that takes the whole purse is affordable, and one dinar more isn't" {
-  expect teacher.react_to(sample(1, no_hearts, 300), []).can_afford_tag
-  expect not teacher.react_to(sample(1, no_hearts, 301), []).can_afford_tag
+  expect teacher.react_to(sample(1, no_hearts, 300), [], 0).can_afford_tag
+  expect not teacher.react_to(sample(1, no_hearts, 301), [], 0).can_afford_tag
 }
 
 test "a visitor praises what they love, and then finds something new to say" {
-  first = teacher.react_to(sample(1, one_heart, 100), [])
+  first = teacher.react_to(sample(1, one_heart, 100), [], 0)
   expect first.remark == Remark { feature: :weave(:sturdy), is_praise: true }
-  second = teacher.react_to(sample(2, one_heart, 100), [first])
+  second = teacher.react_to(sample(2, one_heart, 100), [first], 0)
   expect second.remark == Remark { feature: :dye(:ivory), is_praise: false }
 }
 

@@ -5,7 +5,7 @@ import ./samples { four_hearts, no_hearts, one_heart, sample, teacher, three_hea
 fn appraise_last(pieces: [(Design, Price)]) -> Appraisal {
   var shown = List<Reaction>()
   for serial, (design, tag) in pieces {
-    shown.push(teacher.react_to(sample(serial, design, tag), shown))
+    shown.push(teacher.react_to(sample(serial, design, tag), shown, 0))
   }
 
   last = shown.pop() else panic("there's nothing to appraise")

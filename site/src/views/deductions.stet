@@ -37,18 +37,23 @@ view Row(label: Str, tastes: List<Taste>, features: List<Feature>) {
   </div>
 }
 
-// The bar stands for all that someone of this calling might carry.
+// The bar stands for all that someone of this calling might carry, which can be next to nothing
+// once they've bought.
 view Purse(calling: Calling, notes: Notes) {
   live purse = purse_bounds(calling, notes)
-  live whole = calling.most_budget - calling.least_budget
+  live lowest = if notes.spent > 0 { 0 } else { calling.least_budget }
+  live whole = calling.most_budget - @lowest
 
   <div>
     <dt>"Purse"</dt>
     <dd class="purse">
-      <b>"{words.span(@purse.least, @purse.most)} dinars"</b>
+      <b>
+        "{words.span(@purse.least, @purse.most)} {if @purse.most == 1 { "dinar" } else { "dinars" }}"
+        if notes.spent > 0 { " left" }
+      </b>
       <span class="bar">
         <span
-          style.left="{100 * (@purse.least - calling.least_budget) / @whole}%"
+          style.left="{100 * (@purse.least - @lowest) / @whole}%"
           style.right="{100 * (calling.most_budget - @purse.most) / @whole}%"
         ></span>
       </span>

@@ -1,5 +1,5 @@
 import test_tabs { css }
-import ../fixture { open_shop, unroll }
+import ../fixture { ask, garden_season, open_shop, unroll }
 import ../rules/game { arranged }
 import ../rules/samples { four_hearts, sample, teacher, two_hearts }
 
@@ -40,4 +40,13 @@ test "the forecast gives a range when a carpet may or may not be spoiled" {
   tab = open_shop(arranged(teacher, [sample(1, two_hearts, 200), sample(2, four_hearts, 100)]))
   unroll(tab, ["Sample 1"])
   expect tab.texts(css(".forecast")) == ["♥ 1–4 · −12 to +48% if next"]
+}
+
+test "after a sale the notebook gives what's left, on a bar that starts at nothing" {
+  tab = open_shop(garden_season())
+  unroll(tab, ["Silk Rug", "Garden Rug"])
+  ask(tab, 180)
+  expect tab.texts(css(".purse")) == ["20–260 dinars left"]
+  style = tab.attribute(css(".bar span"), "style") else ""
+  expect style.contains("left: 4%") and style.contains("right: 40%")
 }
