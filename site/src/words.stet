@@ -1,6 +1,7 @@
 // What visitors are called, and how they put things.
 import ./rules/books { Entry }
 import ./rules/carpet { Design }
+import ./rules/regulars { Hindrance }
 import ./rules/taste { Feature, Hearts, Remark }
 import ./rules/visit { Outcome, Visit }
 import ./rules/visitor { Objection, Reaction, Refusal, Visitor }
@@ -102,6 +103,24 @@ pub table parting_text(visitor: Visitor, outcome: Outcome) -> Text {
   _ | :said_goodbye => "Thank you for the tea. Another time, perhaps."
   _ | :invited_back => "Something woven just for me? Then I'll be here first thing next week."
   _ | :walked_out   => "Three prices, and every one too high. Good day!"
+}
+
+table reason_for(hindrance: Hindrance) -> Str {
+  :no_sale        => "there was no sale"
+  :too_few_hearts => "the carpet got fewer than two hearts"
+  :too_dear       => "the price was above the carpet's worth at home"
+  :spent_out      => "they have nothing left to spend"
+  :last_week      => "the season is ending"
+}
+
+pub fn in_book_text(visit: Visit) -> Text {
+  verb = if visit.is_by_regular() { "stays in" } else { "joins" }
+  "{name_of(visit.visitor)} {verb} your customer book, pleased and with money left."
+}
+
+pub fn out_of_book_text(visit: Visit, hindrance: Hindrance) -> Text {
+  verb = if visit.is_by_regular() { "leaves" } else { "won't join" }
+  "{name_of(visit.visitor)} {verb} your customer book, since {reason_for(hindrance)}."
 }
 
 pub fn describe(design: Design) -> Text {

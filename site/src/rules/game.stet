@@ -5,6 +5,7 @@ import ./books { Books, Sale, capital }
 import ./carpet { Carpet, Design, Price, Register, usual_tag }
 import ./moves { is_allowed, is_booked, is_hosted, is_on_calendar, is_supplied }
 import ./premises { Premises }
+import ./regulars { Hindrance, hindrance_after }
 import ./visit { Visit }
 import ./visitor { Visitor }
 import ./workshops { Partner, Workshop, first_stock }
@@ -41,6 +42,8 @@ pub type Game {
   pub readonly visit: Visit,
   // This week's visit by someone who will be back, as next week's first visitor.
   pub readonly guest: Visit? = none,
+  // The customer book: each regular's last visit, by their number as a person.
+  pub readonly regulars: Map<Int, Visit> = Map(),
   pub readonly books: Books,
   pub readonly premises: Premises = :stall,
   pub readonly partners: [Partner; 3],
@@ -53,6 +56,12 @@ pub type Game {
   // A deal is in the books at exactly the price that was agreed.
   claim if @visit.deal() is some(deal) {
     @books.entries.get(deal.carpet.serial)?.sale?.price == deal.price
+  }
+  // Everyone in the book has bought, and has money left.
+  claim every person, last in @regulars {
+    last.visitor.person == person
+      and last.deal() is some(deal)
+      and last.remembered.spent + deal.price < last.visitor.budget
   }
   // The workshops are always followed by another week, and the rack never overflows.
   claim @stage != :workshops or @week < season_weeks
@@ -224,7 +233,11 @@ fn Game.ask(edit self, serial: Int, price: Price) {
   if @visit.deal() is none { return }
   sale = Sale { week: @week, buyer: :visitor(@visit.visitor), price, credits: @visit.credits() }
   @books.sell(serial, sale)
+  if @hindrance() is none { @regulars[@visit.visitor.person] = @visit }
 }
+
+// What keeps this visitor out of the customer book, as things stand.
+pub fn Game.hindrance(self) -> Hindrance? { hindrance_after(@visit, @week == season_weeks) }
 
 // One visitor a week can be asked back, and nobody comes three times.
 pub fn Game.can_invite_back(self) -> Bool {

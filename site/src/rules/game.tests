@@ -234,7 +234,7 @@ const busy_weekend: Str = embed "busy_weekend.json"
 test "a season that an earlier version saved is read whole, and can be played on" {
   var game = json.try_decode<Game>(busy_weekend) else panic("the save was refused")
   var saved = json.encode(game)
-  for newer_field in [`,"spent":0`, `,"is_spent_out":false`] {
+  for newer_field in [`,"spent":0`, `,"is_spent_out":false`, `,"regulars":[]`] {
     saved = saved.replace(newer_field, "")
   }
 

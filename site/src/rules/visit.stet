@@ -52,6 +52,9 @@ pub fn Visit.again(self) -> Visit {
 
 pub fn Visit.is_second(self) -> Bool { not @remembered.reactions.is_empty() }
 
+// They've bought before, and were pleased.
+pub fn Visit.is_by_regular(self) -> Bool { @remembered.spent > 0 }
+
 pub fn Visit.is_open(self) -> Bool { @outcome is none }
 
 pub fn Visit.cups_left(self) -> Int { @visitor.cups - @shown.size }

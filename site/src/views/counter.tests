@@ -1,5 +1,5 @@
 import test_tabs { css }
-import ../fixture { ask, garden_season, open_shop, unroll }
+import ../fixture { ask, garden_season, known_season, open_shop, unroll }
 import ../rules/carpet { Design }
 import ../rules/game { arranged }
 import ../rules/samples { hamid, no_hearts, quiet_almond, salt_quince, sample, tariq, teacher }
@@ -67,12 +67,13 @@ test "a sale pays the price, empties a place on the rack and credits the helpers
   unroll(tab, ["Showpiece", "Doormat", "Nice"])
   ask(tab, 150)
   expect tab.texts(css(".cash")) == ["850 dinars"] and not tab.is_visible("Unroll Nice")
-  expect tab.texts(css(".recap h2, .recap p"))[..6] == [
+  expect tab.texts(css(".recap h2, .recap p"))[..7] == [
     "Sold for 150",
     "Nice cost 50, so you gain 100.",
     "They'd have gone to 158.",
     "✦ Showpiece earned 42 of the price, by making it feel gentle.",
     "✦ Doormat earned 8 of the price, by making the knots look finer.",
+    "Parvin won't join your customer book, since the price was above the carpet's worth at home.",
     "All along, Parvin had 300 dinars, and loved",
   ]
   expect tab.texts(css(".loves .feature")) == ["Indigo", "Garden", "Rug", "Sturdy"]
@@ -91,7 +92,8 @@ test "a showpiece isn't credited for a sale that it spoiled" {
 }
 
 test "going back to an earlier carpet sells that one, at a price of its own" {
-  tab = open_shop()
+  // In the last week the recap gives even a pleased buyer's limit.
+  tab = open_shop(known_season(week: 10))
   unroll(tab, ["Nice", "Dream"])
   tab.type("Your price", "290")
   tab.click("Go back to Nice")

@@ -8,11 +8,12 @@ import ./parts { FeatureChip }
 
 pub view Recap(outcome: Outcome) {
   live name = words.name_of(state.visit.visitor)
+  live is_in_book = state.season.regulars.has(state.visit.visitor.person)
 
   <section class="recap panel" aria-label="How it went">
     <div>
       match outcome {
-        :sold(deal) => <SaleStory deal={deal}/>
+        :sold(deal) => <SaleStory deal={deal} is_limit_secret={@is_in_book}/>
         :said_goodbye => <h2>"{@name} left empty-handed"</h2>
         :invited_back => <h2>"{@name} will be back next week"</h2>
         :walked_out => <h2>"{@name} lost patience, and left"</h2>
@@ -21,7 +22,14 @@ pub view Recap(outcome: Outcome) {
     <div class="secrets">
       if outcome == :invited_back {
         <p class="muted">"You keep your notes, so have a workshop weave what they love."</p>
+      } else if @is_in_book {
+        <p class="book-news gain">{words.in_book_text(state.visit)}</p>
+        <p class="muted">"You keep your notes, and can write to them at any weekend."</p>
       } else {
+        if state.season.hindrance() is some(hindrance)
+            and (outcome is :sold(_) or state.visit.is_by_regular()) {
+          <p class="book-news">{words.out_of_book_text(state.visit, hindrance)}</p>
+        }
         <Secrets/>
       }
       <button class="primary" autofocus on.click={state.play(:carry_on)}>{onward_label()}</button>
@@ -34,7 +42,7 @@ fn onward_label() -> Str {
   if state.season.week < season_weeks { "Visit the workshops" } else { "Close the books" }
 }
 
-view SaleStory(deal: Deal) {
+view SaleStory(deal: Deal, is_limit_secret: Bool) {
   live entry = state.books.entries.get(deal.carpet.serial)
   live cost = @entry?.cost else 0
 
@@ -45,7 +53,7 @@ view SaleStory(deal: Deal) {
   <p class="profit">
     "{deal.carpet.name} cost {@cost.with_commas()}, so you {words.outcome_of(deal.price - @cost)}."
   </p>
-  if state.visit.limit_for_deal() is some(limit) {
+  if not is_limit_secret and state.visit.limit_for_deal() is some(limit) {
     <p class="limit">
       if limit == deal.price {
         "You got the very last dinar."

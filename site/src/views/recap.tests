@@ -1,0 +1,112 @@
+import test_tabs { BrowserTab, css }
+import ../fixture { ask, garden_season, open_shop, unroll }
+import ../rules/samples { dilara, hamid }
+import ../rules/taste { Taste }
+import ../rules/visitor { Visitor }
+
+with test_tabs
+
+fn recap_of(tab: BrowserTab) -> List<Text> {
+  tab.texts(css(".recap h2, .recap p:not(.loves), .loves .feature"))
+}
+
+test "a pleased buyer joins the book, and the recap keeps their taste, purse and limit secret" {
+  tab = open_shop(garden_season())
+  unroll(tab, ["Silk Rug", "Garden Rug"])
+  for button in ["Fill in 180", "Ask"] { tab.click(button) }
+  expect recap_of(tab) == [
+    "Sold for 180",
+    "Garden Rug cost 108, so you gain 72.",
+    "Dilara joins your customer book, pleased and with money left.",
+    "You keep your notes, and can write to them at any weekend.",
+  ]
+}
+
+test "one dinar more is paid and credited, but the buyer doesn't join, and the recap tells all" {
+  tab = open_shop(garden_season())
+  unroll(tab, ["Silk Rug", "Garden Rug"])
+  ask(tab, 181)
+  expect recap_of(tab) == [
+    "Sold for 181",
+    "Garden Rug cost 108, so you gain 73.",
+    "They'd have gone to 256.",
+    "✦ Silk Rug earned 1 of the price, by making it feel gentle.",
+    "Dilara won't join your customer book, since the price was above the carpet's worth at home.",
+    "All along, Dilara had 437 dinars, and loved",
+    "Ivory",
+    "Garden",
+    "Mat",
+    "Silk",
+  ]
+}
+
+test "a carpet with one heart doesn't please, even for a dinar" {
+  tab = open_shop(garden_season())
+  unroll(tab, ["Silk Rug"])
+  ask(tab, 1)
+  expect tab.texts(css(".book-news"))
+    == ["Dilara won't join your customer book, since the carpet got fewer than two hearts."]
+}
+
+test "a buyer who's pleased at their very limit joins, and isn't said to have reached it" {
+  tab = open_shop(garden_season(hamid))
+  unroll(tab, ["Garden Mat"])
+  for price in [140, 126] { ask(tab, price) }
+  expect tab.texts(css(".book-news, .limit"))
+    == ["Hamid joins your customer book, pleased and with money left."]
+  expect tab.texts(css(".purse")) == ["74–314 dinars left"]
+}
+
+test "a pleased buyer needs a dinar left to join" {
+  budget = each(217, 218)
+  tab = open_shop(garden_season(Visitor {
+    ..dilara,
+    budget,
+    taste: Taste { ..dilara.taste, weave: :fine },
+  }))
+
+  unroll(tab, ["Garden Mat"])
+  for button in ["Fill in 217", "Ask"] { tab.click(button) }
+  expect tab.texts(css(".book-news, .purse"))
+    == if budget == 217 {
+      [
+        "Dilara won't join your customer book, since they have nothing left to spend.",
+        "0 dinars left",
+      ]
+    } else {
+      ["Dilara joins your customer book, pleased and with money left.", "1–223 dinars left"]
+    }
+}
+
+test "a pleased buyer in week 10 has their secrets told" {
+  tab = open_shop(garden_season(week: 10))
+  unroll(tab, ["Silk Rug", "Garden Rug"])
+  ask(tab, 180)
+  expect recap_of(tab)[2..] == [
+    "They'd have gone to 256.",
+    "Dilara won't join your customer book, since the season is ending.",
+    "All along, Dilara had 437 dinars, and loved",
+    "Ivory",
+    "Garden",
+    "Mat",
+    "Silk",
+  ]
+}
+
+test "the book isn't mentioned for a stranger who buys nothing" {
+  tab = open_shop(garden_season())
+  for button in ["Unroll Garden Rug", "Say goodbye"] { tab.click(button) }
+  expect recap_of(tab)[..2]
+    == ["Dilara left empty-handed", "All along, Dilara had 437 dinars, and loved"]
+}
+
+// Tariq's sale would have pleased him, but was saved before there was a book.
+const spoiled_sale: Str = embed "spoiled_sale.json"
+
+test "an old save's recap still tells all, and puts nobody in the book" {
+  tab = open_shop()
+  tab.store(:local, "season", spoiled_sale)
+  tab.reload()
+  expect tab.texts(css(".book-news, .limit")) == ["They'd have gone to 125."]
+  expect tab.is_visible("All along, Tariq had 174 dinars, and loved")
+}
