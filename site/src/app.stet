@@ -2,7 +2,7 @@
 import icons { Icon }
 import widgets/dialog
 import widgets/toasts
-import ./rules/game { season_weeks, visitors_a_week }
+import ./rules/game { season_weeks }
 import ./state
 import ./views/finale { Finale }
 import ./views/help { HelpDialog }
@@ -81,7 +81,7 @@ view TopBar() {
 fn calendar_text() -> Text {
   week = "Week {state.season.week} of {season_weeks}"
   match state.season.stage {
-    :showroom => "{week} · Visitor {state.season.turn} of {visitors_a_week}"
+    :showroom => "{week} · Visitor {state.season.turn} of {state.season.visits_this_week()}"
     :workshops => "{week} · At the workshops"
     :season_over => "The season is over"
   }

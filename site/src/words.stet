@@ -29,7 +29,7 @@ const greetings: List<Text> = [
 ]
 
 pub fn greeting(visit: Visit) -> Str {
-  if visit.is_second() { return "Here I am again. What have you found for me?" }
+  if visit.is_returning() { return "Here I am again. What have you found for me?" }
   greetings[visit.visitor.person % greetings.size]
 }
 

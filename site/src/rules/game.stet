@@ -3,7 +3,9 @@ import json { Json }
 import random { Rng }
 import ./books { Books, Sale, capital }
 import ./carpet { Carpet, Design, Price, Register, usual_tag }
-import ./moves { is_allowed, is_booked, is_hosted, is_on_calendar, is_supplied }
+import ./moves {
+  is_allowed, is_booked, is_hosted, is_in_customer_book, is_on_calendar, is_supplied,
+}
 import ./premises { Premises }
 import ./regulars { Hindrance, hindrance_after }
 import ./visit { Visit }
@@ -14,7 +16,9 @@ pub const season_weeks = 10
 pub const visitors_a_week = 3
 
 pub type Week = Int where 1 <= it <= season_weeks
-pub type Turn = Int where 1 <= it <= visitors_a_week
+
+// A regular who has been written to comes after the usual visitors.
+pub type Turn = Int where 1 <= it <= visitors_a_week + 1
 
 pub type Stage = showroom | workshops | season_over
 pub Stage is Json
@@ -30,6 +34,8 @@ pub type Move =
   | add_loom(Workshop)
   | move_premises
   | sell_to_dealer(serial: Int)
+  | write_to(person: Int)
+  | cancel_letter
   | open_shop
 
 pub type Game {
@@ -42,8 +48,11 @@ pub type Game {
   pub readonly visit: Visit,
   // This week's visit by someone who will be back, as next week's first visitor.
   pub readonly guest: Visit? = none,
-  // The customer book: each regular's last visit, by their number as a person.
+  // The customer book: each regular's last visit, by their number as a person. They're taken out
+  // as they come in, and only a pleasing sale puts them back.
   pub readonly regulars: Map<Int, Visit> = Map(),
+  // The regular who has been written to, until they come.
+  pub readonly letter: Int? = none,
   pub readonly books: Books,
   pub readonly premises: Premises = :stall,
   pub readonly partners: [Partner; 3],
@@ -62,6 +71,10 @@ pub type Game {
     last.visitor.person == person
       and last.deal() is some(deal)
       and last.remembered.spent + deal.price < last.visitor.budget
+  }
+  // A letter is to someone in the book, and is never left over once the week's regular has come.
+  claim if @letter is some(person) {
+    @regulars.has(person) and (@stage == :workshops or @turn <= visitors_a_week)
   }
   // The workshops are always followed by another week, and the rack never overflows.
   claim @stage != :workshops or @week < season_weeks
@@ -169,6 +182,7 @@ pub fn Game.play(edit self, move: Move) {
   claim if is_allowed(old self, move) { is_booked(old self, move, self) }
   claim if is_allowed(old self, move) { is_hosted(old self, move, self) }
   claim if is_allowed(old self, move) { is_on_calendar(old self, move, self) }
+  claim if is_allowed(old self, move) { is_in_customer_book(old self, move, self) }
   claim if is_allowed(old self, move) { is_supplied(old self, move, self) }
   claim never panics
 
@@ -205,6 +219,8 @@ pub fn Game.play(edit self, move: Move) {
     (:workshops, :add_loom(workshop)) => @add_loom(workshop)
     (:workshops, :move_premises) => @move_premises()
     (:workshops, :sell_to_dealer(serial)) => @sell_to_dealer(serial)
+    (:workshops, :write_to(person)) => if @regulars.has(person) { @letter = person }
+    (:workshops, :cancel_letter) => @letter = none
     (:workshops, :open_shop) => @open_shop()
     else => {}
   }
@@ -239,11 +255,11 @@ fn Game.ask(edit self, serial: Int, price: Price) {
 // What keeps this visitor out of the customer book, as things stand.
 pub fn Game.hindrance(self) -> Hindrance? { hindrance_after(@visit, @week == season_weeks) }
 
-// One visitor a week can be asked back, and nobody comes three times.
+// One visitor a week can be asked back, but only on their first visit.
 pub fn Game.can_invite_back(self) -> Bool {
   @visit.is_open()
     and not @visit.shown.is_empty()
-    and not @visit.is_second()
+    and not @visit.is_returning()
     and @guest is none
     and @week < season_weeks
 }
@@ -254,6 +270,13 @@ fn Game.invite_back(edit self) {
   @guest = @visit
 }
 
+pub fn Game.visits_this_week(self) -> Turn {
+  if @letter is none { max(visitors_a_week, @turn) } else { visitors_a_week + 1 }
+}
+
+// The last visit of the regular who has been written to.
+pub fn Game.addressee(self) -> Visit? { @regulars.get(try @letter) }
+
 fn Game.carry_on(edit self) {
   proved require @stage == :showroom
 
@@ -261,6 +284,10 @@ fn Game.carry_on(edit self) {
   if @turn < visitors_a_week {
     @turn += 1
     @visit = Visit(stranger(@seed, @week, @turn, @premises))
+  } else if @letter.take() is some(person) {
+    last = @regulars.swap_remove(person) else panic("the letter is to a stranger")
+    @turn += 1
+    @visit = last.again()
   } else if @week < season_weeks {
     @stage = :workshops
     var rng = @weavers_rng()

@@ -1,5 +1,5 @@
 import json
-import ./samples { no_hearts, sample }
+import ./samples { dilara, garden_rug, no_hearts, sample, silk_mat, silk_rug }
 
 fn skip_visitor(edit game: Game) {
   game.play(:say_goodbye)
@@ -144,6 +144,72 @@ pub fn arranged(
   Game { ..game, register, visit: Visit(visitor), books, week, turn }
 }
 
+// The first weekend, with Dilara in the book. She has 257 dinars left.
+fn with_a_regular() -> Game {
+  var game = arranged(dilara, [silk_rug, garden_rug], turn: 3)
+  for move in [Move.unroll(2), :ask(2, 180), :carry_on] { game.play(move) }
+  game
+}
+
+// Opens the shop, and sees everyone out.
+fn callers_in_week(edit game: Game) -> List<Visitor> {
+  var callers = List<Visitor>()
+  game.play(:open_shop)
+  while game.stage == :showroom {
+    callers.push(game.visit.visitor)
+    skip_visitor(edit game)
+  }
+
+  callers
+}
+
+test "a letter is free, and brings its regular once, after those who'd have come anyway" {
+  var unwritten = with_a_regular(), written = with_a_regular()
+  written.play(:write_to(dilara.person))
+  expect callers_in_week(edit written) == callers_in_week(edit unwritten) + [dilara]
+  expect (written.partners, written.books) == (unwritten.partners, unwritten.books)
+
+  // She bought nothing, so she's gone for good.
+  written.play(:write_to(dilara.person))
+  expect callers_in_week(edit written) == callers_in_week(edit unwritten)
+  expect written.regulars.is_empty() and unwritten.regulars == with_a_regular().regulars
+}
+
+test "a letter is only to a regular, and is written or canceled only before the shop opens" {
+  var game = with_a_regular()
+  for move in [Move.write_to(dilara.person), :cancel_letter, :write_to(8)] { game.play(move) }
+  expect game == with_a_regular()
+  is_written = each(false, true)
+  if is_written { game.play(:write_to(dilara.person)) }
+  game.play(:open_shop)
+  game.play(if is_written { :cancel_letter } else { :write_to(dilara.person) })
+  expect game.visits_this_week() == if is_written { 4 } else { 3 }
+}
+
+test "a regular who has waited all season comes fourth in week 10, and only then do the books close" {
+  var game = with_a_regular()
+  for _ in 2..=9 { expect callers_in_week(edit game).size == 3 }
+  game.play(:write_to(dilara.person))
+  expect callers_in_week(edit game)[3..] == [dilara]
+  expect (game.week, game.stage) == (10, :season_over)
+}
+
+test "a regular starts afresh with what's left of their purse, and can't be invited back" {
+  var game = with_a_regular()
+  mat = game.cartoon(silk_mat).serial
+  for move in [Move.write_to(dilara.person), :commission(:family, silk_mat), :open_shop] {
+    game.play(move)
+  }
+
+  for _ in 0..3 { skip_visitor(edit game) }
+  expect (game.visit.cups_left(), game.visit.refusals.size) == (6, 0)
+  for move in [Move.unroll(mat), :invite_back, :ask(mat, 258)] { game.play(move) }
+  expect game.visit.is_open() and game.visit.refusals[0].objection == :beyond_purse
+  price = each(256, 257)
+  game.play(:ask(mat, price))
+  expect game.visit.deal()?.price == price and game.regulars.has(dilara.person) == (price == 256)
+}
+
 // Makes a move that might well be allowed, though nothing checks that it is.
 fn any_move(game: Game, edit rng: Rng) -> Move {
   serial = rng.choice(game.books.entries.keys()) else 0
@@ -154,12 +220,14 @@ fn any_move(game: Game, edit rng: Rng) -> Move {
     :ask(game.visit.shown.last()?.carpet.serial else serial, rng.between(1, 250)),
     :buy(partner.workshop, offer.serial),
     :commission(partner.workshop, offer.design),
+    :write_to(rng.choice(game.regulars.keys()) else 0),
     :carry_on,
   ]
   rarer: List<Move> = [
     :say_goodbye,
     :invite_back,
     :open_shop,
+    :cancel_letter,
     :move_premises,
     :add_loom(partner.workshop),
     :sell_to_dealer(serial),
@@ -223,6 +291,13 @@ test "a save is refused if its rack overflows" {
   expect not is_read_with(game, `"premises":"shop"`, `"premises":"stall"`)
 }
 
+test "a save is refused if its letter is to a stranger" {
+  var game = with_a_regular()
+  game.play(:write_to(dilara.person))
+  expect is_read_with(game, `"letter":60`, `"letter":60`)
+  expect not is_read_with(game, `"letter":60`, `"letter":61`)
+}
+
 test "a save is refused if its workshops are out of order" {
   expect not is_read_with(at_workshops(), `"workshop":"camp"`, `"workshop":"family"`)
 }
@@ -240,7 +315,7 @@ test "a season that an earlier version saved is read whole, and can be played on
 
   expect saved == busy_weekend.trim()
   game.play(:open_shop)
-  expect game.week == 2 and game.visit.is_second()
+  expect game.week == 2 and game.visit.is_returning()
 }
 
 test "that season goes on with the visitors and offers that it would have had then" {

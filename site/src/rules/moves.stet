@@ -35,7 +35,8 @@ pub spec fn is_allowed(game: Game, move: Move) -> Bool {
     :move_premises =>
       is_weekend and game.premises.next() is some((_, lease)) and lease <= game.books.cash
     :sell_to_dealer(serial) => is_weekend and game.books.in_stock(serial) is not none
-    :open_shop => is_weekend
+    :write_to(person) => is_weekend and game.regulars.has(person)
+    :cancel_letter | :open_shop => is_weekend
   }
 }
 
@@ -159,6 +160,7 @@ pub spec fn is_hosted(before: Game, move: Move, after: Game) -> Bool {
     :say_goodbye => now.outcome == :said_goodbye and now.notes() == was.notes()
     :invite_back => now.outcome == :invited_back and now.notes() == was.notes()
     :carry_on if before.turn < 3 => is_stranger(now, before.premises)
+    :carry_on if before.letter is some(person) => before.regulars.get(person)?.again() == now
     :open_shop => if before.guest is some(invited) {
       now == invited.again()
     } else {
@@ -172,11 +174,41 @@ spec fn is_stranger(visit: Visit, premises: Premises) -> Bool {
   visit == Visit(visit.visitor) and premises.callings().has(visit.visitor.calling)
 }
 
-// A season is ten weeks of three visits, with the workshops in between.
+// What an allowed move does to the customer book, and to the letter. Everyone else in it waits,
+// with their notes as they were.
+pub spec fn is_in_customer_book(before: Game, move: Move, after: Game) -> Bool {
+  is_answered = move == :carry_on and before.turn == 3
+  letter = match move {
+    :write_to(person) => some(person)
+    :cancel_letter => none
+    else => if is_answered { none } else { before.letter }
+  }
+
+  joins = move is :ask(_, _) and before.week < 10 and is_pleased_with_money_left(after.visit)
+  after.letter == letter and every person: Int {
+    after.regulars.get(person) == if joins and person == before.visit.visitor.person {
+      some(after.visit)
+    } else if is_answered and before.letter == person {
+      none
+    } else {
+      before.regulars.get(person)
+    }
+  }
+}
+
+spec fn is_pleased_with_money_left(visit: Visit) -> Bool {
+  deal = visit.deal() else return false
+  hearts = visit.visitor.taste.hearts_for(deal.carpet.design)
+  hearts >= 2
+    and 100 * deal.price <= deal.carpet.tag * [25, 55, 100, 155, 220][hearts]
+    and visit.remembered.spent + deal.price < visit.visitor.budget
+}
+
+// A season is ten weeks of three visits, or four after a letter, with the workshops in between.
 pub spec fn is_on_calendar(before: Game, move: Move, after: Game) -> Bool {
   (week, turn) = (before.week, before.turn)
   match move {
-    :carry_on if turn < 3 =>
+    :carry_on if turn < 3 or before.letter is not none =>
       (after.week, after.stage) == (week, :showroom) and after.turn == turn + 1
     :carry_on => (after.week, after.turn) == (week, turn)
       and after.stage == (if week < 10 { Stage.workshops } else { Stage.season_over })

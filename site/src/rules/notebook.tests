@@ -1,6 +1,6 @@
 import ./carpet { Design, Price }
 import ./samples { four_hearts, no_hearts, one_heart, sample, teacher, two_hearts }
-import ./samples { dilara, garden_mat, garden_rug, hamid, silk_rug }
+import ./samples { dilara, garden_mat, garden_rug, hamid, silk_mat, silk_rug }
 import ./taste { features_of }
 import ./visit { Visit }
 
@@ -60,7 +60,7 @@ test "a price that's paid proves that they had it, and then comes off both ends 
 
   // She has 257, and can't manage a tag that she could have on her first visit.
   visit = visit.again()
-  visit.unroll(sample(9, Design { ..garden_rug.design, size: :mat, weave: :silk }, 259))
+  visit.unroll(sample(9, silk_mat, 259))
   expect purse_bounds(:teacher, visit.notes()) == Bounds { least: 20, most: 258 }
   visit.ask(9, 258)
   expect purse_bounds(:teacher, visit.notes()) == Bounds { least: 20, most: 257 }

@@ -56,6 +56,9 @@ pub const garden_rug = Carpet {
   tag: 180,
 }
 
+// She gives this four. The family would weave it for 224.
+pub const silk_mat = Design { ..garden_rug.design, size: :mat, weave: :silk }
+
 pub const hamid = Visitor {
   person: 61,
   calling: :teacher,

@@ -50,7 +50,7 @@ pub fn Visit.again(self) -> Visit {
   Visit { visitor: @visitor, remembered: @notes() }
 }
 
-pub fn Visit.is_second(self) -> Bool { not @remembered.reactions.is_empty() }
+pub fn Visit.is_returning(self) -> Bool { not @remembered.reactions.is_empty() }
 
 // They've bought before, and were pleased.
 pub fn Visit.is_by_regular(self) -> Bool { @remembered.spent > 0 }

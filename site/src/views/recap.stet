@@ -1,7 +1,7 @@
 // How a visit turned out, and what the visitor had been keeping to themselves.
-import ../rules/game { season_weeks, visitors_a_week }
+import ../rules/game { season_weeks }
 import ../rules/taste { Feature }
-import ../rules/visit { Credit, Deal, Outcome }
+import ../rules/visit { Credit, Deal, Outcome, Visit }
 import ../state
 import ../words
 import ./parts { FeatureChip }
@@ -38,7 +38,7 @@ pub view Recap(outcome: Outcome) {
 }
 
 fn onward_label() -> Str {
-  if state.season.turn < visitors_a_week { return "Next visitor" }
+  if state.season.turn < state.season.visits_this_week() { return "Next visitor" }
   if state.season.week < season_weeks { "Visit the workshops" } else { "Close the books" }
 }
 
@@ -76,6 +76,13 @@ fn credit_text(credit: Credit) -> Text {
   "✦ {credit.helper.name} earned {credit.dinars.with_commas()} of the price, {how}."
 }
 
+fn purse_text(visit: Visit) -> Text {
+  (name, budget) = (words.name_of(visit.visitor), visit.visitor.budget)
+  if not visit.is_by_regular() { return "All along, {name} had {budget.with_commas()} dinars" }
+  brought = budget - visit.remembered.spent
+  "{name} first came with {budget.with_commas()} dinars, brought {brought.with_commas()} today"
+}
+
 view Secrets() {
   live visitor = state.visit.visitor
   live loved = [
@@ -85,9 +92,7 @@ view Secrets() {
     :weave(@visitor.taste.weave),
   ]
 
-  <p class="muted">
-    "All along, {words.name_of(@visitor)} had {@visitor.budget.with_commas()} dinars, and loved"
-  </p>
+  <p class="muted">"{purse_text(state.visit)}, and loved"</p>
   <p class="loves">
     for place, feature in @loved key place { <FeatureChip feature={feature} verdict={:loved}/> }
   </p>
