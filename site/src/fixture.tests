@@ -1,6 +1,6 @@
 // A shop whose stock and visitor are known, so that the page's tests can work out every figure.
 import json
-import test_tabs { BrowserTab, open_blank_tab }
+import test_tabs { BrowserTab, css, open_blank_tab }
 import ./rules/carpet { Carpet, Design }
 import ./rules/game { Game, Move, Turn, Week, arranged }
 import ./rules/samples { four_hearts, no_hearts, one_heart, teacher, two_hearts }
@@ -48,4 +48,19 @@ pub fn ask(tab: BrowserTab, price: Int) {
 
 pub fn unroll(tab: BrowserTab, names: [Str]) {
   for name in names { tab.click("Unroll {name}") }
+}
+
+// Sees a visitor out, whatever they're shown.
+pub fn see_out(tab: BrowserTab) {
+  for button in [css(".rack li:first-child button"), "Say goodbye", css(".recap .primary")] {
+    tab.click(button)
+  }
+}
+
+// The first weekend, after Dilara has paid 180 for the garden rug. She has 257 left.
+pub fn open_with_dilara_in_book() -> BrowserTab {
+  tab = open_shop(garden_season())
+  unroll(tab, ["Silk Rug", "Garden Rug"])
+  for button in ["Fill in 180", "Ask", "Visit the workshops"] { tab.click(button) }
+  tab
 }

@@ -71,6 +71,11 @@ pub view Portrait(person: Size, mood: Mood) {
   </g>
 }
 
+// Just the head and shoulders, as a picture of its own.
+pub view Cameo(person: Size, ...svg) {
+  <svg viewBox="-48 -204 100 100" ...><Portrait person={person} mood={:pleased}/></svg>
+}
+
 view Head(person: Size, mood: Mood, skin: Literal, cloth: Literal) {
   live headwear = headwear_of(person % 8)
   live hair = hairs[person % hairs.size]

@@ -112,6 +112,11 @@ pub fn Books.sales_to_visitors(self) -> List<Entry> {
   @entries.values().filter(entry => entry.sale?.buyer is some(:visitor(_)))
 }
 
+// What someone has bought over all their visits, from the first to the last.
+pub fn Books.bought_by(self, visitor: Visitor) -> List<Entry> {
+  @entries.values().filter(entry => entry.sale?.buyer == :visitor(visitor)).sorted_by(entry => entry.sale?.week else 0)
+}
+
 pub fn Books.stock_at_cost(self) -> Int { @stock().sum(entry => entry.cost) }
 
 pub fn Books.fortune(self) -> Int {

@@ -342,3 +342,19 @@ test "that season goes on with the visitors and offers that it would have had th
       "Patient Well: trellis, fine, 140",
     ]
 }
+
+// The weekend after week 9, with everyone who has come in the book. Each was shown a floor of
+// carpets, and paid 50 for one that was made for them.
+pub fn with_a_full_book() -> Game {
+  var game = Game(7)
+  loop {
+    taste = game.visit.visitor.taste
+    design = Design { ..no_hearts, field: taste.dye, pattern: taste.pattern, size: :rug }
+    piece = game.register.enter(design, 0)
+    if not game.books.buy(piece, 1) { panic("there's no cash") }
+    for serial in [piece.serial, 1, 2, 3] { game.play(:unroll(serial)) }
+    for move in [Move.ask(piece.serial, 50), :carry_on] { game.play(move) }
+    if game.stage == :workshops and game.week == 9 { return game }
+    game.play(:open_shop)
+  }
+}

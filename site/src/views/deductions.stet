@@ -6,14 +6,15 @@ import ../rules/visitor { Calling, Notes }
 import ../words
 import ./parts { FeatureChip }
 
-pub view Deductions(calling: Calling, notes: Notes) {
+// A brief page leaves out what's been ruled out.
+pub view Deductions(calling: Calling, notes: Notes, is_brief: Bool = false) {
   live tastes = suspects(notes.reactions)
 
   <dl>
-    <Row label="Color" tastes={@tastes} features={Dye.all.map(it => Feature.dye(it))}/>
-    <Row label="Pattern" tastes={@tastes} features={Pattern.all.map(it => Feature.pattern(it))}/>
-    <Row label="Size" tastes={@tastes} features={CarpetSize.all.map(it => Feature.size(it))}/>
-    <Row label="Knots" tastes={@tastes} features={Weave.all.map(it => Feature.weave(it))}/>
+    <Row label="Color" tastes={@tastes} features={Dye.all.map(it => Feature.dye(it))} is_brief={is_brief}/>
+    <Row label="Pattern" tastes={@tastes} features={Pattern.all.map(it => Feature.pattern(it))} is_brief={is_brief}/>
+    <Row label="Size" tastes={@tastes} features={CarpetSize.all.map(it => Feature.size(it))} is_brief={is_brief}/>
+    <Row label="Knots" tastes={@tastes} features={Weave.all.map(it => Feature.weave(it))} is_brief={is_brief}/>
     <Purse calling={calling} notes={notes}/>
   </dl>
 }
@@ -24,12 +25,13 @@ table spoken(verdict: Verdict) -> Str {
   :ruled_out => " (ruled out), "
 }
 
-view Row(label: Str, tastes: List<Taste>, features: List<Feature>) {
+view Row(label: Str, tastes: List<Taste>, features: List<Feature>, is_brief: Bool) {
   <div>
     <dt>{label}</dt>
     <dd>
       for place, feature in features key place {
         verdict = verdict_on(tastes, feature)
+        if is_brief and verdict == :ruled_out { continue }
         <FeatureChip feature={feature} verdict={verdict}/>
         <span class="sr-only">{spoken(verdict)}</span>
       }

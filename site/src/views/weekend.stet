@@ -6,6 +6,7 @@ import ../rules/premises { Premises }
 import ../rules/visit { Visit }
 import ../state
 import ../words
+import ./customer_book { CustomerBook }
 import ./deductions { Deductions }
 import ./parts { CarpetCard, InvestButton }
 import ./workshop { WorkshopPanel }
@@ -29,6 +30,7 @@ pub view Weekend() {
       </button>
     </header>
     if state.season.guest is some(guest) { <GuestNotes guest={guest}/> }
+    <CustomerBook/>
     <Lease/>
     <div class="workshops">
       for partner in state.season.partners key partner.workshop {

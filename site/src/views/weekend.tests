@@ -188,6 +188,7 @@ test "a season from before there were regulars opens with the same offers, guest
   wait(1s)
   expect tab.count(css(".toast")) == 0 and tab.texts(css(".cash")) == ["386 dinars"]
   expect tab.texts(css(".workshop .tag")) == ["40", "72", "306", "306", "140", "1,190"]
+  expect tab.count(css(".regular")) == 0 and tab.is_visible("0 regulars")
   expect tab.texts(css(".guest h2")) == ["Nino the baker is coming back. Your notes:"]
 
   tab.click("Open for week 2")
