@@ -2,8 +2,9 @@
 import crc
 import storage
 import ./rules/game { Game, Move }
-import ./rules/notebook { Verdict }
-import ./rules/taste { Feature }
+import ./rules/notebook
+import ./rules/taste { Taste }
+import ./words
 
 const season_key = "season"
 
@@ -28,10 +29,14 @@ pub live notes = @visit.notes()
 // The tastes that the visitor could still have.
 pub live suspects = notebook.suspects(@notes.reactions)
 
-// The same for the visitor who's coming back next week, if there is one.
-pub live guest_suspects = notebook.suspects(@season.guest?.notes().reactions else [])
+pub data Expected { key person: Int, name: Text, suspects: List<Taste> }
 
-pub fn guest_verdict(feature: Feature) -> Verdict { notebook.verdict_on(@guest_suspects, feature) }
+// The same for the guest and the regular who are coming back next week, if there are any.
+pub live expected = @season.coming_back().map(last => Expected {
+  person: last.visitor.person,
+  name: words.name_of(last.visitor),
+  suspects: notebook.suspects(last.notes().reactions),
+})
 
 fn new_seed() -> u32 { u32(Random.below(1_000_000_000)) }
 

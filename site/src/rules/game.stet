@@ -277,6 +277,9 @@ pub fn Game.visits_this_week(self) -> Turn {
 // The last visit of the regular who has been written to.
 pub fn Game.addressee(self) -> Visit? { @regulars.get(try @letter) }
 
+// The last visits of those who are coming back next week, in the order that they'll come.
+pub fn Game.coming_back(self) -> List<Visit> { [copy @guest, @addressee()].filter_map(last => last) }
+
 fn Game.carry_on(edit self) {
   proved require @stage == :showroom
 

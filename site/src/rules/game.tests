@@ -1,5 +1,6 @@
 import json
-import ./samples { dilara, garden_rug, no_hearts, sample, silk_mat, silk_rug }
+import ./samples { dilara, garden_mat, garden_rug, hamid, no_hearts, sample, silk_mat, silk_rug }
+import ./samples { two_hearts }
 
 fn skip_visitor(edit game: Game) {
   game.play(:say_goodbye)
@@ -341,6 +342,17 @@ test "that season goes on with the visitors and offers that it would have had th
       "Salt Peacock: medallion, fine, 595",
       "Patient Well: trellis, fine, 140",
     ]
+}
+
+// The first weekend, with both teachers in the book and this guest invited back.
+pub fn with_two_regulars(guest: Visitor) -> Game {
+  var game = arranged(hamid, [silk_rug, garden_rug, garden_mat, sample(4, two_hearts, 100)])
+  for move in [Move.unroll(3), :ask(3, 126), :carry_on] { game.play(move) }
+  game.visit = Visit(dilara)
+  for move in [Move.unroll(1), :unroll(2), :ask(2, 180), :carry_on] { game.play(move) }
+  game.visit = Visit(guest)
+  for move in [Move.unroll(4), :invite_back, :carry_on] { game.play(move) }
+  game
 }
 
 // The weekend after week 9, with everyone who has come in the book. Each was shown a floor of

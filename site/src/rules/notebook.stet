@@ -1,8 +1,9 @@
 // What the shopkeeper can deduce. It works from the notes alone, and never sees the visitor.
-import ./carpet { CarpetSize, Design, Dye, Pattern, Weave }
+import ./carpet { CarpetSize, Design, Dye, Pattern, Price, Weave }
 import ./taste { Feature, Hearts, Taste }
 import ./visitor { Calling, Generosity, Notes, Reaction, Refusal, Visitor, Worth }
 import ./visitor { least_generosity, most_generosity, objection_on_merit, willing_price }
+import ./worth { worth_at_home }
 
 pub type Verdict = loved | possible | ruled_out
 
@@ -55,6 +56,14 @@ pub fn hearts_bounds(tastes: [Taste], design: Design) -> (Hearts, Hearts) {
 
   hearts = tastes.map(taste => taste.hearts_for(design))
   (hearts.min() else 0, hearts.max() else 4)
+}
+
+// What a carpet with this design and tag could be worth at home, to someone with one of these tastes.
+pub fn home_worth_bounds(tastes: [Taste], design: Design, tag: Price) -> Bounds {
+  claim every taste in tastes { result.has(worth_at_home(tag, taste.hearts_for(design))) }
+
+  (fewest, most) = hearts_bounds(tastes, design)
+  Bounds { least: worth_at_home(tag, fewest), most: worth_at_home(tag, most) }
 }
 
 // Takes in that the purse held at least this sum, or else that it held less.

@@ -5,9 +5,12 @@ dialog.commission h2 { margin: 0 0 1rem; font-size: 1.4rem }
 .cartoon { display: grid; justify-items: center; align-content: start; gap: 0.2rem; width: 14rem }
 .cartoon :global(svg) { width: 100%; height: min(20rem, 36vh) }
 .cartoon p { margin: 0 }
+.outlook { display: grid; justify-items: center; line-height: 1.3 }
+.at-home { font-size: 0.88rem }
 .cartoon i { font: 1.1rem var(--font-heading) }
 
 .choices { flex: 1 1 20rem; display: grid; gap: 0.6rem; align-content: start }
+.segmented { justify-self: start }
 .choice > span { color: var(--gold); font: italic 1rem var(--font-heading) }
 .choice > div { display: flex; flex-wrap: wrap; gap: 0.3rem }
 .choice button { padding-inline: 0.35rem }

@@ -2,7 +2,8 @@
 import widgets/dialog
 import ../art/picture { Picture }
 import ../rules/carpet { CarpetSize, Design, Dye, Weave }
-import ../rules/taste { Feature }
+import ../rules/notebook { home_worth_bounds, verdict_on }
+import ../rules/taste { Feature, Taste }
 import ../rules/workshops { Partner }
 import ../state
 import ../words
@@ -31,7 +32,13 @@ pub view CommissionDialog(partner: Partner, on.close) {
       <div class="cartoon">
         <Picture carpet={@cartoon}/>
         <p><i>{@cartoon.name}</i>" " <span class="tag">{@cartoon.tag.with_commas()}</span></p>
-        <GuestForecast design={@design}/>
+        for guest in state.expected {
+          at_home = home_worth_bounds(guest.suspects, @design, @cartoon.tag)
+          <p class="outlook">
+            <GuestForecast guest={guest} design={@design}/>
+            <span class="at-home">"Worth {words.span(at_home.least, at_home.most)} at home"</span>
+          </p>
+        }
       </div>
       <DesignChoices partner={partner} design={edit @design}/>
     </div>
@@ -60,6 +67,12 @@ view DesignChoices(partner: Partner, edit design: Design) {
   live dyes = Dye.all.map(it => Feature.dye(it))
   live patterns = partner.workshop.patterns()
 
+  // Whose notes mark the options. Another tab can change who's coming.
+  var chosen_person: Int? = none
+  live marked =
+    state.expected.first_where(guest => guest.person == @chosen_person) else state.expected.first()
+  live tastes = @marked?.suspects
+
   // The two dyes have to differ, so choosing the other one's dye swaps them.
   fn dye_field(dye: Dye) {
     if dye == @design.border { @design.border = @design.field }
@@ -72,46 +85,70 @@ view DesignChoices(partner: Partner, edit design: Design) {
   }
 
   <div class="choices">
+    if state.expected.size > 1 {
+      <div class="segmented" role="group" aria-label="Whose notes mark the choices">
+        for guest in state.expected {
+          <button
+            class="small"
+            aria-pressed={guest.person == @marked?.person}
+            on.click={@chosen_person = guest.person}
+          >
+            "Notes on {guest.name}"
+          </button>
+        }
+      </div>
+    }
     <Choice
       label="Field"
       options={@dyes}
       chosen={:dye(@design.field)}
+      tastes={@tastes}
       on.choose={dye_field(Dye.all[value])}
     />
     <Choice
       label="Border"
       options={@dyes}
       chosen={:dye(@design.border)}
+      tastes={@tastes}
       on.choose={dye_border(Dye.all[value])}
     />
     <Choice
       label="Pattern"
       options={@patterns.map(it => Feature.pattern(it))}
       chosen={:pattern(@design.pattern)}
+      tastes={@tastes}
       on.choose={@design.pattern = @patterns[value]}
     />
     <Choice
       label="Size"
       options={CarpetSize.all.map(it => Feature.size(it))}
       chosen={:size(@design.size)}
+      tastes={@tastes}
       on.choose={@design.size = CarpetSize.all[value]}
     />
     <Choice
       label="Knots"
       options={Weave.all.map(it => Feature.weave(it))}
       chosen={:weave(@design.weave)}
+      tastes={@tastes}
       on.choose={@design.weave = Weave.all[value]}
     />
-    if state.season.guest is some(guest) {
-      <p class="muted">
-        "The marks are from your notes on {words.name_of(guest.visitor)}. You can still choose anything."
+    if @marked is some(guest) {
+      <p class="muted marks">
+        "The marks are from your notes on {guest.name}. You can still choose anything."
       </p>
     }
   </div>
 }
 
 // `on.choose` gives the position of the option that was picked.
-view Choice(label: Str, options: List<Feature>, chosen: Feature, on.choose: Size) {
+view Choice(
+  label: Str,
+  options: List<Feature>,
+  chosen: Feature,
+  tastes: List<Taste>?,
+  on.choose: Size,
+) {
   <div class="choice" role="group" aria-label={label}>
     <span>{label}</span>
     <div>
@@ -122,7 +159,10 @@ view Choice(label: Str, options: List<Feature>, chosen: Feature, on.choose: Size
           aria-pressed={option == chosen}
           on.click={on.choose(place)}
         >
-          <FeatureChip feature={option} verdict={state.guest_verdict(option)}/>
+          <FeatureChip
+            feature={option}
+            verdict={tastes.map(it => verdict_on(it, option)) else :possible}
+          />
         </button>
       }
     </div>

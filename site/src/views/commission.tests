@@ -1,5 +1,5 @@
 import test_tabs { BrowserTab, css, open_tab }
-import ../fixture { known_season, open_shop, open_workshops, unroll }
+import ../fixture { known_season, open_shop, open_with_dilara_in_book, open_workshops, unroll }
 import ../rules/carpet { Pattern, Weave }
 import ../rules/game { Move, arranged }
 import ../rules/samples { no_hearts, sample, teacher }
@@ -70,6 +70,7 @@ test "a design is measured against the notes on the visitor who's coming back" {
   tab.click("Visit the workshops")
   design_at(tab, "family", ["Size: Mat"])
   expect tab.texts(css(".cartoon .guest-forecast")) == ["♥ 3 from Parvin"]
+  expect tab.texts(css(".at-home")) == ["Worth 111 at home"]
   expect tab.texts(css(".choice .loved")) == ["Indigo", "Indigo", "Garden", "Rug", "Sturdy"]
 }
 
@@ -158,4 +159,22 @@ test "a fine commission from the camp changes neither its ready-made carpets nor
   expect (this_week + tab.texts(offered)).count(weave => weave is "Rustic" | "Sturdy") == 6
   design_at(tab, "camp", [])
   expect tab.texts(css(`[aria-label="Pattern"] button`)) == ["Stripes", "Octagons"]
+}
+
+test "a design is forecast for the regular who's written to, with its worth at home as a range" {
+  tab = open_with_dilara_in_book()
+  design_at(tab, "family", [])
+  expect tab.count(css(".guest-forecast, .at-home, .choice .loved")) == 0
+  for button in ["Cancel", "Write to Dilara"] { tab.click(button) }
+  expect tab.texts(css(".stockroom .guest-forecast")) == ["♥ 1 from Dilara", "♥ 1–3 from Dilara"]
+  expect tab.count(css(".workshop .guest-forecast")) == 6
+
+  // The notes don't yet give her size.
+  design_at(tab, "family", ["Field: Ivory", "Border: Red", "Size: Mat", "Knots: Silk"])
+  expect tab.texts(css(".cartoon .tag, .outlook > span"))
+    == ["280", "♥ 3–4 from Dilara", "Worth 434–616 at home"]
+  expect tab.texts(css(".choice .loved")) == ["Garden", "Silk"]
+
+  open_tab("/").click("Cancel the letter")
+  expect tab.count(css(".guest-forecast, .at-home, .choice .loved")) == 0
 }

@@ -1,6 +1,8 @@
 import test_tabs { BrowserTab, css, open_tab }
 import ../fixture { ask, open_shop, open_with_dilara_in_book, open_workshops, see_out, unroll }
-import ../rules/game { with_a_full_book }
+import ../rules/game { with_a_full_book, with_two_regulars }
+import ../rules/samples { teacher }
+import ../rules/visitor { Visitor }
 
 with test_tabs
 
@@ -120,6 +122,53 @@ test "a regular who's pleased again stays, and one who buys nothing is gone for 
   ]
   tab.click("Visit the workshops")
   expect not tab.is_visible("Write to Dilara")
+}
+
+const shirin = Visitor { ..teacher, person: 48 }
+
+test "with a guest and a regular coming, either one's forecast can be seen, by name" {
+  tab = open_shop(with_two_regulars(shirin))
+  for button in ["Write to Hamid", "Write to Dilara"] { tab.click(button) }
+  tab.reload()
+  expect tab.texts(css(".written-to h3")) == ["Dilara the teacher"]
+  expect tab.texts(css(".stockroom li:last-child .guest-forecast"))
+    == ["♥ 2 from Shirin", "♥ 0–2 from Dilara"]
+
+  tab.click(css(`[data-workshop="family"] .order`))
+  expect tab.texts(css(".outlook > span"))
+    == ["♥ 1–4 from Shirin", "Worth 99–396 at home", "♥ 1–2 from Dilara", "Worth 99–180 at home"]
+  expect tab.texts(css(".choice .loved")) == ["Indigo", "Indigo"]
+  tab.click("Notes on Dilara")
+  expect tab.texts(css(".choice .loved")) == ["Garden", "Silk"]
+  expect tab.has_text(css(".marks"), "your notes on Dilara")
+}
+
+test "a guest comes first and the regular last, while the others in the book wait" {
+  set_time_limit(120s)
+  tab = open_shop(with_two_regulars(shirin))
+  hamids_page = tab.texts(css(".regular:first-child"))
+  expect hamids_page[0].contains("Hamid") and hamids_page[0].contains("74–314 dinars left")
+  for button in ["Write to Hamid", "Write to Dilara", "Open for week 2"] { tab.click(button) }
+
+  expect tab.texts(css(".speaker")) == ["Shirin the teacher"]
+  for button in ["Unroll Sample 4", "Fill in 100", "Ask", "Next visitor"] { tab.click(button) }
+  for stranger in ["Sabine the teacher", "Davit the baker"] {
+    expect tab.texts(css(".speaker")) == [stranger]
+    unroll(tab, ["Silk Rug"])
+    expect tab.is_visible("Invite back")
+    for button in ["Say goodbye", "Next visitor"] { tab.click(button) }
+  }
+
+  expect tab.texts(css(".speaker")) == ["Dilara the teacher"]
+  unroll(tab, ["Silk Rug"])
+  expect not tab.is_visible("Invite back")
+  for button in ["Say goodbye", "Visit the workshops"] { tab.click(button) }
+  expect tab.texts(css(".regular h3")) == ["Shirin the teacher", "Hamid the teacher"]
+  expect tab.texts(css(".regular:last-child")) == hamids_page
+
+  tab.click("Open for week 3")
+  for _ in 0..3 { see_out(tab) }
+  expect tab.is_visible("Week 3 of 10 · At the workshops")
 }
 
 test "a regular who's written to after week 9 comes before the books close" {

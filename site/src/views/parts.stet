@@ -25,14 +25,11 @@ pub view FeatureChip(feature: Feature, verdict: Verdict = :possible) {
   </span>
 }
 
-// How the visitor who's coming back might take to a design.
-pub view GuestForecast(design: Design) {
-  if state.season.guest is some(guest) {
-    (least, most) = hearts_bounds(state.guest_suspects, design)
-    <span class="guest-forecast">
-      "♥ {words.span(least, most)} from {words.name_of(guest.visitor)}"
-    </span>
-  }
+// How someone who's coming back might take to a design.
+pub view GuestForecast(guest: state.Expected, design: Design) {
+  live hearts = hearts_bounds(guest.suspects, design)
+
+  <span class="guest-forecast">"♥ {words.span(@hearts.0, @hearts.1)} from {guest.name}"</span>
 }
 
 // A carpet hung up with its particulars. The children go underneath.
@@ -46,7 +43,7 @@ pub view CarpetCard(carpet: Carpet, children: view(), is_wide: Bool = false) {
       for place, feature in features_of(carpet.design) key place {
         <FeatureChip feature={feature}/>
       }
-      <GuestForecast design={carpet.design}/>
+      for guest in state.expected { <GuestForecast guest={guest} design={carpet.design}/> }
     </p>
     children()
   </article>
