@@ -149,10 +149,10 @@ pub fn fate_of(entry: Entry) -> Text {
 }
 
 pub table rank_for(fortune: Int) -> Str {
-  ..=1999     => "A Pourer of Tea"
-  2000..=3499 => "An Honest Stallholder"
-  3500..=4999 => "A Shrewd Shopkeeper"
-  5000..=6999 => "A Merchant of Note"
-  7000..=9499 => "Master of the Bazaar"
-  else        => "A Legend of the Silk Road"
+  ..=1999         => "A Pourer of Tea"
+  2000..=3999     => "An Honest Stallholder"
+  4000..=6999     => "A Shrewd Shopkeeper"
+  7000..=9999     => "A Merchant of Note"
+  10_000..=13_999 => "Master of the Bazaar"
+  else            => "A Legend of the Silk Road"
 }

@@ -49,11 +49,15 @@ test "a season's visitors all have different names" (first: u32) {
 }
 
 test "the title rises with the fortune" {
-  expect [1999, 2000, 6999, 7000, 9500].map(fortune => "{rank_for(fortune)}") == [
+  titles = [
     "A Pourer of Tea",
     "An Honest Stallholder",
+    "A Shrewd Shopkeeper",
     "A Merchant of Note",
     "Master of the Bazaar",
     "A Legend of the Silk Road",
   ]
+  for place, start in [2000, 4000, 7000, 10_000, 14_000] {
+    expect (rank_for(start - 1), rank_for(start)) == (titles[place], titles[place + 1])
+  }
 }
