@@ -1,6 +1,7 @@
 // The rules, as a player needs them. The figures come from the rules' own tables.
 import widgets/dialog
 import ../rules/game { season_weeks, visitors_a_week }
+import ../rules/regulars { hearts_to_please }
 import ../rules/visit { patience }
 import ../rules/visitor { most_generosity }
 import ../rules/worth { coarser_percent, finer_percent, sameness_percent }
@@ -30,7 +31,7 @@ pub view HelpDialog(on.close) {
       <button class="small" on.click={on.close()}>"Close"</button>
     </header>
     <p>
-      "You have {season_weeks} weeks, with {visitors_a_week} visitors in each, to build the largest fortune that you can. "
+      "You have {season_weeks} weeks, with {visitors_a_week} visitors in each and any regular that you write to, to build the largest fortune that you can. "
       "That's your cash, and your stock at what it cost."
     </p>
     <h3>"Learn what they love"</h3>
@@ -50,6 +51,7 @@ pub view HelpDialog(on.close) {
       "Someone will pay within {most_generosity - 100}% of what a carpet seems worth, but never more than they carry. "
       "You can go back to any carpet on the floor, and you get {patience} tries in all."
     </p>
+    <RegularsRules/>
     <h3>"Grow the shop"</h3>
     <p>
       "Between weeks, buy carpets, fund looms for better terms, and move to where the purses are deeper. "
@@ -81,6 +83,28 @@ view OrderRules() {
     <li>
       <b>"The carpet just before sets off its knots. "</b>
       "Each grade finer adds {finer_percent}%, each grade coarser takes off {coarser_percent}%, and the same knots take off {sameness_percent}%."
+    </li>
+  </ul>
+}
+
+view RegularsRules() {
+  <h3>"Win regulars"</h3>
+  <ul class="winning">
+    <li>
+      <b>"Please a buyer. "</b>
+      "A carpet's worth at home is its tag adjusted for taste, with no help or harm from earlier carpets. "
+      "A sale pleases if the carpet got {hearts_to_please} hearts or more, and the price is at most that worth. "
+      "A pleased buyer with money left joins your customer book, except in week {season_weeks}."
+    </li>
+    <li>
+      <b>"Write to one each weekend. "</b>
+      "It's free, and you can change your mind until the shop opens. "
+      "They come after the usual {visitors_a_week}, and can't be invited back. The others wait, all season if need be."
+    </li>
+    <li>
+      <b>"Their purse is never refilled. "</b>
+      "They bring what's left of it and the same taste, and you keep your notes. "
+      "They stay in the book only by another pleasing sale that leaves them money. Otherwise they're gone for good."
     </li>
   </ul>
 }

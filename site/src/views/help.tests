@@ -47,3 +47,16 @@ test "the help gives each effect of the order at the size that a visit does" {
   expect tab.texts(css(".order li")).map(rule => percents_in(rule))
     == [gentle[..], spoiled[..], knots[..]].map(lines => lines.map(line => percent_of(line).abs()))
 }
+
+test "the help explains regulars, with the rules' figures" {
+  tab = open_shop()
+  tab.click("How to play")
+  for rule in [
+    "A sale pleases if the carpet got 2 hearts or more, and the price is at most that worth.",
+    "joins your customer book, except in week 10.",
+    "They come after the usual 3, and can't be invited back.",
+    "They stay in the book only by another pleasing sale that leaves them money.",
+  ] {
+    expect tab.has_text(css(".winning"), rule)
+  }
+}
