@@ -2,8 +2,9 @@
 import crc
 import storage
 import ./rules/game { Game, Move }
-import ./rules/notebook
+import ./rules/notebook { Bounds }
 import ./rules/taste { Taste }
+import ./rules/visitor { Worth }
 import ./words
 
 const season_key = "season"
@@ -29,9 +30,12 @@ pub live notes = @visit.notes()
 // The tastes that the visitor could still have.
 pub live suspects = notebook.suspects(@notes.reactions)
 
+// Where their limit lies, for a carpet that seems worth this much.
+pub fn limit_for(worth: Worth) -> Bounds { notebook.price_bounds(@visit.visitor.calling, @notes, worth) }
+
 pub data Expected { key person: Int, name: Text, suspects: List<Taste> }
 
-// The same for the guest and the regular who are coming back next week, if there are any.
+// The tastes that are still possible for the guest and the regular who are coming back next week, if there are any.
 pub live expected = @season.coming_back().map(last => Expected {
   person: last.visitor.person,
   name: words.name_of(last.visitor),

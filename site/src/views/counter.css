@@ -20,7 +20,7 @@ dd { margin: 0; font-variant-numeric: tabular-nums }
 .total dt { color: inherit }
 .total dd { font: 600 1.3rem / 1.4 var(--font-heading); color: var(--gold) }
 
-.haggle { display: grid; gap: 0.4rem; align-content: start; margin: 0 }
+.haggle { display: grid; gap: 0.25rem; align-content: start; margin: 0 }
 .asking {
   display: grid;
   grid-template-columns: auto minmax(0, 1fr) 5rem;

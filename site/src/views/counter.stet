@@ -1,6 +1,6 @@
 // Where the player sees what a carpet seems worth, and names its price.
 import ../rules/carpet { Price }
-import ../rules/notebook { Bounds, price_bounds }
+import ../rules/notebook { Bounds }
 import ../rules/regulars { is_pleasing, most_to_please }
 import ../rules/visit { patience }
 import ../rules/visitor { Reaction }
@@ -58,13 +58,9 @@ view Change(dinars: Int) {
   <dd class.gain={dinars > 0} class.loss={dinars < 0}>{words.signed(dinars)}</dd>
 }
 
-fn limit_for(appraisal: Appraisal) -> Bounds {
-  price_bounds(state.visit.visitor.calling, state.notes, appraisal.worth())
-}
-
 view PriceForm(seen: Reaction, appraisal: Appraisal) {
-  var price: Price? = Price.of(max(1, limit_for(appraisal).least))
-  live limit = limit_for(appraisal)
+  var price: Price? = Price.of(max(1, state.limit_for(appraisal.worth()).least))
+  live limit = state.limit_for(appraisal.worth())
   live tries_left = patience - state.visit.refusals.size
 
   // A price that's sure to be refused can't be asked, so a double click never costs two tries.

@@ -7,7 +7,13 @@
   padding: 0;
   list-style: none;
 }
-li { display: grid; grid-template-columns: minmax(0, 1fr); height: 4.3rem; margin: 0 }
+li {
+  container-type: inline-size;
+  display: grid;
+  grid-template-columns: minmax(0, 1fr);
+  height: 4.8rem;
+  margin: 0;
+}
 button, .vacant { border: 1px solid var(--line); border-radius: 8px }
 button {
   display: grid;
@@ -28,9 +34,11 @@ button[aria-pressed="true"] { border-color: var(--gold); box-shadow: 0 0 0 1px v
   justify-content: center;
   gap: 0 0.35rem;
   font-size: 0.68rem;
-  line-height: 1.4;
+  line-height: 1.3;
 }
 .worth { font-size: 0.78rem }
+.sure { flex-basis: 100%; font-size: 0.78rem; line-height: 1.15; white-space: nowrap }
+.sure small { font-size: 0.72rem; color: inherit }
 .vacant {
   display: grid;
   place-items: center;
@@ -38,4 +46,13 @@ button[aria-pressed="true"] { border-color: var(--gold); box-shadow: 0 0 0 1px v
   border-color: #ffffff2a;
   color: #ffffff55;
   font: 1.3rem var(--font-heading);
+}
+
+/* A narrow place has room for just the sign and the figure. */
+@container (max-width: 5rem) {
+  .sure small { display: none }
+}
+
+@media (max-width: 760px) {
+  li { height: 5.2rem }
 }

@@ -49,7 +49,8 @@ pub view HelpDialog(on.close) {
     <h3>"Name your price"</h3>
     <p>
       "Someone will pay within {most_generosity - 100}% of what a carpet seems worth, but never more than they carry. "
-      "You can go back to any carpet on the floor, and you get {patience} tries in all."
+      "You can go back to any carpet on the floor, and you get {patience} tries in all. "
+      "Under each carpet there is its profit or loss at the highest price that's sure to be paid."
     </p>
     <RegularsRules/>
     <h3>"Grow the shop"</h3>
