@@ -56,6 +56,7 @@ li { margin: 0; border-top: 1px solid var(--line) }
 @media (max-width: 760px) {
   ul { display: flex; gap: 0.35rem }
   li { flex: 0 0 9.2rem; border: 0; border-radius: 8px; background: #00000030 }
+  li.on-floor { order: 1 }
   .rolled { grid-template-columns: 1fr auto; align-content: start; height: 100%; gap: 0.2rem }
   .thumb { grid-area: 1 / 1; width: auto; max-width: 4rem; height: 5rem }
   .tag { grid-area: 1 / 2 }

@@ -22,7 +22,9 @@ pub view Rack(on.unroll: Int) {
     }
     <ul>
       for entry in @stock key entry.carpet.serial {
-        <li><RackCard entry={entry} on.unroll={on.unroll(entry.carpet.serial)}/></li>
+        <li class.on-floor={state.visit.has_seen(entry.carpet.serial)}>
+          <RackCard entry={entry} on.unroll={on.unroll(entry.carpet.serial)}/>
+        </li>
       }
     </ul>
   </section>

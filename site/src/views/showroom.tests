@@ -75,3 +75,26 @@ test "the visitor's face follows their hearts" {
     expect tab.attribute(css(".portrait"), "data-mood") == mood
   }
 }
+
+test "on a phone the carpets on the floor go to the end of the rack, and elsewhere they stay put" {
+  is_phone = each(true, false)
+  tab = open_shop()
+  if is_phone { tab.resize(390, 844) } else { tab.resize(1366, 768) }
+
+  // The next carpet slides under the finger, and mustn't be unrolled too.
+  tab.double_click("Unroll Showpiece")
+  unroll(tab, ["Middling"])
+  expect tab.is_visible("4 cups of tea left")
+
+  names = tab.texts(css(".rack .name"))
+  boxes = tab.bounding_boxes(css(".rack li"))
+  in_view = List.filled_by(7, place => place).sorted_by(place => boxes[place].x + boxes[place].y)
+  expect in_view.map(place => names[place])
+    == if is_phone {
+      ["Dream", "Nice", "Plum", "Green", "Doormat", "Showpiece", "Middling"]
+    } else {
+      ["Showpiece", "Dream", "Middling", "Nice", "Plum", "Green", "Doormat"]
+    }
+
+  if is_phone { expect 0.0 < boxes[1].x < 40.0 }
+}
