@@ -13,8 +13,22 @@ dialog.commission h2 { margin: 0 0 1rem; font-size: 1.4rem }
 .segmented { justify-self: start }
 .choice > span { color: var(--gold); font: italic 1rem var(--font-heading) }
 .choice > div { display: flex; flex-wrap: wrap; gap: 0.3rem }
-.choice button { padding-inline: 0.35rem }
+.choice button { position: relative; padding-inline: 0.35rem }
+
+/* What's chosen has a gold ring and a tick. The focus has neither, and is white and dashed. */
 .choice button[aria-pressed="true"] { box-shadow: inset 0 0 0 2px var(--gold) }
+.choice button[aria-pressed="true"]::after {
+  content: "✓" / "";
+  position: absolute;
+  inset: -0.3rem -0.2rem auto auto;
+  width: 0.85rem;
+  height: 0.85rem;
+  border-radius: 50%;
+  background: var(--gold);
+  color: var(--paper-ink);
+  font: 700 0.6rem / 0.85rem var(--font-sans);
+}
+.choices button:focus-visible { outline: 2px dashed #fff; outline-offset: 1px }
 
 footer {
   display: flex;
