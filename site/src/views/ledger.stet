@@ -22,9 +22,8 @@ fn line_for(entry: Entry, books: Books) -> Line {
   }
 }
 
-pub view LedgerDialog(on.close) {
-  live lines = state.books.entries.values().map(entry => line_for(entry, state.books))
-  live columns = [
+fn columns() -> List<data_table.Column> {
+  [
     data_table.column("name", "Carpet", width: 230),
     data_table.column("cost", "Cost", width: 85, numeric: true),
     data_table.column("price", "Sold for", width: 100, numeric: true),
@@ -32,7 +31,11 @@ pub view LedgerDialog(on.close) {
     data_table.column("earned", "Earned by showing", width: 155, numeric: true),
     data_table.column("fate", "Where it went", width: 285),
   ]
-  live table = data_table.table(@lines, line => "{line.serial}", @columns, is_paged: false)
+}
+
+pub view LedgerDialog(on.close) {
+  live lines = state.books.entries.values().map(entry => line_for(entry, state.books))
+  live table = data_table.table(@lines, line => "{line.serial}", columns(), is_paged: false)
 
   <dialog.Dialog class="ledger" aria-label="The ledger" on.close={on.close()}>
     <header>

@@ -52,3 +52,13 @@ test "a look at the ledger leaves a half-named price as it was" {
   tab.click("Close")
   expect tab.value("Your price") == "97"
 }
+
+// The tests' browser hides its scroll bars, so this leaves room for the widest usual one.
+test "at 1366 by 768 the ledger's columns fit beside an upright scroll bar" {
+  tab = open_shop()
+  tab.resize(1366, 768)
+  tab.click("Ledger")
+  needed = columns().sum(column => column.width else panic("{column.label} has no width")) + 17
+  expect tab.bounding_box(css(".lines table")).width >= F64(needed)
+  expect not tab.overflows_horizontally(css(".lines"))
+}
