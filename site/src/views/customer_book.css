@@ -45,10 +45,7 @@ h3 small { display: block; font-size: 0.9rem; font-style: italic; color: #6b564b
 .who button:hover { background: #8f3a2c1a }
 .who button[aria-pressed="true"] { background: var(--paper-accent); color: var(--paper) }
 
-/* Two short rows of notes share a line. */
-.regular :global(dl) { display: flex; flex-wrap: wrap; gap: 0 }
-.regular :global(dl > div) { flex: auto; min-width: 50%; padding: 0.15rem 0 }
-.regular :global(dl > div:last-child) { width: 100% }
+.regular :global(dl > div) { padding: 0.15rem 0 }
 .regular :global(.purse) { grid-template-columns: auto 1fr; align-items: center; gap: 0.6rem }
 
 .purchases { border-top: 1px solid #33231d22; font-size: 0.8rem; line-height: 1.25 }
@@ -58,4 +55,9 @@ h3 small { display: block; font-size: 0.9rem; font-style: italic; color: #6b564b
 
 @media (max-width: 760px) {
   .letter { justify-content: space-between; min-height: 3.5rem }
+
+  /* Two short rows of notes share a line. */
+  .regular :global(dl) { display: flex; flex-wrap: wrap; gap: 0 }
+  .regular :global(dl > div) { flex: auto; min-width: 50%; padding-right: 0.5rem }
+  .regular :global(dl > div:last-child) { width: 100%; padding-right: 0 }
 }
