@@ -31,11 +31,14 @@ pub live notes = @visit.notes()
 pub live suspects = notebook.suspects(@notes.reactions)
 
 // Where their limit lies, for a carpet that seems worth this much.
-pub fn limit_for(worth: Worth) -> Bounds { notebook.price_bounds(@visit.visitor.calling, @notes, worth) }
+pub fn limit_for(worth: Worth) -> Bounds {
+  notebook.price_bounds(@visit.visitor.calling, @notes, worth)
+}
 
 pub data Expected { key person: Int, name: Text, suspects: List<Taste> }
 
-// The tastes that are still possible for the guest and the regular who are coming back next week, if there are any.
+// The tastes that are still possible for the guest and the regular who are coming back next week,
+// if there are any.
 pub live expected = @season.coming_back().map(last => Expected {
   person: last.visitor.person,
   name: words.name_of(last.visitor),

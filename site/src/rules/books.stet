@@ -83,6 +83,10 @@ pub fn Books.sell(edit self, serial: Int, sale: Sale) {
   }
 
   claim @continues(old self)
+  claim every visitor: Visitor {
+    is_theirs = (old self).in_stock(serial) is not none and sale.buyer == :visitor(visitor)
+    @paid_by(visitor) == (old self).paid_by(visitor) + if is_theirs { sale.price } else { 0 }
+  }
 
   entry = @in_stock(serial) else return
   @entries[serial] = Entry { ..entry, sale }
@@ -112,9 +116,16 @@ pub fn Books.sales_to_visitors(self) -> List<Entry> {
   @entries.values().filter(entry => entry.sale?.buyer is some(:visitor(_)))
 }
 
+pub spec fn Books.paid_by(self, visitor: Visitor) -> Int {
+  @entries.values()
+    .sum(entry => if entry.sale?.buyer == :visitor(visitor) { entry.takings() } else { 0 })
+}
+
 // What someone has bought over all their visits, from the first to the last.
 pub fn Books.bought_by(self, visitor: Visitor) -> List<Entry> {
-  @entries.values().filter(entry => entry.sale?.buyer == :visitor(visitor)).sorted_by(entry => entry.sale?.week else 0)
+  @entries.values()
+    .filter(entry => entry.sale?.buyer == :visitor(visitor))
+    .sorted_by(entry => entry.sale?.week else 0)
 }
 
 pub fn Books.stock_at_cost(self) -> Int { @stock().sum(entry => entry.cost) }

@@ -124,6 +124,11 @@ spec fn Game.is_named_by_register(self) -> Bool {
     }
 }
 
+// Strangers are numbered as they arrive, so the next is someone new.
+pub spec fn Game.has_met(self, visitor: Visitor) -> Bool {
+  visitor.person <= Int(@seed) + 3 * (@week - 1) + min(@turn, 3)
+}
+
 // The carpet is in the books or on offer.
 pub spec fn Game.has_carpet(self, carpet: Carpet) -> Bool {
   (any _, entry in @books.entries { entry.carpet == carpet })
@@ -141,6 +146,9 @@ pub proof fn carpets_are_unique(game: Game, one: Carpet, other: Carpet) {
 pub fn Game.new(seed: u32) -> Game {
   claim result.is_named_by_register()
   claim (result.week, result.turn, result.stage) == (1, 1, :showroom) and result.visit.is_open()
+  claim result.guest is none and result.regulars.is_empty() and result.letter is none
+  claim result.visit == Visit(result.visit.visitor) and result.has_met(result.visit.visitor)
+  claim every _, entry in result.books.entries { entry.sale is none }
   claim result.books.entries.size == 12 and result.books.fortune() == capital
 
   var rng = random.new(seed), books = Books()
@@ -167,6 +175,8 @@ pub fn Game.new(seed: u32) -> Game {
 
 // Chance comes from the season's seed, so reloading the page changes nobody's taste or purse.
 fn stranger(seed: u32, week: Week, turn: Turn, premises: Premises) -> Visitor {
+  claim result.person == Int(seed) + 3 * (week - 1) + turn
+
   arrival = (week - 1) * visitors_a_week + turn
   var rng = random.stream(seed, arrival)
   callings = premises.callings()
@@ -192,12 +202,35 @@ pub fn Game.play(edit self, move: Move) {
   // Someone who's asked back is the same when they come.
   claim if old @guest is some(guest) { @guest == guest or @visit.visitor == guest.visitor }
   claim if old @guest is none and @guest is some(guest) { guest.visitor == old @visit.visitor }
+
+  // Who else comes depends only on the seed, the calendar and the address, and so on no letter.
+  claim @seed == old @seed
+  spec is_between_visits = not (old @visit).is_open()
+  claim if is_between_visits
+      and @visit.is_open()
+      and @turn <= 3
+      and (@turn > 1 or old @guest is none) {
+    @visit.visitor == stranger(@seed, @week, @turn, @premises)
+  }
+
+  // A fourth visitor is the very person who was written to, and that uses up the letter.
+  claim if is_between_visits and @visit.is_open() and @turn == 4 {
+    (old self).addressee()?.visitor == @visit.visitor and @letter is none
+  }
+
   claim if (old self).is_named_by_register() { @is_named_by_register() }
   claim @books.continues(old @books)
   claim every serial, entry in @books.entries {
     if entry.sale is some(sale) and (old @books).entries.get(serial)?.sale is none {
       (old self).allows_sale(move, serial, sale)
     }
+  }
+
+  // What someone has paid in all changes only by their own deal.
+  claim every visitor: Visitor {
+    is_buying = (old @visit).is_open() and visitor == @visit.visitor
+    @books.paid_by(visitor)
+      == (old @books).paid_by(visitor) + if is_buying { @visit.deal()?.price else 0 } else { 0 }
   }
 
   // A new sale is recorded with its visit's credits. This isn't claimed of the books themselves,
@@ -278,7 +311,9 @@ pub fn Game.visits_this_week(self) -> Turn {
 pub fn Game.addressee(self) -> Visit? { @regulars.get(try @letter) }
 
 // The last visits of those who are coming back next week, in the order that they'll come.
-pub fn Game.coming_back(self) -> List<Visit> { [copy @guest, @addressee()].filter_map(last => last) }
+pub fn Game.coming_back(self) -> List<Visit> {
+  [copy @guest, @addressee()].filter_map(last => last)
+}
 
 fn Game.carry_on(edit self) {
   proved require @stage == :showroom

@@ -157,8 +157,8 @@ pub spec fn is_hosted(before: Game, move: Move, after: Game) -> Bool {
           and now.deal() is none
           and now.is_open() == (now.refusals.size < 3)
       }
-    :say_goodbye => now.outcome == :said_goodbye and now.notes() == was.notes()
-    :invite_back => now.outcome == :invited_back and now.notes() == was.notes()
+    :say_goodbye => now.outcome == :said_goodbye and has_same_notes(was, now)
+    :invite_back => now.outcome == :invited_back and has_same_notes(was, now)
     :carry_on if before.turn < 3 => is_stranger(now, before.premises)
     :carry_on if before.letter is some(person) => before.regulars.get(person)?.again() == now
     :open_shop => if before.guest is some(invited) {
@@ -168,6 +168,10 @@ pub spec fn is_hosted(before: Game, move: Move, after: Game) -> Bool {
     }
     else => now == was
   }
+}
+
+spec fn has_same_notes(was: Visit, now: Visit) -> Bool {
+  (now.remembered, now.shown, now.refusals) == (was.remembered, was.shown, was.refusals)
 }
 
 spec fn is_stranger(visit: Visit, premises: Premises) -> Bool {
@@ -186,13 +190,14 @@ pub spec fn is_in_customer_book(before: Game, move: Move, after: Game) -> Bool {
 
   joins = move is :ask(_, _) and before.week < 10 and is_pleased_with_money_left(after.visit)
   after.letter == letter and every person: Int {
-    after.regulars.get(person) == if joins and person == before.visit.visitor.person {
-      some(after.visit)
-    } else if is_answered and before.letter == person {
-      none
-    } else {
-      before.regulars.get(person)
-    }
+    after.regulars.get(person)
+      == if joins and person == before.visit.visitor.person {
+        some(after.visit)
+      } else if is_answered and before.letter == person {
+        none
+      } else {
+        before.regulars.get(person)
+      }
   }
 }
 

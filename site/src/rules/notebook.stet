@@ -58,7 +58,8 @@ pub fn hearts_bounds(tastes: [Taste], design: Design) -> (Hearts, Hearts) {
   (hearts.min() else 0, hearts.max() else 4)
 }
 
-// What a carpet with this design and tag could be worth at home, to someone with one of these tastes.
+// What a carpet with this design and tag could be worth at home, to someone with one of these
+// tastes.
 pub fn home_worth_bounds(tastes: [Taste], design: Design, tag: Price) -> Bounds {
   claim every taste in tastes { result.has(worth_at_home(tag, taste.hearts_for(design))) }
 

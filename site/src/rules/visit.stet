@@ -45,6 +45,7 @@ pub fn Visit.new(visitor: Visitor) -> Visit { Visit { visitor } }
 // The same person, with what's left of their purse, a fresh pot of tea and a bare floor.
 pub fn Visit.again(self) -> Visit {
   claim result.visitor == @visitor and result.remembered == @notes()
+  claim result.remembered.spent == @remembered.spent + (@deal()?.price else 0)
   claim result.is_open() and result.shown.is_empty() and result.refusals.is_empty()
 
   Visit { visitor: @visitor, remembered: @notes() }

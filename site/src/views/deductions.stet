@@ -11,10 +11,30 @@ pub view Deductions(calling: Calling, notes: Notes, is_brief: Bool = false) {
   live tastes = suspects(notes.reactions)
 
   <dl>
-    <Row label="Color" tastes={@tastes} features={Dye.all.map(it => Feature.dye(it))} is_brief={is_brief}/>
-    <Row label="Pattern" tastes={@tastes} features={Pattern.all.map(it => Feature.pattern(it))} is_brief={is_brief}/>
-    <Row label="Size" tastes={@tastes} features={CarpetSize.all.map(it => Feature.size(it))} is_brief={is_brief}/>
-    <Row label="Knots" tastes={@tastes} features={Weave.all.map(it => Feature.weave(it))} is_brief={is_brief}/>
+    <Row
+      label="Color"
+      tastes={@tastes}
+      features={Dye.all.map(it => Feature.dye(it))}
+      is_brief={is_brief}
+    />
+    <Row
+      label="Pattern"
+      tastes={@tastes}
+      features={Pattern.all.map(it => Feature.pattern(it))}
+      is_brief={is_brief}
+    />
+    <Row
+      label="Size"
+      tastes={@tastes}
+      features={CarpetSize.all.map(it => Feature.size(it))}
+      is_brief={is_brief}
+    />
+    <Row
+      label="Knots"
+      tastes={@tastes}
+      features={Weave.all.map(it => Feature.weave(it))}
+      is_brief={is_brief}
+    />
     <Purse calling={calling} notes={notes}/>
   </dl>
 }
