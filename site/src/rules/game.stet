@@ -157,6 +157,7 @@ pub fn Game.new(seed: u32) -> Game {
   for bought, piece in stock {
     invariant books.entries.size == bought
     invariant every serial, _ in books.entries { register.has_given(serial) }
+    invariant every _, entry in books.entries { register.has_named(entry.carpet) }
 
     // Nothing is invested or sold, so the fortune is still the capital.
     invariant books.invested == 0 and every _, entry in books.entries { entry.sale is none }
