@@ -1,7 +1,8 @@
 import json
 import test_tabs { BrowserTab, css, open_blank_tab, open_tab, wait }
 import ./fixture { known_season, open_shop, unroll }
-import ./rules/game { Stage }
+import ./rules/game { Stage, with_two_regulars }
+import ./rules/samples { dilara, teacher }
 
 with test_tabs
 
@@ -54,6 +55,7 @@ test "a yes to giving up one season doesn't erase another that has begun since" 
 // Every way to change a season: where it has to stand, and what to press there.
 fn ways_to_save() -> List<(Game, List<Text>)> {
   haggling = played(known_season(), [:unroll(4)])
+  with_a_regular = played(known_season(turn: 3), [:unroll(4), :ask(4, 90), :carry_on])
   camp = `[data-workshop="camp"]`
   [
     (known_season(), ["Unroll Nice"]),
@@ -68,6 +70,8 @@ fn ways_to_save() -> List<(Game, List<Text>)> {
     (rich_weekend(), ["Move in for 250"]),
     (rich_weekend(), ["Sell Nice to the dealer for 35", "Sell it"]),
     (rich_weekend(), ["Open for week 2"]),
+    (with_a_regular, ["Write to Parvin"]),
+    (played(with_a_regular, [:write_to(0)]), ["Cancel the letter"]),
     (finished_season(), ["Begin a new season"]),
   ]
 }
@@ -213,7 +217,23 @@ test "whatever number is put in a save, it's either refused or drawn without a p
 
   fields = numeric_fields(game)
   expect fields.has("seed") and fields.has("dinars")
+  expect_refused_or_drawn(game, fields)
+}
 
+test "nor does any number panic the customer book, or a regular's visit" {
+  set_time_limit(120s)
+  var game = played(with_two_regulars(teacher), [:write_to(dilara.person)])
+  if each(false, true) {
+    game = played(game, [:open_shop])
+    for _ in 0..3 { game = played(game, [:say_goodbye, :carry_on]) }
+    game = played(game, [:unroll(1), :ask(1, 9000)])
+    expect game.visit.is_by_regular()
+  }
+
+  expect_refused_or_drawn(game, numeric_fields(game))
+}
+
+fn expect_refused_or_drawn(game: Game, fields: [Text]) {
   tab = open_shop(game)
   for field in fields {
     for number in [Int.min_value(), -1, 0, 1, 99_999, Int.max_value()] {

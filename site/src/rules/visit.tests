@@ -2,7 +2,7 @@ import ./carpet { Design, usual_tag }
 import ./samples { four_hearts, no_hearts, one_heart, sample, teacher, two_hearts }
 import ./samples { quiet_almond, salt_quince, tariq }
 import ./taste { Taste }
-import ./visitor { Generosity }
+import ./visitor { Generosity, Spent }
 
 fn visit_with(carpets: [Carpet]) -> Visit {
   var visit = Visit(teacher)
@@ -149,7 +149,12 @@ test "a generous visitor doesn't lift a credit above its line" {
 }
 
 // The rule for credits, worked out a dinar at a time.
-fn model_credits(visitor: Visitor, appraisal: Appraisal, price: Price) -> List<(Int, Role, Int)> {
+fn model_credits(
+  visitor: Visitor,
+  spent: Spent,
+  appraisal: Appraisal,
+  price: Price,
+) -> List<(Int, Role, Int)> {
   var taken_off = Map<Int, Int>()
   for line in [appraisal.contrast, appraisal.spoiler] {
     sway = line else continue
@@ -168,7 +173,7 @@ fn model_credits(visitor: Visitor, appraisal: Appraisal, price: Price) -> List<(
     // A dinar of the price needed the line if the visitor would pay it with, but not without.
     var earned = 0
     for dinar in 1..=price {
-      is_needed = visitor.most_for(worth - left, 0) < dinar <= visitor.most_for(worth, 0)
+      is_needed = visitor.most_for(worth - left, spent) < dinar <= visitor.most_for(worth, spent)
       if is_needed and earned < left { earned += 1 }
     }
 
@@ -183,9 +188,11 @@ test "credits agree with a slow model, for any carpet on the floor and at high a
   designs: [Design; 4],
   taste: Taste,
   generosity: Generosity,
+  paid_before: u8,
 ) {
   visitor = Visitor { ..teacher, taste, generosity }
-  var visit = Visit(visitor)
+  spent = Int(paid_before)
+  var visit = Visit { visitor, remembered: Notes { spent } }
   for serial, design in designs { visit.unroll(sample(serial, design, usual_tag(design))) }
   for serial in 0..designs.size {
     appraisal = visit.appraisal(serial)
@@ -193,7 +200,7 @@ test "credits agree with a slow model, for any carpet on the floor and at high a
       price = Price.of(visit.most_for(appraisal.worth()) * percent / 100) else continue
       var sold = copy visit
       sold.ask(serial, price)
-      expect summary_of(sold.credits()) == model_credits(visitor, appraisal, price)
+      expect summary_of(sold.credits()) == model_credits(visitor, spent, appraisal, price)
     }
   }
 }
