@@ -50,6 +50,7 @@ h3 small { display: block; font-size: 0.9rem; font-style: italic; color: #6b564b
 
 .purchases { border-top: 1px solid #33231d22; font-size: 0.8rem; line-height: 1.25 }
 .purchases li { display: flex; align-items: center; gap: 0.5rem; padding-top: 0.3rem }
+.purchases span { text-wrap: balance }
 .purchases i { font: italic 0.95rem var(--font-heading) }
 .purchases :global(svg) { flex: none; width: 2.85rem; height: 1.8rem }
 

@@ -37,7 +37,13 @@ button[aria-pressed="true"] { border-color: var(--gold); box-shadow: 0 0 0 1px v
   line-height: 1.3;
 }
 .worth { font-size: 0.78rem }
-.sure { flex-basis: 100%; font-size: 0.78rem; line-height: 1.15; white-space: nowrap }
+.sure {
+  flex-basis: 100%;
+  font-size: 0.78rem;
+  line-height: 1.15;
+  text-align: center;
+  white-space: nowrap;
+}
 .sure small { font-size: 0.72rem; color: inherit }
 .vacant {
   display: grid;
