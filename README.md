@@ -49,6 +49,14 @@ date. Your score is your cash and your stock at cost, and the five higher titles
   in the book secret, and in week 10 it tells all.
 - A season that was saved before there were regulars opens with an empty book.
 
+These were left open, and have been decided so:
+
+- The press fills in the worth at home even if the visitor can't or won't pay that much.
+- The book has the deepest purse first, going by your notes, and lists only what isn't ruled out.
+- After any sale the notebook gives what's left. It doesn't use a price paid to narrow generosity.
+- The recap still gives a regular's credits, from which a careful player could guess at generosity.
+- In week 10 each recap tells all about its own visitor. Those who stay in the book aren't told of.
+
 ## What a carpet earns by being shown
 
 A carpet is credited only for what it added on balance, going by the lines that name it in the sold
@@ -73,16 +81,30 @@ These hold for every input. They're about the code in site/src/rules/, unless th
 
 **Visitors**
 
-- No move changes a visitor during their visit, and one who's invited back returns with the same
-  taste and purse, and with your notes.
+- No move changes a visitor during their visit. A guest or a regular returns with the same taste,
+  cups and generosity, with your notes, and with their first purse less what they've paid.
 - Hearts count exactly the loved features that a carpet has. Praise, complaints, remarks on a tag
   and the reasons for refusing a price are all true, and the notes leave none of them out.
 - A visitor buys only a carpet that they've seen during this visit, at the price that you named, and
   never for more than they carry. An open visit accepts every price that's within their limit, which
-  is their purse or their own 85% to 115% of the carpet's worth, whichever is less.
+  is what's left of their purse or their own 85% to 115% of the carpet's worth, whichever is less.
 - A visitor sees no more carpets than they have cups, and leaves on refusing a third price.
-- The notebook never marks a feature wrongly. Its ranges for the purse and for a price always hold
-  the true figure, and its forecast of hearts covers every taste that's still possible.
+- The notebook never marks a feature wrongly. Its ranges for what's left of the purse and for a price
+  always hold the true figure, and its forecasts of hearts and of worth at home cover every taste
+  that's still possible. The purse's range starts at 1 or more for anyone who has money left.
+
+**Regulars**
+
+- Over all their visits, nobody pays more than the purse that they first came with. That goes by the
+  sales in the ledger, and holds in a season that the game began.
+- A buyer is put in the book exactly when their sale pleases, leaves them money and is before week
+  10. A regular is taken out as they come in, and no move changes anyone else's page.
+- A price pleases exactly when it's no more than the one that the rules give as the highest.
+- A letter can be written only to someone in the book, and written or canceled only at a weekend. It
+  costs nothing. A week has a fourth visitor exactly when there's a letter, that's the person written
+  to, and their coming uses it up. Nobody who has come back can be invited back.
+- Which strangers come depends only on the season's seed, the calendar and the address. A letter
+  changes no offer.
 
 **Moves and money**
 
@@ -148,17 +170,25 @@ as given, since the claims and the code read the same ones.
 - Which ready-made designs a workshop offers, and what the first stock costs.
 - How much of a carpet's sum is credited on any other sale, and how that's split between its two
   lines. Those are compared with a slow model.
-- That the notebook's marks and ranges are as narrow as they should be.
+- That the notebook's marks and ranges are as narrow as they should be. The purse's range is compared
+  with a plain model, over whole seasons with regulars.
+- That the recap keeps a regular's secrets, and the reason that it gives for leaving the book.
+- The floor's profits, and the book's order and its lists of what was bought.
+- That a season saved before there were regulars goes on as it would have.
+- That the fullest book, of 27 people, fits a phone. That it's handsome, and that the commission
+  dialog's focus doesn't look like a choice, were checked only by eye.
 - That the game rewards its own advice. Scripted shopkeepers play whole seasons, and those who skip
-  the showpiece, don't listen or don't reinvest end up poorer on average.
+  the showpiece, don't listen or don't reinvest end up poorer on average. They write no letters, so
+  nothing tests how well regulars pay.
 
 ### Checked as the page runs
 
 A saved season is checked whenever it's read. It's refused if its books don't add up, its notes
 aren't true of its visitor, its rack overflows, a credit isn't from 1 to its sale's price, two
-carpets share a serial, or its register is behind a serial that's in use or further on than a season
-could be. You then get a new season, which is the same in every tab and after a reload. At your
-first move the old text is set aside in the browser's storage, as "season.unread".
+carpets share a serial, a regular has no money left, its letter is to someone who isn't in the book,
+or its register is behind a serial that's in use or further on than a season could be. You then get
+a new season, which is the same in every tab and after a reload. At your first move the old text is
+set aside in the browser's storage, as "season.unread".
 
 A notice says so, until you dismiss it or make a move in any tab. Before that move, a reload or
 another tab shows it again. There's none on a first visit, after a save was removed, or in a tab that
@@ -175,11 +205,14 @@ was open when its save was damaged, since that still has your season and saves i
 
 | In site/src/ | What's there |
 |-|-|
-| rules/ | The game, with no vars or views. Start at game.stet, where `Game.play` makes every move. moves.stet and sways.stet are only for the proofs |
+| rules/ | The game, with no vars or views. Start at game.stet, where `Game.play` makes every move. moves.stet, purses.stet and sways.stet are only for the proofs |
 | art/ | The loom that charts each carpet knot by knot, and the drawings of the room and its visitors |
 | views/ | The screens and dialogs, each with its styles beside it |
 | state.stet, words.stet | The saved season, and what people say |
 
 It uses Stet's look, icons, dialogs, toasts, data table and zoomable picture. It leaves
 extra/sortable, since the order is chosen a carpet at a time and can't be rearranged. It leaves
-tooltips too, since the only two hints are plain titles.
+tooltips too, since the few hints are plain titles. The customer book isn't a data table, since each
+regular has a page with a face and pictures, and it has their portraits in place of avatars. The
+commission dialog picks whose notes to mark with the look's segmented buttons and not with tabs,
+since the panel stays the same.
