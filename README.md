@@ -55,7 +55,7 @@ These were left open, and have been decided so:
 - The book has the deepest purse first, going by your notes, and lists only what isn't ruled out.
 - After any sale the notebook gives what's left. It doesn't use a price paid to narrow generosity.
 - The recap still gives a regular's credits, from which a careful player could guess at generosity.
-- In week 10 each recap tells all about its own visitor. Those who stay in the book aren't told of.
+- In week 10 each recap tells all about its own visitor, and nothing about those still waiting.
 
 ## What a carpet earns by being shown
 
@@ -103,8 +103,7 @@ These hold for every input. They're about the code in site/src/rules/, unless th
 - A letter can be written only to someone in the book, and written or canceled only at a weekend. It
   costs nothing. A week has a fourth visitor exactly when there's a letter, that's the person written
   to, and their coming uses it up. Nobody who has come back can be invited back.
-- Which strangers come depends only on the season's seed, the calendar and the address. A letter
-  changes no offer.
+- Which strangers come depends only on the season's seed, the calendar and the address.
 
 **Moves and money**
 
@@ -173,6 +172,7 @@ as given, since the claims and the code read the same ones.
 - That the notebook's marks and ranges are as narrow as they should be. The purse's range is compared
   with a plain model, over whole seasons with regulars.
 - That the recap keeps a regular's secrets, and the reason that it gives for leaving the book.
+- That a letter doesn't change the next weekend's offers.
 - The floor's profits, and the book's order and its lists of what was bought.
 - That a season saved before there were regulars goes on as it would have.
 - That the fullest book, of 27 people, fits a phone. That it's handsome, and that the commission
