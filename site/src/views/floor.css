@@ -7,13 +7,7 @@
   padding: 0;
   list-style: none;
 }
-li {
-  container-type: inline-size;
-  display: grid;
-  grid-template-columns: minmax(0, 1fr);
-  height: 4.8rem;
-  margin: 0;
-}
+li { display: grid; grid-template-columns: minmax(0, 1fr); height: 4.8rem; margin: 0 }
 button, .vacant { border: 1px solid var(--line); border-radius: 8px }
 button {
   display: grid;
@@ -55,7 +49,7 @@ button[aria-pressed="true"] { border-color: var(--gold); box-shadow: 0 0 0 1px v
 }
 
 /* A narrow place has room for just the sign and the figure. */
-@container (max-width: 5rem) {
+@media (max-width: 1240px) {
   .sure small { display: none }
 }
 
