@@ -20,7 +20,8 @@ Stet, whose pages are experimental, and it has been tried only in Chromium.
 - **Name a price** for any carpet on the floor, where each shows its profit or loss at its highest
   sure price. The third refusal ends the visit. When an earlier carpet lifted the price, the ledger
   credits it, so you can see what earns its place unsold.
-- **Take the last dinar, or win a regular.** A buyer who's pleased can be asked to come again.
+- **Take the last dinar, or win a regular.** A buyer who's pleased can be asked to come again, and
+  one who's delighted leaves a tip.
 - **Between weeks,** buy carpets, commission your own designs, fund looms, move to a better address
   or let the dealer take dead stock. Once a week you can invite a visitor back, and keep your notes.
 - **Have a dream woven.** Each workshop takes one commission a week, in either of its two patterns,
@@ -36,14 +37,15 @@ date. Your score is your cash and your stock at cost, and the five higher titles
 - A carpet's **worth at home** is its tag adjusted for taste, without any line from earlier carpets.
   A sale **pleases** if the carpet got two hearts or more and the price is at most that worth. The
   counter says whether your price would, and one press fills in the highest that would.
-- A pleased buyer with money left goes into the **customer book**, except in week 10. So can a guest.
+- A pleased buyer with money left after any tip goes into the **customer book**, except in week 10.
+  So can a guest.
 - Each weekend you may **write to one regular**, free, and change your mind until the shop opens.
   They come fourth that week, after the usual three, and can't be invited back. The others wait.
 - Offers, the rack and commissions forecast the hearts of the guest and of that regular, by name. A
   commission also gives its worth at home to each.
 - A regular has the same taste, cups and generosity, and brings only **what's left of their purse**.
-  Your notes carry over. A price that they paid proves that they had that much, and then comes off
-  both ends of the purse's range, which starts at 1 or more for anyone in the book.
+  Your notes carry over. What they paid, with any tip, proves that they had that much, and then comes
+  off both ends of the purse's range, which starts at 1 or more for anyone in the book.
 - They **stay in the book** only by another pleasing sale that leaves them money.
 - The recap says who joined, stayed or left, and why. It keeps the taste, purse and limit of anyone
   in the book secret, and in week 10 it tells all.
@@ -56,6 +58,29 @@ These were left open, and have been decided so:
 - After any sale the notebook gives what's left. It doesn't use a price paid to narrow generosity.
 - The recap still gives a regular's credits, from which a careful player could guess at generosity.
 - In week 10 each recap tells all about its own visitor, and nothing about those still waiting.
+
+## Tips
+
+- A buyer is **delighted** if the sale pleases and the carpet got three hearts or more. That goes for
+  strangers, guests and regulars, in every week. The dealer never tips.
+- A delighted buyer leaves a **tip** on top of the price. It's usually a tenth of the price, dropping
+  any fraction of a dinar. A tip of nothing goes unmentioned.
+- The counter tells of the tip beforehand, the buyer hands it over with a kind word, and the recap
+  gives the amount. It goes into your cash, and so into your fortune.
+- The ledger has each tip beside its sale, and their sum. The customer book has it with the purchase.
+- A carpet's sale price, its profit, the credits, haggling and whether a sale pleases all go by the
+  price alone.
+- Sales that were saved before there were tips have none.
+
+These were left open, and have been decided so:
+
+- **A tip comes out of the purse, since nobody overspends.** A buyer who has less than a tenth left
+  after the price tips just what's left. They still accept every price that they would have.
+- So a tip can take the last dinar, and then the buyer doesn't join the book, or stay in it.
+- The counter goes by your notes, so it gives no purse away. Unless they prove that the whole tip can
+  be paid, it says "up to" the most that they allow.
+- The weekend's "you sold … for" and the finale's "Sold for" are prices, without tips.
+- The ledger has its column and its sum for tips even while there are none.
 
 ## What a carpet earns by being shown
 
