@@ -88,8 +88,12 @@ fn make_a_sure_sale(tab: BrowserTab) {
   for place in 1..=2 { tab.click(css(".rack li:nth-child({place}) button")) }
   price = tab.value("Your price").to_int() else panic("no price was suggested")
   before = cash_in(tab)
+  is_delighted = tab.count(css(".reckoning .lit")) >= 3 and tab.is_visible("Would please.")
   tab.click("Ask")
-  expect cash_in(tab) == before + price
+
+  // A tip falls short of a tenth only by emptying the purse.
+  (tip, usual) = (cash_in(tab) - before - price, if is_delighted { price / 10 } else { 0 })
+  expect tip == usual or (0 <= tip < usual and tab.texts(css(".purse")) == ["0 dinars left"])
   tab.click(css(".recap .primary"))
 }
 

@@ -1,6 +1,8 @@
 // The shop's cash, and a line for every carpet that it has ever owned.
 import json { Json }
 import ./carpet { Carpet, Price }
+import ./regulars { is_pleasing }
+import ./tips { Tip }
 import ./visit { Credit, credited_to }
 import ./visitor { Visitor }
 
@@ -10,17 +12,27 @@ pub const capital = 1400
 pub type Buyer = visitor(Visitor) | dealer
 pub Buyer is Json
 
-pub data Sale { week: Int, buyer: Buyer, price: Price, credits: List<Credit> = [] }
+pub data Sale { week: Int, buyer: Buyer, price: Price, tip: Tip = 0, credits: List<Credit> = [] }
 pub Sale is Json
 
 fn Sale.covers_each_credit(self) -> Bool { @credits.all(credit => 0 < credit.dinars <= @price) }
+
+// Only a delighted buyer tips, and never more than a tenth of the price. It may be less, since a
+// purse can run short, and sales that were saved before there were tips have none.
+fn Sale.has_fair_tip(self, carpet: Carpet) -> Bool {
+  :visitor(buyer) = @buyer else return @tip == 0
+  hearts = buyer.taste.hearts_for(carpet.design)
+  @tip == 0 or (hearts >= 3 and is_pleasing(carpet.tag, hearts, @price) and 10 * @tip <= @price)
+}
 
 pub data Entry { carpet: Carpet, cost: Price, sale: Sale? = none }
 pub Entry is Json
 
 pub fn Entry.takings(self) -> Int { @sale?.price else 0 }
 
-fn Entry.cash_flow(self) -> Int { @takings() - @cost }
+pub fn Entry.tip(self) -> Tip { @sale?.tip else 0 }
+
+fn Entry.cash_flow(self) -> Int { @takings() + @tip() - @cost }
 
 pub type Books {
   pub readonly cash: Int = capital,
@@ -35,6 +47,9 @@ pub type Books {
   claim every serial, entry in @entries { entry.carpet.serial == serial }
   claim every _, entry in @entries {
     if entry.sale is some(sale) { sale.covers_each_credit() }
+  }
+  claim every _, entry in @entries {
+    if entry.sale is some(sale) { sale.has_fair_tip(entry.carpet) }
   }
 
 pub Books is Json
@@ -76,8 +91,9 @@ pub fn Books.buy(edit self, carpet: Carpet, cost: Price) -> Bool {
 
 pub fn Books.sell(edit self, serial: Int, sale: Sale) {
   proved require sale.covers_each_credit()
+  proved require if @in_stock(serial) is some(entry) { sale.has_fair_tip(entry.carpet) }
   claim if (old self).in_stock(serial) is some(entry) {
-    @entries.get(serial) == Entry { ..entry, sale } and @cash == old @cash + sale.price
+    @entries.get(serial) == Entry { ..entry, sale } and @cash == old @cash + sale.price + sale.tip
   } else {
     identical(self, old self)
   }
@@ -85,12 +101,13 @@ pub fn Books.sell(edit self, serial: Int, sale: Sale) {
   claim @continues(old self)
   claim every visitor: Visitor {
     is_theirs = (old self).in_stock(serial) is not none and sale.buyer == :visitor(visitor)
-    @paid_by(visitor) == (old self).paid_by(visitor) + if is_theirs { sale.price } else { 0 }
+    @paid_by(visitor)
+      == (old self).paid_by(visitor) + if is_theirs { sale.price + sale.tip } else { 0 }
   }
 
   entry = @in_stock(serial) else return
   @entries[serial] = Entry { ..entry, sale }
-  @cash += sale.price
+  @cash += sale.price + sale.tip
 }
 
 pub fn Books.invest(edit self, sum: Price) -> Bool {
@@ -117,8 +134,11 @@ pub fn Books.sales_to_visitors(self) -> List<Entry> {
 }
 
 pub spec fn Books.paid_by(self, visitor: Visitor) -> Int {
-  @entries.values()
-    .sum(entry => if entry.sale?.buyer == :visitor(visitor) { entry.takings() } else { 0 })
+  @entries.values().sum(entry => if entry.sale?.buyer == :visitor(visitor) {
+    entry.takings() + entry.tip()
+  } else {
+    0
+  })
 }
 
 // What someone has bought over all their visits, from the first to the last.
@@ -128,11 +148,13 @@ pub fn Books.bought_by(self, visitor: Visitor) -> List<Entry> {
     .sorted_by(entry => entry.sale?.week else 0)
 }
 
+pub fn Books.tips(self) -> Int { @entries.values().sum(entry => entry.tip()) }
+
 pub fn Books.stock_at_cost(self) -> Int { @stock().sum(entry => entry.cost) }
 
 pub fn Books.fortune(self) -> Int {
-  // Buying stock neither makes nor loses a fortune. Only sales and investments do.
-  claim result == capital - @invested + @entries.values().sum(entry => entry.profit())
+  // Buying stock neither makes nor loses a fortune. Only sales, tips and investments do.
+  claim result == capital - @invested + @entries.values().sum(entry => entry.profit()) + @tips()
   claim if every _, entry in @entries { entry.sale is none } { result == capital - @invested }
 
   @cash + @stock_at_cost()

@@ -62,15 +62,16 @@ pub type Game {
   claim if @visit.is_open() {
     every seen in @visit.shown { @books.in_stock(seen.carpet.serial)?.carpet == seen.carpet }
   }
-  // A deal is in the books at exactly the price that was agreed.
+  // A deal is in the books at exactly the price that was agreed, and with just its tip.
   claim if @visit.deal() is some(deal) {
-    @books.entries.get(deal.carpet.serial)?.sale?.price == deal.price
+    @books.entries.get(deal.carpet.serial)?.sale is some(sale)
+      and (sale.price, sale.tip) == (deal.price, deal.tip)
   }
   // Everyone in the book has bought, and has money left.
   claim every person, last in @regulars {
     last.visitor.person == person
       and last.deal() is some(deal)
-      and last.remembered.spent + deal.price < last.visitor.budget
+      and last.remembered.spent + deal.paid() < last.visitor.budget
   }
   // A letter is to someone in the book, and is never left over once the week's regular has come.
   claim if @letter is some(person) {
@@ -231,7 +232,7 @@ pub fn Game.play(edit self, move: Move) {
   claim every visitor: Visitor {
     is_buying = (old @visit).is_open() and visitor == @visit.visitor
     @books.paid_by(visitor)
-      == (old @books).paid_by(visitor) + if is_buying { @visit.deal()?.price else 0 } else { 0 }
+      == (old @books).paid_by(visitor) + if is_buying { @visit.deal()?.paid() else 0 } else { 0 }
   }
 
   // A new sale is recorded with its visit's credits. This isn't claimed of the books themselves,
@@ -261,14 +262,14 @@ pub fn Game.play(edit self, move: Move) {
 }
 
 // A carpet leaves only at the shopkeeper's word. A visitor has to have seen it, and to have the
-// price that was named.
+// price that was named and any tip.
 spec fn Game.allows_sale(self, move: Move, serial: Int, sale: Sale) -> Bool {
   match sale.buyer {
     :visitor(buyer) => move == :ask(serial, sale.price)
       and buyer == @visit.visitor
       and @visit.is_open()
       and @visit.has_seen(serial)
-      and @visit.remembered.spent + sale.price <= buyer.budget
+      and @visit.remembered.spent + sale.price + sale.tip <= buyer.budget
     :dealer => move == :sell_to_dealer(serial)
   }
 }
@@ -280,8 +281,15 @@ fn Game.unroll(edit self, serial: Int) {
 fn Game.ask(edit self, serial: Int, price: Price) {
   if not @visit.is_open() { return }
   @visit.ask(serial, price)
-  if @visit.deal() is none { return }
-  sale = Sale { week: @week, buyer: :visitor(@visit.visitor), price, credits: @visit.credits() }
+  tip = @visit.deal()?.tip else return
+  sale = Sale {
+    week: @week,
+    buyer: :visitor(@visit.visitor),
+    price,
+    tip,
+    credits: @visit.credits(),
+  }
+
   @books.sell(serial, sale)
   if @hindrance() is none { @regulars[@visit.visitor.person] = @visit }
 }

@@ -1,6 +1,6 @@
 import json
 import ./samples { dilara, garden_mat, garden_rug, hamid, no_hearts, sample, silk_mat, silk_rug }
-import ./samples { two_hearts }
+import ./samples { fine_mat, kaveh, two_hearts }
 
 fn skip_visitor(edit game: Game) {
   game.play(:say_goodbye)
@@ -206,9 +206,11 @@ test "a regular starts afresh with what's left of their purse, and can't be invi
   expect (game.visit.cups_left(), game.visit.refusals.size) == (6, 0)
   for move in [Move.unroll(mat), :invite_back, :ask(mat, 258)] { game.play(move) }
   expect game.visit.is_open() and game.visit.refusals[0].objection == :beyond_purse
-  price = each(256, 257)
+
+  // With its tip of 23, a price of 233 leaves her one dinar.
+  price = each(233, 234, 256, 257)
   game.play(:ask(mat, price))
-  expect game.visit.deal()?.price == price and game.regulars.has(dilara.person) == (price == 256)
+  expect game.visit.deal()?.price == price and game.regulars.has(dilara.person) == (price == 233)
 }
 
 // Makes a move that might well be allowed, though nothing checks that it is.
@@ -299,6 +301,18 @@ test "a save is refused if its letter is to a stranger" {
   expect not is_read_with(game, `"letter":60`, `"letter":61`)
 }
 
+test "a save is refused if a tip wasn't earned, or is over a tenth, though its sums add up" {
+  (serial, price, tip, is_fair) =
+    each((3, 217, 21, true), (3, 217, 22, false), (3, 218, 1, false), (2, 180, 1, false))
+  var game = arranged(kaveh, [silk_rug, garden_rug, fine_mat])
+  for move in [Move.unroll(1), :unroll(serial), :ask(serial, price)] { game.play(move) }
+  (cash, tipped) = (game.books.cash, game.books.tips())
+  saved = json.encode(game)
+    .replace(`"tip":` + "{tipped}", `"tip":` + "{tip}")
+    .replace(`"cash":` + "{cash}", `"cash":` + "{cash - tipped + tip}")
+  expect game.visit.deal() is not none and (json.try_decode<Game>(saved) is not none) == is_fair
+}
+
 test "a save is refused if its workshops are out of order" {
   expect not is_read_with(at_workshops(), `"workshop":"camp"`, `"workshop":"family"`)
 }
@@ -310,7 +324,7 @@ const busy_weekend: Str = embed "busy_weekend.json"
 test "a season that an earlier version saved is read whole, and can be played on" {
   var game = json.try_decode<Game>(busy_weekend) else panic("the save was refused")
   var saved = json.encode(game)
-  for newer_field in [`,"spent":0`, `,"is_spent_out":false`, `,"regulars":[]`] {
+  for newer_field in [`,"spent":0`, `,"is_spent_out":false`, `,"regulars":[]`, `,"tip":0`] {
     saved = saved.replace(newer_field, "")
   }
 

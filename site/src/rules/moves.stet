@@ -115,7 +115,7 @@ spec fn has_bought(was: Books, now: Books, carpet: Carpet, cost: Price) -> Bool 
 spec fn has_sold(was: Books, now: Books, serial: Int, sale: Sale) -> Bool {
   was.entries.get(serial) is some(entry)
     and has_written(was, now, Entry { ..entry, sale })
-    and now.cash == was.cash + sale.price
+    and now.cash == was.cash + sale.price + sale.tip
 }
 
 spec fn has_written(was: Books, now: Books, line: Entry) -> Bool {
@@ -206,7 +206,7 @@ spec fn is_pleased_with_money_left(visit: Visit) -> Bool {
   hearts = visit.visitor.taste.hearts_for(deal.carpet.design)
   hearts >= 2
     and 100 * deal.price <= deal.carpet.tag * [25, 55, 100, 155, 220][hearts]
-    and visit.remembered.spent + deal.price < visit.visitor.budget
+    and visit.remembered.spent + deal.price + deal.tip < visit.visitor.budget
 }
 
 // A season is ten weeks of three visits, or four after a letter, with the workshops in between.

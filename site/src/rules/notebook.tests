@@ -64,7 +64,9 @@ test "a price that's paid proves that they had it, and then comes off both ends 
   expect purse_bounds(:teacher, visit.notes()) == Bounds { least: 20, most: 258 }
   visit.ask(9, 258)
   expect purse_bounds(:teacher, visit.notes()) == Bounds { least: 20, most: 257 }
-  (price, least, most) = each((10, 10, 247), (250, 1, 7), (257, 0, 0))
+
+  // Her tips come off too. They're 0, 1, 22, the last 7 and 0.
+  (price, least, most) = each((9, 11, 248), (10, 9, 246), (228, 1, 7), (250, 0, 0), (257, 0, 0))
   visit.ask(9, price)
   expect purse_bounds(:teacher, visit.notes()) == Bounds { least, most }
 }

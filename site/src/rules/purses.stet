@@ -20,7 +20,7 @@ spec fn are_purses_kept(game: Game) -> Bool {
 // The notes on this visitor have exactly what the ledger says that they've paid.
 spec fn agrees_with_ledger(game: Game, visit: Visit) -> Bool {
   game.has_met(visit.visitor)
-    and game.books.paid_by(visit.visitor) == visit.remembered.spent + (visit.deal()?.price else 0)
+    and game.books.paid_by(visit.visitor) == visit.remembered.spent + (visit.deal()?.paid() else 0)
 }
 
 // Someone who's to come back isn't also in the shop, spending the same money.

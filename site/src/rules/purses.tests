@@ -11,7 +11,13 @@ data Person {
   possible: List<Int>,
 }
 
-data Model { people: Map<Int, Person> = Map(), book: Set<Int> = Set(), fourth_visits: Int = 0 }
+data Model {
+  people: Map<Int, Person> = Map(),
+  book: Set<Int> = Set(),
+  fourth_visits: Int = 0,
+  tips: Int = 0,
+  short_tips: Int = 0,
+}
 
 fn Person.hear(edit self, sum: Int, has_it: Bool) {
   expect has_it == (sum <= @left)
@@ -43,10 +49,19 @@ fn Model.host(edit self, edit game: Game, edit rng: Rng) {
   for seen in game.visit.shown { person.hear(seen.carpet.tag, seen.can_afford_tag) }
   if rng.chance(0.1) { game.play(:invite_back) }
 
+  cash = game.books.cash
   while game.visit.is_open() {
     seen = rng.choice(game.visit.shown) else break
     at_home = seen.carpet.tag * [25, 55, 100, 155, 220][seen.hearts] / 100
-    prices = [at_home / 2, at_home * 4 / 5, at_home, at_home + 1, person.left, person.left + 1]
+    prices = [
+      at_home / 2,
+      at_home * 4 / 5,
+      at_home,
+      at_home + 1,
+      person.left,
+      person.left + 1,
+      max(1, person.left - 3),
+    ]
     price = prices[rng.below(prices.size)]
     game.play(:ask(seen.carpet.serial, price))
     if game.visit.deal() is none {
@@ -54,9 +69,18 @@ fn Model.host(edit self, edit game: Game, edit rng: Rng) {
       continue
     }
 
-    person.hear(price, true)
-    person.left -= price
-    person.possible = person.possible.map(purse => purse - price)
+    // A delighted buyer hands over a dinar for each whole ten in the price, while they have any.
+    var tip = 0
+    if seen.hearts >= 3 and price <= at_home {
+      while 10 * (tip + 1) <= price and price + tip < person.left { tip += 1 }
+      if 10 * (tip + 1) <= price { @short_tips += 1 }
+    }
+
+    @tips += tip
+    expect game.books.cash == cash + price + tip and game.books.tips() == @tips
+    person.hear(price + tip, true)
+    person.left -= price + tip
+    person.possible = person.possible.map(purse => purse - price - tip)
     person.hear(1, person.left > 0)
     if seen.hearts >= 2 and price <= at_home and person.left > 0 and game.week < 10 {
       @book.add(visitor.person)
@@ -81,14 +105,14 @@ fn Model.play_week(edit self, edit game: Game, edit rng: Rng, letter: Int?) {
   expect Set.of(game.regulars.keys()) == @book
   for number, last in game.regulars {
     expect purse_bounds(last.visitor.calling, last.notes()) == @people[number].range()
-    paid = game.books.bought_by(last.visitor).sum(entry => entry.takings())
+    paid = game.books.bought_by(last.visitor).sum(entry => entry.takings() + entry.tip())
     expect paid + @people[number].left == last.visitor.budget
   }
 }
 
-test "the book, the letters and the purses agree with a plain model, through saves and whole seasons" {
+test "the book, the letters, the tips and the purses agree with a plain model, through saves and whole seasons" {
   set_time_limit(120s)
-  var fourth_visits = 0
+  var fourth_visits = 0, tips = 0, short_tips = 0
   for seed in 0..30 {
     var game = Game(u32(seed)), rng = random.new(seed), model = Model {}, letter: Int? = none
     while game.stage != :season_over {
@@ -104,7 +128,9 @@ test "the book, the letters and the purses agree with a plain model, through sav
     }
 
     fourth_visits += model.fourth_visits
+    tips += model.tips
+    short_tips += model.short_tips
   }
 
-  expect fourth_visits > 100
+  expect fourth_visits > 100 and tips > 1000 and short_tips > 10
 }

@@ -99,3 +99,14 @@ pub const quiet_almond = Carpet {
   design: Design { field: :plum, border: :saffron, pattern: :medallion, size: :mat, weave: :fine },
   tag: 140,
 }
+
+// He gives the silk rug one heart, the garden rug two and the silk mat four.
+pub const kaveh = Visitor { ..dilara, person: 41, calling: :doctor, budget: 900 }
+
+// Kaveh and Dilara give this three hearts, so it's worth 217 at home.
+pub const fine_mat = Carpet {
+  serial: 3,
+  name: "Fine Mat",
+  design: Design { ..silk_mat, weave: :fine },
+  tag: 140,
+}

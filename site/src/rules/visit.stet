@@ -2,14 +2,18 @@
 import json { Json }
 import ./carpet { Carpet, Price }
 import ./taste { features_of }
+import ./tips { Tip, tip_from }
 import ./visitor { Notes, Reaction, Refusal, Visitor, Worth, willing_price }
 import ./worth { Appraisal, appraise }
 
 // A visitor walks out on refusing this many prices.
 pub const patience = 3
 
-pub data Deal { carpet: Carpet, price: Price }
+pub data Deal { carpet: Carpet, price: Price, tip: Tip = 0 }
 pub Deal is Json
+
+// All that leaves the buyer's purse.
+pub fn Deal.paid(self) -> Int { @price + @tip }
 
 pub type Outcome = sold(Deal) | said_goodbye | walked_out | invited_back
 pub Outcome is Json
@@ -32,9 +36,9 @@ pub type Visit {
   // What they say of money goes by the purse that they've brought today.
   claim every reaction in @shown { reaction.spent == @remembered.spent }
   claim every refusal in @refusals { refusal.spent == @remembered.spent }
-  // Visitors buy only carpets that they have seen, and never overspend.
+  // Visitors buy only carpets that they have seen, and never overspend, even to tip.
   claim if @outcome is some(:sold(deal)) {
-    @remembered.spent + deal.price <= @visitor.budget
+    @remembered.spent + deal.paid() <= @visitor.budget
       and @shown.any(seen => seen.carpet == deal.carpet)
   }
 
@@ -45,7 +49,7 @@ pub fn Visit.new(visitor: Visitor) -> Visit { Visit { visitor } }
 // The same person, with what's left of their purse, a fresh pot of tea and a bare floor.
 pub fn Visit.again(self) -> Visit {
   claim result.visitor == @visitor and result.remembered == @notes()
-  claim result.remembered.spent == @remembered.spent + (@deal()?.price else 0)
+  claim result.remembered.spent == @remembered.spent + (@deal()?.paid() else 0)
   claim result.is_open() and result.shown.is_empty() and result.refusals.is_empty()
 
   Visit { visitor: @visitor, remembered: @notes() }
@@ -81,9 +85,9 @@ pub fn Visit.notes(self) -> Notes {
   // Nothing that the visitor said is left out.
   claim result.reactions == @remembered.reactions + @shown
   claim result.refusals == @remembered.refusals + @refusals
-  claim result.spent == @remembered.spent + (@deal()?.price else 0)
+  claim result.spent == @remembered.spent + (@deal()?.paid() else 0)
 
-  spent = @remembered.spent + (@deal()?.price else 0)
+  spent = @remembered.spent + (@deal()?.paid() else 0)
   Notes {
     reactions: @remembered.reactions + @shown,
     refusals: @remembered.refusals + @refusals,
@@ -139,7 +143,7 @@ pub fn Visit.ask(edit self, serial: Int, price: Price) {
   claim @visitor == old @visitor and @shown == old @shown and @remembered == old @remembered
   claim if (old self).is_open() and @position_of(serial) is some(position) {
     if price <= @most_for(@appraisal(position).worth()) {
-      @deal() == Deal { carpet: @shown[position].carpet, price }
+      @deal() is some(deal) and (deal.carpet, deal.price) == (@shown[position].carpet, price)
     } else {
       @deal() is none and @refusals.size == old @refusals.size + 1
     }
@@ -164,7 +168,9 @@ pub fn Visit.ask(edit self, serial: Int, price: Price) {
     @refusals.push(Refusal { serial, worth, price, objection, spent })
     if @refusals.size == patience { @outcome = :walked_out }
   } else {
-    @outcome = :sold(Deal { carpet: @shown[position].carpet, price })
+    seen = @shown[position]
+    tip = tip_from(@visitor.budget - spent, seen.carpet.tag, seen.hearts, price)
+    @outcome = :sold(Deal { carpet: seen.carpet, price, tip })
   }
 }
 

@@ -98,13 +98,13 @@ test "a regular who's pleased again stays, and one who buys nothing is gone for 
   set_time_limit(120s)
   tab = open_with_dilara_in_book()
   mat = show_dilara_her_dream(tab)
-  ask(tab, 250)
+  ask(tab, 228)
   expect tab.texts(css(".limit, .book-news, .loves"))
     == ["Dilara stays in your customer book, pleased and with money left."]
   tab.click("Visit the workshops")
   expect page_of(tab) == [
     "Dilara the teacher", "Red", "Ivory", "Garden", "Mat", "Silk", "1–10 dinars left",
-    "Bought Garden Rug for 180, week 1", "Bought {mat} for 250, week 2",
+    "Bought Garden Rug for 180, week 1", "Bought {mat} for 228, week 2",
   ]
   expect tab.attribute("Write to Dilara", "aria-pressed") == "false"
 

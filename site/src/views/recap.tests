@@ -1,4 +1,4 @@
-import test_tabs { BrowserTab, css }
+import test_tabs { BrowserTab, css, wait }
 import ../fixture { ask, garden_season, open_shop, unroll }
 import ../rules/samples { dilara, hamid }
 import ../rules/taste { Taste }
@@ -57,8 +57,8 @@ test "a buyer who's pleased at their very limit joins, and isn't said to have re
   expect tab.texts(css(".purse")) == ["74–314 dinars left"]
 }
 
-test "a pleased buyer needs a dinar left to join" {
-  budget = each(217, 218)
+test "a pleased buyer needs a dinar left to join, after any tip" {
+  budget = each(217, 218, 238, 239)
   tab = open_shop(garden_season(Visitor {
     ..dilara,
     budget,
@@ -68,13 +68,13 @@ test "a pleased buyer needs a dinar left to join" {
   unroll(tab, ["Garden Mat"])
   for button in ["Fill in 217", "Ask"] { tab.click(button) }
   expect tab.texts(css(".book-news, .purse"))
-    == if budget == 217 {
+    == if budget < 239 {
       [
         "Dilara won't join your customer book, since they have nothing left to spend.",
         "0 dinars left",
       ]
     } else {
-      ["Dilara joins your customer book, pleased and with money left.", "1–223 dinars left"]
+      ["Dilara joins your customer book, pleased and with money left.", "1–202 dinars left"]
     }
 }
 
@@ -109,4 +109,19 @@ test "an old save's recap still tells all, and puts nobody in the book" {
   tab.reload()
   expect tab.texts(css(".book-news, .limit")) == ["They'd have gone to 125."]
   expect tab.is_visible("All along, Tariq had 174 dinars, and loved")
+}
+
+// Kaveh paid 217 for the fine mat, in a version that had no tips.
+const untipped_sale: Str = embed "untipped_sale.json"
+
+test "a sale that was saved before there were tips doesn't get one" {
+  tab = open_shop()
+  tab.store(:local, "season", untipped_sale)
+  tab.reload()
+  wait(1s)
+  expect tab.count(css(".toast")) == 0 and tab.texts(css(".cash")) == ["1,005 dinars"]
+  expect tab.is_visible("Sold for 217") and not tab.screen().contains("tip")
+  tab.click("Visit the workshops")
+  expect tab.texts(css(".cash, .regular :is(.purse, .purchases li)"))
+    == ["1,005 dinars", "223–723 dinars left", "Bought Fine Mat for 217, week 1"]
 }
