@@ -1,6 +1,7 @@
 // What the shopkeeper can deduce. It works from the notes alone, and never sees the visitor.
 import ./carpet { CarpetSize, Design, Dye, Pattern, Price, Weave }
 import ./taste { Feature, Hearts, Taste }
+import ./tips { tip_from }
 import ./visitor { Calling, Generosity, Notes, Reaction, Refusal, Visitor, Worth }
 import ./visitor { least_generosity, most_generosity, objection_on_merit, willing_price }
 import ./worth { worth_at_home }
@@ -129,4 +130,13 @@ pub fn price_bounds(calling: Calling, notes: Notes, worth: Worth) -> Bounds {
 pub proof fn price_bounds_are_true(visitor: Visitor, notes: Notes, worth: Worth) {
   require notes.are_honest(visitor)
   claim price_bounds(visitor.calling, notes, worth).has(visitor.most_for(worth, notes.spent))
+}
+
+// What the visitor would tip, if they bought a carpet that they've seen at this price.
+pub fn tip_bounds(calling: Calling, notes: Notes, seen: Reaction, price: Price) -> Bounds {
+  purse = purse_bounds(calling, notes)
+  Bounds {
+    least: tip_from(purse.least, seen.carpet.tag, seen.hearts, price),
+    most: tip_from(purse.most, seen.carpet.tag, seen.hearts, price),
+  }
 }

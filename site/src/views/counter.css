@@ -68,8 +68,9 @@ dd { margin: 0; font-variant-numeric: tabular-nums }
   margin: 0;
   font-size: 0.85rem;
 }
-.pleasing { display: flex; align-items: center; gap: 0.4rem; min-height: 2rem; font-size: 0.85rem }
+.pleasing { display: flex; align-items: center; gap: 0.4rem; min-height: 2.4em; font-size: 0.85rem }
 .pleasing p { flex: 1; margin: 0; line-height: 1.2 }
+.tip { color: var(--gold); white-space: nowrap }
 .gamble { color: var(--gold) }
 .leave { display: flex; flex-wrap: wrap; align-items: center; gap: 0 0.9rem; font-size: 0.85rem }
 .leave button { font-size: inherit }

@@ -1,6 +1,6 @@
 // Where the player sees what a carpet seems worth, and names its price.
 import ../rules/carpet { Price }
-import ../rules/notebook { Bounds }
+import ../rules/notebook { Bounds, tip_bounds }
 import ../rules/regulars { is_pleasing, most_to_please }
 import ../rules/visit { patience }
 import ../rules/visitor { Reaction }
@@ -154,6 +154,7 @@ view Pleasing(seen: Reaction, edit price: Price?) {
           }
         }
         "Worth {most.with_commas()} at home."
+        if @price is some(asked) { <TipForecast seen={seen} price={asked}/> }
       </p>
       <button
         type="button"
@@ -167,4 +168,16 @@ view Pleasing(seen: Reaction, edit price: Price?) {
       <p><b class="loss">"Won't please. "</b>"That takes two hearts or more."</p>
     }
   </div>
+}
+
+// This goes by the notes, since a tip that falls short would give the purse away.
+view TipForecast(seen: Reaction, price: Price) {
+  live tip = tip_bounds(state.visit.visitor.calling, state.notes, seen, price)
+
+  if @tip.most > 0 {
+    " "
+    <span class="tip">
+      "They'd tip {if @tip.least < @tip.most { "up to " } else { "" }}{@tip.most.with_commas()}."
+    </span>
+  }
 }

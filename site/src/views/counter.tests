@@ -1,8 +1,10 @@
 import test_tabs { css }
-import ../fixture { ask, garden_season, known_season, open_shop, unroll }
+import ../fixture { ask, garden_season, known_season, open_shop, tipping_season, unroll }
 import ../rules/carpet { Design }
 import ../rules/game { arranged }
 import ../rules/samples { hamid, no_hearts, quiet_almond, salt_quince, sample, tariq, teacher }
+import ../rules/samples { dilara }
+import ../rules/visitor { Visitor }
 
 with test_tabs
 
@@ -159,4 +161,41 @@ test "a price that would please can still be refused" {
   expect tab.texts(css(".pleasing b")) == ["Would please."]
   tab.click("Ask")
   expect tab.texts(css(".bubble p")) == ["140? I have it, but that's a little high. You're close."]
+}
+
+test "the counter tells of a tip only for a price that would delight, and bring a dinar or more" {
+  tab = open_shop(tipping_season())
+  for button in ["Unroll Silk Rug", "Unroll Fine Mat", "Fill in 217"] { tab.click(button) }
+  expect tab.texts(css(".total dd, .pleasing p"))
+    == ["317", "Would please. Worth 217 at home. They'd tip 21."]
+  tab.type("Your price", "10")
+  expect tab.texts(css(".tip")) == ["They'd tip 1."]
+  for price in ["218", "9", ""] {
+    tab.type("Your price", price)
+    expect not tab.screen().contains("tip")
+  }
+
+  for button in ["Unroll Garden Rug", "Fill in 180"] { tab.click(button) }
+  expect tab.texts(css(".pleasing p")) == ["Would please. Worth 180 at home."]
+}
+
+test "the counter promises only the tip that the notes prove, whatever is in the purse" {
+  tab = open_shop(tipping_season(Visitor { ..dilara, budget: each(200, 230, 440) }))
+  unroll(tab, ["Fine Mat"])
+
+  // Any teacher has 200, which covers 182 and its tip.
+  for (price, said) in [(182, "18"), (183, "up to 18"), (217, "up to 21")] {
+    tab.type("Your price", "{price}")
+    expect tab.texts(css(".tip")) == ["They'd tip {said}."]
+  }
+}
+
+test "the counter's tip is no more than the notes leave room for" {
+  tab = open_shop(tipping_season(Visitor { ..dilara, budget: 205 }))
+  unroll(tab, ["Fine Mat"])
+  ask(tab, 211)
+  tab.type("Your price", "200")
+  expect tab.texts(css(".purse, .tip")) == ["They'd tip up to 10.", "200–210 dinars"]
+  tab.type("Your price", "210")
+  expect tab.texts(css(".pleasing p")) == ["Would please. Worth 217 at home."]
 }
