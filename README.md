@@ -79,6 +79,7 @@ These were left open, and have been decided so:
 - So a tip can take the last dinar, and then the buyer doesn't join the book, or stay in it.
 - The counter goes by your notes, so it gives no purse away. Unless they prove that the whole tip can
   be paid, it says "up to" the most that they allow.
+- When a buyer at their limit tips, the recap doesn't call the price "the very last dinar".
 - The weekend's "you sold … for" and the finale's "Sold for" are prices, without tips.
 - The ledger has its column and its sum for tips even while there are none.
 

@@ -3,7 +3,7 @@ import ./rules/books { Entry }
 import ./rules/carpet { Design }
 import ./rules/regulars { Hindrance }
 import ./rules/taste { Feature, Hearts, Remark }
-import ./rules/visit { Outcome, Visit }
+import ./rules/visit { Deal, Outcome, Visit }
 import ./rules/visitor { Objection, Reaction, Refusal, Visitor }
 
 // Women and men alternate. There are more than a season has visitors, so no name comes up twice.
@@ -98,11 +98,28 @@ const thanks: List<Text> = [
   "Don't tell anyone what I paid.",
 ]
 
+const tipping_thanks: List<Text> = [
+  "And here's a little extra, with my thanks.",
+  "And this is for you. You've made my day.",
+  "And something for your trouble, my friend.",
+  "And take this too, for your wonderful eye.",
+]
+
+fn thanks_for(visitor: Visitor, deal: Deal) -> Text {
+  choices = if deal.tip > 0 { tipping_thanks } else { thanks }
+  choices[visitor.person % choices.size]
+}
+
 pub table parting_text(visitor: Visitor, outcome: Outcome) -> Text {
-  _ | :sold(deal)   => "{deal.price.with_commas()}? Done! {thanks[visitor.person % thanks.size]}"
+  _ | :sold(deal)   => "{deal.price.with_commas()}? Done! {thanks_for(visitor, deal)}"
   _ | :said_goodbye => "Thank you for the tea. Another time, perhaps."
   _ | :invited_back => "Something woven just for me? Then I'll be here first thing next week."
   _ | :walked_out   => "Three prices, and every one too high. Good day!"
+}
+
+pub fn tip_text(visit: Visit, deal: Deal) -> Text {
+  ending = if visit.notes().is_spent_out { ", which was all that they had left" } else { "" }
+  "{name_of(visit.visitor)} was delighted, and added a tip of {deal.tip.with_commas()}{ending}."
 }
 
 table reason_for(hindrance: Hindrance) -> Str {

@@ -53,9 +53,12 @@ view SaleStory(deal: Deal, is_limit_secret: Bool) {
   <p class="profit">
     "{deal.carpet.name} cost {@cost.with_commas()}, so you {words.outcome_of(deal.price - @cost)}."
   </p>
+  if deal.tip > 0 { <p class="tip">{words.tip_text(state.visit, deal)}</p> }
   if not is_limit_secret and state.visit.limit_for_deal() is some(limit) {
     <p class="limit">
-      if limit == deal.price {
+      if limit == deal.price and deal.tip > 0 {
+        "They'd have gone no higher on the price."
+      } else if limit == deal.price {
         "You got the very last dinar."
       } else {
         "They'd have gone to {limit.with_commas()}."

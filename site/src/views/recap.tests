@@ -1,5 +1,5 @@
 import test_tabs { BrowserTab, css, wait }
-import ../fixture { ask, garden_season, open_shop, unroll }
+import ../fixture { ask, garden_season, open_shop, tipping_season, unroll }
 import ../rules/samples { dilara, hamid }
 import ../rules/taste { Taste }
 import ../rules/visitor { Visitor }
@@ -124,4 +124,60 @@ test "a sale that was saved before there were tips doesn't get one" {
   tab.click("Visit the workshops")
   expect tab.texts(css(".cash, .regular :is(.purse, .purchases li)"))
     == ["1,005 dinars", "223–723 dinars left", "Bought Fine Mat for 217, week 1"]
+}
+
+test "a tip comes with a kind word, the recap gives it beside the price, and a reload changes nothing" {
+  tab = open_shop(tipping_season())
+  for button in ["Unroll Fine Mat", "Fill in 217"] { tab.click(button) }
+  expect tab.texts(css(".cash, .tip")) == ["788 dinars", "They'd tip 21."]
+  tab.click("Ask")
+  if each(false, true) { tab.reload() }
+  expect tab.texts(css(".bubble p")) == ["217? Done! And this is for you. You've made my day."]
+  expect recap_of(tab) == [
+    "Sold for 217",
+    "Fine Mat cost 84, so you gain 133.",
+    "Kaveh was delighted, and added a tip of 21.",
+    "Kaveh joins your customer book, pleased and with money left.",
+    "You keep your notes, and can write to them at any weekend.",
+  ]
+  expect tab.texts(css(".cash, .purse")) == ["1,026 dinars", "202–702 dinars left"]
+}
+
+test "a tip of nothing goes unmentioned" {
+  (carpet, price, tip) = each(("Garden Rug", 180, 0), ("Fine Mat", 10, 1), ("Fine Mat", 9, 0))
+  tab = open_shop(tipping_season())
+  unroll(tab, [carpet])
+  ask(tab, price)
+  expect tab.has_text(css(".book-news"), "Kaveh joins")
+  expect tab.texts(css(".cash")) == ["{788 + price + tip} dinars"]
+  if tip > 0 {
+    expect tab.texts(css(".tip")) == ["Kaveh was delighted, and added a tip of 1."]
+  } else {
+    expect not tab.screen().contains("tip")
+    expect tab.texts(css(".bubble p")) == ["{price}? Done! I know just where it will go."]
+  }
+}
+
+test "a tip that empties the purse is said to, and keeps the buyer out of the book" {
+  tab = open_shop(tipping_season(Visitor { ..dilara, budget: 230 }))
+  for button in ["Unroll Silk Rug", "Unroll Fine Mat", "Fill in 217", "Ask"] { tab.click(button) }
+  expect recap_of(tab)[2..6] == [
+    "Dilara was delighted, and added a tip of 13, which was all that they had left.",
+    "They'd have gone to 230.",
+    "Dilara won't join your customer book, since they have nothing left to spend.",
+    "All along, Dilara had 230 dinars, and loved",
+  ]
+  expect tab.texts(css(".cash, .purse")) == ["1,018 dinars", "0 dinars left"]
+}
+
+test "the season's last buyer tips, and the final fortune counts it" {
+  tab = open_shop(tipping_season(week: 10))
+  for button in ["Unroll Fine Mat", "Fill in 217", "Ask"] { tab.click(button) }
+  expect recap_of(tab)[2..5] == [
+    "Kaveh was delighted, and added a tip of 21.",
+    "They'd have gone no higher on the price.",
+    "Kaveh won't join your customer book, since the season is ending.",
+  ]
+  tab.click("Close the books")
+  expect tab.texts(css(".result b, .homes .price")) == ["1,554", "Sold for 217"]
 }
