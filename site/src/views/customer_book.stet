@@ -81,7 +81,9 @@ view RegularPage(last: Visit) {
         <li>
           <Picture carpet={entry.carpet} is_sideways={true}/>
           <span>
-            "Bought " <i>{entry.carpet.name}</i>" for {sale.price.with_commas()}, week {sale.week}"
+            "Bought " <i>{entry.carpet.name}</i>" for {sale.price.with_commas()}"
+            if sale.tip > 0 { " and tipped {sale.tip.with_commas()}" }
+            ", week {sale.week}"
           </span>
         </li>
       }

@@ -1,5 +1,6 @@
 import test_tabs { BrowserTab, css, open_tab }
 import ../fixture { ask, open_shop, open_with_dilara_in_book, open_workshops, see_out, unroll }
+import ../fixture { tipping_season }
 import ../rules/game { with_a_full_book, with_two_regulars }
 import ../rules/samples { teacher }
 import ../rules/visitor { Visitor }
@@ -56,12 +57,18 @@ fn bring_dilara(tab: BrowserTab, week: Int) {
   expect tab.texts(css(".speaker")) == ["Dilara the teacher"]
 }
 
-// Has Dilara's dream woven, and unrolls it for her in week 2. Returns its name.
-fn show_dilara_her_dream(tab: BrowserTab) -> Text {
+// Returns its name.
+fn order_silk_mat(tab: BrowserTab) -> Text {
   tab.click(css(`[data-workshop="family"] .order`))
   for choice in ["Field: Ivory", "Border: Red", "Size: Mat", "Knots: Silk"] { tab.click(choice) }
   mat = tab.texts(css(".cartoon i"))[0]
   tab.click("Order it for 224")
+  mat
+}
+
+// Has Dilara's dream woven, and unrolls it for her in week 2. Returns its name.
+fn show_dilara_her_dream(tab: BrowserTab) -> Text {
+  mat = order_silk_mat(tab)
   bring_dilara(tab, 2)
   expect tab.is_visible("6 cups of tea left") and tab.count(css(".floor button")) == 0
   expect tab.texts(css(".purse")) == ["20–260 dinars left"]
@@ -90,7 +97,7 @@ test "a regular spends the last of their purse, and leaves the book" {
   cells = tab.texts(css(".lines tbody td"))
   expect tab.count(css(".regular")) == 0
   for (week, price) in [(1, "180"), (2, "257")] {
-    expect cells.find("Dilara the teacher, week {week}") is some(at) and cells[at - 3] == price
+    expect cells.find("Dilara the teacher, week {week}") is some(at) and cells[at - 4] == price
   }
 }
 
@@ -103,8 +110,15 @@ test "a regular who's pleased again stays, and one who buys nothing is gone for 
     == ["Dilara stays in your customer book, pleased and with money left."]
   tab.click("Visit the workshops")
   expect page_of(tab) == [
-    "Dilara the teacher", "Red", "Ivory", "Garden", "Mat", "Silk", "1–10 dinars left",
-    "Bought Garden Rug for 180, week 1", "Bought {mat} for 228, week 2",
+    "Dilara the teacher",
+    "Red",
+    "Ivory",
+    "Garden",
+    "Mat",
+    "Silk",
+    "1–10 dinars left",
+    "Bought Garden Rug for 180, week 1",
+    "Bought {mat} for 228 and tipped 22, week 2",
   ]
   expect tab.attribute("Write to Dilara", "aria-pressed") == "false"
 
@@ -122,6 +136,35 @@ test "a regular who's pleased again stays, and one who buys nothing is gone for 
   ]
   tab.click("Visit the workshops")
   expect not tab.is_visible("Write to Dilara")
+}
+
+test "a regular tips at each visit, and their page and the ledger have both tips" {
+  set_time_limit(120s)
+  tab = open_shop(tipping_season())
+  for button in ["Unroll Fine Mat", "Fill in 217", "Ask", "Visit the workshops"] {
+    tab.click(button)
+  }
+
+  expect tab.texts(css(".regular .purse")) == ["202–702 dinars left"]
+  mat = order_silk_mat(tab)
+  for button in ["Write to Kaveh", "Open for week 2"] { tab.click(button) }
+  for _ in 0..3 { see_out(tab) }
+  unroll(tab, [mat])
+  expect tab.has_text(css(".bubble p"), "I could manage that tag.")
+  ask(tab, 250)
+  expect tab.texts(css(".tip, .book-news")) == [
+    "Kaveh was delighted, and added a tip of 25.",
+    "Kaveh stays in your customer book, pleased and with money left.",
+  ]
+
+  tab.click("Visit the workshops")
+  expect tab.texts(css(".regular :is(.purse, .purchases li)")) == [
+    "5–427 dinars left",
+    "Bought Fine Mat for 217 and tipped 21, week 1",
+    "Bought {mat} for 250 and tipped 25, week 2",
+  ]
+  tab.click("Ledger")
+  expect tab.texts(css(".account dd"))[2..6] == ["+467", "+46", "+0", "1,077"]
 }
 
 const shirin = Visitor { ..teacher, person: 48 }

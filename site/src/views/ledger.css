@@ -1,5 +1,5 @@
-/* The columns take 940px, and the dialog has to leave room for an upright scroll bar beside them. */
-.ledger { width: 64rem; max-width: calc(100vw - 1rem) }
+/* The columns take 1010px, and the dialog has to leave room for an upright scroll bar beside them. */
+.ledger { width: 68.5rem; max-width: calc(100vw - 1rem) }
 .account {
   display: flex;
   flex-wrap: wrap;

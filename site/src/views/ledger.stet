@@ -7,7 +7,17 @@ import ../rules/books { Books, Entry, capital }
 import ../state
 import ../words
 
-data Line { serial: Int, name: Text, cost: Int, price: Int?, profit: Int?, earned: Int, fate: Text }
+data Line {
+  serial: Int,
+  name: Text,
+  cost: Int,
+  price: Int?,
+  profit: Int?,
+  tip: Int,
+  earned: Int,
+  fate: Text,
+}
+
 Line is fields.Fields
 
 fn line_for(entry: Entry, books: Books) -> Line {
@@ -17,6 +27,7 @@ fn line_for(entry: Entry, books: Books) -> Line {
     cost: entry.cost,
     price: entry.sale?.price,
     profit: entry.sale.map(sale => sale.price - entry.cost),
+    tip: entry.tip(),
     earned: books.earned_by_showing(entry.carpet.serial),
     fate: words.fate_of(entry),
   }
@@ -28,6 +39,7 @@ fn columns() -> List<data_table.Column> {
     data_table.column("cost", "Cost", width: 85, numeric: true),
     data_table.column("price", "Sold for", width: 100, numeric: true),
     data_table.column("profit", "Profit", width: 85, numeric: true),
+    data_table.column("tip", "Tip", width: 70, numeric: true),
     data_table.column("earned", "Earned by showing", width: 155, numeric: true),
     data_table.column("fate", "Where it went", width: 285),
   ]
@@ -50,6 +62,7 @@ pub view LedgerDialog(on.close) {
           "cost" => "{line.cost.with_commas()}"
           "price" => if line.price is some(price) { {price.with_commas()} }
           "profit" => if line.profit is some(profit) { {words.signed(profit)} }
+          "tip" => if line.tip > 0 { {line.tip.with_commas()} }
           "earned" => if line.earned > 0 { "✦ {line.earned.with_commas()}" }
           else => "{line.fate}"
         }
@@ -79,6 +92,7 @@ view CashAccount() {
     <div>
       <dt>"Carpets sold"</dt><dd>{words.signed(@entries.sum(entry => entry.takings()))}</dd>
     </div>
+    <div><dt>"Tips"</dt><dd>{words.signed(state.books.tips())}</dd></div>
     <div><dt>"Looms and leases"</dt><dd>{words.signed(-state.books.invested)}</dd></div>
     <div class="sum"><dt>"Cash"</dt><dd>{state.books.cash.with_commas()}</dd></div>
     <div><dt>"Stock, at cost"</dt><dd>{words.signed(state.books.stock_at_cost())}</dd></div>
