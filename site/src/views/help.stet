@@ -2,6 +2,7 @@
 import widgets/dialog
 import ../rules/game { season_weeks, visitors_a_week }
 import ../rules/regulars { hearts_to_please }
+import ../rules/tips { hearts_to_delight }
 import ../rules/visit { patience }
 import ../rules/visitor { most_generosity }
 import ../rules/worth { coarser_percent, finer_percent, sameness_percent }
@@ -53,6 +54,13 @@ pub view HelpDialog(on.close) {
       "Under each carpet there is its profit or loss at the highest price that's sure to be paid."
     </p>
     <RegularsRules/>
+    <h3>"Earn a tip"</h3>
+    <p class="tipping">
+      "A buyer is delighted if the sale pleases and the carpet got {hearts_to_delight} hearts or more, in any week. "
+      "They add a tip of a tenth of the price, dropping any fraction, and it goes straight into your cash. "
+      "It comes out of their purse, so someone who's short tips only what's left, and then has nothing to come back with. "
+      "Profits and credits go by the price alone, and the dealer never tips."
+    </p>
     <h3>"Grow the shop"</h3>
     <p>
       "Between weeks, buy carpets, fund looms for better terms, and move to where the purses are deeper. "

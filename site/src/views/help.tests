@@ -60,3 +60,15 @@ test "the help explains regulars, with the rules' figures" {
     expect tab.has_text(css(".winning"), rule)
   }
 }
+
+test "the help explains tips" {
+  tab = open_shop()
+  tab.click("How to play")
+  for rule in [
+    "delighted if the sale pleases and the carpet got 3 hearts or more, in any week.",
+    "a tip of a tenth of the price, dropping any fraction",
+    "someone who's short tips only what's left",
+  ] {
+    expect tab.has_text(css(".tipping"), rule)
+  }
+}
