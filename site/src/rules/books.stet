@@ -148,7 +148,16 @@ pub fn Books.bought_by(self, visitor: Visitor) -> List<Entry> {
     .sorted_by(entry => entry.sale?.week else 0)
 }
 
-pub fn Books.tips(self) -> Int { @entries.values().sum(entry => entry.tip()) }
+pub fn Books.tips(self) -> Int {
+  claim result == @entries.values().sum(entry => entry.sale?.tip else 0)
+
+  // The ledger's sums add up to the cash, with each tip counted here and not among the prices.
+  spec bought = @entries.values().sum(entry => entry.cost)
+  spec sold = @entries.values().sum(entry => entry.sale?.price else 0)
+  claim @cash == capital - bought + sold + result - @invested
+
+  @entries.values().sum(entry => entry.tip())
+}
 
 pub fn Books.stock_at_cost(self) -> Int { @stock().sum(entry => entry.cost) }
 

@@ -96,6 +96,8 @@ pub spec fn is_booked(before: Game, move: Move, after: Game) -> Bool {
     )?.sale is some(sale)
       and (sale.week, sale.buyer, sale.price)
         == (before.week, :visitor(before.visit.visitor), price)
+      and was.entries.get(serial) is some(sold)
+      and sale.tip == before.visit.tip_due_for(sold.carpet, price)
       and has_sold(was, now, serial, sale)
     :add_loom(workshop) =>
       partner_at(before, workshop).next_loom_cost() is some(cost) and has_invested(was, now, cost)

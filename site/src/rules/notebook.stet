@@ -1,7 +1,7 @@
 // What the shopkeeper can deduce. It works from the notes alone, and never sees the visitor.
 import ./carpet { CarpetSize, Design, Dye, Pattern, Price, Weave }
 import ./taste { Feature, Hearts, Taste }
-import ./tips { tip_from }
+import ./tips { tip_due, tip_from }
 import ./visitor { Calling, Generosity, Notes, Reaction, Refusal, Visitor, Worth }
 import ./visitor { least_generosity, most_generosity, objection_on_merit, willing_price }
 import ./worth { worth_at_home }
@@ -134,6 +134,13 @@ pub proof fn price_bounds_are_true(visitor: Visitor, notes: Notes, worth: Worth)
 
 // What the visitor would tip, if they bought a carpet that they've seen at this price.
 pub fn tip_bounds(calling: Calling, notes: Notes, seen: Reaction, price: Price) -> Bounds {
+  claim every visitor: Visitor {
+    if visitor.calling == calling and notes.are_honest(visitor) and seen.is_honest(visitor) {
+      hearts = visitor.taste.hearts_for(seen.carpet.design)
+      result.has(tip_due(visitor.budget - notes.spent, seen.carpet.tag, hearts, price))
+    }
+  }
+
   purse = purse_bounds(calling, notes)
   Bounds {
     least: tip_from(purse.least, seen.carpet.tag, seen.hearts, price),

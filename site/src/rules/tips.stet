@@ -15,6 +15,16 @@ pub fn usual_tip(tag: Price, hearts: Hearts, price: Price) -> Tip {
 
 // Nobody overspends, so the tip comes out of what the price leaves in the purse.
 pub fn tip_from(purse: Int, tag: Price, hearts: Hearts, price: Price) -> Tip {
+  claim result == tip_due(purse, tag, hearts, price)
+  claim 10 * result <= price and (result == 0 or price + result <= purse)
+
   if purse <= price { return 0 }
   min(usual_tip(tag, hearts, price), purse - price)
+}
+
+// The same rule in plain figures, for the claims to go by.
+pub spec fn tip_due(purse: Int, tag: Price, hearts: Hearts, price: Price) -> Int {
+  is_delighted =
+    (hearts == 3 and 100 * price <= 155 * tag) or (hearts == 4 and 100 * price <= 220 * tag)
+  if is_delighted { max(0, min(price / 10, purse - price)) } else { 0 }
 }

@@ -2,7 +2,7 @@
 import json { Json }
 import ./carpet { Carpet, Price }
 import ./taste { features_of }
-import ./tips { Tip, tip_from }
+import ./tips { Tip, tip_due, tip_from }
 import ./visitor { Notes, Reaction, Refusal, Visitor, Worth, willing_price }
 import ./worth { Appraisal, appraise }
 
@@ -138,12 +138,20 @@ pub fn Visit.unroll(edit self, carpet: Carpet) {
   @shown.push(@visitor.react_to(carpet, @notes().reactions, @remembered.spent))
 }
 
+// This goes by the visitor's true hearts, and by the purse that they've brought today.
+pub spec fn Visit.tip_due_for(self, carpet: Carpet, price: Price) -> Int {
+  purse = @visitor.budget - @remembered.spent
+  tip_due(purse, carpet.tag, @visitor.taste.hearts_for(carpet.design), price)
+}
+
 // Asks a price for a carpet that's on the floor.
 pub fn Visit.ask(edit self, serial: Int, price: Price) {
   claim @visitor == old @visitor and @shown == old @shown and @remembered == old @remembered
   claim if (old self).is_open() and @position_of(serial) is some(position) {
     if price <= @most_for(@appraisal(position).worth()) {
-      @deal() is some(deal) and (deal.carpet, deal.price) == (@shown[position].carpet, price)
+      @deal() is some(deal)
+        and (deal.carpet, deal.price) == (@shown[position].carpet, price)
+        and deal.tip == @tip_due_for(deal.carpet, price)
     } else {
       @deal() is none and @refusals.size == old @refusals.size + 1
     }
