@@ -121,15 +121,23 @@ These hold for every input. They're about the code in site/src/rules/, unless th
 
 **Regulars**
 
-- Over all their visits, nobody pays more than the purse that they first came with. That goes by the
-  sales in the ledger, and holds in a season that the game began.
-- A buyer is put in the book exactly when their sale pleases, leaves them money and is before week
-  10. A regular is taken out as they come in, and no move changes anyone else's page.
+- Over all their visits, nobody pays more than the purse that they first came with, counting tips.
+  That goes by the sales in the ledger, and holds in a season that the game began.
+- A buyer is put in the book exactly when their sale pleases, leaves them money after any tip and is
+  before week 10. A regular is taken out as they come in, and no move changes anyone else's page.
 - A price pleases exactly when it's no more than the one that the rules give as the highest.
 - A letter can be written only to someone in the book, and written or canceled only at a weekend. It
   costs nothing. A week has a fourth visitor exactly when there's a letter, that's the person written
   to, and their coming uses it up. Nobody who has come back can be invited back.
 - Which strangers come depends only on the season's seed, the calendar and the address.
+
+**Tips**
+
+- No sale in the books has a tip unless its buyer was delighted, and no tip is over a tenth of its
+  price. It's recorded with the sale, which no move changes, so nobody tips twice for one.
+- On a new sale, a delighted buyer tips exactly a tenth, dropping any fraction, or all that the price
+  leaves them if that's less. The price and the tip together are never more than they carry.
+- The notebook's range for a tip holds the one that the visitor would leave at that price.
 
 **Moves and money**
 
@@ -144,8 +152,9 @@ These hold for every input. They're about the code in site/src/rules/, unless th
 - A loom or a lease costs what its table says, and you get it. The rack never overflows.
 - No move changes a recorded cost or sale, so nothing is sold twice, and a deal is recorded at
   exactly the agreed price.
-- Cash is exactly the capital, less purchases and investments, plus sales. It's never negative. Your
-  fortune is the capital, less investments, plus the profit or loss on each sale.
+- Cash is exactly the capital, less purchases and investments, plus sales and tips. It's never
+  negative. Your fortune is the capital, less investments, plus the profit or loss on each sale and
+  its tip.
 
 **Each carpet is unique**
 
@@ -200,7 +209,9 @@ as given, since the claims and the code read the same ones.
 - That the recap keeps a regular's secrets, and the reason that it gives for leaving the book.
 - That a letter doesn't change the next weekend's offers.
 - The floor's profits, and the book's order and its lists of what was bought.
-- That a season saved before there were regulars goes on as it would have.
+- That a season saved before there were regulars goes on as it would have, and that one saved before
+  there were tips opens as it was.
+- That the counter's words about a tip give no purse away, and that the ledger draws the right sums.
 - That the fullest book, of 27 people, fits a phone. That it's handsome, and that the commission
   dialog's focus doesn't look like a choice, were checked only by eye.
 - That the game rewards its own advice. Scripted shopkeepers play whole seasons, and those who skip
@@ -210,11 +221,11 @@ as given, since the claims and the code read the same ones.
 ### Checked as the page runs
 
 A saved season is checked whenever it's read. It's refused if its books don't add up, its notes
-aren't true of its visitor, its rack overflows, a credit isn't from 1 to its sale's price, two
-carpets share a serial, a regular has no money left, its letter is to someone who isn't in the book,
-or its register is behind a serial that's in use or further on than a season could be. You then get
-a new season, which is the same in every tab and after a reload. At your first move the old text is
-set aside in the browser's storage, as "season.unread".
+aren't true of its visitor, its rack overflows, a credit isn't from 1 to its sale's price, a tip
+wasn't earned or is over a tenth, two carpets share a serial, a regular has no money left, its letter
+is to someone who isn't in the book, or its register is behind a serial that's in use or further on
+than a season could be. You then get a new season, which is the same in every tab and after a reload.
+At your first move the old text is set aside in the browser's storage, as "season.unread".
 
 A notice says so, until you dismiss it or make a move in any tab. Before that move, a reload or
 another tab shows it again. There's none on a first visit, after a save was removed, or in a tab that
@@ -225,7 +236,8 @@ was open when its save was damaged, since that still has your season and saves i
 - **A piece needn't change the next one's worth by a whole dinar.** Every piece gives the next a
   percentage, which may round to no dinars or be canceled by other lines.
 - **A save needn't resist cheating,** since the player cheats nobody else. Its names, tags and past
-  prices can be edited by hand if the sums still add up, and a visitor's secrets can be read there.
+  prices can be edited by hand if it still passes its checks, and a visitor's secrets can be read
+  there.
 
 ## The code
 
