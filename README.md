@@ -103,33 +103,40 @@ Credits are recorded with the sale, and a saved season keeps them as they were r
 
 ### Proved
 
-These hold for every input. They're about the code in site/src/rules/, unless they say otherwise.
+These hold for every input. They're about the game's rules, in site/src/rules/, unless they say
+otherwise. That the page draws the rules' answers, passes on your presses and saves the season is
+only tested.
 
 **Visitors**
 
-- No move changes a visitor during their visit. A guest or a regular returns with the same taste,
-  cups and generosity, with your notes, and with their first purse less what they've paid.
+- No move changes a visitor during their visit. A guest (someone invited back) or a regular returns
+  with the same taste, cups and generosity, and with their first purse less what they've paid. You
+  keep your notes.
 - Hearts count exactly the loved features that a carpet has. Praise, complaints, remarks on a tag
   and the reasons for refusing a price are all true, and the notes leave none of them out.
 - A visitor buys only a carpet that they've seen during this visit, at the price that you named, and
-  never for more than they carry. An open visit accepts every price that's within their limit, which
-  is what's left of their purse or their own 85% to 115% of the carpet's worth, whichever is less.
+  never for more than they carry.
+- They accept every price up to their limit, and none above it. The limit is 85% to 115% of what the
+  carpet seems worth, according to their generosity, or what's left of their purse if that's less.
 - A visitor sees no more carpets than they have cups, and leaves on refusing a third price.
-- The notebook never marks a feature wrongly. Its ranges for what's left of the purse and for a price
-  always hold the true figure, and its forecasts of hearts and of worth at home cover every taste
-  that's still possible. The purse's range starts at 1 or more for anyone who has money left.
+- The notebook never marks a feature wrongly. Its ranges always hold the true figure, for the purse,
+  the limit, a carpet's hearts and its worth at home. The purse's range starts at 1 or more for anyone
+  who has money left. That the ranges are narrow enough to be useful is only tested.
 
 **Regulars**
 
 - Over all their visits, nobody pays more than the purse that they first came with, counting tips.
-  That goes by the sales in the ledger, and holds in a season that the game began.
+  That's in a season that this version began, if its save wasn't edited.
 - A buyer is put in the book exactly when their sale pleases, leaves them money after any tip and is
   before week 10. A regular is taken out as they come in, and no move changes anyone else's page.
-- A price pleases exactly when it's no more than the one that the rules give as the highest.
+- A sale pleases exactly when the carpet got two hearts or more, and the price is at most its worth
+  at home.
 - A letter can be written only to someone in the book, and written or canceled only at a weekend. It
-  costs nothing. A week has a fourth visitor exactly when there's a letter, that's the person written
-  to, and their coming uses it up. Nobody who has come back can be invited back.
-- Which strangers come depends only on the season's seed, the calendar and the address.
+  costs nothing. It brings that person once, as the week's fourth visitor, and nobody else comes
+  fourth.
+- Nobody who has come back can be invited back.
+- Which strangers come depends only on the season's seed, the calendar and the address, except that a
+  guest takes the place of the week's first.
 
 **Tips**
 
@@ -141,55 +148,57 @@ These hold for every input. They're about the code in site/src/rules/, unless th
 
 **Moves and money**
 
-- A move that's allowed does what moves.stet says to the books, the visit, the calendar, the
-  workshops and the premises. One that isn't allowed changes nothing, and no move panics.
+- A move that's allowed is always carried out, and puts only its own purchase, sale or investment in
+  the books. One that isn't allowed changes nothing, and no move crashes the rules. moves.stet says
+  when each is allowed, and what it does.
 - A carpet that you buy is recorded at its workshop's price, which is 68%, 57% or 46% of the tag, or
-  12 points more for a commission. A commission brings the very carpet that was drawn for it.
+  12 points more for a commission. A commission brings the very design that you ordered.
 - For every taste, and with any number of looms, some workshop will take a commission that gets four
   hearts, given the cash, the room and that week's commission unused.
 - The dealer pays his offer, which is 35% of the tag and never more than a workshop charges. These
   prices drop any fraction of a dinar, but are at least 1.
-- A loom or a lease costs what its table says, and you get it. The rack never overflows.
+- A loom or a lease costs its listed price, and you get it. The rack never overflows.
 - No move changes a recorded cost or sale, so nothing is sold twice, and a deal is recorded at
   exactly the agreed price.
 - Cash is exactly the capital, less purchases and investments, plus sales and tips. It's never
   negative. Your fortune is the capital, less investments, plus the profit or loss on each sale and
   its tip.
 
-**Each carpet is unique**
+**Each carpet is unique, within its season**
 
-- No two carpets in the books or on offer have the same serial, and the register's next one is new.
-- No two of them have the same name, in a season that the game began.
-- No two of them have the same chart of knots, since art/chart.stet knots each one's serial into its
-  top edge.
+- No two carpets in the books or on offer have the same serial number.
+- No two of them have the same name, in a season that this version began, if its save wasn't edited.
+- No two of them have just the same knots, since art/chart.stet knots each one's serial into its top
+  edge. Two of one design may look alike in every other way.
 
 **Worth and credits**
 
-- Every line of a reckoning has exactly the carpet and the size that sways.stet gives it, and the
-  lines add up to the worth. That goes by the visitor's true hearts, and by just the carpets that
-  came before. The order of showing never adds more than 74%, or makes a worth negative.
+- In the reckoning of what a carpet seems worth, every line names the right carpet and has the right
+  amount, by the figures in sways.stet, and the lines add up. It goes by the visitor's true hearts,
+  and by just the carpets that came before.
+- The order of showing never adds more than 74%, or makes a worth negative.
 - Every carpet puts a line for its knots in the next one's reckoning, and that's never 0%. It may
   still round to no dinars, or be canceled by the other lines.
 - Only a dearer carpet that was shown earlier can make a price feel gentle, and only one that also
-  got two hearts or more can spoil it. More hearts never make the percentage worse.
-- A piece that could spoil a carpet never adds more by gentleness than the spoiler's line takes off.
-- On a sale, no carpet is credited with more than the sum of the reckoning's lines that name it, and
-  it gets nothing if that sum is zero or less. It gets the whole sum if a visitor who pays 100% or
-  more goes to their limit, and their purse didn't hold that limit down.
-- Every credit is positive, and a sale's credits never add up to more than its price. A new sale
-  goes into the books with just those credits, and one to the dealer with none. What a carpet has
-  earned is the sum of its recorded credits.
+  got two hearts or more can spoil it. A carpet never loses a larger share of its worth for having
+  more hearts itself.
+- A piece that could spoil a carpet never adds more by gentleness than spoiling takes off.
+- On a new sale, no carpet is credited with more than the sum of the reckoning's lines that name it,
+  and it gets nothing if that sum is zero or less. It gets the whole sum if a visitor who pays 100% or
+  more goes to their limit, and their purse didn't hold that limit down. At other prices the exact
+  credit is only tested.
+- A new sale's credits are all positive, and never add up to more than its price. It goes into the
+  books with just those, and a sale to the dealer with none. What a carpet has earned is the sum of
+  its recorded credits.
 
 **The page** (app.stet), if the browser behaves as Stet's experimental model of it says:
 
-- No screen sells to the dealer, or gives up an unfinished season, without a yes to a question. That
-  the yes was about that very carpet or season is only tested.
-- Only state.stet saves a season.
+- No screen sells to the dealer, or gives up the unfinished season that it's showing, without a yes
+  to a question. That the yes was about that very carpet or season is only tested.
+- Only state.stet writes your save. That it never erases play that you didn't give up, such as
+  another tab's, is only tested.
 
 ### Only tested
-
-The proofs stop at the rules' answers, and say nothing of what's drawn. They also take a few tables
-as given, since the claims and the code read the same ones.
 
 - All that the page shows, including the visitors' wording and the pictures. That covers each button
   showing the price that the rules give, and making the move that it names.
@@ -198,12 +207,12 @@ as given, since the claims and the code read the same ones.
   live region, but hasn't been tried with a real screen reader.
 - That a save which passes its checks can be drawn.
 - The tables of what looms and leases cost, how much each rack holds, who comes to each address and
-  which two patterns each workshop has.
+  which two patterns each workshop has. The proofs take these as given.
 - That the commission dialog offers every pattern in every weave, and that the six patterns differ
   in every weave and size. That each can be recognized was checked only by eye.
-- Which ready-made designs a workshop offers, and what the first stock costs.
-- How much of a carpet's sum is credited on any other sale, and how that's split between its two
-  lines. Those are compared with a slow model.
+- Which ready-made carpets a workshop offers, and what the first stock costs.
+- The exact credit where it isn't proved, and its split between "feels gentle" and "looks finer".
+  Those are compared with a slow model.
 - That the notebook's marks and ranges are as narrow as they should be. The purse's range is compared
   with a plain model, over whole seasons with regulars.
 - That the recap keeps a regular's secrets, and the reason that it gives for leaving the book.
