@@ -4,7 +4,7 @@ import test_tabs { BrowserTab, css, open_blank_tab }
 import ./rules/carpet { Carpet, Design }
 import ./rules/game { Game, Move, Turn, Week, arranged }
 import ./rules/samples { four_hearts, no_hearts, one_heart, teacher, two_hearts }
-import ./rules/samples { dilara, fine_mat, garden_mat, garden_rug, kaveh, silk_rug }
+import ./rules/samples { dilara, fine_mat, garden_mat, garden_rug, kaveh, silk_mat, silk_rug }
 import ./rules/visitor { Visitor }
 
 // The visitor is Parvin the teacher, who has 300 dinars and loves indigo, garden, rug and sturdy.
@@ -30,6 +30,24 @@ pub fn garden_season(visitor: Visitor = dilara, week: Week = 1, turn: Turn = 3) 
 // The same, but with a mat that could delight Kaveh.
 pub fn tipping_season(visitor: Visitor = kaveh, week: Week = 1) -> Game {
   arranged(visitor, [silk_rug, garden_rug, fine_mat], week: week, turn: 3, cost_percent: 60)
+}
+
+// The stock cost 804, which leaves 596 in cash. Kaveh gives the last three carpets three, three and
+// four hearts.
+pub fn kaveh_season(week: Week = 1, turn: Turn = 1) -> Game {
+  stock = [
+    silk_rug,
+    garden_rug,
+    fine_mat,
+    Carpet {
+      serial: 4,
+      name: "Rustic Mat",
+      design: Design { ..silk_mat, weave: :rustic },
+      tag: 40,
+    },
+    Carpet { serial: 5, name: "Silk Mat", design: silk_mat, tag: 280 },
+  ]
+  arranged(kaveh, stock, week: week, turn: turn, cost_percent: 60)
 }
 
 pub fn open_shop(season: Game = known_season()) -> BrowserTab {
