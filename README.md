@@ -6,6 +6,7 @@ Stet, whose pages are experimental, and it has been tried only in Chromium.
 
     stet run --watch    # serves it at http://127.0.0.1:8080 (needs Node 22.15 or later)
     stet test           # checks the code and runs its tests, some of them in Chromium
+    stet test --scripts # also runs those in test/, which need Python 3 and Chromium
     stet prove          # proves the claims
     stet release        # writes the site to site/dist
 
@@ -27,10 +28,19 @@ Stet, whose pages are experimental, and it has been tried only in Chromium.
 - **Have a dream woven.** Each workshop takes one commission a week, in either of its two patterns,
   with two different dyes and in any weave. Only its ready-made carpets keep to its own weaves.
 
-The season is saved in the browser after every move, and chance comes from its seed, so reloading
-changes nothing. Tabs share it, and a press in one that has fallen behind only brings that up to
-date. Your score is your cash and your stock at cost, and the five higher titles start at 2,000,
-4,000, 7,000, 10,000 and 14,000. "How to play" has the other figures.
+Your score is your cash and your stock at cost, and the five higher titles start at 2,000, 4,000,
+7,000, 10,000 and 14,000. "How to play" has the other figures.
+
+## Saving
+
+- The season is saved in the browser after every move, and chance comes from its seed, so reloading
+  changes nothing. Tabs share it, and a press in one that has fallen behind only brings that up to
+  date.
+- **A move that's been on the screen for two seconds survives a crash,** and so do a new season and
+  your best fortune. Local storage can be a minute late in reaching the disk, so each save also goes
+  into a **spare**, a file that's written at once.
+- The spare is brought back only if local storage has gone back to before it, so it never replaces
+  later play. The shop opens once the spare has been read, or after five seconds without an answer.
 
 ## Regulars
 
@@ -255,11 +265,13 @@ was open when its save was damaged, since that still has your season and saves i
 | rules/ | The game, with no vars or views. Start at game.stet, where `Game.play` makes every move. moves.stet, purses.stet and sways.stet are only for the proofs |
 | art/ | The loom that charts each carpet knot by knot, and the drawings of the room and its visitors |
 | views/ | The screens and dialogs, each with its styles beside it |
-| state.stet, words.stet | The saved season, and what people say |
+| state.stet, spare.stet | The saved season, and the copy of it that outlasts a crash |
+| words.stet | What people say |
 
 It uses Stet's look, icons, dialogs, toasts, data table and zoomable picture. It leaves
 extra/sortable, since the order is chosen a carpet at a time and can't be rearranged. It leaves
 tooltips too, since the few hints are plain titles. The customer book isn't a data table, since each
 regular has a page with a face and pictures, and it has their portraits in place of avatars. The
 commission dialog picks whose notes to mark with the look's segmented buttons and not with tabs,
-since the panel stays the same.
+since the panel stays the same. The spare is used in place of storage's `:unsent` area, which doesn't
+tell a page when its copy has been read back, or has reached the disk.

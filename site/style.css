@@ -34,6 +34,10 @@ html, body { background: #181011 }
 .page { max-width: 96rem; margin: auto; padding: 0 0.9rem 0.9rem; background: none; color: #f3e9d6 }
 h1, h2, h3 { font-family: var(--font-heading); font-weight: 500; letter-spacing: 0 }
 
+/* Opening usually takes a moment, which is too short to be told of. */
+.opening { margin: 40vh 0 0; text-align: center; animation: appear 0.3s 0.5s backwards }
+@keyframes appear { from { opacity: 0 } }
+
 .top-bar {
   position: sticky;
   top: 0;

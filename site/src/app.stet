@@ -20,8 +20,14 @@ claim before state.start_new_season(seen) {
   seen.stage == :season_over or dialog.confirm returned true
 }
 
-// Whatever a screen does, it can save a season only by making a move or beginning a new one.
-claim never uses Storage.set except [state.play, state.start_new_season, state.settle_stand_in]
+// Whatever a screen does, it can save a season only by making a move or beginning a new one. The
+// other two are private to state.stet.
+claim never uses Storage.set except [
+  state.play,
+  state.start_new_season,
+  state.open_season,
+  state.catch_up,
+]
 
 // Each screen starts at its top, however far down the last one was left.
 task scroll_to_top {
@@ -32,7 +38,7 @@ task scroll_to_top {
 
 // A toast with a button goes when its task stops, which is at the first move in any tab.
 task tell_of_lost_season {
-  run while state.is_season_lost
+  run while state.is_season_lost and not state.is_opening
 
   // A screen reader announces only what's added to a list of toasts that it has already seen.
   await sleep(100ms)
@@ -46,11 +52,15 @@ task tell_of_lost_season {
 
 view Page() {
   <div id="page" class="page dark">
-    <TopBar/>
-    match state.season.stage {
-      :showroom => <Showroom key={(state.season.week, state.season.turn)}/>
-      :workshops => <Weekend/>
-      :season_over => <Finale/>
+    if state.is_opening {
+      <p class="opening muted">"Opening the shop…"</p>
+    } else {
+      <TopBar/>
+      match state.season.stage {
+        :showroom => <Showroom key={(state.season.week, state.season.turn)}/>
+        :workshops => <Weekend/>
+        :season_over => <Finale/>
+      }
     }
     <dialog.ConfirmDialog/>
     <toasts.ToastList/>

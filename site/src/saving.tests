@@ -1,5 +1,6 @@
 // What's left of the player's play, whatever befalls the browser.
 import json
+import random { Rng }
 import test_tabs { BrowserTab, css, open_blank_tab, open_tab, wait }
 import ./fixture { kaveh_season, open_shop, unroll }
 import ./rules/game { Game, Move }
@@ -14,12 +15,16 @@ fn written_out(tab: BrowserTab) -> Disk {
   Disk { local: Map.of(keys, key => (key, tab.stored(:local, key) else panic("{key} has gone"))) }
 }
 
-fn crash(tabs: [BrowserTab], disk: Disk) {
-  for key in tabs[0].stored_keys(:local) + disk.local.keys() {
-    tabs[0].store(:local, key, disk.local.get(key), is_heard: false)
+// Every tab stops at once, and then each is opened again.
+fn crash(tabs: [BrowserTab], disk: Disk) -> List<BrowserTab> {
+  reopened = tabs.map(_ => open_blank_tab())
+  for tab in tabs { tab.close() }
+  for key in reopened[0].stored_keys(:local) + disk.local.keys() {
+    reopened[0].store(:local, key, disk.local.get(key))
   }
 
-  for tab in tabs { tab.reload() }
+  for tab in reopened { tab.visit("/") }
+  reopened
 }
 
 fn finished_season() -> Game {
@@ -50,7 +55,7 @@ table Beginning.saves(self) -> List<(Text, Text)> {
   :refused_save => [("season", "junk")]
 }
 
-fn open_two_tabs(beginning: Beginning) -> ([BrowserTab; 2], Disk) {
+fn open_two_tabs(beginning: Beginning) -> (List<BrowserTab>, Disk) {
   first = open_blank_tab()
   for (key, text) in beginning.saves() { first.store(:local, key, text) }
   disk = written_out(first)
@@ -61,29 +66,30 @@ fn open_two_tabs(beginning: Beginning) -> ([BrowserTab; 2], Disk) {
 // The season that's on the screen, without any notice.
 fn season_in(tab: BrowserTab) -> List<Text> { tab.texts(css(".calendar, .cash, main")) }
 
-type Tab = left | right
-type Step = play(Tab) | start_over(Tab) | reload(Tab) | write_out | crash
-type Steps = List<Step> where it.size <= 5
+type Step = play | start_over | reload | write_out | crash
 
-test "a crash loses no move, new season or best fortune, however far behind the disk is" (
-  beginning: Beginning,
-  steps: Steps,
-) {
+// A page is slow to open, so this draws a few long sessions in place of many short ones.
+test "a crash loses no move, new season or best fortune, however far behind the disk is" {
   set_time_limit(180s)
-  (tabs, at_first) = open_two_tabs(beginning)
-  var disk = at_first
-  for step in steps[..] + [Step.crash] {
+  beginning = each(Beginning.all)
+  var rng = random.stream(each(0..3), Int(beginning))
+  opened = open_two_tabs(beginning)
+  var tabs = opened.0, disk = opened.1
+  var steps = Step.all[..] + Step.all + [Step.play, :play]
+  rng.shuffle(edit steps)
+  for step in steps + [Step.crash] {
+    tab = tabs[rng.below(2)]
     match step {
-      :play(tab) => play_on(tabs[Int(tab)])
-      :start_over(tab) => start_over(tabs[Int(tab)])
-      :reload(tab) => tabs[Int(tab)].reload()
-      :write_out => disk = written_out(tabs[0])
+      :play => play_on(tab)
+      :start_over => start_over(tab)
+      :reload => tab.reload()
+      :write_out => disk = written_out(tab)
       :crash => {
         wait(2s)
-        (shown, best) = (season_in(tabs[0]), tabs[0].stored(:local, "best"))
-        crash(tabs, disk)
-        for tab in tabs {
-          expect (season_in(tab), tab.stored(:local, "best")) == (shown, best)
+        (shown, best) = (season_in(tab), tab.stored(:local, "best"))
+        tabs = crash(tabs, disk)
+        for reopened in tabs {
+          expect (season_in(reopened), reopened.stored(:local, "best")) == (shown, best)
         }
       }
     }
@@ -99,6 +105,24 @@ test "what's brought back never replaces play that an older version of the page 
   tab.store(:local, "season", json.encode(later), is_heard: each(true, false))
   tab.reload()
   expect tab.texts(css(".cash")) == ["834 dinars"]
-  crash([tab], disk)
-  expect tab.texts(css(".cash")) == ["834 dinars"]
+  expect crash([tab], disk)[0].texts(css(".cash")) == ["834 dinars"]
+}
+
+test "a best fortune that was saved before there was a spare is still there after a crash" {
+  (tabs, _) = open_two_tabs(:old_season)
+  start_over(tabs[0])
+  expect crash(tabs, Disk {})[0].stored(:local, "best") == "7000"
+}
+
+test "a first season that's had no move is brought back" {
+  (tabs, disk) = open_two_tabs(:first_visit)
+  shown = season_in(tabs[0])
+  expect season_in(crash(tabs, disk)[0]) == shown
+}
+
+test "a spare that can't be read is passed over, and replaced" {
+  tab = open_shop(kaveh_season())
+  tab.store_file("spare", each("", "junk").bytes)
+  tab.reload()
+  expect crash([tab], Disk {})[0].texts(css(".cash")) == ["596 dinars"]
 }

@@ -1,19 +1,22 @@
 // The season that's being played. It's saved after every move, and is the same in every tab.
 import crc
+import json
 import storage
 import ./rules/game { Game, Move }
 import ./rules/notebook { Bounds }
 import ./rules/taste { Taste }
 import ./rules/visitor { Worth }
+import ./spare { Spare, best_key, season_key }
 import ./words
-
-const season_key = "season"
 
 // The seed of the season that's shown while there's no save that can be read.
 var stand_in_seed = choose_stand_in()
 
-live saved = storage.slot(season_key, Game(@stand_in_seed), on.outside_change: settle_stand_in())
-live saved_best = storage.slot("best", 0)
+live saved = storage.slot(season_key, Game(@stand_in_seed), on.outside_change: catch_up())
+live saved_best = storage.slot(best_key, 0)
+
+// No move can be made until the spare has been read, since a crash may have left the save behind.
+pub var is_opening = true
 
 // The largest fortune that an earlier season ended with.
 pub live best_fortune = @saved_best.found
@@ -60,7 +63,51 @@ fn settle_stand_in() {
   if not @saved.is_unreadable { @saved.set(@season) }
 }
 
-task settle_first_season { settle_stand_in() }
+task open_at_start { open_season() }
+
+action open_season() {
+  skip if running
+
+  reading = await spare.read()
+  if reading is :found(kept) { bring_back(kept) }
+  settle_stand_in()
+  match reading {
+    :found(kept) => if not kept.is_up_to_date() { renew_spare() }
+    :missing => renew_spare()
+    :refused => {}
+  }
+
+  @is_opening = false
+}
+
+// A browser that never answers mustn't keep the shop shut.
+task stop_waiting {
+  run while @is_opening
+
+  await sleep(5s)
+  @is_opening = false
+}
+
+fn bring_back(kept: Spare) {
+  if kept.best?.to_int() is some(best) { raise_best(best) }
+
+  // If the spare was slow to come, there may be later play that has failed to save.
+  if kept.is_ahead() and not @saved.has_failed and kept.season is some(text) {
+    if json.try_decode<Game>(text) is some(lost) { @saved.set(lost) }
+  }
+}
+
+// The tab that saved may be an older version of the page, or may close before its spare is written.
+fn catch_up() {
+  settle_stand_in()
+  renew_spare()
+}
+
+fn renew_spare() {
+  if not @saved.has_failed { spare.renew() }
+}
+
+fn raise_best(fortune: Int) { @saved_best.change(best => best = max(best, fortune)) }
 
 pub fn play(move: Move) {
   var next = copy @season
@@ -70,8 +117,7 @@ pub fn play(move: Move) {
 
 // `seen` is the season that the player chose to leave.
 pub fn start_new_season(seen: Game) {
-  fortune = seen.books.fortune()
-  if seen.stage == :season_over { @saved_best.change(best => best = max(best, fortune)) }
+  if seen.stage == :season_over { raise_best(seen.books.fortune()) }
   save_over(seen, Game(new_seed()))
 }
 
@@ -79,4 +125,5 @@ pub fn start_new_season(seen: Game) {
 // choice wasn't about that season, so this tab only catches up with it.
 fn save_over(seen: Game, next: Game) {
   @saved.change(newest => if newest == seen { newest = next })
+  renew_spare()
 }

@@ -1,0 +1,66 @@
+// A spare copy of what's saved. Local storage reaches the disk up to a minute late, so a killed
+// browser loses the end of it. The spare is a file, which goes there at once.
+import json { Json }
+
+pub const season_key = "season"
+pub const best_key = "best"
+const stamp_key = "stamp"
+const spare_key = "spare"
+
+// Each save leaves a higher stamp in local storage, and the same one on its spare.
+pub data Spare { stamp: Size, season: Text?, best: Text? }
+Spare is Json { is_saved = true }
+
+// The latest save has no spare, or none that can be counted on.
+pub var has_failed = false
+
+var stamp_at_opening: Size = 0
+
+fn stored_stamp() -> Size? { Size.of(try Storage.get(:local, stamp_key)?.to_int()) }
+
+fn as_stored() -> Spare {
+  Spare {
+    stamp: stored_stamp() else 0,
+    season: Storage.get(:local, season_key),
+    best: Storage.get(:local, best_key),
+  }
+}
+
+// Local storage has gone back to before this was written, as only a crash makes it do.
+pub fn Spare.is_ahead(self) -> Bool { @stamp > (stored_stamp() else 0) }
+
+pub fn Spare.is_up_to_date(self) -> Bool { self == as_stored() }
+
+pub type Reading = found(Spare) | missing | refused
+
+pub fn read() -> Reading {
+  text = match await Storage.get_file(spare_key) {
+    :found(file) => await Files.read_text(file)
+    :missing => return :missing
+    :failed(_) => none
+  }
+
+  @has_failed = text is none
+  kept = json.try_decode<Spare>(text else return :refused) else return :missing
+  @stamp_at_opening = kept.stamp
+  :found(kept)
+}
+
+// Call this once a season is in local storage. The stamp goes by the clock where it can, so that
+// it's also higher than that of a spare which the browser refused to read.
+pub fn renew() {
+  stamp = max(Clock.now().ms(), max(stored_stamp() else 0, @stamp_at_opening) + 1)
+  if Storage.set(:local, stamp_key, "{stamp}") { write() } else { @has_failed = true }
+}
+
+// It goes round again if any tab has saved meanwhile, so that the last write is of the last save.
+action write() {
+  skip if running
+
+  loop {
+    spare = as_stored()
+    file = Files.from_bytes(spare_key, "application/json", json.encode(spare))
+    @has_failed = not await Storage.set_file(spare_key, file)
+    if spare.is_up_to_date() { return }
+  }
+}
