@@ -1,8 +1,8 @@
 // What's left of the player's play, whatever befalls the browser.
 import json
 import random { Rng }
-import test_tabs { BrowserTab, css, open_blank_tab, open_tab, wait }
-import ./fixture { kaveh_season, open_shop, unroll }
+import test_tabs { BrowserTab, css, open_blank_tab, open_tab, role, wait }
+import ./fixture { ask, kaveh_season, open_shop, unroll }
 import ./rules/game { Game, Move }
 
 with test_tabs
@@ -125,4 +125,83 @@ test "a spare that can't be read is passed over, and replaced" {
   tab.store_file("spare", each("", "junk").bytes)
   tab.reload()
   expect crash([tab], Disk {})[0].texts(css(".cash")) == ["596 dinars"]
+}
+
+fn has_sign(tab: BrowserTab) -> Bool {
+  tab.texts(css(".top-bar .unsaved")).any(text => text.contains("couldn't be saved"))
+}
+
+fn cash_and_sign(tab: BrowserTab) -> (Text, Bool) { (tab.texts(css(".cash b"))[0], has_sign(tab)) }
+
+fn expect_sign_in_view(tab: BrowserTab, height: Int) {
+  for _ in 0..tab.count(role(:button, "Dismiss")) { tab.click("Dismiss") }
+  expect has_sign(tab) and tab.count(css(".unsaved button")) == 0
+  sign = tab.bounding_box(css(".unsaved"))
+  expect sign.y >= 0.0 and sign.y + sign.height <= F64(height)
+  expect not tab.overflows_horizontally(css("html"))
+  for control in tab.bounding_boxes(css("button, input")) { expect not sign.overlaps(control) }
+}
+
+test "every screen has the sign while storage is full, and it goes with the next save" {
+  set_time_limit(120s)
+  (width, height) = each((1366, 768), (390, 844))
+  tab = open_shop(kaveh_season())
+  tab.resize(width, height)
+  unroll(tab, ["Fine Mat"])
+  expect not has_sign(tab)
+  tab.set_storage_full(true)
+  ask(tab, 217)
+  for button in [
+    "Next visitor",
+    "Unroll Rustic Mat",
+    "Ask",
+    "Next visitor",
+    "Unroll Garden Rug",
+    "Say goodbye",
+    "Visit the workshops",
+    "Write to Kaveh",
+  ] {
+    wait(1s)
+    tab.scroll_by(css(".top-bar"), 0.0, -9000.0)
+    expect_sign_in_view(tab, height)
+    tab.click(button)
+  }
+
+  tab.set_storage_full(false)
+  tab.click("Open for week 2")
+  shown = season_in(tab)
+  expect not has_sign(tab)
+  tab.reload()
+  expect season_in(tab) == shown and not has_sign(tab)
+
+  tab.set_storage_full(true)
+  play_on(tab)
+  expect has_sign(tab)
+}
+
+test "a tab that failed to save while another played on keeps the sign, and erases nothing" {
+  first = open_shop(kaveh_season())
+  unroll(first, ["Fine Mat"])
+  second = open_tab("/")
+  first.set_storage_full(true)
+  ask(first, 217)
+  expect cash_and_sign(first) == ("834", true)
+  first.set_storage_full(false)
+  ask(second, 200)
+  expect cash_and_sign(second) == ("816", false)
+
+  saved = second.stored(:local, "season")
+  for _ in 0..2 {
+    play_on(first)
+    expect cash_and_sign(first) == ("834", true) and first.stored(:local, "season") == saved
+  }
+
+  start_over(first)
+  expect has_sign(first) and first.stored(:local, "season") == saved
+  if each(false, true) {
+    expect cash_and_sign(crash([first, second], Disk {})[0]) == ("816", false)
+  } else {
+    first.reload()
+    expect cash_and_sign(first) == ("816", false)
+  }
 }
