@@ -2,7 +2,7 @@
 import json
 import random { Rng }
 import test_tabs { BrowserTab, css, open_blank_tab, open_tab, role, wait }
-import ./fixture { ask, kaveh_season, open_shop, unroll }
+import ./fixture { ask, kaveh_season, open_shop, open_workshops, unroll }
 import ./rules/game { Game, Move }
 
 with test_tabs
@@ -204,4 +204,73 @@ test "a tab that failed to save while another played on keeps the sign, and eras
     first.reload()
     expect cash_and_sign(first) == ("816", false)
   }
+}
+
+type Trouble = play | start_over | reload | fill | make_room
+
+test "a season that's on a screen with no sign is safe, and a save that works takes the sign away" {
+  set_time_limit(180s)
+  beginning = each(Beginning.old_season, :old_finale)
+  var rng = random.stream(each(0..4), Int(beginning))
+  (tabs, disk) = open_two_tabs(beginning)
+
+  // This tab makes no move, so it shows what's saved.
+  watcher = open_tab("/")
+  var steps = Trouble.all[..] + [Trouble.fill, :make_room, :make_room] + [Trouble.play; 5]
+  rng.shuffle(edit steps)
+  for step in steps {
+    tab = tabs[rng.below(2)]
+    before = tab.stored(:local, "season")
+    match step {
+      :play => play_on(tab)
+      :start_over => start_over(tab)
+      :reload => tab.reload()
+      :fill => tab.set_storage_full(true)
+      :make_room => tab.set_storage_full(false)
+    }
+
+    wait(2s)
+    saved = season_in(watcher)
+    for one in tabs { expect has_sign(one) or season_in(one) == saved }
+    if tab.stored(:local, "season") != before { expect not has_sign(tab) and not has_sign(watcher) }
+  }
+
+  saved = season_in(watcher)
+  expect season_in(crash(tabs + [watcher], disk)[0]) == saved
+}
+
+test "a best fortune that failed to save is saved with the next move" {
+  (tabs, disk) = open_two_tabs(:old_finale)
+  tabs[0].set_storage_full(true)
+  tabs[0].click("Begin a new season")
+  expect has_sign(tabs[0])
+  tabs[0].set_storage_full(false)
+  other_best = each(none, some(1200), some(9000))
+  if other_best is some(best) { tabs[0].store(:local, "best", "{best}") }
+  play_on(tabs[0])
+  expect not has_sign(tabs[0])
+  expect crash(tabs, disk)[0].stored(:local, "best") == "{max(1400, other_best else 0)}"
+}
+
+test "what a crash took is shown with the sign if there's no room for it, and isn't lost" {
+  (tabs, disk) = open_two_tabs(:old_season)
+  unroll(tabs[0], ["Fine Mat"])
+  ask(tabs[0], 217)
+  tabs[0].set_storage_full(true)
+  tab = crash(tabs, disk)[0]
+  expect cash_and_sign(tab) == ("834", true)
+  tab.set_storage_full(false)
+  tab.reload()
+  expect cash_and_sign(tab) == ("834", false)
+}
+
+test "a dialog that may hide the top bar has the sign too" {
+  set_time_limit(120s)
+  tab = open_workshops()
+  tab.set_storage_full(true)
+  tab.click("Fund a loom for 60")
+  tab.click(
+    each("Ledger", "How to play", "Look closely at Nice", css(`[data-workshop="camp"] .order`))
+  )
+  expect tab.texts(css("dialog .unsaved")) == tab.texts(css(".top-bar .unsaved")) and has_sign(tab)
 }

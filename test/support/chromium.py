@@ -25,7 +25,7 @@ class QuietHandler(http.server.SimpleHTTPRequestHandler):
 
 
 class Browser:
-    """One profile, with one tab, and a server of its own on the loopback address."""
+    """One profile, with a server of its own on the loopback address. Steps go to its newest tab."""
 
     def __enter__(self):
         handler = functools.partial(QuietHandler, directory=os.environ["SITE"])
@@ -56,7 +56,11 @@ class Browser:
             stdout=subprocess.PIPE,
             start_new_session=True,
         )
-        self.last_id, self.unread, self.session = 0, b"", None
+        self.last_id, self.unread = 0, b""
+        self.open_tab()
+
+    def open_tab(self):
+        self.session = None
         tab = self.call("Target.createTarget", url="about:blank")["targetId"]
         self.session = self.call("Target.attachToTarget", targetId=tab, flatten=True)["sessionId"]
         self.resize(1366, 768)
@@ -65,11 +69,11 @@ class Browser:
         os.killpg(self.process.pid, signal.SIGKILL)
         self.process.wait()
 
-    def call(self, method, **params):
+    def call(self, method, session=None, **params):
         self.last_id += 1
         command = {"id": self.last_id, "method": method, "params": params}
         if self.session:
-            command["sessionId"] = self.session
+            command["sessionId"] = session or self.session
         self.process.stdin.write(json.dumps(command).encode() + b"\0")
         self.process.stdin.flush()
         while True:
