@@ -41,6 +41,11 @@ Your score is your cash and your stock at cost, and the five higher titles start
   into a **spare**, a file that's written at once.
 - The spare is brought back only if local storage has gone back to before it, so it never replaces
   later play. The shop opens once the spare has been read, or after five seconds without an answer.
+- **While the season on the screen isn't saved, a sign says so,** in the top bar and in the ledger,
+  the help, the loupe and a commission. It can't be dismissed. Play goes on, and once there's room
+  the next move saves everything and the sign goes.
+- The sign is also there while the spare can't be read or written, or has taken over a second and a
+  half to write. A reload then keeps your play, but a crash may not.
 
 ## Regulars
 
@@ -252,6 +257,11 @@ was open when its save was damaged, since that still has your season and saves i
 
 ## Settled limits
 
+- **A tab that failed to save while another played on may stay apart.** It neither saves nor catches
+  up, even once there's room, so that it erases nothing. It keeps the sign for as long as it shows its
+  own season, and a reload gives that up for the saved one.
+- **If the spare can't be read after a crash, a move gives it up.** The page shows what local storage
+  has, with the sign, and play from there counts as later.
 - **A piece needn't change the next one's worth by a whole dinar.** Every piece gives the next a
   percentage, which may round to no dinars or be canceled by other lines.
 - **A save needn't resist cheating,** since the player cheats nobody else. Its names, tags and past

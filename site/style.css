@@ -101,6 +101,11 @@ dialog > header h2 { margin: 0; font-size: 1.5rem }
 .gain { color: var(--gain) }
 .loss { color: var(--loss) }
 
+/* Where the sign doesn't fit beside the rest, it has a row of its own. */
+@media (max-width: 80rem) {
+  .top-bar .unsaved { order: 1; flex-basis: 100%; margin-bottom: 0.3rem }
+}
+
 @media (max-width: 760px) {
   .page { padding-inline: 0.5rem }
   .top-bar { gap: 0 0.5rem; margin-inline: -0.5rem; padding: 0.3rem 0.5rem }

@@ -7,6 +7,7 @@ import ./state
 import ./views/finale { Finale }
 import ./views/help { HelpDialog }
 import ./views/ledger { LedgerDialog }
+import ./views/save_sign { SaveSign }
 import ./views/showroom { Showroom }
 import ./views/weekend { Weekend }
 
@@ -74,6 +75,7 @@ view TopBar() {
   <header class="top-bar">
     <h1>"The Next Carpet Down"</h1>
     <p class="calendar">{calendar_text()}</p>
+    <SaveSign/>
     <p class="cash"><b>{state.books.cash.with_commas()}</b>" dinars"</p>
     <nav>
       <button class="ghost small" on.click={@is_ledger_open = true}>

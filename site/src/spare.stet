@@ -11,8 +11,8 @@ const spare_key = "spare"
 pub data Spare { stamp: Size, season: Text?, best: Text? }
 Spare is Json { is_saved = true }
 
-// The latest save has no spare, or none that can be counted on.
-pub var has_failed = false
+// The latest save isn't known to have a spare. Nor is any, until the spare has been read.
+pub var has_failed = true
 
 var stamp_at_opening: Size = 0
 
@@ -51,6 +51,14 @@ pub fn read() -> Reading {
 pub fn renew() {
   stamp = max(Clock.now().ms(), max(stored_stamp() else 0, @stamp_at_opening) + 1)
   if Storage.set(:local, stamp_key, "{stamp}") { write() } else { @has_failed = true }
+}
+
+// A move is either safe within two seconds, or else the player is told.
+task give_up_on_slow_write {
+  run while write.running
+
+  await sleep(1500ms)
+  @has_failed = true
 }
 
 // It goes round again if any tab has saved meanwhile, so that the last write is of the last save.

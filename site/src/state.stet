@@ -12,8 +12,11 @@ import ./words
 // The seed of the season that's shown while there's no save that can be read.
 var stand_in_seed = choose_stand_in()
 
-live saved = storage.slot(season_key, Game(@stand_in_seed), on.outside_change: catch_up())
-live saved_best = storage.slot(best_key, 0)
+live saved = storage.slot(season_key, Game(@stand_in_seed), shows_notice: false, on.outside_change: catch_up())
+live saved_best = storage.slot(best_key, 0, shows_notice: false)
+
+// A reload or a crash could lose some of what this tab has.
+pub live has_save_failed = @saved.has_failed or @saved_best.has_failed or spare.has_failed
 
 // No move can be made until the spare has been read, since a crash may have left the save behind.
 pub var is_opening = true
@@ -107,7 +110,11 @@ fn renew_spare() {
   if not @saved.has_failed { spare.renew() }
 }
 
-fn raise_best(fortune: Int) { @saved_best.change(best => best = max(best, fortune)) }
+// After a failed save the slot's own `change` would refuse for good, if another tab had saved since.
+fn raise_best(fortune: Int) {
+  stored = Storage.get(:local, best_key)?.to_int() else 0
+  if fortune > stored or @saved_best.has_failed { @saved_best.set(max(fortune, max(stored, @saved_best.value))) }
+}
 
 pub fn play(move: Move) {
   var next = copy @season
@@ -125,5 +132,6 @@ pub fn start_new_season(seen: Game) {
 // choice wasn't about that season, so this tab only catches up with it.
 fn save_over(seen: Game, next: Game) {
   @saved.change(newest => if newest == seen { newest = next })
+  if @saved_best.has_failed { raise_best(@saved_best.value) }
   renew_spare()
 }

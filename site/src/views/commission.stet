@@ -8,6 +8,7 @@ import ../rules/workshops { Partner }
 import ../state
 import ../words
 import ./parts { FeatureChip, GuestForecast }
+import ./save_sign { SaveSign }
 
 pub view CommissionDialog(partner: Partner, on.close) {
   var design = Design {
@@ -28,6 +29,7 @@ pub view CommissionDialog(partner: Partner, on.close) {
 
   <dialog.Dialog class="commission" aria-label="Commission a carpet" on.close={on.close()}>
     <h2>"A commission for {partner.workshop.label}"</h2>
+    <SaveSign/>
     <div class="drawing-board">
       <div class="cartoon">
         <Picture carpet={@cartoon}/>

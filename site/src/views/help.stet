@@ -9,6 +9,7 @@ import ../rules/worth { coarser_percent, finer_percent, sameness_percent }
 import ../rules/worth { most_anchor_percent, most_spoil_percent, percent_of_tag }
 import ../state
 import ./parts { HeartRow }
+import ./save_sign { SaveSign }
 
 pub view HelpDialog(on.close) {
   action start_over() {
@@ -31,6 +32,7 @@ pub view HelpDialog(on.close) {
       <h2>"How to play"</h2>
       <button class="small" on.click={on.close()}>"Close"</button>
     </header>
+    <SaveSign/>
     <p>
       "You have {season_weeks} weeks, with {visitors_a_week} visitors in each and any regular that you write to, to build the largest fortune that you can. "
       "That's your cash, and your stock at what it cost."

@@ -6,6 +6,7 @@ import ../art/picture { Picture }
 import ../rules/books { Books, Entry, capital }
 import ../state
 import ../words
+import ./save_sign { SaveSign }
 
 data Line {
   serial: Int,
@@ -54,6 +55,7 @@ pub view LedgerDialog(on.close) {
       <h2>"The ledger"</h2>
       <button class="small" on.click={on.close()}>"Close"</button>
     </header>
+    <SaveSign/>
     <CashAccount/>
     <data_table.Table table={@table} label="Every carpet" class="lines">
       view cell(line, field) {

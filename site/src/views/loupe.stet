@@ -4,6 +4,7 @@ import widgets/dialog
 import ../art/picture { Picture }
 import ../rules/carpet { Carpet }
 import ../words
+import ./save_sign { SaveSign }
 
 // A button that opens the loupe. Its children are its face.
 pub view LoupeButton(carpet: Carpet, children: view(), ...button) {
@@ -23,6 +24,7 @@ view Loupe(carpet: Carpet, on.close) {
       <h2>{carpet.name}</h2>
       <button class="small" on.click={on.close()}>"Close"</button>
     </header>
+    <SaveSign/>
     <div class="frame">
       <Zoomable label={words.describe(@design)} fills={true} wheel_zooms={true}>
         <Picture carpet={carpet} shows_knots={true} class="picture"/>
