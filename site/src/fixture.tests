@@ -87,3 +87,41 @@ pub fn open_with_dilara_in_book() -> BrowserTab {
   for button in ["Fill in 180", "Ask", "Visit the workshops"] { tab.click(button) }
   tab
 }
+
+pub fn played(take game: Game, moves: [Move]) -> Game {
+  for move in moves { game.play(move) }
+  game
+}
+
+// It has 945 dinars, which would pay for the first two leases.
+pub fn rich_weekend() -> Game {
+  played(known_season(turn: 3), [:say_goodbye, :carry_on, :sell_to_dealer(1)])
+}
+
+pub fn finished_season() -> Game {
+  played(known_season(week: 10, turn: 3), [:say_goodbye, :carry_on])
+}
+
+// Every way to change a season: where it has to stand, and what to press there.
+pub fn ways_to_save() -> List<(Game, List<Text>)> {
+  haggling = played(known_season(), [:unroll(4)])
+  with_a_regular = played(known_season(turn: 3), [:unroll(4), :ask(4, 90), :carry_on])
+  camp = `[data-workshop="camp"]`
+  [
+    (known_season(), ["Unroll Nice"]),
+    (haggling, ["Ask"]),
+    (haggling, ["Invite back"]),
+    (haggling, ["Say goodbye"]),
+    (haggling, ["How to play", "Start a new season…", "Give it up"]),
+    (played(haggling, [:say_goodbye]), ["Next visitor"]),
+    (rich_weekend(), [css("{camp} li:first-child .buy")]),
+    (rich_weekend(), [css("{camp} .order"), "Order it for 80"]),
+    (rich_weekend(), ["Fund a loom for 60"]),
+    (rich_weekend(), ["Move in for 250"]),
+    (rich_weekend(), ["Sell Nice to the dealer for 35", "Sell it"]),
+    (rich_weekend(), ["Open for week 2"]),
+    (with_a_regular, ["Write to Parvin"]),
+    (played(with_a_regular, [:write_to(0)]), ["Cancel the letter"]),
+    (finished_season(), ["Begin a new season"]),
+  ]
+}

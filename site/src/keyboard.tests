@@ -1,5 +1,8 @@
 import test_tabs { BrowserTab, css, wait }
-import ./fixture { kaveh_season, open_shop, open_workshops, unroll }
+import ./fixture {
+  kaveh_season, known_season, open_shop, open_workshops, played, rich_weekend, ways_to_save,
+}
+import ./rules/game { Game, Move }
 
 with test_tabs
 
@@ -58,4 +61,82 @@ test "two quick Enters buy one carpet, and the focus is in view after that and a
   tab.press_in("Order it for 80", "enter")
   expect tab.is_visible("9 of 14")
   expect_focus_in_view(tab)
+}
+
+// Every kind of move, and those that leave nothing like the pressed button behind.
+fn ways_to_move() -> List<(Game, List<Text>)> {
+  last_cup = played(known_season(), [1, 2, 3, 4, 5].map(serial => Move.unroll(serial)))
+  last_try = played(known_season(), [:unroll(2), :ask(2, 400), :ask(2, 350)])
+  ways_to_save() + [
+    (last_cup, ["Unroll Doormat"]),
+    (last_try, ["Say goodbye"]),
+    (played(known_season(turn: 3), [:say_goodbye]), ["Visit the workshops"]),
+    (played(known_season(week: 10, turn: 3), [:say_goodbye]), ["Close the books"]),
+    (played(rich_weekend(), [:add_loom(:camp)]), ["Fund a loom for 140"]),
+    (rich_weekend(), [css(`[data-workshop="atelier"] li:nth-child(2) .buy`)]),
+    (rich_weekend(), ["Sell Dream to the dealer for 91", "Sell it"]),
+  ]
+}
+
+test "after any move by keyboard the focus is in view and near, and no quick key makes another" {
+  set_time_limit(120s)
+  ways = ways_to_move()
+  (season, presses) = ways[each(0..ways.size)]
+  (width, height, key) = each((1366, 768, "enter"), (390, 600, "space"))
+  tab = open_shop(season)
+  tab.resize(width, height)
+  (calendar, before) = (tab.texts(css(".calendar")), tab.stored(:local, "season"))
+  pressed = page_top_to(tab, presses[0])
+  for target in presses { tab.press_in(target, key) }
+  after = tab.stored(:local, "season")
+  expect after != before
+  expect_focus_in_view(tab, width, height)
+  if tab.texts(css(".calendar")) == calendar {
+    expect (page_top_to(tab, css(":focus")) - pressed).abs() < 300.0 or presses.has("How to play")
+  } else {
+    expect tab.count(css("main > header :focus, .rack > header :focus")) == 1
+  }
+
+  wait(450ms)
+  tab.press(key)
+  onward = [".recap .primary", ".haggle .primary:enabled", "main > header .primary"].first_where(
+    button => tab.count(css(button)) > 0
+  ) else ".rack li:first-child button"
+  tab.press_in(css(onward), key)
+  expect tab.stored(:local, "season") == after
+  wait(100ms)
+  tab.press(key)
+  expect tab.stored(:local, "season") != after
+}
+
+fn page_top_to(tab: BrowserTab, target: Str) -> F64 {
+  tab.bounding_box(target).y - tab.bounding_box(css("#page")).y
+}
+
+test "a key that goes down too soon makes no move, however long it's held" {
+  key = each("enter", "space")
+  tab = open_shop(played(kaveh_season(), [:unroll(3)]))
+  tab.press_in("Ask", "enter")
+  wait(200ms)
+  tab.key_down(key)
+  wait(1s)
+  tab.key_repeat(key)
+  tab.key_up(key)
+  expect tab.count(css(".recap")) == 1
+}
+
+test "a tap neither scrolls the page nor goes to the price field, even after a key" {
+  tab = open_shop(kaveh_season())
+  tab.resize(390, 844)
+  tab.press_in("Unroll Fine Mat", "enter")
+  wait(1s)
+  tab.tap("Unroll Silk Rug")
+  expect tab.bounding_box(css("#page")).y == 0.0 and not tab.is_focused("Your price")
+
+  tab.click("Go back to Fine Mat")
+  tab.type("Your price", "230")
+  scrolled = tab.bounding_box(css("#page")).y
+  tab.tap("Ask")
+  expect tab.is_visible("2 tries left") and not tab.is_focused("Your price")
+  expect tab.bounding_box(css("#page")).y == scrolled
 }

@@ -2,8 +2,8 @@
 import json
 import random { Rng }
 import test_tabs { BrowserTab, css, open_blank_tab, open_tab, role, wait }
-import ./fixture { ask, kaveh_season, open_shop, open_workshops, unroll }
-import ./rules/game { Game, Move }
+import ./fixture { ask, finished_season, kaveh_season, open_shop, open_workshops, unroll }
+import ./rules/game { Move }
 
 with test_tabs
 
@@ -25,12 +25,6 @@ fn crash(tabs: [BrowserTab], disk: Disk) -> List<BrowserTab> {
 
   for tab in reopened { tab.visit("/") }
   reopened
-}
-
-fn finished_season() -> Game {
-  var game = kaveh_season(week: 10, turn: 3)
-  for move in [Move.say_goodbye, :carry_on] { game.play(move) }
-  game
 }
 
 // Makes a move, whichever screen the tab is at.

@@ -1,24 +1,10 @@
 import json
 import test_tabs { BrowserTab, css, open_blank_tab, open_tab, wait }
-import ./fixture { known_season, open_shop, unroll }
+import ./fixture { finished_season, known_season, open_shop, played, rich_weekend, unroll, ways_to_save }
 import ./rules/game { Stage, with_two_regulars }
 import ./rules/samples { dilara, teacher }
 
 with test_tabs
-
-fn played(take game: Game, moves: [Move]) -> Game {
-  for move in moves { game.play(move) }
-  game
-}
-
-// It has 945 dinars, which would pay for the first two leases.
-fn rich_weekend() -> Game {
-  played(known_season(turn: 3), [:say_goodbye, :carry_on, :sell_to_dealer(1)])
-}
-
-fn finished_season() -> Game {
-  played(known_season(week: 10, turn: 3), [:say_goodbye, :carry_on])
-}
 
 // A tab that the browser has frozen doesn't hear what the others save.
 fn save_unheard(tab: BrowserTab, game: Game) {
@@ -50,30 +36,6 @@ test "a yes to giving up one season doesn't erase another that has begun since" 
 
   tab.click("Give it up")
   expect other.texts(css(".calendar")) == ["Week 1 of 10 · Visitor 2 of 3"]
-}
-
-// Every way to change a season: where it has to stand, and what to press there.
-fn ways_to_save() -> List<(Game, List<Text>)> {
-  haggling = played(known_season(), [:unroll(4)])
-  with_a_regular = played(known_season(turn: 3), [:unroll(4), :ask(4, 90), :carry_on])
-  camp = `[data-workshop="camp"]`
-  [
-    (known_season(), ["Unroll Nice"]),
-    (haggling, ["Ask"]),
-    (haggling, ["Invite back"]),
-    (haggling, ["Say goodbye"]),
-    (haggling, ["How to play", "Start a new season…", "Give it up"]),
-    (played(haggling, [:say_goodbye]), ["Next visitor"]),
-    (rich_weekend(), [css("{camp} li:first-child .buy")]),
-    (rich_weekend(), [css("{camp} .order"), "Order it for 80"]),
-    (rich_weekend(), ["Fund a loom for 60"]),
-    (rich_weekend(), ["Move in for 250"]),
-    (rich_weekend(), ["Sell Nice to the dealer for 35", "Sell it"]),
-    (rich_weekend(), ["Open for week 2"]),
-    (with_a_regular, ["Write to Parvin"]),
-    (played(with_a_regular, [:write_to(0)]), ["Cancel the letter"]),
-    (finished_season(), ["Begin a new season"]),
-  ]
 }
 
 fn saved_in(tab: BrowserTab) -> Game? { json.try_decode<Game>(try tab.stored(:local, "season")) }
