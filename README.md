@@ -47,6 +47,15 @@ Your score is your cash and your stock at cost, and the five higher titles start
 - The sign is also there while the spare can't be read or written, or has taken over a second and a
   half to write. A reload then keeps your play, but a crash may not.
 
+## The keyboard
+
+- After a move by keyboard, the focus is in view. It stays on the pressed button if that can still be
+  used. Otherwise it goes to the next carpet down the rack, or to the pressed carpet's row or the
+  nearest heading above. On a new screen it's on the first heading, and at a recap on its button.
+- After a refused price that leaves a try, it's in the price field, with the price selected.
+- For half a second after any move, Enter and Space do nothing, on any control.
+- A click or a tap does none of this to the focus, so it scrolls nothing and brings up no keyboard.
+
 ## Regulars
 
 - A carpet's **worth at home** is its tag adjusted for taste, without any line from earlier carpets.
@@ -276,6 +285,7 @@ was open when its save was damaged, since that still has your season and saves i
 | art/ | The loom that charts each carpet knot by knot, and the drawings of the room and its visitors |
 | views/ | The screens and dialogs, each with its styles beside it |
 | state.stet, spare.stet | The saved season, and the copy of it that outlasts a crash |
+| keyboard.stet | Where the focus goes after a move, and the pause before the next key |
 | words.stet | What people say |
 
 It uses Stet's look, icons, dialogs, toasts, data table and zoomable picture. It leaves

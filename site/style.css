@@ -70,6 +70,7 @@ h1, h2, h3 { font-family: var(--font-heading); font-weight: 500; letter-spacing:
   gap: 0.6rem;
 }
 .panel h2 { margin: 0; font-size: 1.15rem }
+.panel h2:focus-visible { outline: 2px solid var(--gold); outline-offset: 2px }
 
 dialog > header { display: flex; align-items: center; justify-content: space-between; gap: 1rem }
 dialog > header h2 { margin: 0; font-size: 1.5rem }

@@ -2,6 +2,7 @@
 import icons { Icon }
 import widgets/dialog
 import widgets/toasts
+import ./keyboard
 import ./rules/game { season_weeks }
 import ./state
 import ./views/finale { Finale }
@@ -52,7 +53,7 @@ task tell_of_lost_season {
 }
 
 view Page() {
-  <div id="page" class="page dark">
+  <div id="page" class="page dark" on.mount={keyboard.listen()}>
     if state.is_opening {
       <p class="opening muted">"Opening the shop…"</p>
     } else {

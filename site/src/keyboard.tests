@@ -125,6 +125,16 @@ test "a key that goes down too soon makes no move, however long it's held" {
   expect tab.count(css(".recap")) == 1
 }
 
+test "an Enter that's held down unrolls one carpet, though the focus goes on to the next" {
+  tab = open_shop(kaveh_season())
+  tab.focus("Unroll Fine Mat")
+  tab.key_down("enter")
+  wait(1s)
+  tab.key_repeat("enter")
+  tab.key_up("enter")
+  expect tab.texts(css(".heard b")) == ["Fine Mat"] and tab.is_focused("Unroll Rustic Mat")
+}
+
 test "a tap neither scrolls the page nor goes to the price field, even after a key" {
   tab = open_shop(kaveh_season())
   tab.resize(390, 844)

@@ -2,6 +2,7 @@
 import crc
 import json
 import storage
+import ./keyboard
 import ./rules/game { Game, Move }
 import ./rules/notebook { Bounds }
 import ./rules/taste { Taste }
@@ -131,6 +132,7 @@ pub fn start_new_season(seen: Game) {
 // Another tab may have saved while this one was frozen, or while a question was open. The player's
 // choice wasn't about that season, so this tab only catches up with it.
 fn save_over(seen: Game, next: Game) {
+  keyboard.follow_move()
   @saved.change(newest => if newest == seen { newest = next })
   if @saved_best.has_failed { raise_best(@saved_best.value) }
   renew_spare()

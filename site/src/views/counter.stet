@@ -1,4 +1,5 @@
 // Where the player sees what a carpet seems worth, and names its price.
+import ../keyboard
 import ../rules/carpet { Price }
 import ../rules/notebook { Bounds, tip_bounds }
 import ../rules/regulars { is_pleasing, most_to_please }
@@ -67,7 +68,10 @@ view PriceForm(seen: Reaction, appraisal: Appraisal) {
   live is_askable = @price is some(asked) and asked <= @limit.most
 
   fn ask() {
-    if @is_askable and @price is some(asked) { state.play(:ask(seen.carpet.serial, asked)) }
+    if @is_askable and @price is some(asked) {
+      state.play(:ask(seen.carpet.serial, asked))
+      if state.visit.is_open() { keyboard.return_to_field("price") }
+    }
   }
 
   <form class="haggle" on.submit={ask()}>

@@ -1,4 +1,4 @@
-import test_tabs { css }
+import test_tabs { css, wait }
 import ../fixture { ask, garden_season, known_season, open_shop, tipping_season, unroll }
 import ../rules/carpet { Design }
 import ../rules/game { arranged }
@@ -57,6 +57,7 @@ test "the price starts at a sure one, and its prospects follow what's typed or s
 test "a price that isn't a whole number of dinars can't be asked" {
   tab = open_shop()
   unroll(tab, ["Nice"])
+  wait(1s)
   for typed in ["", "0", "-5", "9.5", "lots", "99999999999999999999"] {
     tab.type("Your price", typed)
     tab.press("enter")
@@ -121,7 +122,11 @@ test "asking twice, or reloading, neither costs nor wins back a try" {
   tab = open_shop()
   unroll(tab, ["Nice"])
   tab.type("Your price", "105")
-  for _ in 0..2 { tab.press("enter") }
+  for _ in 0..2 {
+    wait(1s)
+    tab.press("enter")
+  }
+
   tab.reload()
   expect tab.is_visible("2 tries left")
   expect tab.texts(css(".bubble p")) == ["105? I have it, but that's a little high. You're close."]

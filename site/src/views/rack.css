@@ -7,7 +7,7 @@ ul {
   overflow: auto;
   scrollbar-width: thin;
 }
-li { margin: 0; border-top: 1px solid var(--line) }
+li { margin: 0; border-top: 1px solid var(--line); outline-offset: -2px }
 
 .rolled {
   display: grid;
