@@ -1,5 +1,6 @@
 #!/usr/bin/env python3
 """Nothing in the ledger is cut short, with the browser's font at any size from 16 to 24 px."""
+import json
 import sys
 
 sys.dont_write_bytecode = True
@@ -53,4 +54,54 @@ def a_large_sale_is_whole():
             assert browser.run(cut_texts) == [], (font_size, browser.run(cut_texts))
 
 
+def largest_season():
+    """A season's most lines. Each has a short name and small figures, except that the last has the
+    longest names, the deepest purse's price and a credit from every other sale."""
+    season = json.loads(save("envoy"))
+    visitor, grand = season["visit"]["visitor"], season["books"]["entries"][0][1]["carpet"]
+    dearest = grand | {"serial": 147, "tag": 2618}
+    credit = {"helper": dearest, "role": "anchor", "dinars": 90}
+    entries = [
+        {
+            "carpet": grand | {"serial": serial, "name": "Salt Well"},
+            "cost": 9,
+            "sale": {"week": 1, "buyer": "dealer", "price": 90, "credits": [credit]},
+        }
+        for serial in range(1, 147)
+    ]
+    gulnara = visitor | {"person": 24, "calling": "merchant", "budget": 1350}
+    sale = {"week": 10, "buyer": {"visitor": gulnara}, "price": 3800, "tip": 380}
+    entries.append({"carpet": dearest, "cost": 2094, "sale": sale})
+    season["week"], season["register"]["last_serial"] = 10, 147
+    season["books"] = {
+        "cash": 1400 + 146 * 81 + 3800 + 380 - 2094,
+        "entries": [[entry["carpet"]["serial"], entry] for entry in entries],
+    }
+    return json.dumps(season)
+
+
+def the_largest_ledger_is_whole():
+    lines = "document.querySelector('.lines')"
+    with Browser() as browser:
+        browser.store(season=largest_season())
+        desktop = [(1366, 768, font_size) for font_size in range(16, 25)]
+        others = [(*window, size) for window in [(900, 700), (390, 844), (320, 568)] for size in [16, 24]]
+        for width, height, font_size in desktop + others:
+            browser.resize(width, height)
+            open_ledger(browser, font_size)
+            case = (width, font_size)
+            assert browser.run(cut_texts) == [], (case, browser.run(cut_texts))
+            browser.wait_for(f"({lines}.scrollTop = 1e6, {lines}.innerText.includes('✦ 13,140'))")
+            assert browser.run(cut_texts) == [], (case, browser.run(cut_texts))
+            if case == (1366, 16):
+                assert browser.run(f"{lines}.scrollWidth <= {lines}.clientWidth")
+
+            # A column that's sorted has an arrow beside its heading.
+            if case in [(1366, 16), (1366, 24)]:
+                for heading in headings:
+                    browser.click(heading)
+                    assert browser.run(cut_texts) == [], (case, heading, browser.run(cut_texts))
+
+
 a_large_sale_is_whole()
+the_largest_ledger_is_whole()
