@@ -31,6 +31,9 @@ Stet, whose pages are experimental, and it has been tried only in Chromium.
 Your score is your cash and your stock at cost, and the five higher titles start at 2,000, 4,000,
 7,000, 10,000 and 14,000. "How to play" has the other figures.
 
+With the browser's font at 16 to 24 px, every heading, name and figure in the ledger is whole. It may
+scroll sideways for that, but doesn't at 16 px in a window of 1366 by 768.
+
 ## Saving
 
 - The season is saved in the browser after every move, and chance comes from its seed, so reloading

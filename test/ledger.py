@@ -8,7 +8,8 @@ from support.chromium import Browser, save
 
 headings = ["Carpet", "Cost", "Sold for", "Profit", "Tip", "Earned by showing", "Where it went"]
 
-# The texts that stick out of their own cell, or of anything round them that hides what does.
+# The texts that stick out of their own cell, or of anything round them that hides what does, and
+# the words that are broken across two lines.
 cut_texts = """(() => {
     const cut = [], texts = document.createTreeWalker(document.querySelector('.ledger'), NodeFilter.SHOW_TEXT)
     while (texts.nextNode()) {
@@ -16,6 +17,11 @@ cut_texts = """(() => {
         range.selectNode(text)
         const box = range.getBoundingClientRect()
         if (box.width == 0) continue
+        for (const word of text.data.matchAll(/[^ ]+/g)) {
+            range.setStart(text, word.index)
+            range.setEnd(text, word.index + word[0].length)
+            if (range.getClientRects().length > 1) cut.push(word[0])
+        }
         for (let frame = text.parentElement; !frame.matches('.lines, .ledger'); frame = frame.parentElement) {
             const edge = frame.getBoundingClientRect(), style = getComputedStyle(frame)
             if (edge.width <= 1) break  // It's only for screen readers.

@@ -36,13 +36,13 @@ fn line_for(entry: Entry, books: Books) -> Line {
 
 fn columns() -> List<data_table.Column> {
   [
-    data_table.column("name", "Carpet", width: 230),
-    data_table.column("cost", "Cost", width: 85, numeric: true),
-    data_table.column("price", "Sold for", width: 100, numeric: true),
-    data_table.column("profit", "Profit", width: 85, numeric: true),
-    data_table.column("tip", "Tip", width: 70, numeric: true),
-    data_table.column("earned", "Earned by showing", width: 155, numeric: true),
-    data_table.column("fate", "Where it went", width: 285),
+    data_table.column("name", "Carpet"),
+    data_table.column("cost", "Cost", numeric: true),
+    data_table.column("price", "Sold for", numeric: true),
+    data_table.column("profit", "Profit", numeric: true),
+    data_table.column("tip", "Tip", numeric: true),
+    data_table.column("earned", "Earned by showing", numeric: true),
+    data_table.column("fate", "Where it went"),
   ]
 }
 

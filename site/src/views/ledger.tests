@@ -69,7 +69,7 @@ test "at 1366 by 768 the ledger's columns fit beside an upright scroll bar" {
   tab = open_shop()
   tab.resize(1366, 768)
   tab.click("Ledger")
-  needed = columns().sum(column => column.width else panic("{column.label} has no width")) + 17
-  expect tab.bounding_box(css(".lines table")).width >= F64(needed)
+  columns_width = 63.1 * 16.0
+  expect tab.bounding_box(css(".lines table")).width >= columns_width + 17.0
   expect not tab.overflows_horizontally(css(".lines"))
 }
