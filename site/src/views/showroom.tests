@@ -1,8 +1,9 @@
-import test_tabs { css }
+import test_tabs { css, open_blank_tab }
 import ../art/chart { chart_of }
-import ../fixture { known_season, open_shop, unroll }
+import ../fixture { kaveh_season, known_season, open_shop, unroll }
+import ../rules/carpet { Carpet, Design }
 import ../rules/game { arranged }
-import ../rules/samples { teacher }
+import ../rules/samples { kaveh, silk_mat, teacher }
 
 with test_tabs
 
@@ -97,4 +98,37 @@ test "on a phone the carpets on the floor go to the end of the rack, and elsewhe
     }
 
   if is_phone { expect 0.0 < boxes[1].x < 40.0 }
+}
+
+test "a dream is praised even once every love has been, and a lesser carpet gets its complaint" {
+  (fifth, hearts, said) = each(
+    (silk_mat, 4, "That's the one I've dreamed of! I've always wanted silk."),
+    (Design { ..silk_mat, weave: :sturdy }, 3, "Oh, how lovely! I wasn't after a sturdy weave."),
+  )
+  stock = kaveh_season().books.entries.values().map(entry => copy entry.carpet)
+  tab = open_shop(
+    arranged(kaveh, stock[..4] + [Carpet { ..stock[4], name: "Fifth", design: fifth }])
+  )
+  for (name, loved) in [
+    ("Silk Rug", "silk"), ("Garden Rug", "garden"), ("Fine Mat", "mat"), ("Rustic Mat", "ivory"),
+  ] {
+    unroll(tab, [name])
+    speech = tab.texts(css(".bubble p"))[0]
+    expect speech.contains(loved)
+      and (speech.contains("do love") or speech.contains("always wanted"))
+  }
+
+  unroll(tab, ["Fifth"])
+  expect tab.count(css(".bubble .lit")) == hearts and tab.texts(css(".bubble p")) == [said]
+}
+
+// A real save, from when a four-heart carpet could get a complaint.
+const grudged_dream: Str = embed "grudged_dream.json"
+
+test "a saved season in which a dream got a complaint opens as it was" {
+  tab = open_blank_tab()
+  tab.store(:local, "season", grudged_dream)
+  tab.visit("/")
+  expect tab.texts(css(".cash")) == ["596 dinars"]
+  expect tab.texts(css(".bubble p")) == ["That's the one I've dreamed of! I wasn't after red."]
 }
