@@ -13,7 +13,9 @@ import ./words
 // The seed of the season that's shown while there's no save that can be read.
 var stand_in_seed = choose_stand_in()
 
-live saved = storage.slot(season_key, Game(@stand_in_seed), shows_notice: false, on.outside_change: catch_up())
+live saved =
+  storage.slot(season_key, Game(@stand_in_seed), shows_notice: false, on.outside_change: catch_up())
+
 live saved_best = storage.slot(best_key, 0, shows_notice: false)
 
 // A reload or a crash could lose some of what this tab has.
@@ -111,10 +113,13 @@ fn renew_spare() {
   if not @saved.has_failed { spare.renew() }
 }
 
-// After a failed save the slot's own `change` would refuse for good, if another tab had saved since.
+// After a failed save the slot's own `change` would refuse for good, if another tab had saved
+// since.
 fn raise_best(fortune: Int) {
   stored = Storage.get(:local, best_key)?.to_int() else 0
-  if fortune > stored or @saved_best.has_failed { @saved_best.set(max(fortune, max(stored, @saved_best.value))) }
+  if fortune > stored or @saved_best.has_failed {
+    @saved_best.set(max(fortune, max(stored, @saved_best.value)))
+  }
 }
 
 pub fn play(move: Move) {

@@ -1,6 +1,8 @@
 import json
 import test_tabs { BrowserTab, css, open_blank_tab, open_tab, wait }
-import ./fixture { finished_season, known_season, open_shop, played, rich_weekend, unroll, ways_to_save }
+import ./fixture {
+  finished_season, known_season, open_shop, played, rich_weekend, unroll, ways_to_save,
+}
 import ./rules/game { Stage, with_two_regulars }
 import ./rules/samples { dilara, teacher }
 

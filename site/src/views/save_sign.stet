@@ -5,7 +5,8 @@ import ../state
 pub view SaveSign() {
   if state.has_save_failed {
     <p class="unsaved" role="alert">
-      <Icon name={icons.triangle_alert}/>"This season couldn't be saved. Your latest play may be lost."
+      <Icon name={icons.triangle_alert}/>
+      "This season couldn't be saved. Your latest play may be lost."
     </p>
   }
 }
