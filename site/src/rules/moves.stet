@@ -148,6 +148,7 @@ pub spec fn is_hosted(before: Game, move: Move, after: Game) -> Bool {
       and now.shown.last() is some(seen)
       and now.shown == was.shown + [seen]
       and seen.carpet == before.books.in_stock(serial)?.carpet
+      and (seen.hearts < 4 or seen.remark.is_praise)
       and (now.remembered, now.refusals) == (was.remembered, was.refusals)
     :ask(serial, price) => (now.remembered, now.shown) == (was.remembered, was.shown)
       and if is_within_limit(was, serial, price) {

@@ -78,6 +78,7 @@ pub fn features_of(design: Design) -> [Feature; 5] {
 pub fn Taste.remark_on(self, design: Design, mentioned: [Feature], turn: Size) -> Remark {
   claim features_of(design).has(result.feature)
   claim result.is_praise == @loves(result.feature)
+  claim if @hearts_for(design) == 4 { result.is_praise }
 
   features = features_of(design)
   var chosen = features[turn % 5]

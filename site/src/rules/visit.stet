@@ -130,6 +130,7 @@ pub fn Visit.unroll(edit self, carpet: Carpet) {
       and @shown[..old @shown.size] == old @shown
       and @shown.last()?.carpet == carpet
       and features_of(carpet.design).has(@shown[old @shown.size].remark.feature)
+      and (@shown[old @shown.size].hearts < 4 or @shown[old @shown.size].remark.is_praise)
   } else {
     @shown == old @shown
   }

@@ -80,6 +80,9 @@ pub fn Visitor.react_to(self, carpet: Carpet, earlier: [Reaction], spent: Spent)
   claim result.carpet == carpet and result.spent == spent and result.is_honest(self)
   claim features_of(carpet.design).has(result.remark.feature)
 
+  // This is no part of being honest, since a saved season may hold such a complaint.
+  claim if result.hearts == 4 { result.remark.is_praise }
+
   mentioned = earlier.map(reaction => reaction.remark.feature)
   Reaction {
     carpet,
