@@ -14,7 +14,7 @@ Stet, whose pages are experimental, and it has been tried only in Chromium.
 
 - **Unroll carpets** from the rack. Each takes a cup of tea, and a visitor has five to seven.
 - **Listen.** Everyone loves one color, pattern, size and weave, and gives a carpet a heart for
-  each. The notebook crosses out what their reactions rule out, and closes in on their purse.
+  each. Four hearts always come with praise, even if it's been said before. The notebook crosses out what their reactions rule out, and closes in on their purse.
 - **Mind the order.** A dearer piece makes later ones seem worth up to 50% more, and does most when
   it comes first. But if the visitor loves it, it spoils whatever they don't love more. Knots also
   look finer straight after coarse ones.
@@ -141,6 +141,8 @@ only tested.
   keep your notes.
 - Hearts count exactly the loved features that a carpet has. Praise, complaints, remarks on a tag
   and the reasons for refusing a price are all true, and the notes leave none of them out.
+- A carpet that gets four hearts as it's unrolled is praised for one of its loved features. An older
+  saved season may still hold a complaint about one, and shows it as it was said.
 - A visitor buys only a carpet that they've seen during this visit, at the price that you named, and
   never for more than they carry.
 - They accept every price up to their limit, and none above it. The limit is 85% to 115% of what the

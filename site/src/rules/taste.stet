@@ -74,23 +74,28 @@ pub fn features_of(design: Design) -> [Feature; 5] {
 }
 
 // A visitor speaks of something that's new to the conversation if they can, and would rather praise
-// than complain. `turn` varies which feature comes to mind first.
+// than complain. Of a four-heart carpet they'd rather repeat themselves than complain. `turn`
+// varies which feature comes to mind first.
 pub fn Taste.remark_on(self, design: Design, mentioned: [Feature], turn: Size) -> Remark {
   claim features_of(design).has(result.feature)
   claim result.is_praise == @loves(result.feature)
   claim if @hearts_for(design) == 4 { result.is_praise }
 
-  features = features_of(design)
+  (features, is_dream) = (features_of(design), @hearts_for(design) == 4)
   var chosen = features[turn % 5]
   for step in 1..5 {
     other = features[(turn + step) % 5]
-    if @urge_to_mention(other, mentioned) > @urge_to_mention(chosen, mentioned) { chosen = other }
+    if @urge_to_mention(other, mentioned, is_dream)
+        > @urge_to_mention(chosen, mentioned, is_dream) {
+      chosen = other
+    }
   }
 
   Remark { feature: chosen, is_praise: @loves(chosen) }
 }
 
-fn Taste.urge_to_mention(self, feature: Feature, mentioned: [Feature]) -> Int {
+fn Taste.urge_to_mention(self, feature: Feature, mentioned: [Feature], is_dream: Bool) -> Int {
+  if is_dream and not @loves(feature) { return 0 }
   2 * one_if(not mentioned.has(feature)) + one_if(@loves(feature))
 }
 

@@ -102,7 +102,7 @@ test "on a phone the carpets on the floor go to the end of the rack, and elsewhe
 
 test "a dream is praised even once every love has been, and a lesser carpet gets its complaint" {
   (fifth, hearts, said) = each(
-    (silk_mat, 4, "That's the one I've dreamed of! I've always wanted silk."),
+    (silk_mat, 4, "That's the one I've dreamed of! I've always wanted a silk weave."),
     (Design { ..silk_mat, weave: :sturdy }, 3, "Oh, how lovely! I wasn't after a sturdy weave."),
   )
   stock = kaveh_season().books.entries.values().map(entry => copy entry.carpet)
