@@ -12,7 +12,12 @@ pub data Spare { stamp: Size, season: Text?, best: Text? }
 Spare is Json { is_saved = true }
 
 // The latest save isn't known to have a spare. Nor is any, until the spare has been read.
-pub var has_failed = true
+var is_unwritten = true
+
+// The latest save has no stamp of its own, so a crash that took it would go unnoticed.
+var is_unstamped = false
+
+pub live has_failed = @is_unwritten or @is_unstamped
 
 var stamp_at_opening: Size = 0
 
@@ -40,7 +45,7 @@ pub fn read() -> Reading {
     :failed(_) => none
   }
 
-  @has_failed = text is none
+  if not write.running { @is_unwritten = text is none }
   kept = json.try_decode<Spare>(text else return :refused) else return :missing
   @stamp_at_opening = kept.stamp
   :found(kept)
@@ -50,7 +55,8 @@ pub fn read() -> Reading {
 // it's also higher than that of a spare which the browser refused to read.
 pub fn renew() {
   stamp = max(Clock.now().ms(), max(stored_stamp() else 0, @stamp_at_opening) + 1)
-  if Storage.set(:local, stamp_key, "{stamp}") { write() } else { @has_failed = true }
+  @is_unstamped = not Storage.set(:local, stamp_key, "{stamp}")
+  if not @is_unstamped { write() }
 }
 
 // A move is either safe within two seconds, or else the player is told.
@@ -58,7 +64,7 @@ task give_up_on_slow_write {
   run while write.running
 
   await sleep(1500ms)
-  @has_failed = true
+  @is_unwritten = true
 }
 
 // It goes round again if any tab has saved meanwhile, so that the last write is of the last save.
@@ -68,7 +74,10 @@ action write() {
   loop {
     spare = as_stored()
     file = Files.from_bytes(spare_key, "application/json", json.encode(spare))
-    @has_failed = not await Storage.set_file(spare_key, file)
-    if spare.is_up_to_date() { return }
+    is_written = await Storage.set_file(spare_key, file)
+    if spare.is_up_to_date() {
+      @is_unwritten = not is_written
+      return
+    }
   }
 }
