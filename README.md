@@ -224,14 +224,19 @@ only tested.
 
 - No screen sells to the dealer, or gives up the unfinished season that it's showing, without a yes
   to a question. That the yes was about that very carpet or season is only tested.
-- Only state.stet writes your save. That it never erases play that you didn't give up, such as
-  another tab's, is only tested.
+- Only state.stet writes your save, or has its spare written. That it never erases play that you
+  didn't give up, such as another tab's, is only tested.
 
 ### Only tested
 
 - All that the page shows, including the visitors' wording and the pictures. That covers each button
   showing the price that the rules give, and making the move that it names.
 - Saving, and sharing between tabs, even while a dialog is open or after a tab has missed a save.
+- That a crash loses nothing, and that what's brought back replaces no later play. Page tests roll
+  local storage back, and scripts kill a real Chromium. A power cut hasn't been tried.
+- That whatever is on a screen with no sign is saved, with storage full or the disk full or slow.
+- The focus and the half-second pause after every kind of move, on a desktop and a phone.
+- That nothing in the ledger is cut short at any font from 16 to 24 px, with a season's most lines.
 - That a player is told when a refused save is replaced, and that nobody else is. The notice is in a
   live region, but hasn't been tried with a real screen reader.
 - That a save which passes its checks can be drawn.
@@ -292,6 +297,8 @@ was open when its save was damaged, since that still has your season and saves i
 | state.stet, spare.stet | The saved season, and the copy of it that outlasts a crash |
 | keyboard.stet | Where the focus goes after a move, and the pause before the next key |
 | words.stet | What people say |
+
+The scripts in test/ drive Chromium for what a page test can't do: kill it, or set its font.
 
 It uses Stet's look, icons, dialogs, toasts, data table and zoomable picture. It leaves
 extra/sortable, since the order is chosen a carpet at a time and can't be rearranged. It leaves
