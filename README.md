@@ -14,7 +14,8 @@ Stet, whose pages are experimental, and it has been tried only in Chromium.
 
 - **Unroll carpets** from the rack. Each takes a cup of tea, and a visitor has five to seven.
 - **Listen.** Everyone loves one color, pattern, size and weave, and gives a carpet a heart for
-  each. Four hearts always come with praise, even if it's been said before. The notebook crosses out what their reactions rule out, and closes in on their purse.
+  each. Four hearts always come with praise, even if it's been said before. The notebook crosses out
+  what their reactions rule out, and closes in on their purse.
 - **Mind the order.** A dearer piece makes later ones seem worth up to 50% more, and does most when
   it comes first. But if the visitor loves it, it spoils whatever they don't love more. Knots also
   look finer straight after coarse ones.
