@@ -34,7 +34,7 @@ pub fn tipping_season(visitor: Visitor = kaveh, week: Week = 1) -> Game {
 
 // The stock cost 804, which leaves 596 in cash. Kaveh gives the last three carpets three, three and
 // four hearts.
-pub fn kaveh_season(week: Week = 1, turn: Turn = 1) -> Game {
+pub fn kaveh_season(visitor: Visitor = kaveh, week: Week = 1, turn: Turn = 1) -> Game {
   stock = [
     silk_rug,
     garden_rug,
@@ -47,7 +47,7 @@ pub fn kaveh_season(week: Week = 1, turn: Turn = 1) -> Game {
     },
     Carpet { serial: 5, name: "Silk Mat", design: silk_mat, tag: 280 },
   ]
-  arranged(kaveh, stock, week: week, turn: turn, cost_percent: 60)
+  arranged(visitor, stock, week: week, turn: turn, cost_percent: 60)
 }
 
 pub fn open_shop(season: Game = known_season()) -> BrowserTab {

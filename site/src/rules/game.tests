@@ -134,6 +134,7 @@ pub fn arranged(
   week: Week = 1,
   turn: Turn = 1,
   cost_percent: Int = 50,
+  premises: Premises = :stall,
 ) -> Game {
   game = Game(7)
   var books = Books(), register = game.register
@@ -142,7 +143,7 @@ pub fn arranged(
     while register.last_serial < piece.serial { _ = register.enter(piece.design, 0) }
   }
 
-  Game { ..game, register, visit: Visit(visitor), books, week, turn }
+  Game { ..game, register, visit: Visit(visitor), books, week, turn, premises }
 }
 
 // The first weekend, with Dilara in the book. She has 257 dinars left.

@@ -1,5 +1,5 @@
 import test_tabs { css }
-import ../fixture { ask, known_season, open_shop, unroll }
+import ../fixture { ask, kaveh_season, known_season, open_shop, unroll }
 import ../rules/game { Move }
 
 with test_tabs
@@ -43,6 +43,15 @@ test "a fortune that beats the record says so, and takes its place" {
   expect tab.is_visible("That beats your best of 1,399.")
   tab.click("Begin a new season")
   expect tab.stored(:local, "best") == "1400"
+}
+
+test "a fortune that ties with the record doesn't beat it" {
+  tab = open_shop(kaveh_season(week: 10, turn: 3))
+  tab.store(:local, "best", "1554")
+  unroll(tab, ["Fine Mat"])
+  ask(tab, 217)
+  tab.click("Close the books")
+  expect tab.texts(css(".result b, .record")) == ["1,554", "Your best is 1,554."]
 }
 
 test "the best sale is the one with the most profit, and not the highest price" {

@@ -1,5 +1,5 @@
-import test_tabs { BrowserTab, css }
-import ../fixture { ask, known_season, open_shop, tipping_season, unroll }
+import test_tabs { BrowserTab, css, role }
+import ../fixture { ask, kaveh_season, known_season, open_shop, tipping_season, unroll }
 
 with test_tabs
 
@@ -38,6 +38,18 @@ test "the ledger has a tip beside its sale, and counts it apart from the prices"
   expect tab.texts(css(".lines th"))[4] == "Tip" and tab.texts(css(".account dt"))[3] == "Tips"
   expect tab.texts(css(".account dd"))
     == ["1,400", "−612", "+217", "+21", "+0", "1,026", "+528", "1,554"]
+}
+
+test "a press on a heading sorts the lines by its figures, and a second turns them round" {
+  tab = open_shop(kaveh_season())
+  unroll(tab, ["Fine Mat"])
+  ask(tab, 217)
+  tab.click("Ledger")
+  rising: List<Text> = ["24", "84", "108", "168", "420"]
+  for costs in [rising, rising.reversed()] {
+    tab.click(role(:button, "Cost"))
+    expect tab.texts(css(`.lines td[data-label="Cost"]`)) == costs
+  }
 }
 
 // A real save, from when Salt Quince was credited with 67 of a sale that it spoiled.

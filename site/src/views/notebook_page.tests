@@ -1,7 +1,8 @@
 import test_tabs { css }
-import ../fixture { ask, garden_season, open_shop, unroll }
+import ../fixture { ask, garden_season, kaveh_season, open_shop, unroll }
 import ../rules/game { arranged }
-import ../rules/samples { four_hearts, sample, teacher, two_hearts }
+import ../rules/samples { four_hearts, kaveh, sample, teacher, two_hearts }
+import ../rules/visitor { Visitor }
 
 with test_tabs
 
@@ -49,4 +50,17 @@ test "after a sale the notebook gives what's left, on a bar that starts at nothi
   expect tab.texts(css(".purse")) == ["20–260 dinars left"]
   style = tab.attribute(css(".bar span"), "style") else ""
   expect style.contains("left: 4%") and style.contains("right: 40%")
+}
+
+test "a refusal and a tip can leave the notebook sure of a single dinar" {
+  tab = open_shop(kaveh_season(Visitor { ..kaveh, calling: :teacher, budget: 239 }))
+  unroll(tab, ["Fine Mat"])
+  ask(tab, 240)
+  expect tab.texts(css(".bubble p")) == ["240? I simply don't have that much."]
+  ask(tab, 217)
+  expect tab.texts(css(".tip, .book-news, .purse")) == [
+    "Kaveh was delighted, and added a tip of 21.",
+    "Kaveh joins your customer book, pleased and with money left.",
+    "1 dinar left",
+  ]
 }

@@ -1,5 +1,5 @@
 import test_tabs { BrowserTab, css, wait }
-import ../fixture { ask, garden_season, open_shop, tipping_season, unroll }
+import ../fixture { ask, garden_season, kaveh_season, open_shop, tipping_season, unroll }
 import ../rules/samples { dilara, hamid }
 import ../rules/taste { Taste }
 import ../rules/visitor { Visitor }
@@ -180,4 +180,21 @@ test "the season's last buyer tips, and the final fortune counts it" {
   ]
   tab.click("Close the books")
   expect tab.texts(css(".result b, .homes .price")) == ["1,554", "Sold for 217"]
+}
+
+test "a sale at cost breaks even on the counter, in the recap and in the ledger, whatever the tip" {
+  tab = open_shop(kaveh_season())
+  unroll(tab, ["Fine Mat"])
+  tab.type("Your price", "84")
+  expect tab.texts(css(".margin")) == ["It cost 84, so you'd break even."]
+  tab.click("Ask")
+  expect tab.texts(css(".cash, .profit, .tip")) == [
+    "688 dinars",
+    "Fine Mat cost 84, so you break even.",
+    "Kaveh was delighted, and added a tip of 8.",
+  ]
+
+  tab.click("Ledger")
+  expect tab.texts(css(".lines tbody td"))[14..19] == ["Fine Mat", "84", "84", "+0", "8"]
+  expect tab.texts(css(".account dd")).last() == "1,408"
 }

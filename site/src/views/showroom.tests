@@ -1,9 +1,9 @@
 import test_tabs { css, open_blank_tab }
 import ../art/chart { chart_of }
-import ../fixture { kaveh_season, known_season, open_shop, unroll }
+import ../fixture { ask, kaveh_season, known_season, open_shop, see_out, unroll }
 import ../rules/carpet { Carpet, Design }
 import ../rules/game { arranged }
-import ../rules/samples { kaveh, silk_mat, teacher }
+import ../rules/samples { fine_mat, kaveh, silk_mat, teacher }
 
 with test_tabs
 
@@ -42,6 +42,49 @@ test "a shop with nothing to show can still see its visitor out" {
   tab = open_shop(arranged(teacher, []))
   tab.click("Apologize, since you have nothing to show")
   expect tab.is_visible("Parvin left empty-handed") and tab.is_focused("Next visitor")
+}
+
+test "a rack that's been sold out says so, in the showroom and at the weekend" {
+  tab = open_shop(arranged(kaveh, [fine_mat], cost_percent: 60))
+  unroll(tab, ["Fine Mat"])
+  ask(tab, 217)
+  expect tab.texts(css(".rack p"))
+    == ["The rack is bare. The workshops can fill it at the end of the week."]
+  for _ in 0..2 {
+    for button in ["Next visitor", "Apologize, since you have nothing to show"] {
+      tab.click(button)
+    }
+  }
+
+  tab.click("Visit the workshops")
+  expect tab.texts(css(".stockroom :is(.muted, p)"))
+    == ["0 of 14", "It's bare. Buy something to show next week."]
+}
+
+const greeting_on_return = "Here I am again. What have you found for me?"
+
+test "a guest promises to come back, and greets you as someone who has" {
+  tab = open_shop(kaveh_season())
+  for button in ["Unroll Fine Mat", "Invite back"] { tab.click(button) }
+  expect tab.texts(css(".bubble p"))
+    == ["Something woven just for me? Then I'll be here first thing next week."]
+  tab.click("Next visitor")
+  for _ in 0..2 { see_out(tab) }
+  tab.click("Open for week 2")
+  expect tab.texts(css(".calendar, .speaker, .bubble p"))
+    == ["Week 2 of 10 · Visitor 1 of 3", "Kaveh the doctor", greeting_on_return]
+}
+
+test "a regular comes fourth, with the same greeting as a guest" {
+  tab = open_shop(kaveh_season())
+  unroll(tab, ["Fine Mat"])
+  ask(tab, 217)
+  tab.click("Next visitor")
+  for _ in 0..2 { see_out(tab) }
+  for button in ["Write to Kaveh", "Open for week 2"] { tab.click(button) }
+  for _ in 0..3 { see_out(tab) }
+  expect tab.texts(css(".calendar, .speaker, .bubble p"))
+    == ["Week 2 of 10 · Visitor 4 of 4", "Kaveh the doctor", greeting_on_return]
 }
 
 test "the loupe shows the carpet that's on top, and takes no tea" {

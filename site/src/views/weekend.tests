@@ -1,5 +1,5 @@
 import test_tabs { BrowserTab, css, open_blank_tab, open_tab, wait }
-import ../fixture { ask, known_season, open_shop, open_workshops, unroll }
+import ../fixture { ask, known_season, open_shop, open_workshops, played, unroll }
 import ../rules/game { arranged }
 import ../rules/samples { no_hearts, sample, teacher }
 
@@ -86,6 +86,17 @@ test "a lease moves the shop, and the next one is out of reach" {
   tab.click("Move in for 250")
   expect tab.texts(css(".lease h2")) == ["Shop on Dyers' Lane", "Gallery on the square"]
   expect tab.texts(css(".cash")) == ["450 dinars"] and tab.is_disabled("Move in for 600")
+}
+
+test "the finest address has nowhere to move on to" {
+  season = arranged(teacher, [], turn: 3, premises: :emporium)
+  tab = open_shop(played(season, [:say_goodbye, :carry_on]))
+  expect tab.texts(css(".lease :is(h2, p)")) == [
+    "Emporium under the dome",
+    "Room for 20 carpets. Visitors carry 920–3,800 dinars.",
+    "There's no finer address in the city.",
+  ]
+  expect tab.count(css(".lease button")) == 0
 }
 
 test "the dealer takes a carpet only once that's been confirmed" {
