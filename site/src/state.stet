@@ -4,11 +4,7 @@ import json
 import storage
 import ./keyboard
 import ./rules/game { Game, Move }
-import ./rules/notebook { Bounds }
-import ./rules/taste { Taste }
-import ./rules/visitor { Worth }
 import ./spare { Spare, best_key, season_key }
-import ./words
 
 // The seed of the season that's shown while there's no save that can be read.
 var stand_in_seed = choose_stand_in()
@@ -35,24 +31,6 @@ pub live season = @saved.value
 pub live visit = @season.visit
 pub live books = @season.books
 pub live notes = @visit.notes()
-
-// The tastes that the visitor could still have.
-pub live suspects = notebook.suspects(@notes.reactions)
-
-// Where their limit lies, for a carpet that seems worth this much.
-pub fn limit_for(worth: Worth) -> Bounds {
-  notebook.price_bounds(@visit.visitor.calling, @notes, worth)
-}
-
-pub data Expected { key person: Int, name: Text, suspects: List<Taste> }
-
-// The tastes that are still possible for the guest and the regular who are coming back next week,
-// if there are any.
-pub live expected = @season.coming_back().map(last => Expected {
-  person: last.visitor.person,
-  name: words.name_of(last.visitor),
-  suspects: notebook.suspects(last.notes().reactions),
-})
 
 fn new_seed() -> u32 { u32(Random.below(1_000_000_000)) }
 

@@ -1,6 +1,7 @@
 // The dialog in which the player designs a carpet for a workshop to weave.
 import widgets/dialog
 import ../art/picture { Picture }
+import ../deduced
 import ../rules/carpet { CarpetSize, Design, Dye, Weave }
 import ../rules/notebook { home_worth_bounds, verdict_on }
 import ../rules/taste { Feature, Taste }
@@ -34,7 +35,7 @@ pub view CommissionDialog(partner: Partner, on.close) {
       <div class="cartoon">
         <Picture carpet={@cartoon}/>
         <p><i>{@cartoon.name}</i>" " <span class="tag">{@cartoon.tag.with_commas()}</span></p>
-        for guest in state.expected {
+        for guest in deduced.expected {
           at_home = home_worth_bounds(guest.suspects, @design, @cartoon.tag)
           <p class="outlook">
             <GuestForecast guest={guest} design={@design}/>
@@ -71,8 +72,8 @@ view DesignChoices(partner: Partner, edit design: Design) {
 
   // Whose notes mark the options. Another tab can change who's coming.
   var chosen_person: Int? = none
-  live marked =
-    state.expected.first_where(guest => guest.person == @chosen_person) else state.expected.first()
+  live marked = deduced.expected.first_where(guest => guest.person == @chosen_person)
+    else deduced.expected.first()
   live tastes = @marked?.suspects
 
   // The two dyes have to differ, so choosing the other one's dye swaps them.
@@ -87,9 +88,9 @@ view DesignChoices(partner: Partner, edit design: Design) {
   }
 
   <div class="choices">
-    if state.expected.size > 1 {
+    if deduced.expected.size > 1 {
       <div class="segmented" role="group" aria-label="Whose notes mark the choices">
-        for guest in state.expected {
+        for guest in deduced.expected {
           <button
             class="small"
             aria-pressed={guest.person == @marked?.person}

@@ -1,4 +1,5 @@
 // Where the player sees what a carpet seems worth, and names its price.
+import ../deduced
 import ../keyboard
 import ../rules/carpet { Price }
 import ../rules/notebook { Bounds, tip_bounds }
@@ -60,8 +61,8 @@ view Change(dinars: Int) {
 }
 
 view PriceForm(seen: Reaction, appraisal: Appraisal) {
-  var price: Price? = Price.of(max(1, state.limit_for(appraisal.worth()).least))
-  live limit = state.limit_for(appraisal.worth())
+  var price: Price? = Price.of(max(1, deduced.limit_for(appraisal.worth()).least))
+  live limit = deduced.limit_for(appraisal.worth())
   live tries_left = patience - state.visit.refusals.size
 
   // A price that's sure to be refused can't be asked, so a double click never costs two tries.

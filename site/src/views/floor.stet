@@ -1,5 +1,6 @@
 // The carpets that have been shown, in order. Any of them can be pulled back to the top.
 import ../art/picture { Picture }
+import ../deduced
 import ../rules/carpet { Price }
 import ../state
 import ../words
@@ -52,6 +53,6 @@ pub view Floor(on_top: Size?, on.choose: Size) {
 fn sure_profit(position: Size) -> Int? {
   if not state.visit.is_open() { return none }
   entry = try state.books.in_stock(state.visit.shown[position].carpet.serial)
-  price = try Price.of(state.limit_for(state.visit.appraisal(position).worth()).least)
+  price = try Price.of(deduced.limit_for(state.visit.appraisal(position).worth()).least)
   price - entry.cost
 }

@@ -1,6 +1,7 @@
 // Small pieces that several screens share.
 import ../art/colors { shades_of }
 import ../art/picture { Picture }
+import ../deduced
 import ../rules/carpet { Carpet, Design }
 import ../rules/notebook { Verdict, hearts_bounds }
 import ../rules/taste { Feature, Hearts, features_of }
@@ -26,7 +27,7 @@ pub view FeatureChip(feature: Feature, verdict: Verdict = :possible) {
 }
 
 // How someone who's coming back might take to a design.
-pub view GuestForecast(guest: state.Expected, design: Design) {
+pub view GuestForecast(guest: deduced.Expected, design: Design) {
   live hearts = hearts_bounds(guest.suspects, design)
 
   <span class="guest-forecast">"♥ {words.span(@hearts.0, @hearts.1)} from {guest.name}"</span>
@@ -43,7 +44,7 @@ pub view CarpetCard(carpet: Carpet, children: view(), is_wide: Bool = false) {
       for place, feature in features_of(carpet.design) key place {
         <FeatureChip feature={feature}/>
       }
-      for guest in state.expected { <GuestForecast guest={guest} design={carpet.design}/> }
+      for guest in deduced.expected { <GuestForecast guest={guest} design={carpet.design}/> }
     </p>
     children()
   </article>

@@ -1,5 +1,6 @@
 // The stock, from which the player picks the next carpet to unroll.
 import ../art/picture { Picture }
+import ../deduced
 import ../rules/books { Entry }
 import ../rules/carpet { Carpet }
 import ../rules/notebook { hearts_bounds, verdict_on }
@@ -46,7 +47,7 @@ view RackCard(entry: Entry, on.unroll) {
     <span class="tag">{@piece.tag.with_commas()}</span>
     <span class="features">
       for place, feature in features_of(@piece.design) key place {
-        <FeatureChip feature={feature} verdict={verdict_on(state.suspects, feature)}/>
+        <FeatureChip feature={feature} verdict={verdict_on(deduced.suspects, feature)}/>
       }
     </span>
     <span class="outlook">
@@ -66,7 +67,7 @@ view RackCard(entry: Entry, on.unroll) {
 
 // How a carpet would go down, if it were the next one to be unrolled.
 view Forecast(carpet: Carpet) {
-  live hearts = hearts_bounds(state.suspects, carpet.design)
+  live hearts = hearts_bounds(deduced.suspects, carpet.design)
   live worst = appraise(state.visit.shown, carpet, @hearts.0).net_percent()
   live best = appraise(state.visit.shown, carpet, @hearts.1).net_percent()
 
