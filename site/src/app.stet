@@ -4,6 +4,8 @@ import widgets/dialog
 import widgets/toasts
 import ./keyboard
 import ./rules/game { season_weeks }
+import ./saving/opening
+import ./saving/saved_season
 import ./state
 import ./views/finale { Finale }
 import ./views/help { HelpDialog }
@@ -23,12 +25,12 @@ claim before state.start_new_season(seen) {
 }
 
 // Whatever a screen does, it can save a season only by making a move or beginning a new one. The
-// other two are private to state.stet.
+// other two are private to their files, so no screen can call them.
 claim never uses Storage.set except [
   state.play,
   state.start_new_season,
-  state.open_season,
-  state.catch_up,
+  opening.open_season,
+  saved_season.settle_and_renew_spare,
 ]
 
 // Each screen starts at its top, however far down the last one was left.
@@ -40,7 +42,7 @@ task scroll_to_top {
 
 // A toast with a button goes when its task stops, which is at the first move in any tab.
 task tell_of_lost_season {
-  run while state.is_season_lost and not state.is_opening
+  run while saved_season.is_lost and not opening.is_under_way
 
   // A screen reader announces only what's added to a list of toasts that it has already seen.
   await sleep(100ms)
@@ -54,7 +56,7 @@ task tell_of_lost_season {
 
 view Page() {
   <div id="page" class="page dark" on.mount={keyboard.listen()}>
-    if state.is_opening {
+    if opening.is_under_way {
       <p class="opening muted">"Opening the shop…"</p>
     } else {
       <TopBar/>

@@ -1,5 +1,6 @@
 // The end of the season: a title, the honors, and every carpet that found a home.
 import ../rules/books { Entry, capital }
+import ../saving/saved_best
 import ../state
 import ../words
 import ./parts { CarpetCard }
@@ -16,7 +17,7 @@ pub view Finale() {
         "You turned {capital.with_commas()} dinars into " <b>{@fortune.with_commas()}</b>
         ", in cash and stock, and sold visitors {@sales.size.with_noun("carpet", "carpets")}."
       </p>
-      if state.best_fortune is some(best) {
+      if saved_best.fortune is some(best) {
         <p class="record muted">
           if @fortune > best {
             "That beats your best of {best.with_commas()}."

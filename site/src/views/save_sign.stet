@@ -1,9 +1,14 @@
 // Says that the season isn't saved, for as long as that's so.
 import icons { Icon }
-import ../state
+import ../saving/saved_best
+import ../saving/saved_season
+import ../saving/spare
+
+// A reload or a crash could lose some of what this tab has.
+live is_play_at_risk = saved_season.has_failed or saved_best.has_failed or spare.has_failed
 
 pub view SaveSign() {
-  if state.has_save_failed {
+  if @is_play_at_risk {
     <p class="unsaved" role="alert">
       <Icon name={icons.triangle_alert}/>
       "This season couldn't be saved. Your latest play may be lost."

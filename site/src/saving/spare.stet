@@ -1,11 +1,7 @@
 // A spare copy of what's saved. Local storage reaches the disk up to a minute late, so a killed
 // browser loses the end of it. The spare is a file, which goes there at once.
 import json { Json }
-
-pub const season_key = "season"
-pub const best_key = "best"
-const stamp_key = "stamp"
-const spare_key = "spare"
+import ./keys { best_key, season_key, spare_key, stamp_key }
 
 // Each save leaves a higher stamp in local storage, and the same one on its spare.
 pub data Spare { stamp: Size, season: Text?, best: Text? }
