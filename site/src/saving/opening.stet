@@ -12,11 +12,12 @@ action open_season() {
   skip if running
 
   reading = await spare.read()
+  spare.note_reading(reading)
   if reading is :found(kept) { bring_back(kept) }
   saved_season.settle_stand_in()
   match reading {
     :found(kept) => if not kept.is_up_to_date() { saved_season.renew_spare() }
-    :missing => saved_season.renew_spare()
+    :damaged | :missing => saved_season.renew_spare()
     :refused => {}
   }
 

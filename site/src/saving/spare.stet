@@ -7,13 +7,13 @@ import ./keys { best_key, season_key, spare_key, stamp_key }
 pub data Spare { stamp: Size, season: Text?, best: Text? }
 Spare is Json { is_saved = true }
 
-// The latest save isn't known to have a spare. Nor is any, until the spare has been read.
-var is_unwritten = true
+// The latest save is known to have a spare. None is, until the spare has been read or written.
+var is_confirmed = false
 
 // The latest save has no stamp of its own, so a crash that took it would go unnoticed.
 var is_unstamped = false
 
-pub live has_failed = @is_unwritten or @is_unstamped
+pub live is_in_doubt = not @is_confirmed or @is_unstamped
 
 var stamp_at_opening: Size = 0
 
@@ -32,7 +32,8 @@ pub fn Spare.is_ahead(self) -> Bool { @stamp > (stored_stamp() else 0) }
 
 pub fn Spare.is_up_to_date(self) -> Bool { self == as_stored() }
 
-pub type Reading = found(Spare) | missing | refused
+// A damaged spare is one that the browser did hand over, and a refused one is one that it wouldn't.
+pub type Reading = found(Spare) | damaged | missing | refused
 
 pub fn read() -> Reading {
   text = match await Storage.get_file(spare_key) {
@@ -41,10 +42,14 @@ pub fn read() -> Reading {
     :failed(_) => none
   }
 
-  if not write.running { @is_unwritten = text is none }
-  kept = json.try_decode<Spare>(text else return :refused) else return :missing
-  @stamp_at_opening = kept.stamp
-  :found(kept)
+  :found(json.try_decode<Spare>(text else return :refused) else return :damaged)
+}
+
+// Takes in what the opening's read showed: whether the disk answers, and how far the stamps have
+// got. If the read was so slow that a write has begun, that has the last word on the disk.
+pub fn note_reading(reading: Reading) {
+  if reading is :found(kept) { @stamp_at_opening = kept.stamp }
+  if reading is not :missing and not write.running { @is_confirmed = reading is not :refused }
 }
 
 // Call this once a season is in local storage. The stamp goes by the clock where it can, so that
@@ -60,7 +65,7 @@ task give_up_on_slow_write {
   run while write.running
 
   await sleep(1500ms)
-  @is_unwritten = true
+  @is_confirmed = false
 }
 
 // It goes round again if any tab has saved meanwhile, so that the last write is of the last save.
@@ -72,7 +77,7 @@ action write() {
     file = Files.from_bytes(spare_key, "application/json", json.encode(spare))
     is_written = await Storage.set_file(spare_key, file)
     if spare.is_up_to_date() {
-      @is_unwritten = not is_written
+      @is_confirmed = is_written
       return
     }
   }

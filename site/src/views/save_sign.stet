@@ -5,7 +5,7 @@ import ../saving/saved_season
 import ../saving/spare
 
 // A reload or a crash could lose some of what this tab has.
-live is_play_at_risk = saved_season.has_failed or saved_best.has_failed or spare.has_failed
+live is_play_at_risk = saved_season.has_failed or saved_best.has_failed or spare.is_in_doubt
 
 pub view SaveSign() {
   if @is_play_at_risk {
