@@ -1,5 +1,7 @@
 import test_tabs { BrowserTab, css, open_tab }
-import ./fixture { ask, known_season, open_shop, open_workshops, unroll }
+import ./fixture {
+  ask, cash_in, dearest_on_rack, known_season, open_shop, open_workshops, see_out, unroll,
+}
 
 with test_tabs
 
@@ -38,7 +40,7 @@ test "a save whose register is behind its books gives a new season" {
   expect tab.texts(css(".cash")) == ["236 dinars"]
 
   // The refused save is set aside at the first move.
-  tab.click(css(".rack li:first-child button"))
+  tab.click(dearest_on_rack)
   expect tab.stored(:local, "season.unread")?.contains(`"last_serial":6`) == true
 }
 
@@ -72,15 +74,9 @@ test "the recap, the rack, the dealer, the ledger and the honors all give a carp
   expect tab.texts(css(".lines tbody td")).filter(cell => cell.starts_with("✦")) == ["✦ 42"]
 
   for button in ["Close", "Open for week 10"] { tab.click(button) }
-  for onward in ["Next visitor", "Next visitor", "Close the books"] {
-    for button in ["Unroll Doormat", "Say goodbye", onward] { tab.click(button) }
-  }
+  for onward in ["Next visitor", "Next visitor", "Close the books"] { see_out(tab, onward: onward) }
 
   expect tab.is_visible("Bought for 350, and earned 42 by being shown.")
-}
-
-fn cash_in(tab: BrowserTab) -> Int {
-  tab.texts(css(".cash b"))[0].replace(",", "").to_int() else panic("the cash isn't a number")
 }
 
 // Shows the dearest carpet and one more, and takes the price that the page calls sure.

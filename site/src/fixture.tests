@@ -1,10 +1,12 @@
 // A shop whose stock and visitor are known, so that the page's tests can work out every figure.
 import json
-import test_tabs { BrowserTab, css, open_blank_tab }
+import test_tabs { BrowserTab, css, open_blank_tab, wait }
 import ./rules/carpet { Carpet, Design }
 import ./rules/game { Game, Move, Turn, Week, arranged }
-import ./rules/samples { four_hearts, no_hearts, one_heart, teacher, two_hearts }
-import ./rules/samples { dilara, fine_mat, garden_mat, garden_rug, kaveh, silk_mat, silk_rug }
+import ./rules/samples {
+  dilara, fine_mat, four_hearts, garden_mat, garden_rug, kaveh, no_hearts, one_heart, silk_mat,
+  silk_rug, teacher, two_hearts,
+}
 import ./rules/visitor { Visitor }
 
 // The visitor is Parvin the teacher, who has 300 dinars and loves indigo, garden, rug and sturdy.
@@ -50,11 +52,16 @@ pub fn kaveh_season(visitor: Visitor = kaveh, week: Week = 1, turn: Turn = 1) ->
   arranged(visitor, stock, week: week, turn: turn, cost_percent: 60)
 }
 
-pub fn open_shop(season: Game = known_season()) -> BrowserTab {
+// Opens the page with this text as its saved season, or with none.
+pub fn open_with_save(text: Str?) -> BrowserTab {
   tab = open_blank_tab()
-  tab.store(:local, "season", json.encode(season))
+  tab.store(:local, "season", text)
   tab.visit("/")
   tab
+}
+
+pub fn open_shop(season: Game = known_season()) -> BrowserTab {
+  open_with_save(json.encode(season))
 }
 
 // The end of the first week, in which nothing was sold.
@@ -73,11 +80,45 @@ pub fn unroll(tab: BrowserTab, names: [Str]) {
   for name in names { tab.click("Unroll {name}") }
 }
 
-// Sees a visitor out, whatever they're shown.
-pub fn see_out(tab: BrowserTab) {
-  for button in [css(".rack li:first-child button"), "Say goodbye", css(".recap .primary")] {
-    tab.click(button)
-  }
+pub const dearest_on_rack = css(".rack li:first-child button")
+
+// Shows the visitor one carpet and says goodbye, which brings up the recap.
+pub fn say_goodbye(tab: BrowserTab) {
+  for button in [dearest_on_rack, "Say goodbye"] { tab.click(button) }
+}
+
+// The same, and then leaves the recap. Give `onward` to check what its button is called.
+pub fn see_out(tab: BrowserTab, onward: Str = css(".recap .primary")) {
+  say_goodbye(tab)
+  tab.click(onward)
+}
+
+// A button that makes a move, whichever screen the tab is at.
+pub fn onward_button(tab: BrowserTab) -> Text {
+  buttons = [".recap .primary", ".haggle .primary:enabled", "main > header .primary"]
+  buttons.map(button => css(button)).first_where(button => tab.count(button) > 0)
+    else dearest_on_rack
+}
+
+pub fn play_on(tab: BrowserTab) {
+  wait(1s)
+  tab.click(onward_button(tab))
+}
+
+pub const start_over_presses: List<Text> = ["How to play", "Start a new season…", "Give it up"]
+
+pub fn start_over(tab: BrowserTab) {
+  for button in start_over_presses { tab.click(button) }
+}
+
+// Opens a workshop's commission dialog, and presses these choices.
+pub fn design_at(tab: BrowserTab, workshop: Str, choices: [Str]) {
+  tab.click(css(`[data-workshop="` + workshop + `"] .order`))
+  for choice in choices { tab.click(choice) }
+}
+
+pub fn cash_in(tab: BrowserTab) -> Int {
+  tab.texts(css(".cash b"))[0].replace(",", "").to_int() else panic("the cash isn't a number")
 }
 
 // The first weekend, after Dilara has paid 180 for the garden rug. She has 257 left.
@@ -93,7 +134,7 @@ pub fn played(take game: Game, moves: [Move]) -> Game {
   game
 }
 
-// It has 945 dinars, which would pay for the first two leases.
+// With the showpiece sold there are 945 dinars, which is enough for any two looms or leases.
 pub fn rich_weekend() -> Game {
   played(known_season(turn: 3), [:say_goodbye, :carry_on, :sell_to_dealer(1)])
 }
@@ -112,7 +153,7 @@ pub fn ways_to_save() -> List<(Game, List<Text>)> {
     (haggling, ["Ask"]),
     (haggling, ["Invite back"]),
     (haggling, ["Say goodbye"]),
-    (haggling, ["How to play", "Start a new season…", "Give it up"]),
+    (haggling, start_over_presses),
     (played(haggling, [:say_goodbye]), ["Next visitor"]),
     (rich_weekend(), [css("{camp} li:first-child .buy")]),
     (rich_weekend(), [css("{camp} .order"), "Order it for 80"]),

@@ -1,12 +1,11 @@
 import test_tabs { BrowserTab, css, wait }
 import ./fixture {
-  kaveh_season, known_season, open_shop, open_workshops, played, rich_weekend, ways_to_save,
+  cash_in, kaveh_season, known_season, onward_button, open_shop, open_workshops, played,
+  rich_weekend, ways_to_save,
 }
 import ./rules/game { Game, Move }
 
 with test_tabs
-
-fn cash_in(tab: BrowserTab) -> Text { tab.texts(css(".cash b"))[0] }
 
 // One thing has the focus, and it's all in the window and clear of the top bar.
 fn expect_focus_in_view(tab: BrowserTab, width: Int = 1280, height: Int = 800) {
@@ -37,7 +36,7 @@ test "by keyboard, a refusal goes back to the price, and two quick Enters don't 
   wait(1s)
   for digit in ["2", "1", "7"] { tab.press(digit) }
   press_twice(tab)
-  expect tab.is_visible("Sold for 217") and cash_in(tab) == "834"
+  expect tab.is_visible("Sold for 217") and cash_in(tab) == 834
   tab.press("enter")
   expect tab.is_visible("Week 1 of 10 · Visitor 2 of 3")
   expect_focus_in_view(tab)
@@ -48,7 +47,7 @@ test "two quick Enters unroll one carpet, and sell nothing" {
   tab.focus("Unroll Fine Mat")
   press_twice(tab)
   expect tab.texts(css(".heard b")) == ["Fine Mat"] and tab.is_visible("3 tries left")
-  expect cash_in(tab) == "596"
+  expect cash_in(tab) == 596
 }
 
 test "two quick Enters buy one carpet, and the focus is in view after that and after an order" {
@@ -99,10 +98,7 @@ test "after any move by keyboard the focus is in view and near, and no quick key
 
   wait(450ms)
   tab.press(key)
-  onward = [".recap .primary", ".haggle .primary:enabled", "main > header .primary"].first_where(
-    button => tab.count(css(button)) > 0
-  ) else ".rack li:first-child button"
-  tab.press_in(css(onward), key)
+  tab.press_in(onward_button(tab), key)
   expect tab.stored(:local, "season") == after
   wait(100ms)
   tab.press(key)

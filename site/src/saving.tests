@@ -1,8 +1,11 @@
 // What's left of the player's play, whatever befalls the browser.
 import json
-import random { Rng }
+import random
 import test_tabs { BrowserTab, css, open_blank_tab, open_tab, role, wait }
-import ./fixture { ask, finished_season, kaveh_season, open_shop, open_workshops, unroll }
+import ./fixture {
+  ask, cash_in, finished_season, kaveh_season, open_shop, open_workshops, play_on, start_over,
+  unroll,
+}
 import ./rules/game { Move }
 
 with test_tabs
@@ -25,19 +28,6 @@ fn crash(tabs: [BrowserTab], disk: Disk) -> List<BrowserTab> {
 
   for tab in reopened { tab.visit("/") }
   reopened
-}
-
-// Makes a move, whichever screen the tab is at.
-fn play_on(tab: BrowserTab) {
-  onward = [".recap .primary", ".haggle .primary", "main > header .primary"].first_where(
-    button => tab.count(css(button)) > 0
-  )
-  wait(1s)
-  tab.click(css(onward else ".rack li:first-child button"))
-}
-
-fn start_over(tab: BrowserTab) {
-  for button in ["How to play", "Start a new season…", "Give it up"] { tab.click(button) }
 }
 
 type Beginning = first_visit | old_season | old_finale | refused_save
@@ -125,7 +115,7 @@ fn has_sign(tab: BrowserTab) -> Bool {
   tab.texts(css(".top-bar .unsaved")).any(text => text.contains("couldn't be saved"))
 }
 
-fn cash_and_sign(tab: BrowserTab) -> (Text, Bool) { (tab.texts(css(".cash b"))[0], has_sign(tab)) }
+fn cash_and_sign(tab: BrowserTab) -> (Int, Bool) { (cash_in(tab), has_sign(tab)) }
 
 fn expect_sign_in_view(tab: BrowserTab, height: Int) {
   for _ in 0..tab.count(role(:button, "Dismiss")) { tab.click("Dismiss") }
@@ -179,24 +169,24 @@ test "a tab that failed to save while another played on keeps the sign, and eras
   second = open_tab("/")
   first.set_storage_full(true)
   ask(first, 217)
-  expect cash_and_sign(first) == ("834", true)
+  expect cash_and_sign(first) == (834, true)
   first.set_storage_full(false)
   ask(second, 200)
-  expect cash_and_sign(second) == ("816", false)
+  expect cash_and_sign(second) == (816, false)
 
   saved = second.stored(:local, "season")
   for _ in 0..2 {
     play_on(first)
-    expect cash_and_sign(first) == ("834", true) and first.stored(:local, "season") == saved
+    expect cash_and_sign(first) == (834, true) and first.stored(:local, "season") == saved
   }
 
   start_over(first)
   expect has_sign(first) and first.stored(:local, "season") == saved
   if each(false, true) {
-    expect cash_and_sign(crash([first, second], Disk {})[0]) == ("816", false)
+    expect cash_and_sign(crash([first, second], Disk {})[0]) == (816, false)
   } else {
     first.reload()
-    expect cash_and_sign(first) == ("816", false)
+    expect cash_and_sign(first) == (816, false)
   }
 }
 
@@ -252,10 +242,10 @@ test "what a crash took is shown with the sign if there's no room for it, and is
   ask(tabs[0], 217)
   tabs[0].set_storage_full(true)
   tab = crash(tabs, disk)[0]
-  expect cash_and_sign(tab) == ("834", true)
+  expect cash_and_sign(tab) == (834, true)
   tab.set_storage_full(false)
   tab.reload()
-  expect cash_and_sign(tab) == ("834", false)
+  expect cash_and_sign(tab) == (834, false)
 }
 
 test "a dialog that may hide the top bar has the sign too" {

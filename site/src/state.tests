@@ -1,7 +1,8 @@
 import json
 import test_tabs { BrowserTab, css, open_blank_tab, open_tab, wait }
 import ./fixture {
-  finished_season, known_season, open_shop, played, rich_weekend, unroll, ways_to_save,
+  dearest_on_rack, finished_season, known_season, open_shop, open_with_save, played, rich_weekend,
+  start_over, start_over_presses, unroll, ways_to_save,
 }
 import ./rules/game { Stage, with_two_regulars }
 import ./rules/samples { dilara, teacher }
@@ -33,8 +34,8 @@ test "a yes to giving up one season doesn't erase another that has begun since" 
   for button in ["How to play", "Start a new season…"] { tab.click(button) }
 
   other = open_tab("/")
-  for button in ["How to play", "Start a new season…", "Give it up"] { other.click(button) }
-  for button in [css(".rack li:first-child button"), "Ask", "Next visitor"] { other.click(button) }
+  start_over(other)
+  for button in [dearest_on_rack, "Ask", "Next visitor"] { other.click(button) }
 
   tab.click("Give it up")
   expect other.texts(css(".calendar")) == ["Week 1 of 10 · Visitor 2 of 3"]
@@ -75,9 +76,7 @@ test "play goes on while storage is full, and is all saved once there's room" {
 }
 
 test "the visitor who follows a refused save is still there after a reload" {
-  tab = open_blank_tab()
-  tab.store(:local, "season", "junk")
-  tab.visit("/")
+  tab = open_with_save("junk")
   visitor = tab.texts(css(".speaker"))
   tab.reload()
   expect tab.texts(css(".speaker")) == visitor
@@ -154,9 +153,7 @@ fn after_two_sales() -> Game {
 }
 
 test "a save whose credits are more than their sales' prices gives a new season" {
-  tab = open_blank_tab()
-  tab.store(:local, "season", with_number(after_two_sales(), "dinars", Int.max_value()))
-  tab.visit("/")
+  tab = open_with_save(with_number(after_two_sales(), "dinars", Int.max_value()))
   expect tab.texts(css(".cash")) == ["236 dinars"]
 }
 
@@ -216,13 +213,6 @@ fn shows_notice(tab: BrowserTab) -> Bool {
   tab.screen().contains(notice)
 }
 
-fn open_with_save(text: Str?) -> BrowserTab {
-  tab = open_blank_tab()
-  tab.store(:local, "season", text)
-  tab.visit("/")
-  tab
-}
-
 fn one_dinar_too_rich() -> Text {
   json.encode(known_season(week: 4)).replace(`"cash":700`, `"cash":701`)
 }
@@ -247,10 +237,8 @@ test "a refused save is told of at each reload, until the first move sets it asi
 }
 
 test "there's no notice on a first visit, or beside text that was set aside earlier" {
-  tab = open_blank_tab()
-  tab.store(:local, "season", each(none, some(json.encode(known_season()))))
-  tab.store(:local, "season.unread", each(none, some("junk")))
-  tab.visit("/")
+  open_blank_tab().store(:local, "season.unread", each(none, some("junk")))
+  tab = open_with_save(each(none, some(json.encode(known_season()))))
   expect not shows_notice(tab)
 }
 
@@ -300,10 +288,7 @@ test "a tab has the notice from opening on a refused save, until it's dismissed 
         save = :whole
       }
       :start_over(tab) => {
-        for button in ["How to play", "Start a new season…", "Give it up"] {
-          tabs[Int(tab)].click(button)
-        }
-
+        start_over(tabs[Int(tab)])
         save = :whole
       }
     }
@@ -325,9 +310,8 @@ test "the notice is in view and announced, and is in the way of no move" {
   expect box.y >= 0.0 and box.y + box.height <= F64(height)
 
   // In Chromium, a click fails if its button is covered.
-  first_carpet = css(".rack li:first-child button")
   if width == 390 { expect not box.overlaps(tab.bounding_box(css(".rack"))) }
-  presses: List<Text> = each([first_carpet], ["How to play", "Start a new season…", "Give it up"])
+  presses: List<Text> = each([dearest_on_rack], start_over_presses)
   for target in presses {
     expect shows_notice(tab)
     tab.click(target)
@@ -340,7 +324,7 @@ test "the notice goes at the first move, even if storage is too full to save it"
   tab = open_with_save("not a season")
   expect shows_notice(tab)
   tab.set_storage_full(true)
-  tab.click(css(".rack li:first-child button"))
+  tab.click(dearest_on_rack)
   expect not shows_notice(tab) and tab.stored(:local, "season") == "not a season"
 }
 
@@ -360,6 +344,6 @@ test "a tab with the notice drops it on catching up with a season that it missed
   tab = open_with_save("junk")
   expect shows_notice(tab)
   save_unheard(tab, known_season())
-  tab.click(css(".rack li:first-child button"))
+  tab.click(dearest_on_rack)
   expect not shows_notice(tab) and tab.texts(css(".cash")) == ["700 dinars"]
 }

@@ -1,5 +1,7 @@
 import test_tabs { BrowserTab, css, open_tab }
-import ../fixture { known_season, open_shop, open_with_dilara_in_book, open_workshops, unroll }
+import ../fixture {
+  design_at, known_season, open_shop, open_with_dilara_in_book, open_workshops, see_out, unroll,
+}
 import ../rules/carpet { Pattern, Weave }
 import ../rules/game { Move, arranged }
 import ../rules/samples { no_hearts, sample, teacher }
@@ -8,11 +10,6 @@ import ../rules/visitor { Visitor }
 import ../rules/workshops { Workshop }
 
 with test_tabs
-
-fn design_at(tab: BrowserTab, workshop: Str, choices: [Str]) {
-  tab.click(css(`[data-workshop="` + workshop + `"] .order`))
-  for choice in choices { tab.click(choice) }
-}
 
 test "a commission delivers the very carpet that was drawn, once a week" {
   tab = open_workshops()
@@ -153,7 +150,7 @@ test "a fine commission from the camp changes neither its ready-made carpets nor
   this_week = tab.texts(offered)
   tab.click("Open for week 2")
   for onward in ["Next visitor", "Next visitor", "Visit the workshops"] {
-    for button in ["Unroll Sample 1", "Say goodbye", onward] { tab.click(button) }
+    see_out(tab, onward: onward)
   }
 
   expect (this_week + tab.texts(offered)).count(weave => weave is "Rustic" | "Sturdy") == 6

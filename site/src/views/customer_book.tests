@@ -1,6 +1,8 @@
 import test_tabs { BrowserTab, css, open_tab }
-import ../fixture { ask, open_shop, open_with_dilara_in_book, open_workshops, see_out, unroll }
-import ../fixture { tipping_season }
+import ../fixture {
+  ask, design_at, open_shop, open_with_dilara_in_book, open_workshops, say_goodbye, see_out,
+  tipping_season, unroll,
+}
 import ../rules/game { with_a_full_book, with_two_regulars }
 import ../rules/samples { teacher }
 import ../rules/visitor { Visitor }
@@ -59,8 +61,7 @@ fn bring_dilara(tab: BrowserTab, week: Int) {
 
 // Returns its name.
 fn order_silk_mat(tab: BrowserTab) -> Text {
-  tab.click(css(`[data-workshop="family"] .order`))
-  for choice in ["Field: Ivory", "Border: Red", "Size: Mat", "Knots: Silk"] { tab.click(choice) }
+  design_at(tab, "family", ["Field: Ivory", "Border: Red", "Size: Mat", "Knots: Silk"])
   mat = tab.texts(css(".cartoon i"))[0]
   tab.click("Order it for 224")
   mat
@@ -177,7 +178,7 @@ test "with a guest and a regular coming, either one's forecast can be seen, by n
   expect tab.texts(css(".stockroom li:last-child .guest-forecast"))
     == ["♥ 2 from Shirin", "♥ 0–2 from Dilara"]
 
-  tab.click(css(`[data-workshop="family"] .order`))
+  design_at(tab, "family", [])
   expect tab.texts(css(".outlook > span"))
     == ["♥ 1–4 from Shirin", "Worth 99–396 at home", "♥ 1–2 from Dilara", "Worth 99–180 at home"]
   expect tab.texts(css(".choice .loved")) == ["Indigo", "Indigo"]
@@ -218,7 +219,7 @@ test "a regular who's written to after week 9 comes before the books close" {
   tab = open_shop(with_a_full_book())
   for button in ["Write to Dilara", "Open for week 10"] { tab.click(button) }
   for onward in ["Next visitor", "Next visitor", "Next visitor", "Close the books"] {
-    for button in [css(".rack li:first-child button"), "Say goodbye"] { tab.click(button) }
+    say_goodbye(tab)
     expect tab.is_visible("Dilara left empty-handed") == (onward == "Close the books")
     tab.click(onward)
   }

@@ -1,5 +1,7 @@
 import test_tabs { BrowserTab, css, role }
-import ../fixture { ask, kaveh_season, known_season, open_shop, tipping_season, unroll }
+import ../fixture {
+  ask, kaveh_season, known_season, open_shop, open_with_save, tipping_season, unroll,
+}
 
 with test_tabs
 
@@ -56,9 +58,7 @@ test "a press on a heading sorts the lines by its figures, and a second turns th
 const spoiled_sale: Str = embed "spoiled_sale.json"
 
 test "a saved season keeps its cash, and shows its credits as they were recorded" {
-  tab = open_shop()
-  tab.store(:local, "season", spoiled_sale)
-  tab.reload()
+  tab = open_with_save(spoiled_sale)
   expect tab.texts(css(".cash")) == ["1,100 dinars"]
   expect tab.texts(css(".earned")) == ["✦ earned 67"]
   expect tab.texts(css(".credit"))

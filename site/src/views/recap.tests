@@ -1,5 +1,7 @@
 import test_tabs { BrowserTab, css, wait }
-import ../fixture { ask, garden_season, kaveh_season, open_shop, tipping_season, unroll }
+import ../fixture {
+  ask, garden_season, kaveh_season, open_shop, open_with_save, tipping_season, unroll,
+}
 import ../rules/samples { dilara, hamid }
 import ../rules/taste { Taste }
 import ../rules/visitor { Visitor }
@@ -104,9 +106,7 @@ test "the book isn't mentioned for a stranger who buys nothing" {
 const spoiled_sale: Str = embed "spoiled_sale.json"
 
 test "an old save's recap still tells all, and puts nobody in the book" {
-  tab = open_shop()
-  tab.store(:local, "season", spoiled_sale)
-  tab.reload()
+  tab = open_with_save(spoiled_sale)
   expect tab.texts(css(".book-news, .limit")) == ["They'd have gone to 125."]
   expect tab.is_visible("All along, Tariq had 174 dinars, and loved")
 }
@@ -115,9 +115,7 @@ test "an old save's recap still tells all, and puts nobody in the book" {
 const untipped_sale: Str = embed "untipped_sale.json"
 
 test "a sale that was saved before there were tips doesn't get one" {
-  tab = open_shop()
-  tab.store(:local, "season", untipped_sale)
-  tab.reload()
+  tab = open_with_save(untipped_sale)
   wait(1s)
   expect tab.count(css(".toast")) == 0 and tab.texts(css(".cash")) == ["1,005 dinars"]
   expect tab.is_visible("Sold for 217") and not tab.screen().contains("tip")

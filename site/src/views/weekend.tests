@@ -1,5 +1,8 @@
-import test_tabs { BrowserTab, css, open_blank_tab, open_tab, wait }
-import ../fixture { ask, known_season, open_shop, open_workshops, played, unroll }
+import test_tabs { BrowserTab, css, open_tab, wait }
+import ../fixture {
+  ask, cash_in, design_at, known_season, open_shop, open_with_save, open_workshops, played,
+  rich_weekend, see_out, start_over, unroll,
+}
 import ../rules/game { arranged }
 import ../rules/samples { no_hearts, sample, teacher }
 
@@ -22,12 +25,7 @@ test "the third visitor leads to the workshops, with the week's takings, and on 
     == ["This week you sold 1 carpet for 90 dinars. The rack has room for 8 more."]
   tab.click("Open for week 2")
   expect tab.is_visible("Week 2 of 10 · Visitor 1 of 3")
-  for _ in 0..3 {
-    unroll(tab, ["Doormat"])
-    tab.click("Say goodbye")
-    tab.click(css(".recap .primary"))
-  }
-
+  for _ in 0..3 { see_out(tab) }
   expect tab.has_text(css(".takings"), "you sold 0 carpets for 0 dinars")
 }
 
@@ -37,8 +35,7 @@ test "a purchase costs what its button says, and joins the rack" {
   expect cost == number_in(tab, "{camp} .tag") * 68 / 100
   name = tab.texts(css("{camp} h3"))[0]
   tab.click(css("{camp} li:first-child .buy"))
-  expect number_in(tab, ".cash") == 700 - cost
-    and tab.texts(css(".bought")) == ["Bought for {cost}"]
+  expect cash_in(tab) == 700 - cost and tab.texts(css(".bought")) == ["Bought for {cost}"]
   expect tab.texts(css(".stockroom h3")).has(name) and tab.is_visible("8 of 14")
 }
 
@@ -116,12 +113,8 @@ test "the dealer's offer lapses if another tab has put a different season in its
 
   // In the new season, the carpet with Nice's serial has a tag of 140.
   other = open_tab("/")
-  for button in ["How to play", "Start a new season…", "Give it up"] { other.click(button) }
-  for _ in 0..3 {
-    other.click(css(".rack li:first-child button"))
-    other.click("Say goodbye")
-    other.click(css(".recap .primary"))
-  }
+  start_over(other)
+  for _ in 0..3 { see_out(other) }
 
   tab.click("Sell it")
   expect tab.texts(css(".cash")) == ["236 dinars"] and tab.is_visible("12 of 14")
@@ -152,19 +145,12 @@ test "a full rack says so, and nothing can be bought or ordered" {
   tab = open_shop(season)
   expect tab.has_text(css(".takings"), "The rack is full")
   expect tab.count(css(".buy:disabled")) == 6
-  tab.click(css("{camp} .order"))
+  design_at(tab, "camp", [])
   expect tab.is_visible("Your rack is full.") and tab.is_disabled("Order it for 80")
 }
 
-// With the showpiece sold there are 945 dinars, which is enough for any two looms or leases.
-fn open_rich_workshops() -> BrowserTab {
-  tab = open_workshops()
-  for button in ["Sell Showpiece to the dealer for 245", "Sell it"] { tab.click(button) }
-  tab
-}
-
 test "a slow double click takes one lease" {
-  tab = open_rich_workshops()
+  tab = open_shop(rich_weekend())
   tab.click(css(".lease button"))
   wait(450ms)
   tab.click(css(".lease button"))
@@ -180,12 +166,12 @@ test "a second investment is dropped only if it's on the same button, within hal
   ]
   (first, second, gap) = (buttons[each(0..3)], buttons[each(0..3)], each(50ms, 450ms, 600ms))
 
-  tab = open_rich_workshops()
+  tab = open_shop(rich_weekend())
   tab.click(css(first.0))
   wait(gap)
   tab.click(css(second.0))
   second_cost = if second != first { second.1 } else if gap > 500ms { second.2 } else { 0 }
-  expect number_in(tab, ".cash") == 945 - first.1 - second_cost
+  expect cash_in(tab) == 945 - first.1 - second_cost
 }
 
 // A real save from before there were regulars. The last visitor paid 150 of their 224 dinars for a
@@ -193,9 +179,7 @@ test "a second investment is dropped only if it's on the same button, within hal
 const pleased_weekend: Str = embed "pleased_weekend.json"
 
 test "a season from before there were regulars opens with the same offers, guest and strangers" {
-  tab = open_blank_tab()
-  tab.store(:local, "season", pleased_weekend)
-  tab.visit("/")
+  tab = open_with_save(pleased_weekend)
   wait(1s)
   expect tab.count(css(".toast")) == 0 and tab.texts(css(".cash")) == ["386 dinars"]
   expect tab.texts(css(".workshop .tag")) == ["40", "72", "306", "306", "140", "1,190"]
@@ -204,10 +188,8 @@ test "a season from before there were regulars opens with the same offers, guest
 
   tab.click("Open for week 2")
   for visitor in ["Nino the baker", "Maryam the baker", "Anton the ferry captain"] {
-    expect tab.texts(css(".speaker")) == [visitor]
-    for button in ["Unroll Distant Tulip", "Say goodbye", css(".recap .primary")] {
-      tab.click(button)
-    }
+    expect tab.texts(css(".speaker")) == [visitor] and tab.is_enabled("Unroll Distant Tulip")
+    see_out(tab)
   }
 
   expect tab.texts(css(".workshop .tag")) == ["170", "306", "595", "117", "595", "280"]
