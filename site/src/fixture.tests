@@ -117,6 +117,13 @@ pub fn design_at(tab: BrowserTab, workshop: Str, choices: [Str]) {
   for choice in choices { tab.click(choice) }
 }
 
+// The cells of one carpet's line, in a ledger that's open.
+pub fn ledger_row(tab: BrowserTab, name: Str) -> List<Text> {
+  cells = tab.texts(css(".lines tbody td"))
+  start = cells.find_where(cell => cell == name) else panic("{name} has no line")
+  cells[start..start + 7]
+}
+
 pub fn cash_in(tab: BrowserTab) -> Int {
   tab.texts(css(".cash b"))[0].replace(",", "").to_int() else panic("the cash isn't a number")
 }

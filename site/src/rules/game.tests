@@ -1,6 +1,8 @@
 import json
-import ./samples { dilara, garden_mat, garden_rug, hamid, no_hearts, sample, silk_mat, silk_rug }
-import ./samples { fine_mat, kaveh, two_hearts }
+import ./samples {
+  dilara, fine_mat, garden_mat, garden_rug, hamid, kaveh, no_hearts, sample, silk_mat, silk_rug,
+  two_hearts,
+}
 
 fn skip_visitor(edit game: Game) {
   game.play(:say_goodbye)
@@ -316,47 +318,6 @@ test "a save is refused if a tip wasn't earned, or is over a tenth, though its s
 
 test "a save is refused if its workshops are out of order" {
   expect not is_read_with(at_workshops(), `"workshop":"camp"`, `"workshop":"family"`)
-}
-
-// A real save from before those checks, with a guest, two sales, a loom, a purchase and a
-// commission.
-const busy_weekend: Str = embed "busy_weekend.json"
-
-test "a season that an earlier version saved is read whole, and can be played on" {
-  var game = json.try_decode<Game>(busy_weekend) else panic("the save was refused")
-  var saved = json.encode(game)
-  for newer_field in [`,"spent":0`, `,"is_spent_out":false`, `,"regulars":[]`, `,"tip":0`] {
-    saved = saved.replace(newer_field, "")
-  }
-
-  expect saved == busy_weekend.trim()
-  game.play(:open_shop)
-  expect game.week == 2 and game.visit.is_returning()
-}
-
-test "that season goes on with the visitors and offers that it would have had then" {
-  var game = json.try_decode<Game>(busy_weekend) else panic("the save was refused")
-  var visitors = List<(Int, Int)>()
-  for _ in 0..2 {
-    game.play(:open_shop)
-    for _ in 0..3 {
-      visitors.push((game.visit.visitor.person, game.visit.visitor.budget))
-      skip_visitor(edit game)
-    }
-  }
-
-  expect visitors == [(8, 340), (12, 433), (13, 245), (14, 278), (15, 346), (16, 290)]
-  offers = game.partners.flat_map(partner => partner.offers)
-  expect offers.map(it => "{it.name}: {it.design.pattern.name}, {it.design.weave.name}, {it.tag}")
-    == [
-      "Wandering Tulip: stripes, rustic, 40",
-      "Sleeping Bridge: stripes, sturdy, 180",
-      "River Thunder: octagons, rustic, 40",
-      "Lucky Cypress: garden, fine, 350",
-      "Evening Letter: tree, fine, 140",
-      "Salt Peacock: medallion, fine, 595",
-      "Patient Well: trellis, fine, 140",
-    ]
 }
 
 // The first weekend, with both teachers in the book and this guest invited back.

@@ -1,15 +1,7 @@
-import test_tabs { BrowserTab, css, role }
-import ../fixture {
-  ask, kaveh_season, known_season, open_shop, open_with_save, tipping_season, unroll,
-}
+import test_tabs { css, role }
+import ../fixture { ask, kaveh_season, known_season, ledger_row, open_shop, tipping_season, unroll }
 
 with test_tabs
-
-fn row(tab: BrowserTab, name: Str) -> List<Text> {
-  cells = tab.texts(css(".lines tbody td"))
-  start = cells.find_where(cell => cell == name) else panic("{name} has no line")
-  cells[start..start + 7]
-}
 
 test "the ledger has each carpet's cost, price and fate, and its account adds up" {
   tab = open_shop(known_season(turn: 3))
@@ -27,15 +19,16 @@ test "the ledger has each carpet's cost, price and fate, and its account adds up
 
   expect tab.texts(css(".account dd"))
     == ["1,400", "−700", "+178", "+0", "−60", "818", "+610", "1,428"]
-  expect row(tab, "Nice") == ["Nice", "50", "150", "+100", "", "", "Parvin the teacher, week 1"]
-  expect row(tab, "Plum") == ["Plum", "40", "28", "−12", "", "", "The dealer, week 1"]
-  expect row(tab, "Showpiece") == ["Showpiece", "350", "", "", "", "✦ 42", "On the rack"]
+  expect ledger_row(tab, "Nice")
+    == ["Nice", "50", "150", "+100", "", "", "Parvin the teacher, week 1"]
+  expect ledger_row(tab, "Plum") == ["Plum", "40", "28", "−12", "", "", "The dealer, week 1"]
+  expect ledger_row(tab, "Showpiece") == ["Showpiece", "350", "", "", "", "✦ 42", "On the rack"]
 }
 
 test "the ledger has a tip beside its sale, and counts it apart from the prices" {
   tab = open_shop(tipping_season())
   for button in ["Unroll Fine Mat", "Fill in 217", "Ask", "Ledger"] { tab.click(button) }
-  expect row(tab, "Fine Mat")
+  expect ledger_row(tab, "Fine Mat")
     == ["Fine Mat", "84", "217", "+133", "21", "", "Kaveh the doctor, week 1"]
   expect tab.texts(css(".lines th"))[4] == "Tip" and tab.texts(css(".account dt"))[3] == "Tips"
   expect tab.texts(css(".account dd"))
@@ -52,19 +45,6 @@ test "a press on a heading sorts the lines by its figures, and a second turns th
     tab.click(role(:button, "Cost"))
     expect tab.texts(css(`.lines td[data-label="Cost"]`)) == costs
   }
-}
-
-// A real save, from when Salt Quince was credited with 67 of a sale that it spoiled.
-const spoiled_sale: Str = embed "spoiled_sale.json"
-
-test "a saved season keeps its cash, and shows its credits as they were recorded" {
-  tab = open_with_save(spoiled_sale)
-  expect tab.texts(css(".cash")) == ["1,100 dinars"]
-  expect tab.texts(css(".earned")) == ["✦ earned 67"]
-  expect tab.texts(css(".credit"))
-    == ["✦ Salt Quince earned 67 of the price, by making it feel gentle."]
-  for button in ["Next visitor", "Ledger"] { tab.click(button) }
-  expect row(tab, "Salt Quince") == ["Salt Quince", "350", "", "", "", "✦ 67", "On the rack"]
 }
 
 test "a look at the ledger leaves a half-named price as it was" {

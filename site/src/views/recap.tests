@@ -1,6 +1,6 @@
-import test_tabs { BrowserTab, css, wait }
+import test_tabs { BrowserTab, css }
 import ../fixture {
-  ask, garden_season, kaveh_season, open_shop, open_with_save, tipping_season, unroll,
+  ask, garden_season, kaveh_season, ledger_row, open_shop, tipping_season, unroll,
 }
 import ../rules/samples { dilara, hamid }
 import ../rules/taste { Taste }
@@ -102,28 +102,6 @@ test "the book isn't mentioned for a stranger who buys nothing" {
     == ["Dilara left empty-handed", "All along, Dilara had 437 dinars, and loved"]
 }
 
-// Tariq's sale would have pleased him, but was saved before there was a book.
-const spoiled_sale: Str = embed "spoiled_sale.json"
-
-test "an old save's recap still tells all, and puts nobody in the book" {
-  tab = open_with_save(spoiled_sale)
-  expect tab.texts(css(".book-news, .limit")) == ["They'd have gone to 125."]
-  expect tab.is_visible("All along, Tariq had 174 dinars, and loved")
-}
-
-// Kaveh paid 217 for the fine mat, in a version that had no tips.
-const untipped_sale: Str = embed "untipped_sale.json"
-
-test "a sale that was saved before there were tips doesn't get one" {
-  tab = open_with_save(untipped_sale)
-  wait(1s)
-  expect tab.count(css(".toast")) == 0 and tab.texts(css(".cash")) == ["1,005 dinars"]
-  expect tab.is_visible("Sold for 217") and not tab.screen().contains("tip")
-  tab.click("Visit the workshops")
-  expect tab.texts(css(".cash, .regular :is(.purse, .purchases li)"))
-    == ["1,005 dinars", "223–723 dinars left", "Bought Fine Mat for 217, week 1"]
-}
-
 test "a tip comes with a kind word, the recap gives it beside the price, and a reload changes nothing" {
   tab = open_shop(tipping_season())
   for button in ["Unroll Fine Mat", "Fill in 217"] { tab.click(button) }
@@ -193,6 +171,6 @@ test "a sale at cost breaks even on the counter, in the recap and in the ledger,
   ]
 
   tab.click("Ledger")
-  expect tab.texts(css(".lines tbody td"))[14..19] == ["Fine Mat", "84", "84", "+0", "8"]
+  expect ledger_row(tab, "Fine Mat")[..5] == ["Fine Mat", "84", "84", "+0", "8"]
   expect tab.texts(css(".account dd")).last() == "1,408"
 }

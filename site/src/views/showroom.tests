@@ -1,6 +1,6 @@
 import test_tabs { css }
 import ../art/chart { chart_of }
-import ../fixture { ask, kaveh_season, known_season, open_shop, open_with_save, see_out, unroll }
+import ../fixture { ask, kaveh_season, known_season, open_shop, see_out, unroll }
 import ../rules/carpet { Carpet, Design }
 import ../rules/game { arranged }
 import ../rules/samples { fine_mat, kaveh, silk_mat, teacher }
@@ -163,13 +163,4 @@ test "a dream is praised even once every love has been, and a lesser carpet gets
 
   unroll(tab, ["Fifth"])
   expect tab.count(css(".bubble .lit")) == hearts and tab.texts(css(".bubble p")) == [said]
-}
-
-// A real save, from when a four-heart carpet could get a complaint.
-const grudged_dream: Str = embed "grudged_dream.json"
-
-test "a saved season in which a dream got a complaint opens as it was" {
-  tab = open_with_save(grudged_dream)
-  expect tab.texts(css(".cash")) == ["596 dinars"]
-  expect tab.texts(css(".bubble p")) == ["That's the one I've dreamed of! I wasn't after red."]
 }

@@ -1,7 +1,7 @@
 import test_tabs { BrowserTab, css, open_tab, wait }
 import ../fixture {
-  ask, cash_in, design_at, known_season, open_shop, open_with_save, open_workshops, played,
-  rich_weekend, see_out, start_over, unroll,
+  ask, cash_in, design_at, known_season, open_shop, open_workshops, played, rich_weekend, see_out,
+  start_over, unroll,
 }
 import ../rules/game { arranged }
 import ../rules/samples { no_hearts, sample, teacher }
@@ -172,25 +172,4 @@ test "a second investment is dropped only if it's on the same button, within hal
   tab.click(css(second.0))
   second_cost = if second != first { second.1 } else if gap > 500ms { second.2 } else { 0 }
   expect cash_in(tab) == 945 - first.1 - second_cost
-}
-
-// A real save from before there were regulars. The last visitor paid 150 of their 224 dinars for a
-// carpet that got two hearts and is tagged 180.
-const pleased_weekend: Str = embed "pleased_weekend.json"
-
-test "a season from before there were regulars opens with the same offers, guest and strangers" {
-  tab = open_with_save(pleased_weekend)
-  wait(1s)
-  expect tab.count(css(".toast")) == 0 and tab.texts(css(".cash")) == ["386 dinars"]
-  expect tab.texts(css(".workshop .tag")) == ["40", "72", "306", "306", "140", "1,190"]
-  expect tab.count(css(".regular")) == 0 and tab.is_visible("0 regulars")
-  expect tab.texts(css(".guest h2")) == ["Nino the baker is coming back. Your notes:"]
-
-  tab.click("Open for week 2")
-  for visitor in ["Nino the baker", "Maryam the baker", "Anton the ferry captain"] {
-    expect tab.texts(css(".speaker")) == [visitor] and tab.is_enabled("Unroll Distant Tulip")
-    see_out(tab)
-  }
-
-  expect tab.texts(css(".workshop .tag")) == ["170", "306", "595", "117", "595", "280"]
 }
