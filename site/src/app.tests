@@ -1,48 +1,7 @@
 import test_tabs { BrowserTab, css, open_tab }
-import ./fixture {
-  ask, cash_in, dearest_on_rack, known_season, open_shop, open_workshops, see_out, unroll,
-}
+import ./fixture { ask, cash_in, known_season, open_shop, open_workshops, see_out, unroll }
 
 with test_tabs
-
-test "a new season has a full rack, and a reload brings the same visitor" {
-  tab = open_tab("/")
-  expect tab.count(css(".rack .pile")) == 12 and tab.texts(css(".cash")) == ["236 dinars"]
-  before = tab.screen()
-  tab.reload()
-  expect tab.screen() == before
-}
-
-test "two tabs share one season" {
-  first = open_shop()
-  second = open_tab("/")
-  unroll(first, ["Nice"])
-  unroll(second, ["Plum"])
-  for tab in [first, second] { expect tab.is_visible("4 cups of tea left") }
-}
-
-test "a save that's been damaged gives a new season" {
-  tab = open_shop()
-  tab.store(
-    :local,
-    "season",
-    (tab.stored(:local, "season") else "").replace(`"cash":700`, `"cash":9000`),
-  )
-  tab.reload()
-  expect tab.texts(css(".cash")) == ["236 dinars"]
-}
-
-test "a save whose register is behind its books gives a new season" {
-  tab = open_shop()
-  saved = tab.stored(:local, "season") else panic("nothing was saved")
-  tab.store(:local, "season", saved.replace(`"last_serial":12`, `"last_serial":6`))
-  tab.reload()
-  expect tab.texts(css(".cash")) == ["236 dinars"]
-
-  // The refused save is set aside at the first move.
-  tab.click(dearest_on_rack)
-  expect tab.stored(:local, "season.unread")?.contains(`"last_serial":6`) == true
-}
 
 test "a season is given up only once that's been confirmed, and sets no record" {
   tab = open_shop()

@@ -1,114 +1,21 @@
-// What's left of the player's play, whatever befalls the browser.
-import json
+// Play goes on when storage is full, and the sign says that it isn't saved.
 import random
-import test_tabs { BrowserTab, css, open_blank_tab, open_tab, role, wait }
-import ./fixture {
-  ask, cash_in, finished_season, kaveh_season, open_shop, open_workshops, play_on, start_over,
-  unroll,
+import test_tabs { BrowserTab, css, open_tab, role, wait }
+import ../fixture {
+  ask, cash_in, kaveh_season, open_shop, open_workshops, play_on, start_over, unroll,
 }
-import ./rules/game { Move }
+import ./mishaps { Beginning, Disk, crash, open_two_tabs, season_in }
 
 with test_tabs
 
-// A killed browser's local storage is as it was when it last went to the disk. Its files are whole.
-type Disk { local: Map<Text, Text> = Map() }
-
-fn written_out(tab: BrowserTab) -> Disk {
-  keys = tab.stored_keys(:local)
-  Disk { local: Map.of(keys, key => (key, tab.stored(:local, key) else panic("{key} has gone"))) }
-}
-
-// Every tab stops at once, and then each is opened again.
-fn crash(tabs: [BrowserTab], disk: Disk) -> List<BrowserTab> {
-  reopened = tabs.map(_ => open_blank_tab())
-  for tab in tabs { tab.close() }
-  for key in reopened[0].stored_keys(:local) + disk.local.keys() {
-    reopened[0].store(:local, key, disk.local.get(key))
-  }
-
-  for tab in reopened { tab.visit("/") }
-  reopened
-}
-
-type Beginning = first_visit | old_season | old_finale | refused_save
-
-table Beginning.saves(self) -> List<(Text, Text)> {
-  :first_visit  => []
-  :old_season   => [("season", json.encode(kaveh_season())), ("best", "7000")]
-  :old_finale   => [("season", json.encode(finished_season())), ("best", "1000")]
-  :refused_save => [("season", "junk")]
-}
-
-fn open_two_tabs(beginning: Beginning) -> (List<BrowserTab>, Disk) {
-  first = open_blank_tab()
-  for (key, text) in beginning.saves() { first.store(:local, key, text) }
-  disk = written_out(first)
-  first.visit("/")
-  ([first, open_tab("/")], disk)
-}
-
-// The season that's on the screen, without any notice.
-fn season_in(tab: BrowserTab) -> List<Text> { tab.texts(css(".calendar, .cash, main")) }
-
-type Step = play | start_over | reload | write_out | crash
-
-// A page is slow to open, so this draws a few long sessions in place of many short ones.
-test "a crash loses no move, new season or best fortune, however far behind the disk is" {
-  set_time_limit(180s)
-  beginning = each(Beginning.all)
-  var rng = random.stream(each(0..3), Int(beginning))
-  opened = open_two_tabs(beginning)
-  var tabs = opened.0, disk = opened.1
-  var steps = Step.all[..] + Step.all + [Step.play, :play]
-  rng.shuffle(edit steps)
-  for step in steps + [Step.crash] {
-    tab = tabs[rng.below(2)]
-    match step {
-      :play => play_on(tab)
-      :start_over => start_over(tab)
-      :reload => tab.reload()
-      :write_out => disk = written_out(tab)
-      :crash => {
-        wait(2s)
-        (shown, best) = (season_in(tab), tab.stored(:local, "best"))
-        tabs = crash(tabs, disk)
-        for reopened in tabs {
-          expect (season_in(reopened), reopened.stored(:local, "best")) == (shown, best)
-        }
-      }
-    }
-  }
-}
-
-test "what's brought back never replaces play that an older version of the page has saved since" {
-  tab = open_shop(kaveh_season())
-  unroll(tab, ["Fine Mat"])
-  var later = kaveh_season()
-  for move in [Move.unroll(3), :ask(3, 217)] { later.play(move) }
-  disk = written_out(tab)
-  tab.store(:local, "season", json.encode(later), is_heard: each(true, false))
+test "play goes on while storage is full, and is all saved once there's room" {
+  tab = open_shop()
+  tab.set_storage_full(true)
+  unroll(tab, ["Nice", "Dream"])
+  tab.set_storage_full(false)
+  unroll(tab, ["Plum"])
   tab.reload()
-  expect tab.texts(css(".cash")) == ["834 dinars"]
-  expect crash([tab], disk)[0].texts(css(".cash")) == ["834 dinars"]
-}
-
-test "a best fortune that was saved before there was a spare is still there after a crash" {
-  (tabs, _) = open_two_tabs(:old_season)
-  start_over(tabs[0])
-  expect crash(tabs, Disk {})[0].stored(:local, "best") == "7000"
-}
-
-test "a first season that's had no move is brought back" {
-  (tabs, disk) = open_two_tabs(:first_visit)
-  shown = season_in(tabs[0])
-  expect season_in(crash(tabs, disk)[0]) == shown
-}
-
-test "a spare that can't be read is passed over, and replaced" {
-  tab = open_shop(kaveh_season())
-  tab.store_file("spare", each("", "junk").bytes)
-  tab.reload()
-  expect crash([tab], Disk {})[0].texts(css(".cash")) == ["596 dinars"]
+  expect tab.texts(css(".heard b")) == ["Nice", "Dream", "Plum"]
 }
 
 fn has_sign(tab: BrowserTab) -> Bool {
