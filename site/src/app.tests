@@ -1,5 +1,6 @@
 import test_tabs { BrowserTab, css, open_tab }
-import ./fixture { ask, cash_in, known_season, open_shop, open_workshops, see_out, unroll }
+import ./fixture { ask, cash_in, open_shop, open_workshops, see_out, unroll }
+import ./rules/seasons { known_season }
 
 with test_tabs
 

@@ -1,56 +1,8 @@
-// A shop whose stock and visitor are known, so that the page's tests can work out every figure.
+// What the page's tests share: ways to open it, to press its buttons and to read it.
 import json
 import test_tabs { BrowserTab, css, open_blank_tab, wait }
-import ./rules/carpet { Carpet, Design }
-import ./rules/game { Game, Move, Turn, Week, arranged }
-import ./rules/samples {
-  dilara, fine_mat, four_hearts, garden_mat, garden_rug, kaveh, no_hearts, one_heart, silk_mat,
-  silk_rug, teacher, two_hearts,
-}
-import ./rules/visitor { Visitor }
-
-// The visitor is Parvin the teacher, who has 300 dinars and loves indigo, garden, rug and sturdy.
-// The stock cost 700, which leaves 700 in cash.
-pub fn known_season(week: Week = 1, turn: Turn = 1) -> Game {
-  stock = [
-    Carpet { serial: 1, name: "Showpiece", design: Design { ..no_hearts, weave: :silk }, tag: 700 },
-    Carpet { serial: 2, name: "Dream", design: four_hearts, tag: 260 },
-    Carpet { serial: 3, name: "Middling", design: one_heart, tag: 150 },
-    Carpet { serial: 4, name: "Nice", design: two_hearts, tag: 100 },
-    Carpet { serial: 5, name: "Plum", design: Design { ..no_hearts, field: :plum }, tag: 80 },
-    Carpet { serial: 6, name: "Green", design: Design { ..no_hearts, field: :jade }, tag: 70 },
-    Carpet { serial: 7, name: "Doormat", design: no_hearts, tag: 40 },
-  ]
-  arranged(teacher, stock, week: week, turn: turn)
-}
-
-// The stock cost 420, 108 and 84, which leaves 788 in cash.
-pub fn garden_season(visitor: Visitor = dilara, week: Week = 1, turn: Turn = 3) -> Game {
-  arranged(visitor, [silk_rug, garden_rug, garden_mat], week: week, turn: turn, cost_percent: 60)
-}
-
-// The same, but with a mat that could delight Kaveh.
-pub fn tipping_season(visitor: Visitor = kaveh, week: Week = 1) -> Game {
-  arranged(visitor, [silk_rug, garden_rug, fine_mat], week: week, turn: 3, cost_percent: 60)
-}
-
-// The stock cost 804, which leaves 596 in cash. Kaveh gives the last three carpets three, three and
-// four hearts.
-pub fn kaveh_season(visitor: Visitor = kaveh, week: Week = 1, turn: Turn = 1) -> Game {
-  stock = [
-    silk_rug,
-    garden_rug,
-    fine_mat,
-    Carpet {
-      serial: 4,
-      name: "Rustic Mat",
-      design: Design { ..silk_mat, weave: :rustic },
-      tag: 40,
-    },
-    Carpet { serial: 5, name: "Silk Mat", design: silk_mat, tag: 280 },
-  ]
-  arranged(visitor, stock, week: week, turn: turn, cost_percent: 60)
-}
+import ./rules/game { Game }
+import ./rules/seasons { finished_season, garden_season, known_season, played, rich_weekend }
 
 // Opens the page with this text as its saved season, or with none.
 pub fn open_with_save(text: Str?) -> BrowserTab {
@@ -66,9 +18,7 @@ pub fn open_shop(season: Game = known_season()) -> BrowserTab {
 
 // The end of the first week, in which nothing was sold.
 pub fn open_workshops() -> BrowserTab {
-  var season = known_season(turn: 3)
-  for move in [Move.say_goodbye, :carry_on] { season.play(move) }
-  open_shop(season)
+  open_shop(played(known_season(turn: 3), [:say_goodbye, :carry_on]))
 }
 
 pub fn ask(tab: BrowserTab, price: Int) {
@@ -134,20 +84,6 @@ pub fn open_with_dilara_in_book() -> BrowserTab {
   unroll(tab, ["Silk Rug", "Garden Rug"])
   for button in ["Fill in 180", "Ask", "Visit the workshops"] { tab.click(button) }
   tab
-}
-
-pub fn played(take game: Game, moves: [Move]) -> Game {
-  for move in moves { game.play(move) }
-  game
-}
-
-// With the showpiece sold there are 945 dinars, which is enough for any two looms or leases.
-pub fn rich_weekend() -> Game {
-  played(known_season(turn: 3), [:say_goodbye, :carry_on, :sell_to_dealer(1)])
-}
-
-pub fn finished_season() -> Game {
-  played(known_season(week: 10, turn: 3), [:say_goodbye, :carry_on])
 }
 
 // Every way to change a season: where it has to stand, and what to press there.

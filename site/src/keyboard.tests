@@ -1,9 +1,7 @@
 import test_tabs { BrowserTab, css, wait }
-import ./fixture {
-  cash_in, kaveh_season, known_season, onward_button, open_shop, open_workshops, played,
-  rich_weekend, ways_to_save,
-}
+import ./fixture { cash_in, onward_button, open_shop, open_workshops, ways_to_save }
 import ./rules/game { Game, Move }
+import ./rules/seasons { kaveh_season, known_season, played, rich_weekend }
 
 with test_tabs
 

@@ -1,8 +1,6 @@
 import json
-import ./samples {
-  dilara, fine_mat, garden_mat, garden_rug, hamid, kaveh, no_hearts, sample, silk_mat, silk_rug,
-  two_hearts,
-}
+import ./samples { dilara, fine_mat, garden_rug, kaveh, no_hearts, sample, silk_mat, silk_rug }
+import ./seasons { played }
 
 fn skip_visitor(edit game: Game) {
   game.play(:say_goodbye)
@@ -40,8 +38,7 @@ test "a visitor can't be hurried past, and nothing can be bought or sold off mea
 }
 
 test "a sale is paid for once" {
-  var game = Game(7)
-  for move in [Move.unroll(8), :ask(8, 9), :ask(8, 9)] { game.play(move) }
+  game = played(Game(7), [:unroll(8), :ask(8, 9), :ask(8, 9)])
   expect game.books.cash == 245 and game.books.stock().size == 11
 }
 
@@ -65,7 +62,7 @@ test "new premises bring richer visitors" {
   var game = at_workshops()
   game.play(:move_premises)
   expect game.premises == :stall
-  for move in [Move.sell_to_dealer(1), :move_premises] { game.play(move) }
+  game = played(game, [:sell_to_dealer(1), :move_premises])
   expect game.premises == :shop and game.books.cash == 236 + 245 - 250
   expect game.premises.callings() == [:teacher, :captain, :doctor, :merchant]
 }
@@ -79,17 +76,14 @@ test "an offer is sold once, and only by its own workshop" {
   expect game.books.cash == 236 - offer.tag * 68 / 100
 
   // The dealer's carpet can't be bought back from the workshop either.
-  for move in [Move.sell_to_dealer(offer.serial), :buy(:camp, offer.serial)] { game.play(move) }
+  game = played(game, [:sell_to_dealer(offer.serial), :buy(:camp, offer.serial)])
   expect game.books.cash == 236 - offer.tag * 68 / 100 + offer.tag * 35 / 100
 }
 
 test "there's no fourth loom or fifth address to pay for" {
   var game = Game { ..at_workshops(), premises: :emporium }
   game.play(:sell_to_dealer(1))
-  for move in [Move.add_loom(:camp), :add_loom(:camp), :add_loom(:camp), :move_premises] {
-    game.play(move)
-  }
-
+  game = played(game, [:add_loom(:camp), :add_loom(:camp), :add_loom(:camp), :move_premises])
   expect (game.partners[0].looms, game.books.invested) == (3, 60 + 140)
 }
 
@@ -108,14 +102,13 @@ test "a full rack takes no more" {
 }
 
 test "a guest comes back first thing next week, and can buy only what's unrolled again" {
-  var game = Game(7)
-  for move in [Move.unroll(8), :invite_back, :carry_on] { game.play(move) }
+  var game = played(Game(7), [:unroll(8), :invite_back, :carry_on])
   first_visit = game.guest else panic("nobody was invited")
   game.play(:unroll(8))
   expect not game.can_invite_back()
 
   for _ in 0..2 { skip_visitor(edit game) }
-  for move in [Move.open_shop, :ask(8, 1)] { game.play(move) }
+  game = played(game, [:open_shop, :ask(8, 1)])
   expect game.visit.visitor == first_visit.visitor and game.visit.notes() == first_visit.notes()
   expect game.visit.is_open() and game.guest is none
   game.play(:unroll(8))
@@ -123,36 +116,13 @@ test "a guest comes back first thing next week, and can buy only what's unrolled
 }
 
 test "nobody is asked back in the last week" {
-  var game = Game { ..Game(7), week: 10 }
-  for move in [Move.unroll(8), :invite_back] { game.play(move) }
+  game = played(Game { ..Game(7), week: 10 }, [:unroll(8), :invite_back])
   expect game.visit.is_open()
-}
-
-// A season with a chosen visitor and stock, for the page's tests. Any serial from 1 to 15 is free,
-// since the workshops start after the highest.
-pub fn arranged(
-  visitor: Visitor,
-  stock: [Carpet],
-  week: Week = 1,
-  turn: Turn = 1,
-  cost_percent: Int = 50,
-  premises: Premises = :stall,
-) -> Game {
-  game = Game(7)
-  var books = Books(), register = game.register
-  for piece in stock {
-    if not books.buy(piece, piece.tag * cost_percent / 100) { panic("the stock is too dear") }
-    while register.last_serial < piece.serial { _ = register.enter(piece.design, 0) }
-  }
-
-  Game { ..game, register, visit: Visit(visitor), books, week, turn, premises }
 }
 
 // The first weekend, with Dilara in the book. She has 257 dinars left.
 fn with_a_regular() -> Game {
-  var game = arranged(dilara, [silk_rug, garden_rug], turn: 3)
-  for move in [Move.unroll(2), :ask(2, 180), :carry_on] { game.play(move) }
-  game
+  played(arranged(dilara, [silk_rug, garden_rug], turn: 3), [:unroll(2), :ask(2, 180), :carry_on])
 }
 
 // Opens the shop, and sees everyone out.
@@ -180,8 +150,7 @@ test "a letter is free, and brings its regular once, after those who'd have come
 }
 
 test "a letter is only to a regular, and is written or canceled only before the shop opens" {
-  var game = with_a_regular()
-  for move in [Move.write_to(dilara.person), :cancel_letter, :write_to(8)] { game.play(move) }
+  var game = played(with_a_regular(), [:write_to(dilara.person), :cancel_letter, :write_to(8)])
   expect game == with_a_regular()
   is_written = each(false, true)
   if is_written { game.play(:write_to(dilara.person)) }
@@ -201,13 +170,10 @@ test "a regular who has waited all season comes fourth in week 10, and only then
 test "a regular starts afresh with what's left of their purse, and can't be invited back" {
   var game = with_a_regular()
   mat = game.cartoon(silk_mat).serial
-  for move in [Move.write_to(dilara.person), :commission(:family, silk_mat), :open_shop] {
-    game.play(move)
-  }
-
+  game = played(game, [:write_to(dilara.person), :commission(:family, silk_mat), :open_shop])
   for _ in 0..3 { skip_visitor(edit game) }
   expect (game.visit.cups_left(), game.visit.refusals.size) == (6, 0)
-  for move in [Move.unroll(mat), :invite_back, :ask(mat, 258)] { game.play(move) }
+  game = played(game, [:unroll(mat), :invite_back, :ask(mat, 258)])
   expect game.visit.is_open() and game.visit.refusals[0].objection == :beyond_purse
 
   // With its tip of 23, a price of 233 leaves her one dinar.
@@ -290,7 +256,7 @@ test "a save is refused if its rack overflows" {
   var game = Game { ..Game(7), premises: :shop }
   for _ in 0..3 {
     for _ in 0..3 { skip_visitor(edit game) }
-    for move in [Move.commission(:camp, no_hearts), :open_shop] { game.play(move) }
+    game = played(game, [:commission(:camp, no_hearts), :open_shop])
   }
 
   expect is_read_with(game, `"premises":"shop"`, `"premises":"gallery"`)
@@ -307,8 +273,11 @@ test "a save is refused if its letter is to a stranger" {
 test "a save is refused if a tip wasn't earned, or is over a tenth, though its sums add up" {
   (serial, price, tip, is_fair) =
     each((3, 217, 21, true), (3, 217, 22, false), (3, 218, 1, false), (2, 180, 1, false))
-  var game = arranged(kaveh, [silk_rug, garden_rug, fine_mat])
-  for move in [Move.unroll(1), :unroll(serial), :ask(serial, price)] { game.play(move) }
+  game = played(arranged(kaveh, [silk_rug, garden_rug, fine_mat]), [
+    :unroll(1),
+    :unroll(serial),
+    :ask(serial, price),
+  ])
   (cash, tipped) = (game.books.cash, game.books.tips())
   saved = json.encode(game)
     .replace(`"tip":` + "{tipped}", `"tip":` + "{tip}")
@@ -318,31 +287,4 @@ test "a save is refused if a tip wasn't earned, or is over a tenth, though its s
 
 test "a save is refused if its workshops are out of order" {
   expect not is_read_with(at_workshops(), `"workshop":"camp"`, `"workshop":"family"`)
-}
-
-// The first weekend, with both teachers in the book and this guest invited back.
-pub fn with_two_regulars(guest: Visitor) -> Game {
-  var game = arranged(hamid, [silk_rug, garden_rug, garden_mat, sample(4, two_hearts, 100)])
-  for move in [Move.unroll(3), :ask(3, 126), :carry_on] { game.play(move) }
-  game.visit = Visit(dilara)
-  for move in [Move.unroll(1), :unroll(2), :ask(2, 180), :carry_on] { game.play(move) }
-  game.visit = Visit(guest)
-  for move in [Move.unroll(4), :invite_back, :carry_on] { game.play(move) }
-  game
-}
-
-// The weekend after week 9, with everyone who has come in the book. Each was shown a floor of
-// carpets, and paid 50 for one that was made for them.
-pub fn with_a_full_book() -> Game {
-  var game = Game(7)
-  loop {
-    taste = game.visit.visitor.taste
-    design = Design { ..no_hearts, field: taste.dye, pattern: taste.pattern, size: :rug }
-    piece = game.register.enter(design, 0)
-    if not game.books.buy(piece, 1) { panic("there's no cash") }
-    for serial in [piece.serial, 1, 2, 3] { game.play(:unroll(serial)) }
-    for move in [Move.ask(piece.serial, 50), :carry_on] { game.play(move) }
-    if game.stage == :workshops and game.week == 9 { return game }
-    game.play(:open_shop)
-  }
 }

@@ -1,6 +1,8 @@
 import ./carpet { Design, Price }
-import ./samples { four_hearts, no_hearts, one_heart, sample, teacher, two_hearts }
-import ./samples { dilara, garden_mat, garden_rug, hamid, silk_mat, silk_rug }
+import ./samples {
+  dilara, four_hearts, garden_mat, garden_rug, hamid, no_hearts, one_heart, sample, silk_mat,
+  silk_rug, teacher, two_hearts,
+}
 import ./taste { features_of }
 import ./visit { Visit }
 

@@ -1,5 +1,6 @@
 import ./game { Game, Move, Week, arranged }
 import ./samples { fine_mat, garden_rug, kaveh, silk_rug }
+import ./seasons { played }
 import ./visitor { Visitor }
 
 expect [0, 1, 2, 3, 4].map(hearts => usual_tip(140, hearts, 29)) == [0, 0, 0, 2, 2]
@@ -11,9 +12,7 @@ expect [216, 217, 218, 237, 238, 239].map(purse => tip_from(purse, 140, 3, 217))
 // The shop starts with 788 in cash, and a fortune of 1,400.
 fn shop_after(moves: [Move], visitor: Visitor = kaveh, week: Week = 1) -> Game {
   stock = [silk_rug, garden_rug, fine_mat]
-  var game = arranged(visitor, stock, week: week, turn: 3, cost_percent: 60)
-  for move in moves { game.play(move) }
-  game
+  played(arranged(visitor, stock, week: week, turn: 3, cost_percent: 60), moves)
 }
 
 fn money(game: Game) -> (Int, Int, Int) {

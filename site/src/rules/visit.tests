@@ -1,6 +1,7 @@
 import ./carpet { Design, usual_tag }
-import ./samples { four_hearts, no_hearts, one_heart, sample, teacher, two_hearts }
-import ./samples { quiet_almond, salt_quince, tariq }
+import ./samples {
+  four_hearts, no_hearts, one_heart, quiet_almond, salt_quince, sample, tariq, teacher, two_hearts,
+}
 import ./taste { Taste }
 import ./visitor { Generosity, Spent }
 

@@ -2,8 +2,8 @@
 import json
 import random
 import test_tabs { css, wait }
-import ../fixture { kaveh_season, open_shop, play_on, start_over, unroll }
-import ../rules/game { Move }
+import ../fixture { open_shop, play_on, start_over, unroll }
+import ../rules/seasons { kaveh_season, played }
 import ./mishaps { Beginning, Disk, crash, open_two_tabs, season_in, written_out }
 
 with test_tabs
@@ -41,8 +41,7 @@ test "a crash loses no move, new season or best fortune, however far behind the 
 test "what's brought back never replaces play that an older version of the page has saved since" {
   tab = open_shop(kaveh_season())
   unroll(tab, ["Fine Mat"])
-  var later = kaveh_season()
-  for move in [Move.unroll(3), :ask(3, 217)] { later.play(move) }
+  later = played(kaveh_season(), [:unroll(3), :ask(3, 217)])
   disk = written_out(tab)
   tab.store(:local, "season", json.encode(later), is_heard: each(true, false))
   tab.reload()

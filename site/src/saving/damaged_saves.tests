@@ -1,9 +1,10 @@
 // A damaged save is either refused, and then a new season stands in for it, or else can be drawn.
 import json
 import test_tabs { css, open_tab }
-import ../fixture { dearest_on_rack, known_season, open_shop, open_with_save, played, unroll }
-import ../rules/game { Game, Stage, with_two_regulars }
+import ../fixture { dearest_on_rack, open_shop, open_with_save, unroll }
+import ../rules/game { Game, Stage }
 import ../rules/samples { dilara, teacher }
+import ../rules/seasons { known_season, played, with_two_regulars }
 
 with test_tabs
 

@@ -1,9 +1,8 @@
 // Play goes on when storage is full, and the sign says that it isn't saved.
 import random
 import test_tabs { BrowserTab, css, open_tab, role, wait }
-import ../fixture {
-  ask, cash_in, kaveh_season, open_shop, open_workshops, play_on, start_over, unroll,
-}
+import ../fixture { ask, cash_in, open_shop, open_workshops, play_on, start_over, unroll }
+import ../rules/seasons { kaveh_season }
 import ./mishaps { Beginning, Disk, crash, open_two_tabs, season_in }
 
 with test_tabs

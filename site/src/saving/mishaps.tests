@@ -1,8 +1,8 @@
 // What the tests of saving share: a frozen tab, a crash, and two tabs to try them on.
 import json
 import test_tabs { BrowserTab, css, open_blank_tab, open_tab }
-import ../fixture { finished_season, kaveh_season }
 import ../rules/game { Game }
+import ../rules/seasons { finished_season, kaveh_season }
 
 // A tab that the browser has frozen doesn't hear what the others save.
 pub fn save_unheard(tab: BrowserTab, game: Game) {

@@ -2,8 +2,9 @@
 import json
 import test_tabs { BrowserTab, css, open_blank_tab, open_tab, wait }
 import ../fixture {
-  dearest_on_rack, known_season, open_shop, open_with_save, start_over, start_over_presses, unroll,
+  dearest_on_rack, open_shop, open_with_save, start_over, start_over_presses, unroll,
 }
+import ../rules/seasons { known_season }
 import ./mishaps { save_unheard }
 
 with test_tabs

@@ -1,8 +1,9 @@
 // Real saves that earlier versions of the page wrote. Each still has to open as it did.
 import json
 import test_tabs { css, wait }
-import ../fixture { ledger_row, open_with_save, played, see_out }
+import ../fixture { ledger_row, open_with_save, see_out }
 import ../rules/game { Game }
+import ../rules/seasons { played }
 
 with test_tabs
 

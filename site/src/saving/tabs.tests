@@ -1,11 +1,9 @@
 // Every tab shows the one saved season, and a tab that has fallen behind erases nothing.
 import json
 import test_tabs { BrowserTab, css, open_tab }
-import ../fixture {
-  dearest_on_rack, finished_season, open_shop, played, rich_weekend, start_over, unroll,
-  ways_to_save,
-}
+import ../fixture { dearest_on_rack, open_shop, start_over, unroll, ways_to_save }
 import ../rules/game { Game, Move }
+import ../rules/seasons { finished_season, played, rich_weekend }
 import ./mishaps { save_unheard }
 
 with test_tabs

@@ -1,10 +1,11 @@
 import test_tabs { BrowserTab, css, open_tab }
 import ../fixture {
-  design_at, known_season, open_shop, open_with_dilara_in_book, open_workshops, see_out, unroll,
+  design_at, open_shop, open_with_dilara_in_book, open_workshops, see_out, unroll,
 }
 import ../rules/carpet { Pattern, Weave }
 import ../rules/game { Move, arranged }
 import ../rules/samples { no_hearts, sample, teacher }
+import ../rules/seasons { known_season, played }
 import ../rules/taste { Taste }
 import ../rules/visitor { Visitor }
 import ../rules/workshops { Workshop }
@@ -108,9 +109,8 @@ test "any pattern can be ordered in any weave, and arrives as it was drawn, at t
 
 // The end of the first week, with this much cash, and then these moves.
 fn open_workshops_with(cash: Int, moves: [Move] = []) -> BrowserTab {
-  var season = arranged(teacher, [sample(1, no_hearts, 2 * (1400 - cash))], turn: 3)
-  for move in [Move.say_goodbye, :carry_on][..] + moves { season.play(move) }
-  open_shop(season)
+  season = arranged(teacher, [sample(1, no_hearts, 2 * (1400 - cash))], turn: 3)
+  open_shop(played(season, [Move.say_goodbye, :carry_on][..] + moves))
 }
 
 test "a silk runner from the camp takes the last dinar, and can't be had for one less" {

@@ -1,9 +1,11 @@
 import test_tabs { css, wait }
-import ../fixture { ask, garden_season, known_season, open_shop, tipping_season, unroll }
+import ../fixture { ask, open_shop, unroll }
 import ../rules/carpet { Design }
 import ../rules/game { arranged }
-import ../rules/samples { hamid, no_hearts, quiet_almond, salt_quince, sample, tariq, teacher }
-import ../rules/samples { dilara }
+import ../rules/samples {
+  dilara, hamid, no_hearts, quiet_almond, salt_quince, sample, tariq, teacher,
+}
+import ../rules/seasons { garden_season, known_season, tipping_season }
 import ../rules/visitor { Visitor }
 
 with test_tabs

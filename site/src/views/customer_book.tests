@@ -1,10 +1,9 @@
 import test_tabs { BrowserTab, css, open_tab }
 import ../fixture {
-  ask, design_at, open_shop, open_with_dilara_in_book, open_workshops, say_goodbye, see_out,
-  tipping_season, unroll,
+  ask, design_at, open_shop, open_with_dilara_in_book, open_workshops, say_goodbye, see_out, unroll,
 }
-import ../rules/game { with_a_full_book, with_two_regulars }
 import ../rules/samples { teacher }
+import ../rules/seasons { tipping_season, with_a_full_book, with_two_regulars }
 import ../rules/visitor { Visitor }
 
 with test_tabs

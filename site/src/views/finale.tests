@@ -1,6 +1,7 @@
 import test_tabs { css }
-import ../fixture { ask, kaveh_season, known_season, open_shop, unroll }
+import ../fixture { ask, open_shop, unroll }
 import ../rules/game { Move }
+import ../rules/seasons { kaveh_season, known_season, played }
 
 with test_tabs
 
@@ -55,11 +56,10 @@ test "a fortune that ties with the record doesn't beat it" {
 }
 
 test "the best sale is the one with the most profit, and not the highest price" {
-  var season = known_season(week: 10, turn: 2)
+  season = known_season(week: 10, turn: 2)
   dear_at_a_loss = [Move.unroll(1), :ask(1, 170), :carry_on]
   cheap_at_a_smaller_loss = [Move.unroll(7), :ask(7, 1), :carry_on]
-  for move in dear_at_a_loss[..] + cheap_at_a_smaller_loss { season.play(move) }
-  tab = open_shop(season)
+  tab = open_shop(played(season, dear_at_a_loss[..] + cheap_at_a_smaller_loss))
   expect tab.texts(css(".homes h3")) == ["Showpiece", "Doormat"]
   expect tab.texts(css(".honors h3")) == ["Doormat"]
 }

@@ -1,5 +1,6 @@
 import test_tabs { css }
-import ../fixture { ask, garden_season, open_shop, unroll }
+import ../fixture { ask, open_shop, unroll }
+import ../rules/seasons { garden_season }
 
 with test_tabs
 

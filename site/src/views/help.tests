@@ -2,8 +2,9 @@ import test_tabs { css }
 import ../fixture { open_shop, unroll }
 import ../rules/carpet { Design, Price }
 import ../rules/game { arranged }
-import ../rules/samples { four_hearts, no_hearts, one_heart, sample, teacher }
-import ../rules/samples { three_hearts, two_hearts }
+import ../rules/samples {
+  four_hearts, no_hearts, one_heart, sample, teacher, three_hearts, two_hearts,
+}
 import ../rules/visit { Visit }
 import ../rules/worth { Appraisal, percent_of }
 

@@ -1,5 +1,6 @@
 import test_tabs { css, role }
-import ../fixture { ask, kaveh_season, known_season, ledger_row, open_shop, tipping_season, unroll }
+import ../fixture { ask, ledger_row, open_shop, unroll }
+import ../rules/seasons { kaveh_season, known_season, tipping_season }
 
 with test_tabs
 

@@ -1,7 +1,8 @@
 import test_tabs { css }
-import ../fixture { ask, garden_season, kaveh_season, open_shop, unroll }
+import ../fixture { ask, open_shop, unroll }
 import ../rules/game { arranged }
 import ../rules/samples { four_hearts, kaveh, sample, teacher, two_hearts }
+import ../rules/seasons { garden_season, kaveh_season }
 import ../rules/visitor { Visitor }
 
 with test_tabs

@@ -1,8 +1,7 @@
 import test_tabs { BrowserTab, css }
-import ../fixture {
-  ask, garden_season, kaveh_season, ledger_row, open_shop, tipping_season, unroll,
-}
+import ../fixture { ask, ledger_row, open_shop, unroll }
 import ../rules/samples { dilara, hamid }
+import ../rules/seasons { garden_season, kaveh_season, tipping_season }
 import ../rules/taste { Taste }
 import ../rules/visitor { Visitor }
 

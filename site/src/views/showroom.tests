@@ -1,9 +1,10 @@
 import test_tabs { css }
 import ../art/chart { chart_of }
-import ../fixture { ask, kaveh_season, known_season, open_shop, see_out, unroll }
+import ../fixture { ask, open_shop, see_out, unroll }
 import ../rules/carpet { Carpet, Design }
 import ../rules/game { arranged }
 import ../rules/samples { fine_mat, kaveh, silk_mat, teacher }
+import ../rules/seasons { kaveh_season, known_season }
 
 with test_tabs
 

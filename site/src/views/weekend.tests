@@ -1,10 +1,10 @@
 import test_tabs { BrowserTab, css, open_tab, wait }
 import ../fixture {
-  ask, cash_in, design_at, known_season, open_shop, open_workshops, played, rich_weekend, see_out,
-  start_over, unroll,
+  ask, cash_in, design_at, open_shop, open_workshops, see_out, start_over, unroll,
 }
 import ../rules/game { arranged }
 import ../rules/samples { no_hearts, sample, teacher }
+import ../rules/seasons { known_season, played, rich_weekend }
 
 with test_tabs
 
@@ -138,11 +138,8 @@ test "a visitor who's invited back keeps their secrets, and the notes on them ar
 }
 
 test "a full rack says so, and nothing can be bought or ordered" {
-  var season =
-    arranged(teacher, List.filled_by(14, place => sample(place + 1, no_hearts, 10)), turn: 3)
-  season.play(:say_goodbye)
-  season.play(:carry_on)
-  tab = open_shop(season)
+  season = arranged(teacher, List.filled_by(14, place => sample(place + 1, no_hearts, 10)), turn: 3)
+  tab = open_shop(played(season, [:say_goodbye, :carry_on]))
   expect tab.has_text(css(".takings"), "The rack is full")
   expect tab.count(css(".buy:disabled")) == 6
   design_at(tab, "camp", [])
