@@ -2,6 +2,7 @@
 import json
 import test_tabs { BrowserTab, css, open_blank_tab, wait }
 import ./rules/game { Game }
+import ./rules/samples { dilara }
 import ./rules/seasons { finished_season, garden_season, known_season, played, rich_weekend }
 
 // Opens the page with this text as its saved season, or with none.
@@ -80,7 +81,7 @@ pub fn cash_in(tab: BrowserTab) -> Int {
 
 // The first weekend, after Dilara has paid 180 for the garden rug. She has 257 left.
 pub fn open_with_dilara_in_book() -> BrowserTab {
-  tab = open_shop(garden_season())
+  tab = open_shop(garden_season(dilara, turn: 3))
   unroll(tab, ["Silk Rug", "Garden Rug"])
   for button in ["Fill in 180", "Ask", "Visit the workshops"] { tab.click(button) }
   tab

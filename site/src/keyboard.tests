@@ -1,7 +1,7 @@
 import test_tabs { BrowserTab, css, wait }
 import ./fixture { cash_in, onward_button, open_shop, open_workshops, ways_to_save }
 import ./rules/game { Game, Move }
-import ./rules/seasons { kaveh_season, known_season, played, rich_weekend }
+import ./rules/seasons { garden_season, known_season, played, rich_weekend }
 
 with test_tabs
 
@@ -22,7 +22,7 @@ fn press_twice(tab: BrowserTab, key: Str = "enter") {
 }
 
 test "by keyboard, a refusal goes back to the price, and two quick Enters don't skip the recap" {
-  tab = open_shop(kaveh_season())
+  tab = open_shop(garden_season())
   tab.press_in("Unroll Fine Mat", "enter")
   expect_focus_in_view(tab)
   wait(1s)
@@ -41,7 +41,7 @@ test "by keyboard, a refusal goes back to the price, and two quick Enters don't 
 }
 
 test "two quick Enters unroll one carpet, and sell nothing" {
-  tab = open_shop(kaveh_season())
+  tab = open_shop(garden_season())
   tab.focus("Unroll Fine Mat")
   press_twice(tab)
   expect tab.texts(css(".heard b")) == ["Fine Mat"] and tab.is_visible("3 tries left")
@@ -109,7 +109,7 @@ fn page_top_to(tab: BrowserTab, target: Str) -> F64 {
 
 test "a key that goes down too soon makes no move, however long it's held" {
   key = each("enter", "space")
-  tab = open_shop(played(kaveh_season(), [:unroll(3)]))
+  tab = open_shop(played(garden_season(), [:unroll(3)]))
   tab.press_in("Ask", "enter")
   wait(200ms)
   tab.key_down(key)
@@ -120,7 +120,7 @@ test "a key that goes down too soon makes no move, however long it's held" {
 }
 
 test "an Enter that's held down unrolls one carpet, though the focus goes on to the next" {
-  tab = open_shop(kaveh_season())
+  tab = open_shop(garden_season())
   tab.focus("Unroll Fine Mat")
   tab.key_down("enter")
   wait(1s)
@@ -130,7 +130,7 @@ test "an Enter that's held down unrolls one carpet, though the focus goes on to 
 }
 
 test "a tap neither scrolls the page nor goes to the price field, even after a key" {
-  tab = open_shop(kaveh_season())
+  tab = open_shop(garden_season())
   tab.resize(390, 844)
   tab.press_in("Unroll Fine Mat", "enter")
   wait(1s)

@@ -1,6 +1,6 @@
 import json
-import ./samples { dilara, fine_mat, garden_rug, kaveh, no_hearts, sample, silk_mat, silk_rug }
-import ./seasons { played }
+import ./samples { dilara, no_hearts, sample, silk_mat }
+import ./seasons { garden_season, played }
 
 fn skip_visitor(edit game: Game) {
   game.play(:say_goodbye)
@@ -122,7 +122,7 @@ test "nobody is asked back in the last week" {
 
 // The first weekend, with Dilara in the book. She has 257 dinars left.
 fn with_a_regular() -> Game {
-  played(arranged(dilara, [silk_rug, garden_rug], turn: 3), [:unroll(2), :ask(2, 180), :carry_on])
+  played(garden_season(dilara, turn: 3), [:unroll(2), :ask(2, 180), :carry_on])
 }
 
 // Opens the shop, and sees everyone out.
@@ -169,8 +169,8 @@ test "a regular who has waited all season comes fourth in week 10, and only then
 
 test "a regular starts afresh with what's left of their purse, and can't be invited back" {
   var game = with_a_regular()
-  mat = game.cartoon(silk_mat).serial
-  game = played(game, [:write_to(dilara.person), :commission(:family, silk_mat), :open_shop])
+  mat = game.cartoon(silk_mat.design).serial
+  game = played(game, [:write_to(dilara.person), :commission(:family, silk_mat.design), :open_shop])
   for _ in 0..3 { skip_visitor(edit game) }
   expect (game.visit.cups_left(), game.visit.refusals.size) == (6, 0)
   game = played(game, [:unroll(mat), :invite_back, :ask(mat, 258)])
@@ -273,11 +273,7 @@ test "a save is refused if its letter is to a stranger" {
 test "a save is refused if a tip wasn't earned, or is over a tenth, though its sums add up" {
   (serial, price, tip, is_fair) =
     each((3, 217, 21, true), (3, 217, 22, false), (3, 218, 1, false), (2, 180, 1, false))
-  game = played(arranged(kaveh, [silk_rug, garden_rug, fine_mat]), [
-    :unroll(1),
-    :unroll(serial),
-    :ask(serial, price),
-  ])
+  game = played(garden_season(), [:unroll(1), :unroll(serial), :ask(serial, price)])
   (cash, tipped) = (game.books.cash, game.books.tips())
   saved = json.encode(game)
     .replace(`"tip":` + "{tipped}", `"tip":` + "{tip}")

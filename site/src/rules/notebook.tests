@@ -62,7 +62,7 @@ test "a price that's paid proves that they had it, and then comes off both ends 
 
   // She has 257, and can't manage a tag that she could have on her first visit.
   visit = visit.again()
-  visit.unroll(sample(9, silk_mat, 259))
+  visit.unroll(sample(9, silk_mat.design, 259))
   expect purse_bounds(:teacher, visit.notes()) == Bounds { least: 20, most: 258 }
   visit.ask(9, 258)
   expect purse_bounds(:teacher, visit.notes()) == Bounds { least: 20, most: 257 }

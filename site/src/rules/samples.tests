@@ -40,7 +40,10 @@ pub const dilara = Visitor {
   generosity: 100,
 }
 
-// Dilara gives this one heart.
+// He loves what Dilara does, and has a deeper purse.
+pub const kaveh = Visitor { ..dilara, person: 41, calling: :doctor, budget: 900 }
+
+// They give this one heart.
 pub const silk_rug = Carpet {
   serial: 1,
   name: "Silk Rug",
@@ -48,7 +51,7 @@ pub const silk_rug = Carpet {
   tag: 700,
 }
 
-// She gives this two.
+// They give this two.
 pub const garden_rug = Carpet {
   serial: 2,
   name: "Garden Rug",
@@ -56,8 +59,29 @@ pub const garden_rug = Carpet {
   tag: 180,
 }
 
-// She gives this four. The family would weave it for 224.
-pub const silk_mat = Design { ..garden_rug.design, size: :mat, weave: :silk }
+// They give this three, so it's worth 217 at home. Hamid gives it two.
+pub const fine_mat = Carpet {
+  serial: 3,
+  name: "Fine Mat",
+  design: Design { ..garden_rug.design, size: :mat, weave: :fine },
+  tag: 140,
+}
+
+// They give this three as well.
+pub const rustic_mat = Carpet {
+  serial: 4,
+  name: "Rustic Mat",
+  design: Design { ..fine_mat.design, weave: :rustic },
+  tag: 40,
+}
+
+// They give this four. The family would weave its design for 224.
+pub const silk_mat = Carpet {
+  serial: 5,
+  name: "Silk Mat",
+  design: Design { ..fine_mat.design, weave: :silk },
+  tag: 280,
+}
 
 pub const hamid = Visitor {
   person: 61,
@@ -97,16 +121,5 @@ pub const quiet_almond = Carpet {
   serial: 2,
   name: "Quiet Almond",
   design: Design { field: :plum, border: :saffron, pattern: :medallion, size: :mat, weave: :fine },
-  tag: 140,
-}
-
-// He gives the silk rug one heart, the garden rug two and the silk mat four.
-pub const kaveh = Visitor { ..dilara, person: 41, calling: :doctor, budget: 900 }
-
-// Kaveh and Dilara give this three hearts, so it's worth 217 at home.
-pub const fine_mat = Carpet {
-  serial: 3,
-  name: "Fine Mat",
-  design: Design { ..silk_mat, weave: :fine },
   tag: 140,
 }

@@ -2,8 +2,8 @@
 import ./carpet { Carpet, Design }
 import ./game { Game, Move, Turn, Week, arranged, slip_into_stock, with_visitor }
 import ./samples {
-  dilara, fine_mat, four_hearts, garden_mat, garden_rug, hamid, kaveh, no_hearts, one_heart, sample,
-  silk_mat, silk_rug, teacher, two_hearts,
+  dilara, fine_mat, four_hearts, garden_mat, garden_rug, hamid, kaveh, no_hearts, one_heart,
+  rustic_mat, sample, silk_mat, silk_rug, teacher, two_hearts,
 }
 import ./visitor { Visitor }
 
@@ -36,31 +36,10 @@ pub fn finished_season() -> Game {
   played(known_season(week: 10, turn: 3), [:say_goodbye, :carry_on])
 }
 
-// The stock cost 420, 108 and 84, which leaves 788 in cash.
-pub fn garden_season(visitor: Visitor = dilara, week: Week = 1, turn: Turn = 3) -> Game {
-  arranged(visitor, [silk_rug, garden_rug, garden_mat], week: week, turn: turn, cost_percent: 60)
-}
-
-// The same, but with a mat that could delight Kaveh.
-pub fn tipping_season(visitor: Visitor = kaveh, week: Week = 1) -> Game {
-  arranged(visitor, [silk_rug, garden_rug, fine_mat], week: week, turn: 3, cost_percent: 60)
-}
-
-// The stock cost 804, which leaves 596 in cash. Kaveh gives the last three carpets three, three and
-// four hearts.
-pub fn kaveh_season(visitor: Visitor = kaveh, week: Week = 1, turn: Turn = 1) -> Game {
-  stock = [
-    silk_rug,
-    garden_rug,
-    fine_mat,
-    Carpet {
-      serial: 4,
-      name: "Rustic Mat",
-      design: Design { ..silk_mat, weave: :rustic },
-      tag: 40,
-    },
-    Carpet { serial: 5, name: "Silk Mat", design: silk_mat, tag: 280 },
-  ]
+// The stock cost 420, 108, 84, 24 and 168, which leaves 596 in cash. Kaveh and Dilara give those
+// carpets one, two, three, three and four hearts.
+pub fn garden_season(visitor: Visitor = kaveh, week: Week = 1, turn: Turn = 1) -> Game {
+  stock = [silk_rug, garden_rug, fine_mat, rustic_mat, silk_mat]
   arranged(visitor, stock, week: week, turn: turn, cost_percent: 60)
 }
 

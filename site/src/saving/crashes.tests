@@ -3,7 +3,7 @@ import json
 import random
 import test_tabs { css, wait }
 import ../fixture { open_shop, play_on, start_over, unroll }
-import ../rules/seasons { kaveh_season, played }
+import ../rules/seasons { garden_season, played }
 import ./mishaps { Beginning, Disk, crash, open_two_tabs, season_in, written_out }
 
 with test_tabs
@@ -39,9 +39,9 @@ test "a crash loses no move, new season or best fortune, however far behind the 
 }
 
 test "what's brought back never replaces play that an older version of the page has saved since" {
-  tab = open_shop(kaveh_season())
+  tab = open_shop(garden_season())
   unroll(tab, ["Fine Mat"])
-  later = played(kaveh_season(), [:unroll(3), :ask(3, 217)])
+  later = played(garden_season(), [:unroll(3), :ask(3, 217)])
   disk = written_out(tab)
   tab.store(:local, "season", json.encode(later), is_heard: each(true, false))
   tab.reload()
@@ -62,7 +62,7 @@ test "a first season that's had no move is brought back" {
 }
 
 test "a spare that can't be read is passed over, and replaced" {
-  tab = open_shop(kaveh_season())
+  tab = open_shop(garden_season())
   tab.store_file("spare", each("", "junk").bytes)
   tab.reload()
   expect crash([tab], Disk {})[0].texts(css(".cash")) == ["596 dinars"]

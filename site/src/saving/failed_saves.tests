@@ -2,7 +2,7 @@
 import random
 import test_tabs { BrowserTab, css, open_tab, role, wait }
 import ../fixture { ask, cash_in, open_shop, open_workshops, play_on, start_over, unroll }
-import ../rules/seasons { kaveh_season }
+import ../rules/seasons { garden_season }
 import ./mishaps { Beginning, Disk, crash, open_two_tabs, season_in }
 
 with test_tabs
@@ -35,7 +35,7 @@ fn expect_sign_in_view(tab: BrowserTab, height: Int) {
 test "every screen has the sign while storage is full, and it goes with the next save" {
   set_time_limit(120s)
   (width, height) = each((1366, 768), (390, 844))
-  tab = open_shop(kaveh_season())
+  tab = open_shop(garden_season())
   tab.resize(width, height)
   unroll(tab, ["Fine Mat"])
   expect not has_sign(tab)
@@ -70,7 +70,7 @@ test "every screen has the sign while storage is full, and it goes with the next
 }
 
 test "a tab that failed to save while another played on keeps the sign, and erases nothing" {
-  first = open_shop(kaveh_season())
+  first = open_shop(garden_season())
   unroll(first, ["Fine Mat"])
   second = open_tab("/")
   first.set_storage_full(true)

@@ -2,7 +2,7 @@
 import json
 import test_tabs { BrowserTab, css, open_blank_tab, open_tab }
 import ../rules/game { Game }
-import ../rules/seasons { finished_season, kaveh_season }
+import ../rules/seasons { finished_season, garden_season }
 
 // A tab that the browser has frozen doesn't hear what the others save.
 pub fn save_unheard(tab: BrowserTab, game: Game) {
@@ -33,7 +33,7 @@ pub type Beginning = first_visit | old_season | old_finale | refused_save
 
 table Beginning.saves(self) -> List<(Text, Text)> {
   :first_visit  => []
-  :old_season   => [("season", json.encode(kaveh_season())), ("best", "7000")]
+  :old_season   => [("season", json.encode(garden_season())), ("best", "7000")]
   :old_finale   => [("season", json.encode(finished_season())), ("best", "1000")]
   :refused_save => [("season", "junk")]
 }

@@ -163,7 +163,8 @@ test "a design is forecast for the regular who's written to, with its worth at h
   design_at(tab, "family", [])
   expect tab.count(css(".guest-forecast, .at-home, .choice .loved")) == 0
   for button in ["Cancel", "Write to Dilara"] { tab.click(button) }
-  expect tab.texts(css(".stockroom .guest-forecast")) == ["♥ 1 from Dilara", "♥ 1–3 from Dilara"]
+  expect tab.texts(css(".stockroom .guest-forecast"))
+    == ["♥ 1 from Dilara", "♥ 3–4 from Dilara", "♥ 2–3 from Dilara", "♥ 2–3 from Dilara"]
   expect tab.count(css(".workshop .guest-forecast")) == 6
 
   // The notes don't yet give her size.

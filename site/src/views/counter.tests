@@ -5,7 +5,7 @@ import ../rules/game { arranged }
 import ../rules/samples {
   dilara, hamid, no_hearts, quiet_almond, salt_quince, sample, tariq, teacher,
 }
-import ../rules/seasons { garden_season, known_season, tipping_season }
+import ../rules/seasons { garden_season, known_season }
 import ../rules/visitor { Visitor }
 
 with test_tabs
@@ -145,7 +145,7 @@ test "the slider changes color at the two ends of the visitor's limit" {
 }
 
 test "the counter says whether a price would please, and one press fills in the highest that would" {
-  tab = open_shop(garden_season())
+  tab = open_shop(garden_season(dilara))
   unroll(tab, ["Silk Rug", "Garden Rug"])
   expect tab.texts(css(".total dd")) == ["256"] and tab.value("Your price") == "200"
   expect tab.texts(css(".pleasing p")) == ["Won't please. Worth 180 at home."]
@@ -164,14 +164,14 @@ test "the counter says whether a price would please, and one press fills in the 
 
 test "a price that would please can still be refused" {
   tab = open_shop(garden_season(hamid))
-  for button in ["Unroll Garden Mat", "Fill in 140"] { tab.click(button) }
+  for button in ["Unroll Fine Mat", "Fill in 140"] { tab.click(button) }
   expect tab.texts(css(".pleasing b")) == ["Would please."]
   tab.click("Ask")
   expect tab.texts(css(".bubble p")) == ["140? I have it, but that's a little high. You're close."]
 }
 
 test "the counter tells of a tip only for a price that would delight, and bring a dinar or more" {
-  tab = open_shop(tipping_season())
+  tab = open_shop(garden_season())
   for button in ["Unroll Silk Rug", "Unroll Fine Mat", "Fill in 217"] { tab.click(button) }
   expect tab.texts(css(".total dd, .pleasing p"))
     == ["317", "Would please. Worth 217 at home. They'd tip 21."]
@@ -187,7 +187,7 @@ test "the counter tells of a tip only for a price that would delight, and bring 
 }
 
 test "the counter promises only the tip that the notes prove, whatever is in the purse" {
-  tab = open_shop(tipping_season(Visitor { ..dilara, budget: each(200, 230, 440) }))
+  tab = open_shop(garden_season(Visitor { ..dilara, budget: each(200, 230, 440) }))
   unroll(tab, ["Fine Mat"])
 
   // Any teacher has 200, which covers 182 and its tip.
@@ -198,7 +198,7 @@ test "the counter promises only the tip that the notes prove, whatever is in the
 }
 
 test "the counter's tip is no more than the notes leave room for" {
-  tab = open_shop(tipping_season(Visitor { ..dilara, budget: 205 }))
+  tab = open_shop(garden_season(Visitor { ..dilara, budget: 205 }))
   unroll(tab, ["Fine Mat"])
   ask(tab, 211)
   tab.type("Your price", "200")

@@ -3,7 +3,7 @@ import ../fixture {
   ask, design_at, open_shop, open_with_dilara_in_book, open_workshops, say_goodbye, see_out, unroll,
 }
 import ../rules/samples { teacher }
-import ../rules/seasons { tipping_season, with_a_full_book, with_two_regulars }
+import ../rules/seasons { garden_season, with_a_full_book, with_two_regulars }
 import ../rules/visitor { Visitor }
 
 with test_tabs
@@ -39,7 +39,7 @@ test "a letter can be canceled in either place, and a double click doesn't take 
   tab = open_with_dilara_in_book()
   tab.double_click("Write to Dilara")
   expect tab.texts(css(".letter p")) == ["Dilara will come fourth next week."]
-  expect tab.texts(css(".cash")) == ["968 dinars"]
+  expect tab.texts(css(".cash")) == ["776 dinars"]
   open_tab("/").click(each("Cancel the letter", "Write to Dilara"))
   expect tab.attribute("Write to Dilara", "aria-pressed") == "false"
   tab.click("Open for week 2")
@@ -123,7 +123,7 @@ test "a regular who's pleased again stays, and one who buys nothing is gone for 
   expect tab.attribute("Write to Dilara", "aria-pressed") == "false"
 
   bring_dilara(tab, 3)
-  unroll(tab, ["Garden Mat"])
+  unroll(tab, ["Fine Mat"])
   expect tab.texts(css(".odds")) == ["A sure sale. Their limit is 1–10."]
   tab.click("Say goodbye")
   expect tab.texts(css(".secrets > p:not(.loves), .loves .feature")) == [
@@ -140,7 +140,7 @@ test "a regular who's pleased again stays, and one who buys nothing is gone for 
 
 test "a regular tips at each visit, and their page and the ledger have both tips" {
   set_time_limit(120s)
-  tab = open_shop(tipping_season())
+  tab = open_shop(garden_season(turn: 3))
   for button in ["Unroll Fine Mat", "Fill in 217", "Ask", "Visit the workshops"] {
     tab.click(button)
   }
@@ -164,7 +164,7 @@ test "a regular tips at each visit, and their page and the ledger have both tips
     "Bought {mat} for 250 and tipped 25, week 2",
   ]
   tab.click("Ledger")
-  expect tab.texts(css(".account dd"))[2..6] == ["+467", "+46", "+0", "1,077"]
+  expect tab.texts(css(".account dd"))[2..6] == ["+467", "+46", "+0", "885"]
 }
 
 const shirin = Visitor { ..teacher, person: 48 }

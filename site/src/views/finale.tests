@@ -1,7 +1,7 @@
 import test_tabs { css }
 import ../fixture { ask, open_shop, unroll }
 import ../rules/game { Move }
-import ../rules/seasons { kaveh_season, known_season, played }
+import ../rules/seasons { garden_season, known_season, played }
 
 with test_tabs
 
@@ -47,7 +47,7 @@ test "a fortune that beats the record says so, and takes its place" {
 }
 
 test "a fortune that ties with the record doesn't beat it" {
-  tab = open_shop(kaveh_season(week: 10, turn: 3))
+  tab = open_shop(garden_season(week: 10, turn: 3))
   tab.store(:local, "best", "1554")
   unroll(tab, ["Fine Mat"])
   ask(tab, 217)

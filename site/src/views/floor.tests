@@ -1,11 +1,12 @@
 import test_tabs { css }
 import ../fixture { ask, open_shop, unroll }
+import ../rules/samples { dilara }
 import ../rules/seasons { garden_season }
 
 with test_tabs
 
 test "the floor gives each carpet's profit or loss at its highest sure price, until the visit ends" {
-  tab = open_shop(garden_season())
+  tab = open_shop(garden_season(dilara))
   unroll(tab, ["Silk Rug", "Garden Rug"])
   expect tab.texts(css(".sure b")) == ["−220", "+92"]
   expect tab.attribute("Go back to Silk Rug", "aria-description")

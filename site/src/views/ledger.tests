@@ -1,6 +1,6 @@
 import test_tabs { css, role }
 import ../fixture { ask, ledger_row, open_shop, unroll }
-import ../rules/seasons { kaveh_season, known_season, tipping_season }
+import ../rules/seasons { garden_season, known_season }
 
 with test_tabs
 
@@ -27,17 +27,17 @@ test "the ledger has each carpet's cost, price and fate, and its account adds up
 }
 
 test "the ledger has a tip beside its sale, and counts it apart from the prices" {
-  tab = open_shop(tipping_season())
+  tab = open_shop(garden_season())
   for button in ["Unroll Fine Mat", "Fill in 217", "Ask", "Ledger"] { tab.click(button) }
   expect ledger_row(tab, "Fine Mat")
     == ["Fine Mat", "84", "217", "+133", "21", "", "Kaveh the doctor, week 1"]
   expect tab.texts(css(".lines th"))[4] == "Tip" and tab.texts(css(".account dt"))[3] == "Tips"
   expect tab.texts(css(".account dd"))
-    == ["1,400", "−612", "+217", "+21", "+0", "1,026", "+528", "1,554"]
+    == ["1,400", "−804", "+217", "+21", "+0", "834", "+720", "1,554"]
 }
 
 test "a press on a heading sorts the lines by its figures, and a second turns them round" {
-  tab = open_shop(kaveh_season())
+  tab = open_shop(garden_season())
   unroll(tab, ["Fine Mat"])
   ask(tab, 217)
   tab.click("Ledger")

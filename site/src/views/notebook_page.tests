@@ -1,8 +1,8 @@
 import test_tabs { css }
 import ../fixture { ask, open_shop, unroll }
 import ../rules/game { arranged }
-import ../rules/samples { four_hearts, kaveh, sample, teacher, two_hearts }
-import ../rules/seasons { garden_season, kaveh_season }
+import ../rules/samples { dilara, four_hearts, kaveh, sample, teacher, two_hearts }
+import ../rules/seasons { garden_season }
 import ../rules/visitor { Visitor }
 
 with test_tabs
@@ -45,7 +45,7 @@ test "the forecast gives a range when a carpet may or may not be spoiled" {
 }
 
 test "after a sale the notebook gives what's left, on a bar that starts at nothing" {
-  tab = open_shop(garden_season())
+  tab = open_shop(garden_season(dilara))
   unroll(tab, ["Silk Rug", "Garden Rug"])
   ask(tab, 180)
   expect tab.texts(css(".purse")) == ["20–260 dinars left"]
@@ -54,7 +54,7 @@ test "after a sale the notebook gives what's left, on a bar that starts at nothi
 }
 
 test "a refusal and a tip can leave the notebook sure of a single dinar" {
-  tab = open_shop(kaveh_season(Visitor { ..kaveh, calling: :teacher, budget: 239 }))
+  tab = open_shop(garden_season(Visitor { ..kaveh, calling: :teacher, budget: 239 }))
   unroll(tab, ["Fine Mat"])
   ask(tab, 240)
   expect tab.texts(css(".bubble p")) == ["240? I simply don't have that much."]

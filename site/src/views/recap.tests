@@ -1,8 +1,7 @@
 import test_tabs { BrowserTab, css }
 import ../fixture { ask, ledger_row, open_shop, unroll }
 import ../rules/samples { dilara, hamid }
-import ../rules/seasons { garden_season, kaveh_season, tipping_season }
-import ../rules/taste { Taste }
+import ../rules/seasons { garden_season }
 import ../rules/visitor { Visitor }
 
 with test_tabs
@@ -12,7 +11,7 @@ fn recap_of(tab: BrowserTab) -> List<Text> {
 }
 
 test "a pleased buyer joins the book, and the recap keeps their taste, purse and limit secret" {
-  tab = open_shop(garden_season())
+  tab = open_shop(garden_season(dilara))
   unroll(tab, ["Silk Rug", "Garden Rug"])
   for button in ["Fill in 180", "Ask"] { tab.click(button) }
   expect recap_of(tab) == [
@@ -24,7 +23,7 @@ test "a pleased buyer joins the book, and the recap keeps their taste, purse and
 }
 
 test "one dinar more is paid and credited, but the buyer doesn't join, and the recap tells all" {
-  tab = open_shop(garden_season())
+  tab = open_shop(garden_season(dilara))
   unroll(tab, ["Silk Rug", "Garden Rug"])
   ask(tab, 181)
   expect recap_of(tab) == [
@@ -42,7 +41,7 @@ test "one dinar more is paid and credited, but the buyer doesn't join, and the r
 }
 
 test "a carpet with one heart doesn't please, even for a dinar" {
-  tab = open_shop(garden_season())
+  tab = open_shop(garden_season(dilara))
   unroll(tab, ["Silk Rug"])
   ask(tab, 1)
   expect tab.texts(css(".book-news"))
@@ -51,7 +50,7 @@ test "a carpet with one heart doesn't please, even for a dinar" {
 
 test "a buyer who's pleased at their very limit joins, and isn't said to have reached it" {
   tab = open_shop(garden_season(hamid))
-  unroll(tab, ["Garden Mat"])
+  unroll(tab, ["Fine Mat"])
   for price in [140, 126] { ask(tab, price) }
   expect tab.texts(css(".book-news, .limit"))
     == ["Hamid joins your customer book, pleased and with money left."]
@@ -60,13 +59,8 @@ test "a buyer who's pleased at their very limit joins, and isn't said to have re
 
 test "a pleased buyer needs a dinar left to join, after any tip" {
   budget = each(217, 218, 238, 239)
-  tab = open_shop(garden_season(Visitor {
-    ..dilara,
-    budget,
-    taste: Taste { ..dilara.taste, weave: :fine },
-  }))
-
-  unroll(tab, ["Garden Mat"])
+  tab = open_shop(garden_season(Visitor { ..dilara, budget }))
+  unroll(tab, ["Fine Mat"])
   for button in ["Fill in 217", "Ask"] { tab.click(button) }
   expect tab.texts(css(".book-news, .purse"))
     == if budget < 239 {
@@ -80,7 +74,7 @@ test "a pleased buyer needs a dinar left to join, after any tip" {
 }
 
 test "a pleased buyer in week 10 has their secrets told" {
-  tab = open_shop(garden_season(week: 10))
+  tab = open_shop(garden_season(dilara, week: 10))
   unroll(tab, ["Silk Rug", "Garden Rug"])
   ask(tab, 180)
   expect recap_of(tab)[2..] == [
@@ -95,16 +89,16 @@ test "a pleased buyer in week 10 has their secrets told" {
 }
 
 test "the book isn't mentioned for a stranger who buys nothing" {
-  tab = open_shop(garden_season())
+  tab = open_shop(garden_season(dilara))
   for button in ["Unroll Garden Rug", "Say goodbye"] { tab.click(button) }
   expect recap_of(tab)[..2]
     == ["Dilara left empty-handed", "All along, Dilara had 437 dinars, and loved"]
 }
 
 test "a tip comes with a kind word, the recap gives it beside the price, and a reload changes nothing" {
-  tab = open_shop(tipping_season())
+  tab = open_shop(garden_season())
   for button in ["Unroll Fine Mat", "Fill in 217"] { tab.click(button) }
-  expect tab.texts(css(".cash, .tip")) == ["788 dinars", "They'd tip 21."]
+  expect tab.texts(css(".cash, .tip")) == ["596 dinars", "They'd tip 21."]
   tab.click("Ask")
   if each(false, true) { tab.reload() }
   expect tab.texts(css(".bubble p")) == ["217? Done! And this is for you. You've made my day."]
@@ -115,16 +109,16 @@ test "a tip comes with a kind word, the recap gives it beside the price, and a r
     "Kaveh joins your customer book, pleased and with money left.",
     "You keep your notes, and can write to them at any weekend.",
   ]
-  expect tab.texts(css(".cash, .purse")) == ["1,026 dinars", "202–702 dinars left"]
+  expect tab.texts(css(".cash, .purse")) == ["834 dinars", "202–702 dinars left"]
 }
 
 test "a tip of nothing goes unmentioned" {
   (carpet, price, tip) = each(("Garden Rug", 180, 0), ("Fine Mat", 10, 1), ("Fine Mat", 9, 0))
-  tab = open_shop(tipping_season())
+  tab = open_shop(garden_season())
   unroll(tab, [carpet])
   ask(tab, price)
   expect tab.has_text(css(".book-news"), "Kaveh joins")
-  expect tab.texts(css(".cash")) == ["{788 + price + tip} dinars"]
+  expect tab.texts(css(".cash")) == ["{596 + price + tip} dinars"]
   if tip > 0 {
     expect tab.texts(css(".tip")) == ["Kaveh was delighted, and added a tip of 1."]
   } else {
@@ -134,7 +128,7 @@ test "a tip of nothing goes unmentioned" {
 }
 
 test "a tip that empties the purse is said to, and keeps the buyer out of the book" {
-  tab = open_shop(tipping_season(Visitor { ..dilara, budget: 230 }))
+  tab = open_shop(garden_season(Visitor { ..dilara, budget: 230 }))
   for button in ["Unroll Silk Rug", "Unroll Fine Mat", "Fill in 217", "Ask"] { tab.click(button) }
   expect recap_of(tab)[2..6] == [
     "Dilara was delighted, and added a tip of 13, which was all that they had left.",
@@ -142,11 +136,11 @@ test "a tip that empties the purse is said to, and keeps the buyer out of the bo
     "Dilara won't join your customer book, since they have nothing left to spend.",
     "All along, Dilara had 230 dinars, and loved",
   ]
-  expect tab.texts(css(".cash, .purse")) == ["1,018 dinars", "0 dinars left"]
+  expect tab.texts(css(".cash, .purse")) == ["826 dinars", "0 dinars left"]
 }
 
 test "the season's last buyer tips, and the final fortune counts it" {
-  tab = open_shop(tipping_season(week: 10))
+  tab = open_shop(garden_season(week: 10, turn: 3))
   for button in ["Unroll Fine Mat", "Fill in 217", "Ask"] { tab.click(button) }
   expect recap_of(tab)[2..5] == [
     "Kaveh was delighted, and added a tip of 21.",
@@ -158,7 +152,7 @@ test "the season's last buyer tips, and the final fortune counts it" {
 }
 
 test "a sale at cost breaks even on the counter, in the recap and in the ledger, whatever the tip" {
-  tab = open_shop(kaveh_season())
+  tab = open_shop(garden_season())
   unroll(tab, ["Fine Mat"])
   tab.type("Your price", "84")
   expect tab.texts(css(".margin")) == ["It cost 84, so you'd break even."]

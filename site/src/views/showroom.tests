@@ -3,8 +3,8 @@ import ../art/chart { chart_of }
 import ../fixture { ask, open_shop, see_out, unroll }
 import ../rules/carpet { Carpet, Design }
 import ../rules/game { arranged }
-import ../rules/samples { fine_mat, kaveh, silk_mat, teacher }
-import ../rules/seasons { kaveh_season, known_season }
+import ../rules/samples { fine_mat, garden_rug, kaveh, rustic_mat, silk_mat, silk_rug, teacher }
+import ../rules/seasons { garden_season, known_season }
 
 with test_tabs
 
@@ -65,7 +65,7 @@ test "a rack that's been sold out says so, in the showroom and at the weekend" {
 const greeting_on_return = "Here I am again. What have you found for me?"
 
 test "a guest promises to come back, and greets you as someone who has" {
-  tab = open_shop(kaveh_season())
+  tab = open_shop(garden_season())
   for button in ["Unroll Fine Mat", "Invite back"] { tab.click(button) }
   expect tab.texts(css(".bubble p"))
     == ["Something woven just for me? Then I'll be here first thing next week."]
@@ -77,7 +77,7 @@ test "a guest promises to come back, and greets you as someone who has" {
 }
 
 test "a regular comes fourth, with the same greeting as a guest" {
-  tab = open_shop(kaveh_season())
+  tab = open_shop(garden_season())
   unroll(tab, ["Fine Mat"])
   ask(tab, 217)
   tab.click("Next visitor")
@@ -146,13 +146,15 @@ test "on a phone the carpets on the floor go to the end of the rack, and elsewhe
 
 test "a dream is praised even once every love has been, and a lesser carpet gets its complaint" {
   (fifth, hearts, said) = each(
-    (silk_mat, 4, "That's the one I've dreamed of! I've always wanted a silk weave."),
-    (Design { ..silk_mat, weave: :sturdy }, 3, "Oh, how lovely! I wasn't after a sturdy weave."),
+    (silk_mat.design, 4, "That's the one I've dreamed of! I've always wanted a silk weave."),
+    (
+      Design { ..silk_mat.design, weave: :sturdy },
+      3,
+      "Oh, how lovely! I wasn't after a sturdy weave.",
+    ),
   )
-  stock = kaveh_season().books.entries.values().map(entry => copy entry.carpet)
-  tab = open_shop(
-    arranged(kaveh, stock[..4] + [Carpet { ..stock[4], name: "Fifth", design: fifth }])
-  )
+  last = Carpet { ..silk_mat, name: "Fifth", design: fifth }
+  tab = open_shop(arranged(kaveh, [silk_rug, garden_rug, fine_mat, rustic_mat, last]))
   for (name, loved) in [
     ("Silk Rug", "silk"), ("Garden Rug", "garden"), ("Fine Mat", "mat"), ("Rustic Mat", "ivory"),
   ] {
