@@ -1,5 +1,5 @@
 import ./rules/carpet { Carpet }
-import ./rules/samples { teacher }
+import ./rules/samples { parvin }
 
 test "a visitor's words say what their reaction means" (
   visitor: Visitor,
@@ -28,7 +28,7 @@ test "a visitor never says that they can pay a tag that they can't" (
 
 test "a refusal's words give its true reason" {
   said = [301, 111, 112].map(price => {
-    objection = teacher.objection_to(100, price, 0) else panic("{price} was accepted")
+    objection = parvin.objection_to(100, price, 0) else panic("{price} was accepted")
     refusal_text(Refusal { serial: 1, worth: 100, price, objection })
   })
 
@@ -44,7 +44,7 @@ test "a feature is spoken of by the name that the notebook gives it" (feature: F
 }
 
 test "a season's visitors all have different names" (first: u32) {
-  visitors = List.filled_by(30, arrival => Visitor { ..teacher, person: Int(first) + arrival })
+  visitors = List.filled_by(30, arrival => Visitor { ..parvin, person: Int(first) + arrival })
   expect Set.of(visitors.map(visitor => title_of(visitor))).size == 30
 }
 

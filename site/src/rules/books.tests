@@ -1,7 +1,7 @@
-import ./samples { no_hearts, sample, teacher }
+import ./samples { no_hearts, parvin, sample }
 
-fn to_teacher(price: Price, credits: List<Credit> = []) -> Sale {
-  Sale { week: 1, buyer: :visitor(teacher), price, credits }
+fn to_parvin(price: Price, credits: List<Credit> = []) -> Sale {
+  Sale { week: 1, buyer: :visitor(parvin), price, credits }
 }
 
 test "purchases, sales and investments add up" {
@@ -9,7 +9,7 @@ test "purchases, sales and investments add up" {
   expect books.buy(sample(1, no_hearts, 100), 61) and books.buy(sample(2, no_hearts, 500), 333)
   expect books.invest(150)
   expect books.stock().map(entry => entry.carpet.serial) == [2, 1]
-  books.sell(1, to_teacher(127))
+  books.sell(1, to_parvin(127))
   expect (books.cash, books.stock_at_cost(), books.fortune()) == (983, 333, 1316)
 }
 
@@ -22,8 +22,8 @@ test "the last dinar can be spent, but no more" {
 test "a carpet can't be sold twice, or bought again" {
   var books = Books()
   expect books.buy(sample(1, no_hearts, 100), 60)
-  books.sell(1, to_teacher(100))
-  books.sell(1, to_teacher(200))
+  books.sell(1, to_parvin(100))
+  books.sell(1, to_parvin(200))
   expect not books.buy(sample(1, no_hearts, 100), 60)
   expect books.cash == 1440
 }
@@ -32,7 +32,7 @@ test "a showpiece's credits add up across sales" {
   var books = Books()
   for serial in 1..=3 { expect books.buy(sample(serial, no_hearts, 100), 60) }
   showpiece = sample(1, no_hearts, 100)
-  books.sell(2, to_teacher(100, [Credit { helper: showpiece, role: :anchor, dinars: 30 }]))
-  books.sell(3, to_teacher(100, [Credit { helper: showpiece, role: :foil, dinars: 7 }]))
+  books.sell(2, to_parvin(100, [Credit { helper: showpiece, role: :anchor, dinars: 30 }]))
+  books.sell(3, to_parvin(100, [Credit { helper: showpiece, role: :foil, dinars: 7 }]))
   expect [1, 2].map(serial => books.earned_by_showing(serial)) == [37, 0]
 }

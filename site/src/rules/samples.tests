@@ -1,9 +1,11 @@
-// Carpets and visitors for the rules' tests to share.
+// Visitors, carpets and visits for the tests to share.
 import ./carpet { Carpet, Design, Price }
 import ./taste { Taste }
-import ./visitor { Visitor }
+import ./visit { Visit }
+import ./visitor { Reaction, Visitor }
+import ./worth { Appraisal, appraise }
 
-pub const teacher = Visitor {
+pub const parvin = Visitor {
   person: 0,
   calling: :teacher,
   cups: 6,
@@ -12,7 +14,7 @@ pub const teacher = Visitor {
   generosity: 100,
 }
 
-// Each design is named for the hearts that it gets from the teacher. All but the first are sturdy.
+// Each design is named for the hearts that it gets from Parvin. All but the first are sturdy.
 pub const no_hearts = Design {
   field: :madder,
   border: :ivory,
@@ -30,7 +32,7 @@ pub fn sample(serial: Int, design: Design, tag: Price) -> Carpet {
   Carpet { serial, name: "Sample {serial}", design, tag }
 }
 
-// Her number, like the other teacher's, is above those of the strangers in the tests' seasons.
+// Her number, like Hamid's, is above those of the strangers in the tests' seasons.
 pub const dilara = Visitor {
   person: 60,
   calling: :teacher,
@@ -92,7 +94,7 @@ pub const hamid = Visitor {
   generosity: 90,
 }
 
-// Hamid gives this two hearts.
+// Hamid gives this two hearts. It has the fine mat's serial, so no shop can stock both.
 pub const garden_mat = Carpet {
   serial: 3,
   name: "Garden Mat",
@@ -122,4 +124,22 @@ pub const quiet_almond = Carpet {
   name: "Quiet Almond",
   design: Design { field: :plum, border: :saffron, pattern: :medallion, size: :mat, weave: :fine },
   tag: 140,
+}
+
+// A visit in which these carpets have been unrolled, in order.
+pub fn visit_with(carpets: [Carpet], visitor: Visitor = parvin) -> Visit {
+  var visit = Visit(visitor)
+  for carpet in carpets { visit.unroll(carpet) }
+  visit
+}
+
+// Shows Parvin these designs with these tags, however many there are, and appraises the last.
+pub fn appraise_last(pieces: [(Design, Price)]) -> Appraisal {
+  var shown = List<Reaction>()
+  for serial, (design, tag) in pieces {
+    shown.push(parvin.react_to(sample(serial, design, tag), shown, 0))
+  }
+
+  last = shown.pop() else panic("there's nothing to appraise")
+  appraise(shown, last.carpet, last.hearts)
 }

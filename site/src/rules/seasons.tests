@@ -2,8 +2,8 @@
 import ./carpet { Carpet, Design }
 import ./game { Game, Move, Turn, Week, arranged, slip_into_stock, with_visitor }
 import ./samples {
-  dilara, fine_mat, four_hearts, garden_mat, garden_rug, hamid, kaveh, no_hearts, one_heart,
-  rustic_mat, sample, silk_mat, silk_rug, teacher, two_hearts,
+  dilara, fine_mat, four_hearts, garden_mat, garden_rug, hamid, kaveh, no_hearts, one_heart, parvin,
+  rustic_mat, sample, silk_mat, silk_rug, two_hearts,
 }
 import ./visitor { Visitor }
 
@@ -24,7 +24,7 @@ pub fn known_season(week: Week = 1, turn: Turn = 1) -> Game {
     Carpet { serial: 6, name: "Green", design: Design { ..no_hearts, field: :jade }, tag: 70 },
     Carpet { serial: 7, name: "Doormat", design: no_hearts, tag: 40 },
   ]
-  arranged(teacher, stock, week: week, turn: turn)
+  arranged(parvin, stock, week: week, turn: turn)
 }
 
 // With the showpiece sold there are 945 dinars, which is enough for any two looms or leases.

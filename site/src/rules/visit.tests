@@ -1,15 +1,10 @@
 import ./carpet { Design, usual_tag }
 import ./samples {
-  four_hearts, no_hearts, one_heart, quiet_almond, salt_quince, sample, tariq, teacher, two_hearts,
+  four_hearts, garden_mat, no_hearts, one_heart, parvin, quiet_almond, salt_quince, sample, tariq,
+  two_hearts, visit_with,
 }
 import ./taste { Taste }
 import ./visitor { Generosity, Spent }
-
-fn visit_with(carpets: [Carpet]) -> Visit {
-  var visit = Visit(teacher)
-  for carpet in carpets { visit.unroll(carpet) }
-  visit
-}
 
 test "the tea runs out after six carpets, but a price can still be named" {
   var visit = visit_with(List.filled_by(9, serial => sample(serial, two_hearts, 100)))
@@ -77,31 +72,20 @@ fn summary_of(credits: [Credit]) -> List<(Int, Role, Int)> {
 
 // Unrolls the carpets in order, and sells the last.
 fn credits_for(visitor: Visitor, carpets: [Carpet], price: Price) -> List<(Int, Role, Int)> {
-  var visit = Visit(visitor)
-  for carpet in carpets { visit.unroll(carpet) }
+  var visit = visit_with(carpets, visitor)
   visit.ask(carpets[carpets.size - 1].serial, price)
   if visit.deal() is none { panic("{price} was refused") }
   summary_of(visit.credits())
 }
 
-const mat_lover = Visitor { ..teacher, taste: Taste { ..teacher.taste, size: :mat } }
-
-// The mat gets two hearts from the mat lover, so by itself it seems worth its tag.
-const red_and_plum = Design {
-  field: :madder,
-  border: :plum,
-  pattern: :garden,
-  size: :mat,
-  weave: :fine,
-}
-
-const mat = sample(1, red_and_plum, 140)
+// They give the garden mat two hearts, so by itself it seems worth its tag.
+const mat_lover = Visitor { ..parvin, taste: Taste { ..parvin.taste, size: :mat } }
 
 const silk =
-  sample(2, Design { ..red_and_plum, pattern: :medallion, size: :rug, weave: :silk }, 700)
+  sample(2, Design { ..garden_mat.design, pattern: :medallion, size: :rug, weave: :silk }, 700)
 
 const runner =
-  sample(3, Design { ..red_and_plum, pattern: :stripes, size: :runner, weave: :rustic }, 65)
+  sample(1, Design { ..garden_mat.design, pattern: :stripes, size: :runner, weave: :rustic }, 65)
 
 const grand = Design {
   field: :indigo,
@@ -121,31 +105,33 @@ test "a carpet that took off more than it added earns nothing" {
 
 test "coarser knots come off a carpet's gentle line, and the rest counts as far as it was needed" {
   // The silk's lines are +70 and −5.
-  expect credits_for(mat_lover, [silk, mat], 205) == [(silk.serial, :anchor, 65)]
-  expect credits_for(mat_lover, [silk, mat], 141) == [(silk.serial, :anchor, 1)]
-  expect credits_for(mat_lover, [silk, mat], 140) == []
-  expect credits_for(Visitor { ..mat_lover, budget: 200 }, [silk, mat], 200)
+  expect credits_for(mat_lover, [silk, garden_mat], 205) == [(silk.serial, :anchor, 65)]
+  expect credits_for(mat_lover, [silk, garden_mat], 141) == [(silk.serial, :anchor, 1)]
+  expect credits_for(mat_lover, [silk, garden_mat], 140) == []
+  expect credits_for(Visitor { ..mat_lover, budget: 200 }, [silk, garden_mat], 200)
     == [(silk.serial, :anchor, 60)]
 }
 
 test "carpets that took nothing off keep their whole lines" {
-  expect credits_for(mat_lover, [silk, runner, mat], 232)
+  expect credits_for(mat_lover, [silk, runner, garden_mat], 232)
     == [(silk.serial, :anchor, 70), (runner.serial, :foil, 22)]
 }
 
 test "what one carpet took off isn't set against another's lines" {
   // The silk's line is +70, and the grand one's are +11 and −98.
-  expect credits_for(mat_lover, [silk, sturdy_grand, mat], 123) == [(silk.serial, :anchor, 70)]
+  expect credits_for(mat_lover, [silk, sturdy_grand, garden_mat], 123)
+    == [(silk.serial, :anchor, 70)]
 }
 
 test "spoiling uses up a carpet's gentle line before its finer one" {
   // Its lines are +14, +22 and −16.
-  expect credits_for(mat_lover, [rustic_grand, mat], 160) == [(rustic_grand.serial, :foil, 20)]
+  expect credits_for(mat_lover, [rustic_grand, garden_mat], 160)
+    == [(rustic_grand.serial, :foil, 20)]
 }
 
 test "a generous visitor doesn't lift a credit above its line" {
   // The lines are +70 and +22, and 266 is 115% of the 232 that the mat seems worth.
-  expect credits_for(Visitor { ..mat_lover, generosity: 115 }, [silk, runner, mat], 266)
+  expect credits_for(Visitor { ..mat_lover, generosity: 115 }, [silk, runner, garden_mat], 266)
     == [(silk.serial, :anchor, 70), (runner.serial, :foil, 22)]
 }
 
@@ -191,7 +177,7 @@ test "credits agree with a slow model, for any carpet on the floor and at high a
   generosity: Generosity,
   paid_before: u8,
 ) {
-  visitor = Visitor { ..teacher, taste, generosity }
+  visitor = Visitor { ..parvin, taste, generosity }
   spent = Int(paid_before)
   var visit = Visit { visitor, remembered: Notes { spent } }
   for serial, design in designs { visit.unroll(sample(serial, design, usual_tag(design))) }

@@ -1,8 +1,8 @@
-import ./samples { four_hearts, no_hearts, one_heart, sample, teacher, three_hearts, two_hearts }
+import ./samples { four_hearts, no_hearts, one_heart, parvin, sample, three_hearts, two_hearts }
 
 test "each loved feature earns a heart" {
   designs = [no_hearts, one_heart, two_hearts, three_hearts, four_hearts]
-  expect designs.map(design => teacher.react_to(sample(1, design, 100), [], 0).hearts)
+  expect designs.map(design => parvin.react_to(sample(1, design, 100), [], 0).hearts)
     == [0, 1, 2, 3, 4]
 }
 
@@ -12,19 +12,19 @@ test "the loved dye earns one heart, whether it's in the field, the border or bo
     (:plum, :indigo),
     (:indigo, :indigo),
   ] {
-    expect teacher.taste.hearts_for(Design { ..no_hearts, field, border }) == 1
+    expect parvin.taste.hearts_for(Design { ..no_hearts, field, border }) == 1
   }
 }
 
 test "a tag that takes the whole purse is affordable, and one dinar more isn't" {
-  expect teacher.react_to(sample(1, no_hearts, 300), [], 0).can_afford_tag
-  expect not teacher.react_to(sample(1, no_hearts, 301), [], 0).can_afford_tag
+  expect parvin.react_to(sample(1, no_hearts, 300), [], 0).can_afford_tag
+  expect not parvin.react_to(sample(1, no_hearts, 301), [], 0).can_afford_tag
 }
 
 test "a visitor praises what they love, and then finds something new to say" {
-  first = teacher.react_to(sample(1, one_heart, 100), [], 0)
+  first = parvin.react_to(sample(1, one_heart, 100), [], 0)
   expect first.remark == Remark { feature: :weave(:sturdy), is_praise: true }
-  second = teacher.react_to(sample(2, one_heart, 100), [first], 0)
+  second = parvin.react_to(sample(2, one_heart, 100), [first], 0)
   expect second.remark == Remark { feature: :dye(:ivory), is_praise: false }
 }
 

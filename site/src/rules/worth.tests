@@ -1,15 +1,6 @@
 import ./carpet { Design }
-import ./samples { four_hearts, no_hearts, one_heart, sample, teacher, three_hearts, two_hearts }
-
-// Shows the teacher these designs with these tags, and appraises the last.
-fn appraise_last(pieces: [(Design, Price)]) -> Appraisal {
-  var shown = List<Reaction>()
-  for serial, (design, tag) in pieces {
-    shown.push(teacher.react_to(sample(serial, design, tag), shown, 0))
-  }
-
-  last = shown.pop() else panic("there's nothing to appraise")
-  appraise(shown, last.carpet, last.hearts)
+import ./samples {
+  appraise_last, four_hearts, no_hearts, one_heart, sample, three_hearts, two_hearts,
 }
 
 test "a carpet that's shown first is worth what its hearts make of its tag" {

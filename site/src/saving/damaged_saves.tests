@@ -3,7 +3,7 @@ import json
 import test_tabs { css, open_tab }
 import ../fixture { dearest_on_rack, open_shop, open_with_save, unroll }
 import ../rules/game { Game, Stage }
-import ../rules/samples { dilara, teacher }
+import ../rules/samples { dilara, parvin }
 import ../rules/seasons { known_season, played, with_two_regulars }
 
 with test_tabs
@@ -139,7 +139,7 @@ test "whatever number is put in a save, it's either refused or drawn without a p
 
 test "nor does any number panic the customer book, or a regular's visit" {
   set_time_limit(120s)
-  var game = played(with_two_regulars(teacher), [:write_to(dilara.person)])
+  var game = played(with_two_regulars(parvin), [:write_to(dilara.person)])
   if each(false, true) {
     game = played(game, [:open_shop])
     for _ in 0..3 { game = played(game, [:say_goodbye, :carry_on]) }

@@ -4,7 +4,7 @@ import ../fixture {
 }
 import ../rules/carpet { Pattern, Weave }
 import ../rules/game { Move, arranged }
-import ../rules/samples { no_hearts, sample, teacher }
+import ../rules/samples { no_hearts, parvin, sample }
 import ../rules/seasons { known_season, played }
 import ../rules/taste { Taste }
 import ../rules/visitor { Visitor }
@@ -74,7 +74,7 @@ test "a design is measured against the notes on the visitor who's coming back" {
 
 test "a guest's dream is woven in knots that its workshop has no ready-made carpets in" {
   taste = Taste { dye: :indigo, pattern: :garden, size: :mat, weave: :rustic }
-  shirin = Visitor { ..teacher, person: 16, taste }
+  shirin = Visitor { ..parvin, person: 16, taste }
   tab = open_shop(arranged(shirin, [sample(1, no_hearts, 40)], turn: 3))
   for button in ["Unroll Sample 1", "Invite back", "Visit the workshops"] { tab.click(button) }
 
@@ -109,7 +109,7 @@ test "any pattern can be ordered in any weave, and arrives as it was drawn, at t
 
 // The end of the first week, with this much cash, and then these moves.
 fn open_workshops_with(cash: Int, moves: [Move] = []) -> BrowserTab {
-  season = arranged(teacher, [sample(1, no_hearts, 2 * (1400 - cash))], turn: 3)
+  season = arranged(parvin, [sample(1, no_hearts, 2 * (1400 - cash))], turn: 3)
   open_shop(played(season, [Move.say_goodbye, :carry_on][..] + moves))
 }
 

@@ -3,7 +3,7 @@ import ../fixture { ask, open_shop, unroll }
 import ../rules/carpet { Design }
 import ../rules/game { arranged }
 import ../rules/samples {
-  dilara, hamid, no_hearts, quiet_almond, salt_quince, sample, tariq, teacher,
+  dilara, hamid, no_hearts, parvin, quiet_almond, salt_quince, sample, tariq,
 }
 import ../rules/seasons { garden_season, known_season }
 import ../rules/visitor { Visitor }
@@ -32,7 +32,7 @@ test "a loved showpiece spoils what follows" {
 }
 
 test "a line that rounds to no dinars is still shown, and changes nothing" {
-  var visitor = teacher
+  var visitor = parvin
   visitor.taste.size = :mat
   mat = sample(1, Design { ..no_hearts, border: :plum, pattern: :garden }, 40)
   runner = sample(2, Design { ..no_hearts, border: :plum, size: :runner }, 65)

@@ -2,7 +2,7 @@ import test_tabs { BrowserTab, css, open_tab }
 import ../fixture {
   ask, design_at, open_shop, open_with_dilara_in_book, open_workshops, say_goodbye, see_out, unroll,
 }
-import ../rules/samples { teacher }
+import ../rules/samples { parvin }
 import ../rules/seasons { garden_season, with_a_full_book, with_two_regulars }
 import ../rules/visitor { Visitor }
 
@@ -167,7 +167,7 @@ test "a regular tips at each visit, and their page and the ledger have both tips
   expect tab.texts(css(".account dd"))[2..6] == ["+467", "+46", "+0", "885"]
 }
 
-const shirin = Visitor { ..teacher, person: 48 }
+const shirin = Visitor { ..parvin, person: 48 }
 
 test "with a guest and a regular coming, either one's forecast can be seen, by name" {
   tab = open_shop(with_two_regulars(shirin))

@@ -3,27 +3,20 @@ import ../fixture { open_shop, unroll }
 import ../rules/carpet { Design, Price }
 import ../rules/game { arranged }
 import ../rules/samples {
-  four_hearts, no_hearts, one_heart, sample, teacher, three_hearts, two_hearts,
+  appraise_last, four_hearts, no_hearts, one_heart, parvin, sample, three_hearts, two_hearts,
 }
-import ../rules/visit { Visit }
-import ../rules/worth { Appraisal, percent_of }
+import ../rules/worth { percent_of }
 
 with test_tabs
 
 test "the help allows for a spoiler that adds more than it takes off" {
   coarse = sample(1, Design { ..three_hearts, weave: :rustic }, 170)
   fine = sample(2, Design { ..three_hearts, weave: :fine }, 140)
-  tab = open_shop(arranged(teacher, [coarse, fine]))
+  tab = open_shop(arranged(parvin, [coarse, fine]))
   unroll(tab, ["Sample 1", "Sample 2"])
   expect tab.texts(css(".reckoning dd")) == ["140", "+0", "+14", "+22", "−16", "160"]
   tab.click("How to play")
   expect tab.has_text(css(".order"), "That undoes its gentleness, but its knots still count.")
-}
-
-fn appraise_last(pieces: [(Design, Price)]) -> Appraisal {
-  var showing = Visit(teacher)
-  for serial, (design, tag) in pieces { showing.unroll(sample(serial, design, tag)) }
-  showing.appraisal(pieces.size - 1)
 }
 
 fn percents_in(text: Str) -> List<Int> {

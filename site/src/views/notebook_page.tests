@@ -1,7 +1,7 @@
 import test_tabs { css }
 import ../fixture { ask, open_shop, unroll }
 import ../rules/game { arranged }
-import ../rules/samples { dilara, four_hearts, kaveh, sample, teacher, two_hearts }
+import ../rules/samples { dilara, four_hearts, kaveh, parvin, sample, two_hearts }
 import ../rules/seasons { garden_season }
 import ../rules/visitor { Visitor }
 
@@ -39,7 +39,7 @@ test "the rack forecasts each carpet's hearts, and what the order would do to it
 }
 
 test "the forecast gives a range when a carpet may or may not be spoiled" {
-  tab = open_shop(arranged(teacher, [sample(1, two_hearts, 200), sample(2, four_hearts, 100)]))
+  tab = open_shop(arranged(parvin, [sample(1, two_hearts, 200), sample(2, four_hearts, 100)]))
   unroll(tab, ["Sample 1"])
   expect tab.texts(css(".forecast")) == ["♥ 1–4 · −12 to +48% if next"]
 }

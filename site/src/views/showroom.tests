@@ -3,7 +3,7 @@ import ../art/chart { chart_of }
 import ../fixture { ask, open_shop, see_out, unroll }
 import ../rules/carpet { Carpet, Design }
 import ../rules/game { arranged }
-import ../rules/samples { fine_mat, garden_rug, kaveh, rustic_mat, silk_mat, silk_rug, teacher }
+import ../rules/samples { fine_mat, garden_rug, kaveh, parvin, rustic_mat, silk_mat, silk_rug }
 import ../rules/seasons { garden_season, known_season }
 
 with test_tabs
@@ -40,7 +40,7 @@ test "each carpet takes a cup, until the tea runs out" {
 }
 
 test "a shop with nothing to show can still see its visitor out" {
-  tab = open_shop(arranged(teacher, []))
+  tab = open_shop(arranged(parvin, []))
   tab.click("Apologize, since you have nothing to show")
   expect tab.is_visible("Parvin left empty-handed") and tab.is_focused("Next visitor")
 }

@@ -3,7 +3,7 @@ import ../fixture {
   ask, cash_in, design_at, open_shop, open_workshops, see_out, start_over, unroll,
 }
 import ../rules/game { arranged }
-import ../rules/samples { no_hearts, sample, teacher }
+import ../rules/samples { no_hearts, parvin, sample }
 import ../rules/seasons { known_season, played, rich_weekend }
 
 with test_tabs
@@ -86,7 +86,7 @@ test "a lease moves the shop, and the next one is out of reach" {
 }
 
 test "the finest address has nowhere to move on to" {
-  season = arranged(teacher, [], turn: 3, premises: :emporium)
+  season = arranged(parvin, [], turn: 3, premises: :emporium)
   tab = open_shop(played(season, [:say_goodbye, :carry_on]))
   expect tab.texts(css(".lease :is(h2, p)")) == [
     "Emporium under the dome",
@@ -138,7 +138,7 @@ test "a visitor who's invited back keeps their secrets, and the notes on them ar
 }
 
 test "a full rack says so, and nothing can be bought or ordered" {
-  season = arranged(teacher, List.filled_by(14, place => sample(place + 1, no_hearts, 10)), turn: 3)
+  season = arranged(parvin, List.filled_by(14, place => sample(place + 1, no_hearts, 10)), turn: 3)
   tab = open_shop(played(season, [:say_goodbye, :carry_on]))
   expect tab.has_text(css(".takings"), "The rack is full")
   expect tab.count(css(".buy:disabled")) == 6
