@@ -205,6 +205,7 @@ pub fn Visit.limit_for_deal(self) -> Int? {
 pub data Credit { helper: Carpet, role: Role, dinars: Int }
 pub Credit is Json
 
+// Which of an appraisal's sways earned a credit.
 pub type Role = anchor | foil
 pub Role is Json
 
@@ -214,7 +215,7 @@ pub spec fn credited_to(credits: [Credit], serial: Int) -> Int {
 
 // The sum of the reckoning's lines that name this carpet.
 spec fn lines_naming(appraisal: Appraisal, serial: Int) -> Int {
-  [appraisal.anchor, appraisal.contrast, appraisal.spoiler].sum(
+  [appraisal.anchor, appraisal.foil, appraisal.spoiler].sum(
     line => if line?.source.serial == serial { appraisal.dinars(line) } else { 0 }
   )
 }
@@ -242,16 +243,16 @@ pub fn Visit.credits(self) -> List<Credit> {
   appraisal = @appraisal(position)
 
   worth = appraisal.worth()
-  gentle = appraisal.gentle_left()
-  finer = appraisal.finer_left()
-  without_gentle = @most_for(worth - gentle)
-  without_either = @most_for(worth - gentle - finer)
+  anchor_left = appraisal.anchor_left()
+  foil_left = appraisal.foil_left()
+  without_anchor = @most_for(worth - anchor_left)
+  without_either = @most_for(worth - anchor_left - foil_left)
 
   // A generous visitor's limit falls by more than a line, but no carpet gets that excess.
-  for_anchor = min(gentle, max(0, deal.price - without_gentle))
-  for_foil = min(finer, max(0, deal.price - for_anchor - without_either))
+  for_anchor = min(anchor_left, max(0, deal.price - without_anchor))
+  for_foil = min(foil_left, max(0, deal.price - for_anchor - without_either))
   prove if deal.price >= max(worth, willing_price(worth, @visitor.generosity)) {
-    for_anchor == gentle and for_foil == finer
+    for_anchor == anchor_left and for_foil == foil_left
   }
 
   var credits = List<Credit>()
@@ -259,7 +260,7 @@ pub fn Visit.credits(self) -> List<Credit> {
     credits.push(Credit { helper: sway.source, role: :anchor, dinars: for_anchor })
   }
 
-  if for_foil > 0 and appraisal.contrast is some(sway) {
+  if for_foil > 0 and appraisal.foil is some(sway) {
     credits.push(Credit { helper: sway.source, role: :foil, dinars: for_foil })
   }
 

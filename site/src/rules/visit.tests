@@ -143,13 +143,13 @@ fn model_credits(
   price: Price,
 ) -> List<(Int, Role, Int)> {
   var taken_off = Map<Int, Int>()
-  for line in [appraisal.contrast, appraisal.spoiler] {
+  for line in [appraisal.foil, appraisal.spoiler] {
     sway = line else continue
     taken_off.get_or_insert(sway.source.serial, 0) -= min(0, appraisal.dinars(line))
   }
 
   var credits = List<(Int, Role, Int)>(), worth = appraisal.worth()
-  for (role, line) in [(Role.anchor, appraisal.anchor), (Role.foil, appraisal.contrast)] {
+  for (role, line) in [(Role.anchor, appraisal.anchor), (Role.foil, appraisal.foil)] {
     serial = line?.source.serial else continue
     var left = max(0, appraisal.dinars(line))
     while left > 0 and taken_off.get_or_insert(serial, 0) > 0 {

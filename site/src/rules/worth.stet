@@ -8,16 +8,19 @@ import ./visitor { Reaction, Worth }
 // What an earlier carpet does to a later one's worth.
 pub data Sway { source: Carpet, percent: Int }
 
+// Three earlier carpets can sway this one, and each has one name, from here to a sale's credits.
+// The anchor makes it feel gentle, the foil makes its knots look finer, coarser or the same, and
+// the spoiler spoils it.
 pub type Appraisal {
   // What the carpet would have seemed worth if it had been shown first.
   pub readonly alone: Int,
   pub readonly anchor: Sway?,
-  pub readonly contrast: Sway?,
+  pub readonly foil: Sway?,
   pub readonly spoiler: Sway?,
 }
   claim 0 <= @alone <= 220_000
   claim 0 <= percent_of(@anchor) <= 50
-  claim -12 <= percent_of(@contrast) <= 24
+  claim -12 <= percent_of(@foil) <= 24
   claim -80 <= percent_of(@spoiler) <= 0
 
 pub table percent_of_tag(hearts: Hearts) -> Int {
@@ -117,15 +120,20 @@ fn spoiler_for(earlier: [Reaction], carpet: Carpet, hearts: Hearts) -> Sway? {
   strongest
 }
 
+// How many grades finer a carpet's knots are than those before it. Coarser ones give less than 0.
+pub fn grades_finer(previous: Carpet, carpet: Carpet) -> Int {
+  carpet.design.weave.grade - previous.design.weave.grade
+}
+
 // Knots look finer straight after coarse ones and coarser after fine ones, and more of the same is
 // a little dull.
-pub fn contrast_for(earlier: [Reaction], carpet: Carpet) -> Sway? {
+pub fn foil_for(earlier: [Reaction], carpet: Carpet) -> Sway? {
   // Every piece gives the next a percentage, though that may round to no dinars.
   claim (percent_of(result) != 0) == (earlier.size > 0)
   claim -12 <= percent_of(result) <= 24
 
   previous = (try earlier.last()).carpet
-  step = carpet.design.weave.grade - previous.design.weave.grade
+  step = grades_finer(previous, carpet)
   per_grade = if step > 0 { finer_percent } else { coarser_percent }
   percent = if step == 0 { -sameness_percent } else { per_grade * step }
   Sway { source: previous, percent }
@@ -139,17 +147,17 @@ pub fn appraise(earlier: [Reaction], carpet: Carpet, hearts: Hearts) -> Appraisa
   claim is_strongest_anchor(result.anchor, earlier, carpet)
   claim is_strongest_spoiler(result.spoiler, earlier, carpet, hearts)
   claim if earlier.last() is some(previous) {
-    result.contrast is some(sway)
+    result.foil is some(sway)
       and sway.source == previous.carpet
       and sway.percent == knots_percent(previous.carpet, carpet)
   } else {
-    result.contrast is none
+    result.foil is none
   }
 
   Appraisal {
     alone: worth_at_home(carpet.tag, hearts),
     anchor: anchor_for(earlier, carpet),
-    contrast: contrast_for(earlier, carpet),
+    foil: foil_for(earlier, carpet),
     spoiler: spoiler_for(earlier, carpet, hearts),
   }
 }
@@ -169,12 +177,12 @@ pub fn Appraisal.dinars(self, sway: Sway?) -> Int {
 
 // All that the earlier carpets do to this one, as a percentage.
 pub fn Appraisal.net_percent(self) -> Int {
-  percent_of(@anchor) + percent_of(@contrast) + percent_of(@spoiler)
+  percent_of(@anchor) + percent_of(@foil) + percent_of(@spoiler)
 }
 
 pub fn Appraisal.worth(self) -> Worth {
   claim never panics
-  claim result == @alone + [@anchor, @contrast, @spoiler].sum(line => @dinars(line))
+  claim result == @alone + [@anchor, @foil, @spoiler].sum(line => @dinars(line))
 
   // Rounding never puts it as much as three dinars from the percentage that the rack forecast.
   claim (100 * result - @alone * (100 + @net_percent())).abs() < 300
@@ -182,7 +190,7 @@ pub fn Appraisal.worth(self) -> Worth {
   // No order of showing takes off more than 92%, or adds more than 74%.
   claim 8 * @alone <= 100 * result <= 174 * @alone
 
-  @alone + @dinars(@anchor) + @dinars(@contrast) + @dinars(@spoiler)
+  @alone + @dinars(@anchor) + @dinars(@foil) + @dinars(@spoiler)
 }
 
 fn Appraisal.dinars_from(self, source: Carpet, sway: Sway?) -> Int {
@@ -191,18 +199,18 @@ fn Appraisal.dinars_from(self, source: Carpet, sway: Sway?) -> Int {
 
 // What an earlier carpet took off, by spoiling this one or by its knots.
 fn Appraisal.taken_off_by(self, source: Carpet) -> Int {
-  -@dinars_from(source, @spoiler) - min(0, @dinars_from(source, @contrast))
+  -@dinars_from(source, @spoiler) - min(0, @dinars_from(source, @foil))
 }
 
-// What's left of the "feels gentle" line, once all that its carpet took off is set against it.
-pub fn Appraisal.gentle_left(self) -> Int {
+// What's left of the anchor's line, once all that its carpet took off is set against it.
+pub fn Appraisal.anchor_left(self) -> Int {
   sway = @anchor else return 0
   max(0, @dinars(sway) - @taken_off_by(sway.source))
 }
 
-// What's left of the "looks finer" line. It bears only what its carpet's own gentle line couldn't.
-pub fn Appraisal.finer_left(self) -> Int {
-  sway = @contrast else return 0
+// What's left of a foil's line that adds. It bears only what its carpet's line as anchor couldn't.
+pub fn Appraisal.foil_left(self) -> Int {
+  sway = @foil else return 0
   still_owed = max(0, @taken_off_by(sway.source) - @dinars_from(sway.source, @anchor))
   max(0, @dinars(sway) - still_owed)
 }

@@ -39,9 +39,9 @@ test "a dear piece that was loved spoils the rest, unless they're loved more" {
 test "the knots are judged against those of the carpet just before" {
   silk = (Design { ..no_hearts, weave: :silk }, 100)
   rustic = (no_hearts, 100)
-  expect percent_of(appraise_last([rustic, silk]).contrast) == 24
-  expect percent_of(appraise_last([silk, rustic]).contrast) == -12
-  expect percent_of(appraise_last([rustic, silk, silk]).contrast) == -2
+  expect percent_of(appraise_last([rustic, silk]).foil) == 24
+  expect percent_of(appraise_last([silk, rustic]).foil) == -12
+  expect percent_of(appraise_last([rustic, silk, silk]).foil) == -2
 }
 
 test "no order of showing makes a carpet worth less than nothing" (
@@ -63,7 +63,7 @@ test "the best order adds 74%, and the worst takes off 82%" {
 
 test "each line drops its own fraction of a dinar, whether it's a gain or a loss" {
   appraisal = appraise_last([(two_hearts, 400), (two_hearts, 99)])
-  lines = [appraisal.anchor, appraisal.contrast, appraisal.spoiler]
+  lines = [appraisal.anchor, appraisal.foil, appraisal.spoiler]
   expect lines.map(line => appraisal.dinars(line)) == [49, -1, -59]
   expect appraisal.worth() == 88
 }

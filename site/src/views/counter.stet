@@ -6,7 +6,7 @@ import ../rules/notebook { Bounds, tip_bounds }
 import ../rules/regulars { is_pleasing, most_to_please }
 import ../rules/visit { patience }
 import ../rules/visitor { Reaction }
-import ../rules/worth { Appraisal, Sway, percent_of }
+import ../rules/worth { Appraisal, Sway, grades_finer }
 import ../state
 import ../words
 import ./parts { HeartRow }
@@ -18,10 +18,10 @@ pub view Counter(seen: Reaction, appraisal: Appraisal) {
   </section>
 }
 
-table contrast_text(percent: Int) -> Str {
-  1..=99 => "Looks finer after"
-  -2     => "Same knots as"
-  else   => "Looks coarser after"
+table foil_text(grades: Int) -> Str {
+  ..=-1 => "Looks coarser after"
+  0     => "Same knots as"
+  else  => "Looks finer after"
 }
 
 view Reckoning(seen: Reaction, appraisal: Appraisal) {
@@ -33,13 +33,16 @@ view Reckoning(seen: Reaction, appraisal: Appraisal) {
         <dt>"To their taste " <HeartRow hearts={seen.hearts}/></dt>
         <Change dinars={appraisal.alone - seen.carpet.tag}/>
       </div>
-      <SwayLine appraisal={appraisal} sway={appraisal.anchor} text="Feels gentle after"/>
-      <SwayLine
-        appraisal={appraisal}
-        sway={appraisal.contrast}
-        text={contrast_text(percent_of(appraisal.contrast))}
-      />
-      <SwayLine appraisal={appraisal} sway={appraisal.spoiler} text="Spoiled by"/>
+      if appraisal.anchor is some(sway) {
+        <SwayLine appraisal={appraisal} sway={sway} text="Feels gentle after"/>
+      }
+      if appraisal.foil is some(sway) {
+        text = foil_text(grades_finer(sway.source, seen.carpet))
+        <SwayLine appraisal={appraisal} sway={sway} text={text}/>
+      }
+      if appraisal.spoiler is some(sway) {
+        <SwayLine appraisal={appraisal} sway={sway} text="Spoiled by"/>
+      }
       <div class="total">
         <dt>"Seems worth about"</dt><dd>{appraisal.worth().with_commas()}</dd>
       </div>
@@ -47,13 +50,11 @@ view Reckoning(seen: Reaction, appraisal: Appraisal) {
   </div>
 }
 
-view SwayLine(appraisal: Appraisal, sway: Sway?, text: Str) {
-  if sway is some(effect) {
-    <div>
-      <dt>"{text} " <i>{effect.source.name}</i></dt>
-      <Change dinars={appraisal.dinars(sway)}/>
-    </div>
-  }
+view SwayLine(appraisal: Appraisal, sway: Sway, text: Str) {
+  <div>
+    <dt>"{text} " <i>{sway.source.name}</i></dt>
+    <Change dinars={appraisal.dinars(sway)}/>
+  </div>
 }
 
 view Change(dinars: Int) {

@@ -33,7 +33,7 @@ test "the help gives each effect of the order at the size that a visit does" {
 
   (rustic, sturdy) = (no_hearts, one_heart)
   knots = [(rustic, sturdy), (sturdy, rustic), (sturdy, sturdy)].map(
-    ((previous, next)) => appraise_last([(previous, 100), (next, 100)]).contrast
+    ((previous, next)) => appraise_last([(previous, 100), (next, 100)]).foil
   )
 
   tab = open_shop()
