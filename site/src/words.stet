@@ -1,6 +1,7 @@
 // What visitors are called, and how they put things.
 import ./rules/books { Entry }
 import ./rules/carpet { Design }
+import ./rules/notebook { Bounds }
 import ./rules/regulars { Hindrance }
 import ./rules/taste { Feature, Hearts, Remark }
 import ./rules/visit { Deal, Outcome, Visit }
@@ -144,7 +145,8 @@ pub fn describe(design: Design) -> Text {
   "{design.field.label} and {design.border.label}, {design.pattern.label}, {design.size.label}, {design.weave.label}".lower_ascii()
 }
 
-pub fn span(least: Int, most: Int) -> Text {
+pub fn span(range: Bounds) -> Text {
+  Bounds { least, most } = range
   if least == most { least.with_commas() } else { "{least.with_commas()}–{most.with_commas()}" }
 }
 

@@ -1,6 +1,6 @@
 // What the shopkeeper can deduce. It works from the notes alone, and never sees the visitor.
 import ./carpet { CarpetSize, Design, Dye, Pattern, Price, Weave }
-import ./taste { Feature, Hearts, Taste }
+import ./taste { Feature, Taste }
 import ./tips { tip_due, tip_from }
 import ./visitor { Calling, Generosity, Notes, Reaction, Refusal, Visitor, Worth }
 import ./visitor { least_generosity, most_generosity, objection_on_merit, willing_price }
@@ -52,11 +52,12 @@ pub data Bounds { least: Int, most: Int }
 pub fn Bounds.has(self, value: Int) -> Bool { @least <= value <= @most }
 
 // How many hearts a carpet could get, if the visitor has one of these tastes.
-pub fn hearts_bounds(tastes: [Taste], design: Design) -> (Hearts, Hearts) {
-  claim every taste in tastes { result.0 <= taste.hearts_for(design) <= result.1 }
+pub fn hearts_bounds(tastes: [Taste], design: Design) -> Bounds {
+  claim every taste in tastes { result.has(taste.hearts_for(design)) }
+  claim 0 <= result.least <= result.most <= 4
 
   hearts = tastes.map(taste => taste.hearts_for(design))
-  (hearts.min() else 0, hearts.max() else 4)
+  Bounds { least: hearts.min() else 0, most: hearts.max() else 4 }
 }
 
 // What a carpet with this design and tag could be worth at home, to someone with one of these
@@ -64,8 +65,8 @@ pub fn hearts_bounds(tastes: [Taste], design: Design) -> (Hearts, Hearts) {
 pub fn home_worth_bounds(tastes: [Taste], design: Design, tag: Price) -> Bounds {
   claim every taste in tastes { result.has(worth_at_home(tag, taste.hearts_for(design))) }
 
-  (fewest, most) = hearts_bounds(tastes, design)
-  Bounds { least: worth_at_home(tag, fewest), most: worth_at_home(tag, most) }
+  hearts = hearts_bounds(tastes, design)
+  Bounds { least: worth_at_home(tag, hearts.least), most: worth_at_home(tag, hearts.most) }
 }
 
 // Takes in that the purse held at least this sum, or else that it held less.
@@ -105,24 +106,26 @@ fn could_refuse(refusals: [Refusal], generosity: Generosity) -> Bool {
   })
 }
 
-fn generosity_bounds(refusals: [Refusal]) -> (Generosity, Generosity) {
+fn generosity_bounds(refusals: [Refusal]) -> Bounds {
   claim every generosity: Generosity {
-    if could_refuse(refusals, generosity) { result.0 <= generosity <= result.1 }
+    if could_refuse(refusals, generosity) { result.has(generosity) }
   }
+
+  claim least_generosity <= result.least <= result.most <= most_generosity
 
   var least: Generosity = least_generosity, most: Generosity = most_generosity
   while least < most and not could_refuse(refusals, least) { least += 1 }
   while least < most and not could_refuse(refusals, most) { most -= 1 }
-  (least, most)
+  Bounds { least, most }
 }
 
 // Where the visitor's limit lies, for a carpet that seems worth this much.
 pub fn price_bounds(calling: Calling, notes: Notes, worth: Worth) -> Bounds {
   purse = purse_bounds(calling, notes)
-  (least, most) = generosity_bounds(notes.refusals)
+  generosity = generosity_bounds(notes.refusals)
   Bounds {
-    least: min(purse.least, willing_price(worth, least)),
-    most: min(purse.most, willing_price(worth, most)),
+    least: min(purse.least, willing_price(worth, generosity.least)),
+    most: min(purse.most, willing_price(worth, generosity.most)),
   }
 }
 

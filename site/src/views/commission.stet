@@ -39,7 +39,7 @@ pub view CommissionDialog(partner: Partner, on.close) {
           at_home = home_worth_bounds(guest.suspects, @design, @cartoon.tag)
           <p class="outlook">
             <GuestForecast guest={guest} design={@design}/>
-            <span class="at-home">"Worth {words.span(at_home.least, at_home.most)} at home"</span>
+            <span class="at-home">"Worth {words.span(at_home)} at home"</span>
           </p>
         }
       </div>

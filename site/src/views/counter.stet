@@ -137,7 +137,7 @@ view Prospects(serial: Int, limit: Bounds, price: Price?) {
         } else {
           <b class="loss">"Hopeless. "</b>
         }
-        "Their limit is {words.span(limit.least, limit.most)}."
+        "Their limit is {words.span(limit)}."
       </span>
       <span class="margin" class.loss={asked < @cost}>
         "It cost {@cost.with_commas()}, so you'd {words.outcome_of(asked - @cost)}."

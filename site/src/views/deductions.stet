@@ -70,7 +70,7 @@ view Purse(calling: Calling, notes: Notes) {
     <dt>"Purse"</dt>
     <dd class="purse">
       <b>
-        "{words.span(@purse.least, @purse.most)} {if @purse.most == 1 { "dinar" } else { "dinars" }}"
+        "{words.span(@purse)} {if @purse.most == 1 { "dinar" } else { "dinars" }}"
         if notes.spent > 0 { " left" }
       </b>
       <span class="bar">

@@ -30,7 +30,7 @@ pub view FeatureChip(feature: Feature, verdict: Verdict = :possible) {
 pub view GuestForecast(guest: deduced.Expected, design: Design) {
   live hearts = hearts_bounds(guest.suspects, design)
 
-  <span class="guest-forecast">"♥ {words.span(@hearts.0, @hearts.1)} from {guest.name}"</span>
+  <span class="guest-forecast">"♥ {words.span(@hearts)} from {guest.name}"</span>
 }
 
 // A carpet hung up with its particulars. The children go underneath.

@@ -68,12 +68,12 @@ view RackCard(entry: Entry, on.unroll) {
 // How a carpet would go down, if it were the next one to be unrolled.
 view Forecast(carpet: Carpet) {
   live hearts = hearts_bounds(deduced.suspects, carpet.design)
-  live worst = appraise(state.visit.shown, carpet, @hearts.0).net_percent()
-  live best = appraise(state.visit.shown, carpet, @hearts.1).net_percent()
+  live worst = appraise(state.visit.shown, carpet, @hearts.least).net_percent()
+  live best = appraise(state.visit.shown, carpet, @hearts.most).net_percent()
 
   <span class="forecast">
     <span class="heart">"♥ "</span>
-    {words.span(@hearts.0, @hearts.1)}
+    {words.span(@hearts)}
     <span class.gain={@worst > 0} class.loss={@best < 0}>
       " · "
       if @worst != @best { "{words.signed(@worst)} to " }

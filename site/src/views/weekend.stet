@@ -2,6 +2,7 @@
 import widgets/dialog
 import ../rules/books { Entry }
 import ../rules/game { dealer_price }
+import ../rules/notebook { Bounds }
 import ../rules/premises { Premises }
 import ../rules/visit { Visit }
 import ../state
@@ -52,8 +53,8 @@ fn room_text() -> Text {
 
 fn prospectus(premises: Premises) -> Text {
   callings = premises.callings()
-  purses = words.span(callings[0].least_budget, callings[callings.size - 1].most_budget)
-  "Room for {premises.rack_size} carpets. Visitors carry {purses} dinars."
+  purses = Bounds { least: callings[0].least_budget, most: callings[callings.size - 1].most_budget }
+  "Room for {premises.rack_size} carpets. Visitors carry {words.span(purses)} dinars."
 }
 
 view GuestNotes(guest: Visit) {
