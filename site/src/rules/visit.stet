@@ -60,6 +60,9 @@ pub fn Visit.is_returning(self) -> Bool { not @remembered.reactions.is_empty() }
 // They've bought before, and were pleased.
 pub fn Visit.is_by_regular(self) -> Bool { @remembered.spent > 0 }
 
+// What the visitor has brought today, before any deal.
+pub fn Visit.purse(self) -> Int { @visitor.purse_after(@remembered.spent) }
+
 pub fn Visit.is_open(self) -> Bool { @outcome is none }
 
 pub fn Visit.cups_left(self) -> Int { @visitor.cups - @shown.size }
@@ -178,7 +181,7 @@ pub fn Visit.ask(edit self, serial: Int, price: Price) {
     if @refusals.size == patience { @outcome = :walked_out }
   } else {
     seen = @shown[position]
-    tip = tip_from(@visitor.budget - spent, seen.carpet.tag, seen.hearts, price)
+    tip = tip_from(@purse(), seen.carpet.tag, seen.hearts, price)
     @outcome = :sold(Deal { carpet: seen.carpet, price, tip })
   }
 }

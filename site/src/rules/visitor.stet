@@ -56,6 +56,8 @@ pub fn Visitor.draw(edit rng: Rng, person: Size, calling: Calling) -> Visitor {
 // so each reaction and refusal is noted with it.
 pub type Spent = Int where 0 <= it <= 99_999
 
+pub fn Visitor.purse_after(self, spent: Spent) -> Int { @budget - spent }
+
 // All that a visitor gives away on seeing a carpet.
 pub data Reaction {
   carpet: Carpet,
@@ -72,6 +74,7 @@ pub fn Reaction.fits(self, taste: Taste) -> Bool {
   @hearts == taste.hearts_for(@carpet.design) and @remark.is_praise == taste.loves(@remark.feature)
 }
 
+// The claims judge `react_to` by this, so it works out the purse for itself.
 pub fn Reaction.is_honest(self, visitor: Visitor) -> Bool {
   @fits(visitor.taste) and @can_afford_tag == (@carpet.tag <= visitor.budget - @spent)
 }
@@ -88,7 +91,7 @@ pub fn Visitor.react_to(self, carpet: Carpet, earlier: [Reaction], spent: Spent)
     carpet,
     hearts: @taste.hearts_for(carpet.design),
     remark: @taste.remark_on(carpet.design, mentioned, earlier.size),
-    can_afford_tag: carpet.tag <= @budget - spent,
+    can_afford_tag: carpet.tag <= @purse_after(spent),
     spent,
   }
 }
@@ -129,7 +132,7 @@ pub fn Visitor.objection_to(self, worth: Worth, price: Price, spent: Spent) -> O
   claim if result == :a_little_high { price - price / 10 <= @most_for(worth, spent) }
   claim if result == :far_too_high { price - price / 10 > @most_for(worth, spent) }
 
-  if price > @budget - spent {
+  if price > @purse_after(spent) {
     :beyond_purse
   } else {
     objection_on_merit(worth, @generosity, price)
@@ -141,7 +144,7 @@ pub fn Visitor.most_for(self, worth: Worth, spent: Spent) -> Int {
   claim spent + result <= @budget and 100 * result <= worth * @generosity
   claim spent + result == @budget or 100 * (result + 1) > worth * @generosity
 
-  min(@budget - spent, willing_price(worth, @generosity))
+  min(@purse_after(spent), willing_price(worth, @generosity))
 }
 
 pub fn Refusal.is_honest(self, visitor: Visitor) -> Bool {

@@ -82,8 +82,7 @@ fn credit_text(credit: Credit) -> Text {
 fn purse_text(visit: Visit) -> Text {
   (name, budget) = (words.name_of(visit.visitor), visit.visitor.budget)
   if not visit.is_by_regular() { return "All along, {name} had {budget.with_commas()} dinars" }
-  brought = budget - visit.remembered.spent
-  "{name} first came with {budget.with_commas()} dinars, brought {brought.with_commas()} today"
+  "{name} first came with {budget.with_commas()} dinars, brought {visit.purse().with_commas()} today"
 }
 
 view Secrets() {
