@@ -32,6 +32,21 @@ pub fn Entry.takings(self) -> Int { @sale?.price else 0 }
 
 pub fn Entry.tip(self) -> Tip { @sale?.tip else 0 }
 
+// What the carpet would make at this price. A loss is below zero, and a tip is no part of it.
+pub fn Entry.profit_at(self, price: Price) -> Int { price - @cost }
+
+// What the carpet made, if it's been sold.
+pub fn Entry.profit(self) -> Int? {
+  claim (result is none) == (@sale is none) and (result else 0) == @profit_due()
+
+  @sale.map(sale => @profit_at(sale.price))
+}
+
+// The same rule for the claims to go by, with nothing for a carpet that's still on the rack.
+spec fn Entry.profit_due(self) -> Int {
+  if @sale is some(sale) { sale.price - @cost } else { 0 }
+}
+
 fn Entry.cash_flow(self) -> Int { @takings() + @tip() - @cost }
 
 pub type Books {
@@ -64,6 +79,11 @@ pub spec fn Books.continues(self, earlier: Books) -> Bool {
       and now.cost == before.cost
       and (before.sale is none or now.sale == before.sale)
   }
+}
+
+// A Game's claims keep a line for every carpet that's on the floor or in a deal.
+pub fn Books.entry_for(self, carpet: Carpet) -> Entry {
+  @entries.get(carpet.serial) else panic("the shop has never owned this carpet")
 }
 
 pub fn Books.in_stock(self, serial: Int) -> Entry? {
@@ -163,14 +183,10 @@ pub fn Books.stock_at_cost(self) -> Int { @stock().sum(entry => entry.cost) }
 
 pub fn Books.fortune(self) -> Int {
   // Buying stock neither makes nor loses a fortune. Only sales, tips and investments do.
-  claim result == capital - @invested + @entries.values().sum(entry => entry.profit()) + @tips()
+  claim result == capital - @invested + @entries.values().sum(entry => entry.profit_due()) + @tips()
   claim if every _, entry in @entries { entry.sale is none } { result == capital - @invested }
 
   @cash + @stock_at_cost()
-}
-
-spec fn Entry.profit(self) -> Int {
-  if @sale is some(sale) { sale.price - @cost } else { 0 }
 }
 
 // What a carpet has added to the prices of others.

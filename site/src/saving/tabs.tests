@@ -2,8 +2,9 @@
 import json
 import test_tabs { BrowserTab, css, open_tab }
 import ../fixture { dearest_on_rack, open_shop, start_over, unroll, ways_to_save }
-import ../rules/game { Game, Move }
-import ../rules/seasons { finished_season, played, rich_weekend }
+import ../rules/game { Game, Move, arranged }
+import ../rules/samples { parvin, sample, two_hearts }
+import ../rules/seasons { finished_season, garden_season, played, rich_weekend }
 import ./mishaps { save_unheard }
 
 with test_tabs
@@ -49,6 +50,15 @@ test "a yes to giving up one season doesn't erase another that has begun since" 
 
   tab.click("Give it up")
   expect other.texts(css(".calendar")) == ["Week 1 of 10 · Visitor 2 of 3"]
+}
+
+test "a counter or a recap gives way to another tab's season, which has no such carpet" {
+  moves = [Move.unroll(15), :ask(15, 90)]
+  season = arranged(parvin, [sample(15, two_hearts, 100)])
+  tab = open_shop(played(season, moves[..each(1, 2)]))
+  expect tab.has_text(css(".margin, .profit"), "cost 50")
+  tab.store(:local, "season", json.encode(played(garden_season(), [:unroll(3)])))
+  expect tab.texts(css(".margin")) == ["It cost 84, so you'd gain 100."]
 }
 
 fn saved_in(tab: BrowserTab) -> Game? { json.try_decode<Game>(try tab.stored(:local, "season")) }

@@ -1,6 +1,7 @@
 // Where the player sees what a carpet seems worth, and names its price.
 import ../deduced
 import ../keyboard
+import ../rules/books { Entry }
 import ../rules/carpet { Price }
 import ../rules/notebook { Bounds, tip_bounds }
 import ../rules/regulars { is_pleasing, most_to_please }
@@ -83,7 +84,7 @@ view PriceForm(seen: Reaction, appraisal: Appraisal) {
       <button class="primary" disabled={not @is_askable}>"Ask"</button>
     </div>
     <Gauge limit={@limit} price={@price} on.slide={@price = value}/>
-    <Prospects serial={seen.carpet.serial} limit={@limit} price={@price}/>
+    <Prospects entry={state.books.entry_for(seen.carpet)} limit={@limit} price={@price}/>
     <Pleasing seen={seen} price={edit @price}/>
     <div class="leave">
       <span class="tries" class.loss={@tries_left == 1}>
@@ -124,11 +125,10 @@ view Gauge(limit: Bounds, price: Price?, on.slide: Price?) {
   />
 }
 
-view Prospects(serial: Int, limit: Bounds, price: Price?) {
-  live cost = state.books.entries.get(serial)?.cost else 0
-
+view Prospects(entry: Entry, limit: Bounds, price: Price?) {
   <p class="prospects">
     if price is some(asked) {
+      profit = entry.profit_at(asked)
       <span class="odds">
         if asked <= limit.least {
           <b class="gain">"A sure sale. "</b>
@@ -139,8 +139,8 @@ view Prospects(serial: Int, limit: Bounds, price: Price?) {
         }
         "Their limit is {words.span(limit)}."
       </span>
-      <span class="margin" class.loss={asked < @cost}>
-        "It cost {@cost.with_commas()}, so you'd {words.outcome_of(asked - @cost)}."
+      <span class="margin" class.loss={profit < 0}>
+        "It cost {entry.cost.with_commas()}, so you'd {words.outcome_of(profit)}."
       </span>
     } else {
       <span class="odds loss">"Name a whole number of dinars, from 1 to 99,999."</span>

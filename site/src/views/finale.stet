@@ -54,7 +54,7 @@ fn earned_by(entry: Entry) -> Int { state.books.earned_by_showing(entry.carpet.s
 
 view Honors(sales: List<Entry>) {
   <div class="honors">
-    if sales.max_by(entry => entry.takings() - entry.cost) is some(best) {
+    if sales.max_by(entry => entry.profit_at(entry.takings())) is some(best) {
       <section class="panel">
         <h2>"Your best sale"</h2>
         <CarpetCard carpet={best.carpet}>

@@ -54,5 +54,5 @@ fn sure_profit(position: Size) -> Int? {
   if not state.visit.is_open() { return none }
   entry = try state.books.in_stock(state.visit.shown[position].carpet.serial)
   price = try Price.of(deduced.limit_for(state.visit.appraisal(position).worth()).least)
-  price - entry.cost
+  entry.profit_at(price)
 }

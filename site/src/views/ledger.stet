@@ -27,7 +27,7 @@ fn line_for(entry: Entry, books: Books) -> Line {
     name: entry.carpet.name,
     cost: entry.cost,
     price: entry.sale?.price,
-    profit: entry.sale.map(sale => sale.price - entry.cost),
+    profit: entry.profit(),
     tip: entry.tip(),
     earned: books.earned_by_showing(entry.carpet.serial),
     fate: words.fate_of(entry),

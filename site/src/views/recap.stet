@@ -43,15 +43,15 @@ fn onward_label() -> Str {
 }
 
 view SaleStory(deal: Deal, is_limit_secret: Bool) {
-  live entry = state.books.entries.get(deal.carpet.serial)
-  live cost = @entry?.cost else 0
+  live entry = state.books.entry_for(deal.carpet)
+  live profit = @entry.profit_at(deal.price)
 
   // These come from the books, so that a saved season's recap agrees with its ledger.
-  live credits = @entry?.sale?.credits else []
+  live credits = @entry.sale?.credits else []
 
   <h2>"Sold for " <b>{deal.price.with_commas()}</b></h2>
   <p class="profit">
-    "{deal.carpet.name} cost {@cost.with_commas()}, so you {words.outcome_of(deal.price - @cost)}."
+    "{deal.carpet.name} cost {@entry.cost.with_commas()}, so you {words.outcome_of(@profit)}."
   </p>
   if deal.tip > 0 { <p class="tip">{words.tip_text(state.visit, deal)}</p> }
   if not is_limit_secret and state.visit.limit_for_deal() is some(limit) {
