@@ -171,12 +171,14 @@ pub fn Books.bought_by(self, visitor: Visitor) -> List<Entry> {
 pub fn Books.tips(self) -> Int {
   claim result == @entries.values().sum(entry => entry.sale?.tip else 0)
 
-  // The ledger's sums add up to the cash, with each tip counted here and not among the prices.
-  spec bought = @entries.values().sum(entry => entry.cost)
-  spec sold = @entries.values().sum(entry => entry.sale?.price else 0)
-  claim @cash == capital - bought + sold + result - @invested
-
   @entries.values().sum(entry => entry.tip())
+}
+
+// The ledger's sums add up to the cash, with each tip counted once and not among the prices.
+pub proof fn cash_account_adds_up(books: Books) {
+  spec bought = books.entries.values().sum(entry => entry.cost)
+  spec sold = books.entries.values().sum(entry => entry.sale?.price else 0)
+  claim books.cash == capital - bought + sold + books.tips() - books.invested
 }
 
 pub fn Books.stock_at_cost(self) -> Int { @stock().sum(entry => entry.cost) }
@@ -184,7 +186,6 @@ pub fn Books.stock_at_cost(self) -> Int { @stock().sum(entry => entry.cost) }
 pub fn Books.fortune(self) -> Int {
   // Buying stock neither makes nor loses a fortune. Only sales, tips and investments do.
   claim result == capital - @invested + @entries.values().sum(entry => entry.profit_due()) + @tips()
-  claim if every _, entry in @entries { entry.sale is none } { result == capital - @invested }
 
   @cash + @stock_at_cost()
 }

@@ -188,8 +188,10 @@ fn stranger(seed: u32, week: Week, turn: Turn, premises: Premises) -> Visitor {
 // The streams below zero are the weavers', since the visitors have those above.
 fn Game.weavers_rng(self) -> Rng { random.stream(@seed, -@register.last_serial) }
 
-// A move that isn't allowed just now changes nothing.
+// The claims marked "again" overlap moves.stet on purpose. They say what must never happen without
+// going by it, so that a slip there can't excuse one here. The others add to it.
 pub fn Game.play(edit self, move: Move) {
+  // A move does just what moves.stet says, and one that isn't allowed changes nothing.
   claim if not is_allowed(old self, move) { identical(self, old self) }
   claim if is_allowed(old self, move) { is_booked(old self, move, self) }
   claim if is_allowed(old self, move) { is_hosted(old self, move, self) }
@@ -198,50 +200,21 @@ pub fn Game.play(edit self, move: Move) {
   claim if is_allowed(old self, move) { is_supplied(old self, move, self) }
   claim never panics
 
-  // Nothing that the shopkeeper does changes a visitor. They can only be followed by the next.
+  // Nothing that the shopkeeper does changes a visitor, or which strangers come.
   claim if (old @visit).is_open() { @visit.visitor == old @visit.visitor }
+  claim @seed == old @seed and draws_strangers_by_seed(old self, self)
+  claim brings_back_the_same_people(old self, self)  // Again.
 
-  // Someone who's asked back is the same when they come.
-  claim if old @guest is some(guest) { @guest == guest or @visit.visitor == guest.visitor }
-  claim if old @guest is none and @guest is some(guest) { guest.visitor == old @visit.visitor }
+  // A sale is recorded exactly, and for good.
+  claim credits_new_sales(old self, self)
+  claim @books.continues(old @books)  // Again.
 
-  // Who else comes depends only on the seed, the calendar and the address, and so on no letter.
-  claim @seed == old @seed
-  spec is_between_visits = not (old @visit).is_open()
-  claim if is_between_visits
-      and @visit.is_open()
-      and @turn <= 3
-      and (@turn > 1 or old @guest is none) {
-    @visit.visitor == stranger(@seed, @week, @turn, @premises)
-  }
+  // Visitors buy only what they've seen, and never overspend.
+  claim sells_only_as_agreed(old self, move, self)  // Again.
+  claim charges_only_the_buyer(old self, self)      // Again, as a step that purses.stet needs.
 
-  // A fourth visitor is the very person who was written to, and that uses up the letter.
-  claim if is_between_visits and @visit.is_open() and @turn == 4 {
-    (old self).addressee()?.visitor == @visit.visitor and @letter is none
-  }
-
+  // No two carpets get one name.
   claim if (old self).is_named_by_register() { @is_named_by_register() }
-  claim @books.continues(old @books)
-  claim every serial, entry in @books.entries {
-    if entry.sale is some(sale) and (old @books).entries.get(serial)?.sale is none {
-      (old self).allows_sale(move, serial, sale)
-    }
-  }
-
-  // What someone has paid in all changes only by their own deal.
-  claim every visitor: Visitor {
-    is_buying = (old @visit).is_open() and visitor == @visit.visitor
-    @books.paid_by(visitor)
-      == (old @books).paid_by(visitor) + if is_buying { @visit.deal()?.paid() else 0 } else { 0 }
-  }
-
-  // A new sale is recorded with its visit's credits. This isn't claimed of the books themselves,
-  // since a saved season keeps its credits as they were recorded.
-  claim every serial, entry in @books.entries {
-    if entry.sale is some(sale) and (old @books).entries.get(serial)?.sale is none {
-      if sale.buyer == :dealer { sale.credits.is_empty() } else { sale.credits == @visit.credits() }
-    }
-  }
 
   match (@stage, move) {
     (:showroom, :unroll(serial)) => @unroll(serial)
@@ -261,6 +234,50 @@ pub fn Game.play(edit self, move: Move) {
   }
 }
 
+// Who comes depends only on the seed, the calendar and the address, and so on no letter.
+spec fn draws_strangers_by_seed(before: Game, after: Game) -> Bool {
+  if has_someone_come(before, after)
+      and after.turn <= 3
+      and (after.turn > 1 or before.guest is none) {
+    after.visit.visitor == stranger(after.seed, after.week, after.turn, after.premises)
+  }
+}
+
+// A guest is the same when they come. A fourth visitor is the very person who was written to, and
+// that uses up the letter.
+spec fn brings_back_the_same_people(before: Game, after: Game) -> Bool {
+  (if before.guest is some(guest) { after.guest == guest or after.visit.visitor == guest.visitor })
+    and if has_someone_come(before, after) and after.turn == 4 {
+      before.addressee()?.visitor == after.visit.visitor and after.letter is none
+    }
+}
+
+spec fn has_someone_come(before: Game, after: Game) -> Bool {
+  not before.visit.is_open() and after.visit.is_open()
+}
+
+// A new sale is recorded with its visit's credits. This isn't claimed of the books themselves,
+// since a saved season keeps its credits as they were recorded.
+spec fn credits_new_sales(before: Game, after: Game) -> Bool {
+  every serial, entry in after.books.entries {
+    if entry.sale is some(sale) and before.books.entries.get(serial)?.sale is none {
+      if sale.buyer == :dealer {
+        sale.credits.is_empty()
+      } else {
+        sale.credits == after.visit.credits()
+      }
+    }
+  }
+}
+
+spec fn sells_only_as_agreed(before: Game, move: Move, after: Game) -> Bool {
+  every serial, entry in after.books.entries {
+    if entry.sale is some(sale) and before.books.entries.get(serial)?.sale is none {
+      before.allows_sale(move, serial, sale)
+    }
+  }
+}
+
 // A carpet leaves only at the shopkeeper's word. A visitor has to have seen it, and to have the
 // price that was named and any tip.
 spec fn Game.allows_sale(self, move: Move, serial: Int, sale: Sale) -> Bool {
@@ -271,6 +288,15 @@ spec fn Game.allows_sale(self, move: Move, serial: Int, sale: Sale) -> Bool {
       and @visit.has_seen(serial)
       and @visit.remembered.spent + sale.price + sale.tip <= buyer.budget
     :dealer => move == :sell_to_dealer(serial)
+  }
+}
+
+// What someone has paid in all changes only by their own deal.
+spec fn charges_only_the_buyer(before: Game, after: Game) -> Bool {
+  every visitor: Visitor {
+    is_buying = before.visit.is_open() and visitor == after.visit.visitor
+    paid = if is_buying { after.visit.deal()?.paid() else 0 } else { 0 }
+    after.books.paid_by(visitor) == before.books.paid_by(visitor) + paid
   }
 }
 

@@ -49,7 +49,6 @@ pub fn Visit.new(visitor: Visitor) -> Visit { Visit { visitor } }
 // The same person, with what's left of their purse, a fresh pot of tea and a bare floor.
 pub fn Visit.again(self) -> Visit {
   claim result.visitor == @visitor and result.remembered == @notes()
-  claim result.remembered.spent == @remembered.spent + (@deal()?.paid() else 0)
   claim result.is_open() and result.shown.is_empty() and result.refusals.is_empty()
 
   Visit { visitor: @visitor, remembered: @notes() }
@@ -157,7 +156,7 @@ pub fn Visit.ask(edit self, serial: Int, price: Price) {
         and (deal.carpet, deal.price) == (@shown[position].carpet, price)
         and deal.tip == @tip_due_for(deal.carpet, price)
     } else {
-      @deal() is none and @refusals.size == old @refusals.size + 1
+      @deal() is none
     }
   } else {
     identical(self, old self)

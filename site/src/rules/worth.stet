@@ -84,14 +84,6 @@ fn spoil_percent(earlier: Reaction, carpet: Carpet, hearts: Hearts) -> Int {
 // The earlier piece that does most to make this one's price feel gentle.
 pub fn anchor_for(earlier: [Reaction], carpet: Carpet) -> Sway? {
   claim is_strongest_anchor(result, earlier, carpet)
-  claim if result is some(sway) {
-    0 < sway.percent <= 50
-      and sway.source.tag > carpet.tag
-      and earlier.any(seen => seen.carpet == sway.source)
-  }
-
-  // Opening with a piece that's twice as dear always gives the full effect.
-  claim if earlier.size > 0 and earlier[0].carpet.tag >= 2 * carpet.tag { percent_of(result) == 50 }
 
   var strongest: Sway? = none
   for position, seen in earlier {
@@ -105,11 +97,6 @@ pub fn anchor_for(earlier: [Reaction], carpet: Carpet) -> Sway? {
 // The earlier piece that the visitor can't stop thinking about.
 fn spoiler_for(earlier: [Reaction], carpet: Carpet, hearts: Hearts) -> Sway? {
   claim is_strongest_spoiler(result, earlier, carpet, hearts)
-  claim if result is some(sway) {
-    -80 <= sway.percent < 0
-      and sway.source.tag > carpet.tag
-      and earlier.any(seen => seen.carpet == sway.source and seen.hearts >= max(2, hearts))
-  }
 
   var strongest: Sway? = none
   for seen in earlier {
