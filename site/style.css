@@ -72,12 +72,6 @@ h1, h2, h3 { font-family: var(--font-heading); font-weight: 500; letter-spacing:
 .panel h2 { margin: 0; font-size: 1.15rem }
 .panel h2:focus-visible { outline: 2px solid var(--gold); outline-offset: 2px }
 
-dialog > header { display: flex; align-items: center; justify-content: space-between; gap: 1rem }
-dialog > header h2 { margin: 0; font-size: 1.5rem }
-
-/* A toast stays above a dialog, so the end of the help has to be able to scroll clear of it. */
-:root:has(.toast) dialog.help { padding-bottom: 8rem }
-
 /* A page from the shopkeeper's notebook. */
 .paper {
   padding: 0.7rem 0.8rem;

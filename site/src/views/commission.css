@@ -1,5 +1,6 @@
-.commission { width: 50rem; max-width: calc(100vw - 1rem) }
-dialog.commission h2 { margin: 0 0 1rem; font-size: 1.4rem }
+.commission { width: 50rem }
+dialog.commission > :global(header) { margin-bottom: 1rem }
+dialog.commission > :global(header h2) { font-size: 1.4rem }
 .choices p { margin: 0; font-size: 0.82rem }
 .drawing-board { display: flex; flex-wrap: wrap; justify-content: center; gap: 1rem 1.5rem }
 .cartoon { display: grid; justify-items: center; align-content: start; gap: 0.2rem; width: 14rem }

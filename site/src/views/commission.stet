@@ -1,5 +1,4 @@
 // The dialog in which the player designs a carpet for a workshop to weave.
-import widgets/dialog
 import ../art/picture { Picture }
 import ../deduced
 import ../rules/carpet { CarpetSize, Design, Dye, Weave }
@@ -9,7 +8,7 @@ import ../rules/workshops { Partner }
 import ../state
 import ../words
 import ./parts { FeatureChip, GuestForecast }
-import ./save_sign { SaveSign }
+import ./shop_dialog { ShopDialog }
 
 pub view CommissionDialog(partner: Partner, on.close) {
   var design = Design {
@@ -28,9 +27,13 @@ pub view CommissionDialog(partner: Partner, on.close) {
     on.close()
   }
 
-  <dialog.Dialog class="commission" aria-label="Commission a carpet" on.close={on.close()}>
-    <h2>"A commission for {partner.workshop.label}"</h2>
-    <SaveSign/>
+  <ShopDialog
+    heading="A commission for {partner.workshop.label}"
+    class="commission"
+    aria-label="Commission a carpet"
+    has_close_button={false}
+    on.close={on.close()}
+  >
     <div class="drawing-board">
       <div class="cartoon">
         <Picture carpet={@cartoon}/>
@@ -52,7 +55,7 @@ pub view CommissionDialog(partner: Partner, on.close) {
         "Order it for {@cost.with_commas()}"
       </button>
     </footer>
-  </dialog.Dialog>
+  </ShopDialog>
 }
 
 fn obstacle(partner: Partner, cost: Int) -> Text? {

@@ -9,7 +9,7 @@ import ../rules/worth { coarser_percent, finer_percent, sameness_percent }
 import ../rules/worth { most_anchor_percent, most_spoil_percent, percent_of_tag }
 import ../state
 import ./parts { HeartRow }
-import ./save_sign { SaveSign }
+import ./shop_dialog { ShopDialog }
 
 pub view HelpDialog(on.close) {
   action start_over() {
@@ -27,12 +27,7 @@ pub view HelpDialog(on.close) {
     }
   }
 
-  <dialog.Dialog class="help" aria-label="How to play" on.close={on.close()}>
-    <header>
-      <h2>"How to play"</h2>
-      <button class="small" on.click={on.close()}>"Close"</button>
-    </header>
-    <SaveSign/>
+  <ShopDialog heading="How to play" class="help" aria-label="How to play" on.close={on.close()}>
     <p>
       "You have {season_weeks} weeks, with {visitors_a_week} visitors in each and any regular that you write to, to build the largest fortune that you can. "
       "That's your cash, and your stock at what it cost."
@@ -73,7 +68,7 @@ pub view HelpDialog(on.close) {
       "Only its ready-made carpets are limited to certain weaves."
     </p>
     <footer><button class="small" on.click={start_over()}>"Start a new season…"</button></footer>
-  </dialog.Dialog>
+  </ShopDialog>
 }
 
 view OrderRules() {

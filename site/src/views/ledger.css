@@ -1,5 +1,5 @@
 /* The columns take 63.1rem, and the dialog has to leave room for an upright scroll bar beside them. */
-.ledger { width: 68.5rem; max-width: calc(100vw - 1rem) }
+.ledger { width: 68.5rem }
 .account {
   display: flex;
   flex-wrap: wrap;

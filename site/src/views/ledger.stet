@@ -1,12 +1,11 @@
 // The books: where every dinar went, and a line for every carpet.
 import fields
 import extra/data_table
-import widgets/dialog
 import ../art/picture { Picture }
 import ../rules/books { Books, Entry, capital }
 import ../state
 import ../words
-import ./save_sign { SaveSign }
+import ./shop_dialog { ShopDialog }
 
 data Line {
   serial: Int,
@@ -50,12 +49,7 @@ pub view LedgerDialog(on.close) {
   live lines = state.books.entries.values().map(entry => line_for(entry, state.books))
   live table = data_table.table(@lines, line => "{line.serial}", columns(), is_paged: false)
 
-  <dialog.Dialog class="ledger" aria-label="The ledger" on.close={on.close()}>
-    <header>
-      <h2>"The ledger"</h2>
-      <button class="small" on.click={on.close()}>"Close"</button>
-    </header>
-    <SaveSign/>
+  <ShopDialog heading="The ledger" class="ledger" aria-label="The ledger" on.close={on.close()}>
     <CashAccount/>
     <data_table.Table table={@table} label="Every carpet" class="lines">
       view cell(line, field) {
@@ -73,7 +67,7 @@ pub view LedgerDialog(on.close) {
     <p class="muted">
       "What a carpet earned by showing is already counted in the prices of the others."
     </p>
-  </dialog.Dialog>
+  </ShopDialog>
 }
 
 view CarpetName(line: Line) {

@@ -1,10 +1,9 @@
 // A close look at one carpet's knots.
 import extra/zoomable { Zoomable }
-import widgets/dialog
 import ../art/picture { Picture }
 import ../rules/carpet { Carpet }
 import ../words
-import ./save_sign { SaveSign }
+import ./shop_dialog { ShopDialog }
 
 // A button that opens the loupe. Its children are its face.
 pub view LoupeButton(carpet: Carpet, children: view(), ...button) {
@@ -19,12 +18,7 @@ pub view LoupeButton(carpet: Carpet, children: view(), ...button) {
 view Loupe(carpet: Carpet, on.close) {
   live design = carpet.design
 
-  <dialog.Dialog class="loupe" aria-label={carpet.name} on.close={on.close()}>
-    <header>
-      <h2>{carpet.name}</h2>
-      <button class="small" on.click={on.close()}>"Close"</button>
-    </header>
-    <SaveSign/>
+  <ShopDialog heading={carpet.name} class="loupe" aria-label={carpet.name} on.close={on.close()}>
     <div class="frame">
       <Zoomable label={words.describe(@design)} fills={true} wheel_zooms={true}>
         <Picture carpet={carpet} shows_knots={true} class="picture"/>
@@ -35,5 +29,5 @@ view Loupe(carpet: Carpet, on.close) {
       "{@design.weave.knots_per_cm2} knots to the cm². "
       "Its number is knotted into the top edge, so there's no other like it."
     </p>
-  </dialog.Dialog>
+  </ShopDialog>
 }
