@@ -1,4 +1,4 @@
-/* The columns take 63.1rem, and the dialog has to leave room for an upright scroll bar beside them. */
+/* This has to hold the columns in ledger.stet, with room for an upright scroll bar beside them. */
 .ledger { width: 68.5rem }
 .account {
   display: flex;
@@ -16,12 +16,6 @@ dd { margin: 0; font: 1.3rem var(--font-heading) }
    is given so that it stays put as the lines scroll. */
 .lines :global(table) { table-layout: auto }
 .lines :global(th) { width: var(--column); min-width: var(--column) }
-.lines :global(th:nth-child(1)) { --column: 14.4rem }
-.lines :global(th:nth-child(2)), .lines :global(th:nth-child(4)) { --column: 5.3rem }
-.lines :global(th:nth-child(3)) { --column: 6.2rem }
-.lines :global(th:nth-child(5)) { --column: 4.4rem }
-.lines :global(th:nth-child(6)) { --column: 9.7rem }
-.lines :global(th:nth-child(7)) { --column: 17.8rem }
 
 /* On a phone each line is a card, which had better scroll sideways than break a figure in two. */
 .lines :global(td) { overflow-wrap: normal }

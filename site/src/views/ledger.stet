@@ -1,4 +1,5 @@
 // The books: where every dinar went, and a line for every carpet.
+import browser
 import fields
 import extra/data_table
 import ../art/picture { Picture }
@@ -33,25 +34,44 @@ fn line_for(entry: Entry, books: Books) -> Line {
   }
 }
 
-fn columns() -> List<data_table.Column> {
-  [
-    data_table.column("name", "Carpet"),
-    data_table.column("cost", "Cost", numeric: true),
-    data_table.column("price", "Sold for", numeric: true),
-    data_table.column("profit", "Profit", numeric: true),
-    data_table.column("tip", "Tip", numeric: true),
-    data_table.column("earned", "Earned by showing", numeric: true),
-    data_table.column("fate", "Where it went"),
-  ]
+// A width is in rem, so that it grows with the browser's font. The data table takes only pixels.
+data Column { field: Text, label: Text, width: F64, is_numeric: Bool = false }
+
+const columns: List<Column> = [
+  Column { field: "name", label: "Carpet", width: 14.4 },
+  Column { field: "cost", label: "Cost", width: 5.3, is_numeric: true },
+  Column { field: "price", label: "Sold for", width: 6.2, is_numeric: true },
+  Column { field: "profit", label: "Profit", width: 5.3, is_numeric: true },
+  Column { field: "tip", label: "Tip", width: 4.4, is_numeric: true },
+  Column { field: "earned", label: "Earned by showing", width: 9.7, is_numeric: true },
+  Column { field: "fate", label: "Where it went", width: 17.8 },
+]
+
+fn table_columns() -> List<data_table.Column> {
+  columns.map(it => data_table.column(it.field, it.label, numeric: it.is_numeric))
+}
+
+// A header's attributes go to its button, so the width has to be handed up to its cell.
+fn set_width(button: Element, column: Column) {
+  cell = button.closest("th")?.as<HTMLElement>() else panic("a header's button is in a cell")
+  cell.style.set_property("--column", "{column.width}rem")
 }
 
 pub view LedgerDialog(on.close) {
   live lines = state.books.entries.values().map(entry => line_for(entry, state.books))
-  live table = data_table.table(@lines, line => "{line.serial}", columns(), is_paged: false)
+  live table = data_table.table(@lines, line => "{line.serial}", table_columns(), is_paged: false)
 
   <ShopDialog heading="The ledger" class="ledger" aria-label="The ledger" on.close={on.close()}>
     <CashAccount/>
     <data_table.Table table={@table} label="Every carpet" class="lines">
+      view header(index, column) {
+        <data_table.Header
+          table={@table}
+          index={index}
+          column={column}
+          on.mount={set_width(element, columns[index])}
+        />
+      }
       view cell(line, field) {
         match field {
           "name" => <CarpetName line={line}/>

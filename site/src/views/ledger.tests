@@ -62,7 +62,10 @@ test "at 1366 by 768 the ledger's columns fit beside an upright scroll bar" {
   tab = open_shop()
   tab.resize(1366, 768)
   tab.click("Ledger")
-  columns_width = 63.1 * 16.0
+  columns_width = 16.0 * columns.sum(column => column.width)
   expect tab.bounding_box(css(".lines table")).width >= columns_width + 17.0
   expect not tab.overflows_horizontally(css(".lines"))
+  for place, heading in tab.bounding_boxes(css(".lines th")) {
+    expect heading.width >= 16.0 * columns[place].width
+  }
 }
