@@ -1,8 +1,22 @@
 import test_tabs { BrowserTab, css, open_tab }
 import ./fixture { ask, cash_in, open_shop, open_workshops, see_out, unroll }
-import ./rules/seasons { known_season }
+import ./rules/seasons { garden_season, known_season }
 
 with test_tabs
+
+test "the README's first visit goes as it says, at either price" {
+  tab = open_shop(garden_season())
+  unroll(tab, ["Silk Rug", "Fine Mat"])
+  expect tab.texts(css(".cash b, .total dd")) == ["596", "317"]
+  expect [1, 2].map(place => tab.count(css(".heard li:nth-child({place}) .lit"))) == [1, 3]
+  if each(true, false) {
+    ask(tab, 300)
+    expect tab.texts(css(".cash b, .earned")) == ["896", "✦ earned 83"]
+  } else {
+    ask(tab, 217)
+    expect cash_in(tab) == 834 and tab.has_text(css(".book-news"), "Kaveh joins")
+  }
+}
 
 test "a season is given up only once that's been confirmed, and sets no record" {
   tab = open_shop()
